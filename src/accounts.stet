@@ -2,7 +2,7 @@
 // allowance.
 import json { Json }
 import server/account
-import server/http { Anyone, NoLimit, Request, Response, SignedIn, Staff, Created, Reply }
+import server/http { Anyone, NoLimit, Request, Response, SignedIn, Staff }
 import server/members
 import server/verbs { Verbs }
 import ./state { database }

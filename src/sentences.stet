@@ -1,0 +1,81 @@
+// Splits an article into sentences, and a sentence into words.
+//
+// Where a sentence ends depends only on its own text, so it's the same sentence wherever it's
+// moved. Unicode's rules look at what follows, and would join "Tap Go." to "iPhones restart."
+import unicode
+import extra/ucd/breaks
+
+// `text` is what an exact match compares, and `words` are what's counted and what a near match
+// compares. `occurrences` is how often the article has it.
+pub data Sentence { text: Text, words: List<Text>, occurrences: Int = 1 }
+
+const stops = ".!?…؟।。！？"
+const stops_without_spaces = "。！？"
+const openers = "\"'([“‘«*_"
+const closers = "\"')]”’»*_`」』）"
+
+// Only those that can't end a sentence belong here, which rules out "etc." and "U.S."
+const abbreviations: List<Text> = [
+  "e.g.", "E.g.", "i.e.", "I.e.", "vs.", "cf.", "approx.", "Mr.", "Mrs.", "Ms.", "Dr.",
+]
+
+// Returns each different sentence once, in the order that they first appear.
+pub fn distinct(article: Str) -> List<Sentence> {
+  var counts = Map<Text, Int>()
+  for text in split(article) { counts.increment(text) }
+  counts.map((text, occurrences) => Sentence { text, words: words_of(text), occurrences })
+}
+
+fn words_of(text: Str) -> List<Text> {
+  breaks.words(text).map(word => unicode.fold_simple(word.text))
+}
+
+// Returns the sentences in one Unicode form, with single spaces between their words.
+fn split(article: Str) -> List<Text> {
+  var found = List<Text>()
+  plain = with_breaks_after_unspaced_stops(unicode.nfc(article.replace("\u{feff}", "")))
+  for line in plain.lines() {
+    var tokens = List<Str>()
+    for token in unicode.words(line) {
+      if tokens.is_empty() and is_marker(token) { continue }
+      tokens.push(token)
+      if ends_sentence(token) {
+        found.push(tokens.join(" "))
+        tokens.clear()
+      }
+    }
+
+    if not tokens.is_empty() { found.push(tokens.join(" ")) }
+  }
+
+  found
+}
+
+// Chinese and Japanese put no space after a sentence, so this gives each a line of its own.
+fn with_breaks_after_unspaced_stops(text: Str) -> Text {
+  var broken = "", has_stopped = false
+  for char in text.chars {
+    if has_stopped and not is_among(char, stops) and not is_among(char, closers) {
+      broken.push('\n')
+      has_stopped = false
+    }
+
+    broken.push_char(char)
+    if is_among(char, stops_without_spaces) { has_stopped = true }
+  }
+
+  broken
+}
+
+// A bullet or a step's number isn't part of its sentence, or moving a step would cost words.
+fn is_marker(token: Str) -> Bool {
+  number = token.strip_suffix(".") else token.strip_suffix(")")
+  breaks.words(token).first() is none or number?.to_u64() is not none
+}
+
+fn ends_sentence(token: Str) -> Bool {
+  bare = unicode.trim_where(token, char => is_among(char, openers) or is_among(char, closers))
+  bare.char_list().last() is some(last) and is_among(last, stops) and not abbreviations.has(bare)
+}
+
+fn is_among(char: Char, set: Str) -> Bool { set.chars.has(char) }
