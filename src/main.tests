@@ -2,7 +2,7 @@
 import json
 import server/access_test { Customer }
 import server/request_search
-import server/scenarios { Reply, TestClient, anonymous, as_user, kill, start }
+import server/scenarios { Reply, TestClient, anonymous, as_user, day, kill, start, wait }
 
 fn with_server(scene: fn()) {
   scenarios.run(main, settings: ["MANAGER_NAME=maria", "MANAGER_PASSWORD=maria password"], scene)
@@ -24,6 +24,25 @@ fn add_writer(manager: TestClient, name: Str) -> TestClient {
 fn put_plan(client: TestClient, monthly_words: Int, priority: List<Text>) -> Reply {
   body = json.object().put("monthly_words", monthly_words).put("priority", priority)
   client.put("/plan", body.finish())
+}
+
+fn order_body(text: Str, languages: List<Text>) -> Text {
+  json.object().put("article", "help").put("text", text).put("languages", languages).finish()
+}
+
+fn order(client: TestClient, text: Str, languages: List<Text> = ["fr"]) -> Reply {
+  client.post("/orders", order_body(text, languages))
+}
+
+fn words_used(client: TestClient) -> Int { client.get("/allowance").int_at("used") }
+
+// Runs a scene with the manager and a writer, under a plan that puts French before German.
+fn with_plan(monthly_words: Int, scene: fn(TestClient, TestClient)) {
+  with_server(() => {
+    manager = log_in("maria")
+    expect put_plan(manager, monthly_words, ["fr", "de"]).status() == 200
+    scene(manager, add_writer(manager, "ann"))
+  })
 }
 
 test "the manager's plan survives a crash" with scenarios {
@@ -72,11 +91,63 @@ test "a writer can replace the password that the manager chose" with scenarios {
   })
 }
 
+test "a repeated sentence is charged once for each language" with scenarios {
+  with_plan(100, (manager, ann) => {
+    placed = order(ann, "Tap Go. Open the app. Tap Go.", ["de", "fr", "FR"])
+    expect placed.status() == 201 and placed.int_at("cost") == 10 and words_used(manager) == 10
+    expect placed.text_at("sentences.0.text") == "Open the app."
+    expect placed.int_at("sentences.1.occurrences") == 2
+    expect placed.json_at("sentences.1.charges")
+      == `[{"languages":["fr","de"],"match":"new","cost":2}]`
+    expect manager.get("/orders/1").body == placed.body
+    expect manager.get("/orders/2").status() == 404
+  })
+}
+
+test "when words run short, the manager's first language gets them" with scenarios {
+  with_plan(5, (manager, ann) => {
+    placed = order(ann, "Open the app.", ["de", "fr"])
+    expect placed.json_at("languages.0") == `{"language":"fr","cost":3,"funded":true}`
+    expect placed.json_at("languages.1") == `{"language":"de","cost":3,"funded":false}`
+    expect placed.json_at("sentences.0.charges.0.languages") == `["fr"]`
+    expect order(ann, "Close it now.").status() == 402
+
+    _ = put_plan(manager, 6, ["de", "fr"])
+    expect order(ann, "Close it now.", ["fr", "de"]).text_at("languages.0.language") == "de"
+    expect words_used(ann) == 6
+  })
+}
+
+test "each month has its own allowance, which may be lowered below what's used" with scenarios {
+  with_plan(5, (manager, ann) => {
+    _ = order(ann, "Open the app.")
+    _ = put_plan(manager, 2, [])
+    expect ann.get("/allowance").body == `{"month":"2027-03","monthly_words":2,"used":3,"left":0}`
+
+    wait(30 * day + 14h)  // to 23:00 on March 31
+    expect order(log_in("ann"), "Tap Go.").status() == 402
+    wait(1h)
+    expect order(log_in("ann"), "Tap Go.").status() == 201
+  })
+}
+
+test "an order that's empty or too long is refused" with scenarios {
+  with_plan(100_000, (_, ann) => {
+    expect order(ann, "Tap Go.", []).text_at("error") == "no_languages"
+    expect order(ann, " - ").text_at("error") == "no_sentences"
+    expect order(ann, "a".repeat(4_001)).text_at("error") == "too_long"
+    expect order(ann, List.filled_by(2_001, n => "Step {n}.").join(" ")).status() == 400
+    expect order(ann, "Go. ".repeat(25_001)).text_at("field") == "text"
+    expect words_used(ann) == 0
+  })
+}
+
 // The next two tests find each route by themselves, and start from the requests that are made here.
 fn set_up_writer(name: Str) -> Customer {
   manager = log_in("maria")
   writer = add_writer(manager, name)
-  _ = put_plan(manager, 12, ["fr", "de"])
+  _ = put_plan(manager, 30, ["fr", "de"])
+  _ = order(writer, "Call {name} now. Call {name} right now.", ["fr"])
   Customer { people: [writer], staff: [manager], staff_only: ["PUT /plan", "/members/*"] }
 }
 

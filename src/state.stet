@@ -1,7 +1,11 @@
 // The stored data, and the rules that every change to it has to pass.
+import time { YearMonth }
 import server/saved_state { Tx }
 import server/store
+import ./funding { Share }
 import ./language { Language }
+import ./pricing { SentenceId }
+import ./quote { Line }
 
 // The localization manager's role. Writers have role 0.
 pub const manager_role = 1
@@ -11,19 +15,73 @@ pub type Allowance = Int where 0 <= it <= 1_000_000_000
 // `priority` lists the languages that go first when words run short.
 pub data Plan { monthly_words: Allowance = 0, priority: List<Language> = [] }
 
-pub type State { pub plan: Plan = Plan {} }
+// `cost` is what was taken from the allowance of `month`.
+pub data Order {
+  article: Text,
+  writer_id: Text,
+  writer_name: Text,
+  placed_at: Moment,
+  month: YearMonth,
+  shares: List<Share>,
+  cost: Size,
+}
+
+pub type State {
+  pub plan: Plan = Plan {},
+  pub words_used: store.Table<YearMonth, Int> = store.Table(),
+  pub orders: store.Table<Int, Order> = store.Table(),
+
+  // Every order's bill. It's on disk because even a free resubmission adds to it.
+  pub lines: store.Table<SentenceId, Line, store.OnDisk> = store.Table(),
+}
+
 pub State is store.Tables
 
 pub const database = saved_state.Database<State>.new()
+
+pub fn month_of(moment: Moment) -> YearMonth {
+  date = time.date(moment)
+  YearMonth { year: date.year, month: date.month }
+}
+
+pub fn State.used_in(self, month: YearMonth) -> Int { @words_used.get(month) else 0 }
+
+// The manager may lower the allowance below what's already used, and then nothing is left.
+pub fn State.words_left(self, month: YearMonth) -> Size {
+  max(@plan.monthly_words - @used_in(month), 0)
+}
+
+// Orders are never removed, so they're numbered from 1 with no gaps.
+pub fn State.next_order_number(self) -> Int { @orders.size() + 1 }
 
 pub State is saved_state.Stored {
   keeps_members = true
 
   fn rules(before: State, after: State, edit tx: Tx) {
     // A new table won't compile until it's listed here.
-    State { plan } = after
+    State { plan, words_used: _, orders: _, lines: _ } = after
 
     is_manager = tx.role >= manager_role
     tx.guard_rule("only the manager changes the plan", is_manager or plan == before.plan)
+    check_allowance(before, after, edit tx)
   }
+}
+
+fn check_allowance(before: State, after: State, edit tx: Tx) {
+  within_allowance = after.words_used.all_changes(before.words_used, (_, old_used, new_used) => {
+    (new_used else 0) <= max(old_used else 0, after.plan.monthly_words)
+  })
+
+  tx.guard_rule("no order takes a month over its allowance", within_allowance)
+
+  adds_up = after.orders.totals_match(
+    before.orders,
+    key: order => order.month,
+    amount: order => order.cost,
+    totals: after.words_used,
+    totals_before: before.words_used,
+    total: used => used,
+  )
+
+  tx.guard_rule("a month's words used are what its orders cost", adds_up)
 }

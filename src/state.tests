@@ -15,3 +15,32 @@ test "only the manager changes the plan" {
   expect broken_rule(State {}, "ann", state => state.plan.monthly_words = 9)
     == "only the manager changes the plan"
 }
+
+const march = YearMonth { year: 2027, month: 3 }
+
+fn order_costing(cost: Size) -> Order {
+  placed_at = Moment.epoch()
+  Order {
+    article: "a",
+    writer_id: "ann",
+    writer_name: "ann",
+    placed_at,
+    month: march,
+    shares: [],
+    cost,
+  }
+}
+
+fn add_order(edit state: State, cost: Size, used: Int) {
+  state.orders.insert(state.next_order_number(), order_costing(cost))
+  state.words_used.put(march, used)
+}
+
+test "words are used only by orders, and within the allowance" {
+  before = State { plan: Plan { monthly_words: 5 } }
+  expect broken_rule(before, "ann", state => add_order(edit state, 5, used: 5)) is none
+  expect broken_rule(before, "ann", state => add_order(edit state, 6, used: 6))
+    == "no order takes a month over its allowance"
+  expect broken_rule(before, "ann", state => add_order(edit state, 5, used: 4))
+    == "a month's words used are what its orders cost"
+}

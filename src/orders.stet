@@ -1,0 +1,54 @@
+// The routes for orders. Writers share the allowance, so they all see every order.
+import error
+import json { Json }
+import server/http { Request, Response, SignedIn }
+import server/verbs { Verbs }
+import ./language { LanguageTags }
+import ./ledger { Submission }
+import ./sentences
+import ./state { database }
+import ./views { OrderView }
+
+const max_text_bytes = 100_000
+const max_sentences = 2_000
+const max_sentence_bytes = 4_000
+
+// JSON may spell one byte of text with six.
+const article_limits = http.Options { max_body: 7 * max_text_bytes, cpu: 10s }
+
+pub fn add_routes(edit router: http.Router<Text>) {
+  router.with(article_limits, group => {
+    group.write("POST /orders", place_order)
+    group.read("GET /orders/:id", show_order)
+  })
+}
+
+type ArticleName = Text where 1 <= it.size <= 200
+type ArticleText = Text where it.size <= max_text_bytes
+
+data OrderBody is Json { article: ArticleName, text: ArticleText, languages: LanguageTags }
+
+fn read_submission(request: Request, body: OrderBody) -> Submission {
+  languages = language.read_all("languages", body.languages)
+  error.check(not languages.is_empty(), "name at least one language", code: "no_languages")
+
+  found = request.compute(() => sentences.distinct(body.text))
+  error.check(not found.is_empty(), "the text has no sentences", code: "no_sentences")
+  error.check(found.size <= max_sentences, "the text has over 2,000 sentences", code: "too_long")
+  are_short = found.all(sentence => sentence.text.size <= max_sentence_bytes)
+  error.check(are_short, "a sentence is over 4,000 bytes", code: "too_long")
+  Submission { article: body.article, sentences: found, languages }
+}
+
+fn place_order(caller: SignedIn<Text>, request: Request, body: OrderBody) -> Response {
+  submission = read_submission(request, body)
+  database.write(request, caller, (state, tx) => {
+    writer = tx.members.get(tx.user_id) else panic("a change's caller is a member")
+    number = ledger.place(edit state, tx, submission, writer.name)
+    http.json_of(201, views.bill(state, number) else panic("the order was just saved"))
+  })
+}
+
+fn show_order(_: SignedIn<Text>, request: Request, id: Int) -> OrderView {
+  database.read(request, state => error.found(views.bill(state, id)))
+}

@@ -1,0 +1,48 @@
+// Prices a whole article, from what each of its sentences matches.
+import ./funding { Share }
+import ./language { Language }
+import ./pricing { Match }
+import ./sentences { Sentence }
+
+pub data Charge { language: Language, found: Match, cost: Size }
+
+// One of an article's different sentences, with a charge for each language.
+pub data Line { text: Text, words: Size, occurrences: Int, charges: List<Charge> }
+
+pub data Quote { lines: List<Line>, shares: List<Share> }
+
+// `languages` are in priority order, and `matches[s][l]` is sentence s's match in language l.
+pub fn of(
+  sentences: [Sentence],
+  languages: [Language],
+  matches: [List<Match>],
+  words_left: Size,
+) -> Quote {
+  claim result.cost() <= words_left
+
+  lines = List.filled_by(sentences.size, at => line_of(sentences[at], languages, matches[at]))
+  shares = List.filled_by(languages.size, at => {
+    Share { language: languages[at], cost: lines.sum(line => line.charges[at].cost) }
+  })
+
+  Quote { lines, shares: funding.fund(shares, words_left) }
+}
+
+fn line_of(sentence: Sentence, languages: [Language], matches: [Match]) -> Line {
+  words = sentence.words.size
+  charges = List.filled_by(languages.size, at => {
+    Charge { language: languages[at], found: matches[at], cost: pricing.price(matches[at], words) }
+  })
+
+  Line { text: sentence.text, words, occurrences: sentence.occurrences, charges }
+}
+
+pub fn Line.cost(self) -> Size { @charges.sum(charge => charge.cost) }
+
+pub fn Quote.cost(self) -> Size { @shares.sum(share => share.charged()) }
+
+// The lines as they're billed, without the languages that didn't fit.
+pub fn Quote.funded_lines(self) -> List<Line> {
+  funded = @shares.filter(share => share.is_funded).map(share => share.language)
+  @lines.map(line => Line { ..line, charges: line.charges.filter(it => funded.has(it.language)) })
+}
