@@ -3,7 +3,7 @@ import error
 import server/saved_state { Tx }
 import ./language { Language }
 import ./funding
-import ./pricing { Match }
+import ./memory { PaidSentence }
 import ./quote { Quote }
 import ./sentences { Sentence }
 import ./state { month_of, Order, State }
@@ -13,7 +13,7 @@ pub data Submission { article: Text, sentences: List<Sentence>, languages: List<
 
 fn quote_for(state: State, submission: Submission, now: Moment) -> Quote {
   languages = funding.in_priority_order(submission.languages, state.plan.priority)
-  matches = submission.sentences.map(_ => List.filled(languages.size, Match.new))
+  matches = submission.sentences.map(sentence => memory.matches(state.paid, sentence, languages))
   quote.of(submission.sentences, languages, matches, state.words_left(month_of(now)))
 }
 
@@ -25,7 +25,15 @@ pub fn place(edit state: State, tx: Tx, submission: Submission, writer_name: Str
   }
 
   number = state.next_order_number()
-  for at, line in priced.funded_lines() { state.lines.insert((number, at + 1), line) }
+  for at, line in priced.funded_lines() {
+    id = (number, at + 1)
+    state.lines.insert(id, line)
+
+    // A free sentence isn't remembered again, so a discount always names the order that paid.
+    if line.cost() > 0 {
+      state.paid.insert(id, PaidSentence { text: line.text, languages: line.paid_languages() })
+    }
+  }
 
   (month, cost) = (month_of(tx.now), priced.cost())
   state.words_used.put(month, state.used_in(month) + cost)

@@ -142,6 +142,31 @@ test "an order that's empty or too long is refused" with scenarios {
   })
 }
 
+test "resubmitting or reordering is free, even with no words left" with scenarios {
+  with_plan(5, (manager, ann) => {
+    expect order(ann, "1. Open the app.\n2. Tap Go.").int_at("cost") == 5
+    for text in ["1. Open the app.\n2. Tap Go.", "1. Tap Go.\n2. Open the app."] {
+      expect order(manager, text).int_at("cost") == 0
+    }
+
+    again = order(ann, "Tap Go.  Open the app.")
+    expect again.json_at("sentences.0.charges.0")
+      == `{"languages":["fr"],"match":"exact","cost":0,"earlier":{"order":1,"sentence":2}}`
+    expect words_used(ann) == 5
+  })
+}
+
+test "a language that didn't fit earns nothing, and is all that a resubmission costs"
+    with scenarios {
+  with_plan(3, (manager, ann) => {
+    _ = order(ann, "Open the app.", ["fr", "de"])
+    _ = put_plan(manager, 100, ["fr", "de"])
+    again = order(ann, "Open the app.", ["fr", "de"])
+    expect again.int_at("languages.0.cost") == 0 and again.int_at("languages.1.cost") == 3
+    expect order(ann, "Open the app.", ["de"]).int_at("sentences.0.charges.0.earlier.order") == 2
+  })
+}
+
 // The next two tests find each route by themselves, and start from the requests that are made here.
 fn set_up_writer(name: Str) -> Customer {
   manager = log_in("maria")

@@ -39,6 +39,10 @@ fn line_of(sentence: Sentence, languages: [Language], matches: [Match]) -> Line 
 
 pub fn Line.cost(self) -> Size { @charges.sum(charge => charge.cost) }
 
+pub fn Line.paid_languages(self) -> List<Language> {
+  @charges.filter(charge => charge.cost > 0).map(charge => charge.language)
+}
+
 pub fn Quote.cost(self) -> Size { @shares.sum(share => share.charged()) }
 
 // The lines as they're billed, without the languages that didn't fit.

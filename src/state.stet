@@ -4,8 +4,9 @@ import server/saved_state { Tx }
 import server/store
 import ./funding { Share }
 import ./language { Language }
+import ./memory { Memory }
 import ./pricing { SentenceId }
-import ./quote { Line }
+import ./quote { Charge, Line }
 
 // The localization manager's role. Writers have role 0.
 pub const manager_role = 1
@@ -30,6 +31,7 @@ pub type State {
   pub plan: Plan = Plan {},
   pub words_used: store.Table<YearMonth, Int> = store.Table(),
   pub orders: store.Table<Int, Order> = store.Table(),
+  pub paid: Memory = store.Table(),
 
   // Every order's bill. It's on disk because even a free resubmission adds to it.
   pub lines: store.Table<SentenceId, Line, store.OnDisk> = store.Table(),
@@ -59,11 +61,13 @@ pub State is saved_state.Stored {
 
   fn rules(before: State, after: State, edit tx: Tx) {
     // A new table won't compile until it's listed here.
-    State { plan, words_used: _, orders: _, lines: _ } = after
+    State { plan, words_used: _, orders: _, paid: _, lines: _ } = after
 
     is_manager = tx.role >= manager_role
     tx.guard_rule("only the manager changes the plan", is_manager or plan == before.plan)
     check_allowance(before, after, edit tx)
+    check_bills(before, after, edit tx)
+    check_memory(before, after, edit tx)
   }
 }
 
@@ -84,4 +88,41 @@ fn check_allowance(before: State, after: State, edit tx: Tx) {
   )
 
   tx.guard_rule("a month's words used are what its orders cost", adds_up)
+}
+
+fn check_bills(before: State, after: State, edit tx: Tx) {
+  tx.guard_rule("a bill never changes", after.lines.all_old_rows(before.lines, _ => false))
+
+  are_earned = after.lines.all_changes(before.lines, (_, _, added) => {
+    line = added else return true
+    line.charges.all(charge => is_earned(before.paid, line, charge))
+  })
+
+  tx.guard_rule("a discount names an earlier sentence that was paid for", are_earned)
+
+  are_remembered = after.lines.all_changes(before.lines, (id, _, added) => {
+    line = added else return true
+    paid = after.paid.get(id) else return line.cost() == 0
+    paid.text == line.text and paid.languages == line.paid_languages()
+  })
+
+  tx.guard_rule("what's paid for is remembered", are_remembered)
+}
+
+fn is_earned(paid: Memory, line: Line, charge: Charge) -> Bool {
+  id = charge.found.earlier() else return charge.cost == line.words
+  earlier = paid.get(id) else return false
+  earlier.languages.has(charge.language)
+    and (charge.found is :exact(_)) == (earlier.text == line.text)
+}
+
+fn check_memory(before: State, after: State, edit tx: Tx) {
+  are_paid_once = after.paid.all_changes(before.paid, (_, _, added) => {
+    sentence = added else return true
+    same_text = after.paid.all_with_key(it => it.text, sentence.text).values()
+    languages = same_text.flat_map(paid => paid.languages)
+    Set.of(languages).size == languages.size
+  })
+
+  tx.guard_rule("nobody pays twice for a sentence in one language", are_paid_once)
 }

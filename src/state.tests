@@ -1,6 +1,9 @@
 // These tests break each rule in `State.rules` on purpose. The routes never do, so nothing else
 // would notice if a rule were weakened or removed.
 
+import ./memory { PaidSentence }
+import ./pricing { Match }
+
 // Returns the name of the rule that refuses this edit, or none if it's allowed.
 fn broken_rule(before: State, user_id: Str, make_edit: fn(edit State)) -> Text? {
   role = if user_id == "manager" { manager_role } else { 0 }
@@ -43,4 +46,53 @@ test "words are used only by orders, and within the allowance" {
     == "no order takes a month over its allowance"
   expect broken_rule(before, "ann", state => add_order(edit state, 5, used: 4))
     == "a month's words used are what its orders cost"
+}
+
+// Adds an order for one sentence of two words, and remembers it if it costs anything.
+fn add_line(edit state: State, text: Str, language: Language, found: Match, cost: Size) {
+  id = (state.next_order_number(), 1)
+  add_order(edit state, cost, used: state.used_in(march) + cost)
+  charges: List<Charge> = [Charge { language, found, cost }]
+  state.lines.insert(id, Line { text, words: 2, occurrences: 1, charges })
+  if cost > 0 {
+    state.paid.insert(id, PaidSentence { text, languages: [language] })
+  }
+}
+
+fn with_paid_order() -> State {
+  var state = State { plan: Plan { monthly_words: 100 } }
+  add_line(edit state, "Tap Go.", "fr", :new, 2)
+  state
+}
+
+// Returns the rule that refuses a second order, after Ann's for "Tap Go." in French.
+fn refusal_of(text: Str, language: Language, found: Match, cost: Size) -> Text? {
+  broken_rule(with_paid_order(), "ann", state => add_line(edit state, text, language, found, cost))
+}
+
+test "a discount names an earlier sentence that was paid for" {
+  rule = "a discount names an earlier sentence that was paid for"
+  expect refusal_of("Tap Go.", "fr", :exact((1, 1)), 0) is none
+  expect refusal_of("Tap Go.", "fr", :exact((1, 2)), 0) == rule
+  expect refusal_of("Tap Go.", "de", :exact((1, 1)), 0) == rule
+  expect refusal_of("Tap Stop.", "fr", :exact((1, 1)), 0) == rule
+  expect refusal_of("Tap Stop.", "fr", :new, 1) == rule
+  expect refusal_of("Tap Go!", "fr", :near((2, 1), 0), 1) == rule
+}
+
+test "nobody pays twice for a sentence in one language" {
+  expect refusal_of("Tap Go.", "de", :new, 2) is none
+  expect refusal_of("Tap Go.", "fr", :new, 2) == "nobody pays twice for a sentence in one language"
+}
+
+test "a bill never changes, and what it paid for is remembered" {
+  before = with_paid_order()
+  expect broken_rule(before, "ann", state => state.lines.remove((1, 1))) == "a bill never changes"
+
+  refusal = broken_rule(before, "ann", state => {
+    add_line(edit state, "Tap Stop.", "fr", :new, 2)
+    state.paid.remove((2, 1))
+  })
+
+  expect refusal == "what's paid for is remembered"
 }

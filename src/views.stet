@@ -2,13 +2,17 @@
 // the API.
 import json { Json }
 import ./funding { Share }
+import ./pricing { Match }
 import ./quote { Line }
 import ./state { Order, State }
 
 data LanguageView is Json { language: Text, cost: Int, funded: Bool }
 
+// The sentence that earned a discount.
+data EarlierView is Json { order: Int, sentence: Int }
+
 // `cost` is for each of the languages.
-data ChargeView { languages: List<Text>, kind: Literal, cost: Int }
+data ChargeView { languages: List<Text>, kind: Literal, cost: Int, earlier: EarlierView? }
 ChargeView is Json { kind as "match" }
 
 data SentenceView is Json {
@@ -65,9 +69,15 @@ fn sentence_view(place: Int, line: Line) -> SentenceView {
       :new => "new"
     }
 
-    ChargeView { languages: alike.map(charge => "{charge.language}"), kind, cost: alike[0].cost }
+    languages = alike.map(charge => "{charge.language}")
+    ChargeView { languages, kind, cost: alike[0].cost, earlier: earlier_view(found) }
   })
 
   Line { text, words, occurrences, .. } = line
   SentenceView { sentence: place, text, words, occurrences, cost: line.cost(), charges }
+}
+
+fn earlier_view(found: Match) -> EarlierView? {
+  (order, sentence) = try found.earlier()
+  EarlierView { order, sentence }
 }
