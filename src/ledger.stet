@@ -31,7 +31,9 @@ pub fn place(edit state: State, tx: Tx, submission: Submission, writer_name: Str
 
     // A free sentence isn't remembered again, so a discount always names the order that paid.
     if line.cost() > 0 {
-      state.paid.insert(id, PaidSentence { text: line.text, languages: line.paid_languages() })
+      words = submission.sentences[at].words
+      paid = PaidSentence { text: line.text, words, languages: line.paid_languages() }
+      state.paid.insert(id, Frozen.of(paid))
     }
   }
 

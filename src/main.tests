@@ -150,8 +150,9 @@ test "resubmitting or reordering is free, even with no words left" with scenario
     }
 
     again = order(ann, "Tap Go.  Open the app.")
-    expect again.json_at("sentences.0.charges.0")
-      == `{"languages":["fr"],"match":"exact","cost":0,"earlier":{"order":1,"sentence":2}}`
+    expect again.text_at("sentences.0.charges.0.match") == "exact"
+    expect again.json_at("sentences.0.charges.0.earlier")
+      == `{"order":1,"sentence":2,"text":"Tap Go.","distance":0}`
     expect words_used(ann) == 5
   })
 }
@@ -164,6 +165,28 @@ test "a language that didn't fit earns nothing, and is all that a resubmission c
     again = order(ann, "Open the app.", ["fr", "de"])
     expect again.int_at("languages.0.cost") == 0 and again.int_at("languages.1.cost") == 3
     expect order(ann, "Open the app.", ["de"]).int_at("sentences.0.charges.0.earlier.order") == 2
+  })
+}
+
+test "a slight edit is half price where the earlier sentence was paid for" with scenarios {
+  with_plan(100, (_, ann) => {
+    _ = order(ann, "Open the billing page.")
+    edited = order(ann, "Open the new billing page.", ["fr", "de"])
+    expect edited.int_at("languages.0.cost") == 3 and edited.int_at("languages.1.cost") == 5
+    expect edited.text_at("sentences.0.charges.0.match") == "near"
+    expect edited.json_at("sentences.0.charges.0.earlier")
+      == `{"order":1,"sentence":1,"text":"Open the billing page.","distance":1}`
+
+    // The edit was paid for, and so is free from now on.
+    expect order(ann, "Open the new billing page.", ["fr", "de"]).int_at("cost") == 0
+    expect order(ann, "Open the Billing page?").int_at("cost") == 2
+    expect order(ann, "Close the account page.").int_at("cost") == 4
+  })
+}
+
+test "sentences in one order don't discount each other" with scenarios {
+  with_plan(100, (_, ann) => {
+    expect order(ann, "Open the billing page. Open the account page.").int_at("cost") == 8
   })
 }
 

@@ -13,12 +13,42 @@ pub fn Match.earlier(self) -> SentenceId? {
   }
 }
 
+// Whether it's exact, or at most `edits` away.
+pub fn Match.is_within(self, edits: Int) -> Bool {
+  match self {
+    :exact(_) => true
+    :near(_, distance) => distance <= edits
+    :new => false
+  }
+}
+
+pub fn Match.is_closer_than(self, other: Match) -> Bool {
+  match self {
+    :exact(_) => other is not :exact(_)
+    :near(_, distance) => not other.is_within(distance)
+    :new => false
+  }
+}
+
 // Whether a sentence of `words` words, at this edit distance from an earlier one, changed only
 // slightly. A single word never has, as there's no price between free and one word.
 pub fn is_near(distance: Int, words: Size, earlier_words: Size) -> Bool {
   claim if result { 0 < price(:near((1, 1), distance), words) < words }
 
   words >= 2 and distance <= max(words, earlier_words) / 4
+}
+
+// The furthest that a near match can be. That's a longer sentence, from which words were removed.
+pub fn max_near_distance(words: Size) -> Size {
+  claim every distance: Size {
+    every earlier_words: Size {
+      if is_near(distance, words, earlier_words) and earlier_words <= words + distance {
+        distance <= result
+      }
+    }
+  }
+
+  words / 3
 }
 
 pub fn price(found: Match, words: Size) -> Size {

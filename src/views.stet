@@ -8,8 +8,9 @@ import ./state { Order, State }
 
 data LanguageView is Json { language: Text, cost: Int, funded: Bool }
 
-// The sentence that earned a discount.
-data EarlierView is Json { order: Int, sentence: Int }
+// The sentence that earned a discount. `distance` is how many words were added, removed or
+// replaced.
+data EarlierView is Json { order: Int, sentence: Int, text: Text, distance: Int }
 
 // `cost` is for each of the languages.
 data ChargeView { languages: List<Text>, kind: Literal, cost: Int, earlier: EarlierView? }
@@ -49,19 +50,20 @@ pub fn summary(number: Int, order: Order) -> OrderView {
 pub fn bill(state: State, number: Int) -> OrderView? {
   order = try state.orders.get(number)
   lines = state.lines.all().under(number).values()
-  OrderView { ..summary(number, order), sentences: costliest_first(lines) }
+  OrderView { ..summary(number, order), sentences: costliest_first(state, lines) }
 }
 
 fn language_view(share: Share) -> LanguageView {
   LanguageView { language: "{share.language}", cost: share.cost, funded: share.is_funded }
 }
 
-fn costliest_first(lines: [Line]) -> List<SentenceView> {
-  List.filled_by(lines.size, at => sentence_view(at + 1, lines[at])).sorted_by(view => -view.cost)
+fn costliest_first(state: State, lines: [Line]) -> List<SentenceView> {
+  views = List.filled_by(lines.size, at => sentence_view(state, at + 1, lines[at]))
+  views.sorted_by(view => -view.cost)
 }
 
 // Languages with the same match share an entry, which is usually all of them.
-fn sentence_view(place: Int, line: Line) -> SentenceView {
+fn sentence_view(state: State, place: Int, line: Line) -> SentenceView {
   charges = line.charges.group_by(charge => charge.found).map((found, alike) => {
     kind: Literal = match found {
       :exact(_) => "exact"
@@ -70,14 +72,15 @@ fn sentence_view(place: Int, line: Line) -> SentenceView {
     }
 
     languages = alike.map(charge => "{charge.language}")
-    ChargeView { languages, kind, cost: alike[0].cost, earlier: earlier_view(found) }
+    ChargeView { languages, kind, cost: alike[0].cost, earlier: earlier_view(state, found) }
   })
 
   Line { text, words, occurrences, .. } = line
   SentenceView { sentence: place, text, words, occurrences, cost: line.cost(), charges }
 }
 
-fn earlier_view(found: Match) -> EarlierView? {
+fn earlier_view(state: State, found: Match) -> EarlierView? {
   (order, sentence) = try found.earlier()
-  EarlierView { order, sentence }
+  text = state.paid.get((order, sentence))?.text else panic("a discount names a paid sentence")
+  EarlierView { order, sentence, text, distance: if found is :near(_, edits) { edits } else { 0 } }
 }

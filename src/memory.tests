@@ -1,0 +1,77 @@
+// Few words, so that generated sentences are often near each other.
+type Word = a | b | c | d | e
+type Words = List<Word> where 1 <= it.size <= 13
+type Edit = keep | remove | replace(Word) | add(Word)
+data Earlier { edits: List<(u8, Edit)>, in_french: Bool }
+
+fn sentence_of(words: [Word]) -> Sentence {
+  names = words.map(word => "{word.name}")
+  Sentence { text: names.join(" "), words: names }
+}
+
+fn remember(edit memory: Memory, sentence: Sentence, language: Language) {
+  paid = PaidSentence { text: sentence.text, words: sentence.words, languages: [language] }
+  memory.insert((memory.size() + 1, 1), Frozen.of(paid))
+}
+
+fn edited(words: [Word], edits: [(u8, Edit)]) -> List<Word> {
+  var changed = copy words
+  for (position, change) in edits.first_items(5) {
+    at = Int(position) % changed.size
+    match change {
+      :keep => {}
+      :remove => if changed.size > 1 { changed.remove(at) }
+      :replace(word) => changed[at] = word
+      :add(word) => changed.insert(at, word)
+    }
+  }
+
+  changed
+}
+
+// Compares with every paid sentence. An exact match counts as -1, and no match as none.
+fn least_distance(memory: Memory, sentence: Sentence, language: Language) -> Int? {
+  distances = memory.all().values().filter_map(paid => {
+    if not paid.languages.has(language) { return none }
+    if paid.text == sentence.text { return -1 }
+    edits = distance.between(sentence.words, paid.words)
+    is_slight = 4 * edits <= max(sentence.words.size, paid.words.size)
+    if is_slight { some(edits) } else { none }
+  })
+
+  distances.min()
+}
+
+test "the search finds as close a match as a full scan does" (
+  words: Words,
+  earlier: List<Earlier>,
+) {
+  var memory = Memory()
+  for each in earlier {
+    language: Language = if each.in_french { "fr" } else { "de" }
+    remember(edit memory, sentence_of(edited(words, each.edits)), language)
+  }
+
+  sentence = sentence_of(words)
+  languages: List<Language> = ["fr", "de"]
+  for at, found in matches(memory, sentence, languages) {
+    least = least_distance(memory, sentence, languages[at])
+    match found {
+      :exact(_) => expect least == -1
+      :near(id, edits) => {
+        expect least == edits
+        expect memory.get(id) is some(paid)
+          and distance.between(sentence.words, paid.words) == edits
+      }
+      :new => expect least is none
+    }
+  }
+}
+
+test "a match is found when the rarest words are just the ones that changed" {
+  var memory = Memory()
+  remember(edit memory, sentence_of([:a, :a, :a, :a, :a, :a, :a, :a]), "fr")
+  expect matches(memory, sentence_of([:b, :a, :a, :c, :a, :a]), ["fr"]) == [:new]
+  expect matches(memory, sentence_of([:b, :a, :a, :c, :a, :a, :a, :a]), ["fr"])
+    == [:near((1, 1), 2)]
+}
