@@ -6,13 +6,15 @@ import ./language { Language }
 pub data Share { language: Language, cost: Size, is_funded: Bool = false }
 
 // The manager's languages come first, and any others follow in the order that they were asked for.
-pub fn in_priority_order(languages: [Language], priority: [Language]) -> List<Language> {
-  claim is_permutation(result, languages)
+pub fn in_priority_order(shares: [Share], priority: [Language]) -> List<Share> {
+  claim is_permutation(result, shares)
   claim every j in 0..result.size {
-    every i in 0..j { rank(result[i], priority) <= rank(result[j], priority) }
+    every i in 0..j {
+      rank(result[i].language, priority) <= rank(result[j].language, priority)
+    }
   }
 
-  languages.sorted_by(language => rank(language, priority))
+  shares.sorted_by(share => rank(share.language, priority))
 }
 
 fn rank(language: Language, priority: [Language]) -> Int {

@@ -14,5 +14,7 @@ test "a cheap language doesn't jump ahead, but a free one isn't held up" {
 }
 
 test "languages that the manager didn't rank go last, as they were asked for" {
-  expect in_priority_order(["sv", "de", "da", "fr"], ["fr", "ja", "de"]) == ["fr", "de", "sv", "da"]
+  asked: List<Language> = ["sv", "de", "da", "fr"]
+  ranked = in_priority_order(asked.map(language => Share { language, cost: 1 }), ["fr", "ja", "de"])
+  expect ranked.map(share => share.language) == ["fr", "de", "sv", "da"]
 }

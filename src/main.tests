@@ -1,5 +1,6 @@
 // These tests run the real server on a simulated network, disk and clock.
 import json
+import tasks
 import server/access_test { Customer }
 import server/request_search
 import server/scenarios { Reply, TestClient, anonymous, as_user, day, kill, start, wait }
@@ -98,7 +99,7 @@ test "a repeated sentence is charged once for each language" with scenarios {
     expect placed.text_at("sentences.0.text") == "Open the app."
     expect placed.int_at("sentences.1.occurrences") == 2
     expect placed.json_at("sentences.1.charges")
-      == `[{"languages":["fr","de"],"match":"new","cost":2}]`
+      == `[{"languages":["de","fr"],"match":"new","cost":2}]`
     expect manager.get("/orders/1").body == placed.body
     expect manager.get("/orders/2").status() == 404
   })
@@ -187,6 +188,48 @@ test "a slight edit is half price where the earlier sentence was paid for" with 
 test "sentences in one order don't discount each other" with scenarios {
   with_plan(100, (_, ann) => {
     expect order(ann, "Open the billing page. Open the account page.").int_at("cost") == 8
+  })
+}
+
+// Sends the texts at the same time, in many different interleavings.
+fn order_at_once(writers: [TestClient], texts: [Str]) -> List<Reply> {
+  simulate(only: [], () => tasks.map_index(texts.size, at => order(writers[at], texts[at])))
+}
+
+test "orders that are placed at once still discount each other" with scenarios {
+  with_plan(100, (manager, ann) => {
+    texts = ["Open the billing page.", "Open the billing page.", "Open the account page."]
+    replies = order_at_once([ann, manager, ann], texts)
+    expect replies.map(reply => reply.int_at("cost")).sorted() == [0, 2, 4]
+  })
+}
+
+test "two writers can't both spend the last words" with scenarios {
+  with_plan(3, (manager, ann) => {
+    replies = order_at_once([ann, manager], ["Open the app.", "Close it now."])
+    expect replies.map(reply => reply.status()).sorted() == [201, 402] and words_used(ann) == 3
+  })
+}
+
+fn order_with_key(client: TestClient, key: Int) -> Reply {
+  order(client.with_header("idempotency-key", "key-{key}"), "Read part {key}.")
+}
+
+// This runs many times, with a crash, a power loss or a disk fault at each write in turn.
+test "whatever fails, an acknowledged order is kept and a retry isn't charged again"
+    with scenarios {
+  set_time_limit(5m)
+  with_plan(100, (_, ann) => {
+    replies = simulate(() => tasks.map_index(2, key => order_with_key(ann, key)))
+    for reply in replies {
+      if reply.end is :status(201) {
+        expect ann.get("/orders/{reply.int_at("id")}").body == reply.body
+      }
+    }
+
+    retries = tasks.map_index(2, key => order_with_key(ann, key))
+    expect retries.all(reply => reply.int_at("cost") == 3)
+    expect words_used(ann) == 6 and ann.get("/orders/3").status() == 404
   })
 }
 

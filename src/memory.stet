@@ -23,7 +23,17 @@ pub type Memory = store.Table<SentenceId, Frozen<PaidSentence>, store.InMemory, 
 
 // Returns the sentence's closest match in each of the languages.
 pub fn matches(memory: Memory, sentence: Sentence, languages: [Language]) -> List<Match> {
-  var best = List.filled(languages.size, Match.new)
+  improved(memory, sentence, languages, List.filled(languages.size, Match.new), first_order: 1)
+}
+
+// Does the same, given the closest matches among the orders before `first_order`.
+pub fn improved(
+  memory: Memory,
+  sentence: Sentence,
+  languages: [Language],
+  take best: List<Match>,
+  first_order: Int,
+) -> List<Match> {
   for row in memory.all_with_key(it => it.text, sentence.text) {
     keep_if_closer(edit best, languages, row.value(), :exact(row.key()))
   }
@@ -34,7 +44,7 @@ pub fn matches(memory: Memory, sentence: Sentence, languages: [Language]) -> Lis
   rarest = words.map(word => (memory.count_by(it => it.word, word), word[..])).sorted()
   var tried = Set<SentenceId>()
   for lacking, (_, word) in rarest.first_items(pricing.max_near_distance(words.size) + 1) {
-    for row in memory.all_with_key(it => it.word, word).reversed() {
+    for row in memory.all_with_key(it => it.word, word).from(first_order).reversed() {
       if best.all(found => found.is_within(lacking)) { return best }
       if tried.has(row.key()) { continue }
       tried.add(row.key())

@@ -42,9 +42,10 @@ fn read_submission(request: Request, body: OrderBody) -> Submission {
 
 fn place_order(caller: SignedIn<Text>, request: Request, body: OrderBody) -> Response {
   submission = read_submission(request, body)
+  search = database.read(request, state => ledger.search(state, submission))
   database.write(request, caller, (state, tx) => {
     writer = tx.members.get(tx.user_id) else panic("a change's caller is a member")
-    number = ledger.place(edit state, tx, submission, writer.name)
+    number = ledger.place(edit state, tx, submission, search, writer.name)
     http.json_of(201, views.bill(state, number) else panic("the order was just saved"))
   })
 }

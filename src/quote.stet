@@ -11,11 +11,12 @@ pub data Line { text: Text, words: Size, occurrences: Int, charges: List<Charge>
 
 pub data Quote { lines: List<Line>, shares: List<Share> }
 
-// `languages` are in priority order, and `matches[s][l]` is sentence s's match in language l.
+// `matches[s][l]` is sentence s's match in language l.
 pub fn of(
   sentences: [Sentence],
   languages: [Language],
   matches: [List<Match>],
+  priority: [Language],
   words_left: Size,
 ) -> Quote {
   claim result.cost() <= words_left
@@ -25,7 +26,7 @@ pub fn of(
     Share { language: languages[at], cost: lines.sum(line => line.charges[at].cost) }
   })
 
-  Quote { lines, shares: funding.fund(shares, words_left) }
+  Quote { lines, shares: funding.fund(funding.in_priority_order(shares, priority), words_left) }
 }
 
 fn line_of(sentence: Sentence, languages: [Language], matches: [Match]) -> Line {
