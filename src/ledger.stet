@@ -22,7 +22,7 @@ pub fn search(state: State, submission: Submission) -> Search {
 }
 
 // Prices a submission as things are now, including any orders that came after the search.
-fn quote_for(state: State, submission: Submission, earlier: Search, now: Moment) -> Quote {
+pub fn quote_for(state: State, submission: Submission, earlier: Search, now: Moment) -> Quote {
   Submission { sentences, languages, .. } = submission
   matches = List.filled_by(sentences.size, at => {
     memory.improved(state.paid, sentences[at], languages, earlier.matches[at], earlier.next_order)

@@ -191,6 +191,18 @@ test "sentences in one order don't discount each other" with scenarios {
   })
 }
 
+test "a quote shows the costliest sentences first, and neither charges nor earns" with scenarios {
+  with_plan(20, (_, ann) => {
+    _ = order(ann, "Tap Go. Open the billing page.", ["fr", "de"])
+    text = "Tap Go. Open the account page. Then close it."
+    quoted = ann.post("/quotes", order_body(text, ["fr", "de"]))
+    expect [0, 1, 2].map(at => quoted.int_at("sentences.{at}.sentence")) == [3, 2, 1]
+    expect [0, 1, 2].map(at => quoted.int_at("sentences.{at}.cost")) == [6, 4, 0]
+    expect quoted.int_at("cost") == 5 and words_used(ann) == 12
+    expect order(ann, text, ["fr", "de"]).json_at("languages") == quoted.json_at("languages")
+  })
+}
+
 // Sends the texts at the same time, in many different interleavings.
 fn order_at_once(writers: [TestClient], texts: [Str]) -> List<Reply> {
   simulate(only: [], () => tasks.map_index(texts.size, at => order(writers[at], texts[at])))
@@ -239,6 +251,7 @@ fn set_up_writer(name: Str) -> Customer {
   writer = add_writer(manager, name)
   _ = put_plan(manager, 30, ["fr", "de"])
   _ = order(writer, "Call {name} now. Call {name} right now.", ["fr"])
+  _ = writer.post("/quotes", order_body("Call {name} back now.", ["fr"]))
   Customer { people: [writer], staff: [manager], staff_only: ["PUT /plan", "/members/*"] }
 }
 

@@ -7,7 +7,7 @@ import ./language { LanguageTags }
 import ./ledger { Submission }
 import ./sentences
 import ./state { database }
-import ./views { OrderView }
+import ./views { OrderView, QuoteView }
 
 const max_text_bytes = 100_000
 const max_sentences = 2_000
@@ -18,6 +18,7 @@ const article_limits = http.Options { max_body: 7 * max_text_bytes, cpu: 10s }
 
 pub fn add_routes(edit router: http.Router<Text>) {
   router.with(article_limits, group => {
+    group.read("POST /quotes", show_quote)
     group.write("POST /orders", place_order)
     group.read("GET /orders/:id", show_order)
   })
@@ -38,6 +39,15 @@ fn read_submission(request: Request, body: OrderBody) -> Submission {
   are_short = found.all(sentence => sentence.text.size <= max_sentence_bytes)
   error.check(are_short, "a sentence is over 4,000 bytes", code: "too_long")
   Submission { article: body.article, sentences: found, languages }
+}
+
+// Says what an order would cost now, and saves nothing.
+fn show_quote(_: SignedIn<Text>, request: Request, body: OrderBody) -> QuoteView {
+  (submission, now) = (read_submission(request, body), Clock.now())
+  database.read(request, state => {
+    search = ledger.search(state, submission)
+    views.quote(state, ledger.quote_for(state, submission, search, now))
+  })
 }
 
 fn place_order(caller: SignedIn<Text>, request: Request, body: OrderBody) -> Response {

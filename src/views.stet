@@ -3,7 +3,7 @@
 import json { Json }
 import ./funding { Share }
 import ./pricing { Match }
-import ./quote { Line }
+import ./quote { Line, Quote }
 import ./state { Order, State }
 
 data LanguageView is Json { language: Text, cost: Int, funded: Bool }
@@ -33,6 +33,18 @@ pub data OrderView is Json {
   cost: Int,
   languages: List<LanguageView>,
   sentences: List<SentenceView>? = none,
+}
+
+pub data QuoteView is Json {
+  cost: Int,
+  languages: List<LanguageView>,
+  sentences: List<SentenceView>,
+}
+
+// Unlike a bill, it prices each sentence in the languages that don't fit too, to show what to trim.
+pub fn quote(state: State, priced: Quote) -> QuoteView {
+  languages = priced.shares.map(language_view)
+  QuoteView { cost: priced.cost(), languages, sentences: costliest_first(state, priced.lines) }
 }
 
 pub fn summary(number: Int, order: Order) -> OrderView {
