@@ -6,7 +6,7 @@ import ./memory { PaidSentence }
 import ./pricing { Match }
 import ./quote { Quote }
 import ./sentences { Sentence }
-import ./state { month_of, Order, State }
+import ./state { manager_role, month_of, Order, State }
 
 // What a writer asks to have translated.
 pub data Submission { article: Text, sentences: List<Sentence>, languages: List<Language> }
@@ -45,7 +45,8 @@ pub fn place(
   }
 
   number = state.next_order_number()
-  for at, line in priced.funded_lines() {
+  lines = priced.funded_lines()
+  for at, line in lines {
     id = (number, at + 1)
     state.lines.insert(id, line)
 
@@ -67,7 +68,42 @@ pub fn place(
     month,
     shares: priced.shares,
     cost,
+    relies_on: quote.earlier_orders(lines),
   })
 
   number
+}
+
+// An order can't be canceled while these have discounts from it.
+pub data ReliedOn { orders: List<Int> }
+
+// Gives the order's words back to the month that was charged, and forgets its sentences.
+pub fn cancel(edit state: State, tx: Tx, number: Int) {
+  order = error.found(state.orders.get(number))
+  if order.writer_id != tx.user_id and tx.role < manager_role {
+    fail error.forbidden("only its writer or the manager can cancel an order", code: "not_yours")
+  }
+
+  check_open(order)
+  orders = state.orders_relying_on(number)
+  if not orders.is_empty() { fail ReliedOn { orders } }
+
+  _ = state.paid.remove_range(:under(number))
+  state.words_used.put(order.month, state.used_in(order.month) - order.cost)
+  state.orders.put(number, Order { ..order, status: :canceled })
+}
+
+// Records that the translations came back, after which their words can't be refunded.
+pub fn deliver(edit state: State, number: Int) {
+  order = error.found(state.orders.get(number))
+  check_open(order)
+  state.orders.put(number, Order { ..order, status: :delivered })
+}
+
+fn check_open(order: Order) {
+  match order.status {
+    :open => {}
+    :delivered => fail error.conflict("the order has been delivered", code: "delivered")
+    :canceled => fail error.conflict("the order has been canceled", code: "canceled")
+  }
 }

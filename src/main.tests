@@ -35,6 +35,8 @@ fn order(client: TestClient, text: Str, languages: List<Text> = ["fr"]) -> Reply
   client.post("/orders", order_body(text, languages))
 }
 
+fn cancel(client: TestClient, id: Int) -> Reply { client.post("/orders/{id}/cancel", "") }
+
 fn words_used(client: TestClient) -> Int { client.get("/allowance").int_at("used") }
 
 // Runs a scene with the manager and a writer, under a plan that puts French before German.
@@ -203,6 +205,61 @@ test "a quote shows the costliest sentences first, and neither charges nor earns
   })
 }
 
+test "a canceled order is refunded once, and earns nothing" with scenarios {
+  with_plan(100, (manager, ann) => {
+    _ = order(ann, "Tap Go. Open the billing page.")
+    expect cancel(add_writer(manager, "bo"), 1).status() == 403
+    expect cancel(ann, 1).text_at("status") == "canceled" and words_used(ann) == 0
+    expect cancel(ann, 1).status() == 409 and cancel(ann, 2).status() == 404
+    expect order(ann, "Tap Go. Open the account page.").int_at("cost") == 6
+  })
+}
+
+test "an order can't be canceled while another has a discount from it" with scenarios {
+  with_plan(100, (manager, ann) => {
+    _ = order(ann, "Open the billing page.")
+    _ = order(ann, each("Open the billing page.", "Open the account page."))
+    refused = cancel(manager, 1)
+    expect refused.status() == 409 and refused.json_at("orders") == "[2]"
+    expect cancel(manager, 2).status() == 200 and cancel(manager, 1).status() == 200
+    expect words_used(ann) == 0
+    expect ann.get("/orders/2").text_at("sentences.0.charges.0.earlier.text")
+      == "Open the billing page."
+  })
+}
+
+test "a delivered order can't be refunded, and still earns discounts" with scenarios {
+  with_plan(100, (manager, ann) => {
+    _ = order(ann, "Tap Go.")
+    expect ann.post("/orders/1/deliver", "").status() == 403
+    expect manager.post("/orders/1/deliver", "").text_at("status") == "delivered"
+    expect cancel(manager, 1).text_at("error") == "delivered"
+    expect order(ann, "Tap Go.").int_at("cost") == 0
+  })
+}
+
+test "canceling last month's order doesn't add to this month's words" with scenarios {
+  with_plan(3, (_, _) => {
+    _ = order(log_in("ann"), "Open the app.")
+    wait(31 * day)
+    ann = log_in("ann")
+    _ = order(ann, "Tap Go.")
+    expect cancel(ann, 1).status() == 200 and ann.get("/allowance").int_at("left") == 1
+  })
+}
+
+test "an order that races a cancel either blocks it or pays in full" with scenarios {
+  with_plan(100, (manager, ann) => {
+    _ = order(ann, "Open the billing page.")
+    replies = simulate(only: [], () => tasks.map_index(2, at => {
+      if at == 0 { order(ann, "Open the account page.") } else { cancel(manager, 1) }
+    }))
+
+    outcome = (replies[0].int_at("cost"), replies[1].status())
+    expect outcome == (2, 409) or outcome == (4, 200)
+  })
+}
+
 // Sends the texts at the same time, in many different interleavings.
 fn order_at_once(writers: [TestClient], texts: [Str]) -> List<Reply> {
   simulate(only: [], () => tasks.map_index(texts.size, at => order(writers[at], texts[at])))
@@ -252,7 +309,11 @@ fn set_up_writer(name: Str) -> Customer {
   _ = put_plan(manager, 30, ["fr", "de"])
   _ = order(writer, "Call {name} now. Call {name} right now.", ["fr"])
   _ = writer.post("/quotes", order_body("Call {name} back now.", ["fr"]))
-  Customer { people: [writer], staff: [manager], staff_only: ["PUT /plan", "/members/*"] }
+  Customer {
+    people: [writer],
+    staff: [manager],
+    staff_only: ["PUT /plan", "/members/*", "/orders/:id/deliver"],
+  }
 }
 
 test "writers can't use the manager's routes, and guests see nothing" with scenarios {

@@ -26,7 +26,8 @@ pub fn matches(memory: Memory, sentence: Sentence, languages: [Language]) -> Lis
   improved(memory, sentence, languages, List.filled(languages.size, Match.new), first_order: 1)
 }
 
-// Does the same, given the closest matches among the orders before `first_order`.
+// Does the same, given the closest matches among the orders before `first_order`, some of
+// which may have been canceled since.
 pub fn improved(
   memory: Memory,
   sentence: Sentence,
@@ -34,6 +35,10 @@ pub fn improved(
   take best: List<Match>,
   first_order: Int,
 ) -> List<Match> {
+  if best.any(found => found.earlier() is some(id) and not memory.has(id)) {
+    return matches(memory, sentence, languages)
+  }
+
   for row in memory.all_with_key(it => it.text, sentence.text) {
     keep_if_closer(edit best, languages, row.value(), :exact(row.key()))
   }

@@ -75,3 +75,14 @@ test "a match is found when the rarest words are just the ones that changed" {
   expect matches(memory, sentence_of([:b, :a, :a, :c, :a, :a, :a, :a]), ["fr"])
     == [:near((1, 1), 2)]
 }
+
+test "an earlier search is corrected for orders that were placed or canceled since" {
+  var memory = Memory()
+  sentence = sentence_of([:a, :a, :a, :a, :b, :b, :b, :b])
+  remember(edit memory, sentence_of([:a, :a, :a, :a, :b, :b, :c, :c]), "fr")
+  remember(edit memory, sentence_of([:a, :a, :a, :a, :b, :b, :b, :c]), "fr")
+  expect improved(memory, sentence, ["fr"], [:near((1, 1), 2)], 2) == [:near((2, 1), 1)]
+
+  memory.remove((2, 1))
+  expect improved(memory, sentence, ["fr"], [:near((2, 1), 1)], 3) == [:near((1, 1), 2)]
+}

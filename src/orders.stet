@@ -1,12 +1,12 @@
 // The routes for orders. Writers share the allowance, so they all see every order.
 import error
 import json { Json }
-import server/http { Request, Response, SignedIn }
+import server/http { Request, Response, SignedIn, Staff }
 import server/verbs { Verbs }
 import ./language { LanguageTags }
-import ./ledger { Submission }
+import ./ledger { ReliedOn, Submission }
 import ./sentences
-import ./state { database }
+import ./state { database, State }
 import ./views { OrderView, QuoteView }
 
 const max_text_bytes = 100_000
@@ -21,6 +21,8 @@ pub fn add_routes(edit router: http.Router<Text>) {
     group.read("POST /quotes", show_quote)
     group.write("POST /orders", place_order)
     group.read("GET /orders/:id", show_order)
+    group.write("POST /orders/:id/cancel", cancel_order)
+    group.write("POST /orders/:id/deliver", deliver_order)
   })
 }
 
@@ -62,4 +64,28 @@ fn place_order(caller: SignedIn<Text>, request: Request, body: OrderBody) -> Res
 
 fn show_order(_: SignedIn<Text>, request: Request, id: Int) -> OrderView {
   database.read(request, state => error.found(views.bill(state, id)))
+}
+
+data CancelRefusal is Json { error: Text, message: Text, orders: List<Int> }
+
+fn cancel_order(caller: SignedIn<Text>, request: Request, id: Int) -> Response {
+  database.write(request, caller, (state, tx) => {
+    ledger.cancel(edit state, tx, id) catch ReliedOn { orders } {
+      message = "these orders have discounts from this one, and have to be canceled first"
+      return http.json(409, json.encode(CancelRefusal { error: "relied_on", message, orders }))
+    }
+
+    summary_response(state, id)
+  })
+}
+
+fn deliver_order(manager: Staff<Text>, request: Request, id: Int) -> Response {
+  database.write(request, manager, (state, _) => {
+    ledger.deliver(edit state, id)
+    summary_response(state, id)
+  })
+}
+
+fn summary_response(state: State, id: Int) -> Response {
+  http.json_of(200, views.summary(id, state.orders.get(id) else panic("the order was just saved")))
 }

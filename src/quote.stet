@@ -46,6 +46,12 @@ pub fn Line.paid_languages(self) -> List<Language> {
 
 pub fn Quote.cost(self) -> Size { @shares.sum(share => share.charged()) }
 
+// The orders that earned these lines' discounts.
+pub fn earlier_orders(lines: [Line]) -> List<Int> {
+  Set.of(lines.flat_map(line => line.charges.filter_map(charge => charge.found.earlier()?.0)))
+    .keys()
+}
+
 // The lines as they're billed, without the languages that didn't fit.
 pub fn Quote.funded_lines(self) -> List<Line> {
   funded = @shares.filter(share => share.is_funded).map(share => share.language)

@@ -16,7 +16,10 @@ pub type Allowance = Int where 0 <= it <= 1_000_000_000
 // `priority` lists the languages that go first when words run short.
 pub data Plan { monthly_words: Allowance = 0, priority: List<Language> = [] }
 
-// `cost` is what was taken from the allowance of `month`.
+pub type Status = open | delivered | canceled
+
+// `cost` is what was taken from the allowance of `month`, and `relies_on` lists the orders that
+// earned this one's discounts.
 pub data Order {
   article: Text,
   writer_id: Text,
@@ -25,12 +28,27 @@ pub data Order {
   month: YearMonth,
   shares: List<Share>,
   cost: Size,
+  relies_on: List<Int>,
+  status: Status = :open,
+}
+
+pub fn Order.words_used(self) -> Size {
+  if @status is :canceled { 0 } else { @cost }
+}
+
+pub data OrderIndexes { relied_on: store.Index<Int> }
+
+pub OrderIndexes is store.Indexes<Int, Order> {
+  fn add_keys(edit self, _number: Int, order: Order) {
+    if order.status is :canceled { return }
+    for earlier in order.relies_on { @relied_on.add(earlier) }
+  }
 }
 
 pub type State {
   pub plan: Plan = Plan {},
   pub words_used: store.Table<YearMonth, Int> = store.Table(),
-  pub orders: store.Table<Int, Order> = store.Table(),
+  pub orders: store.Table<Int, Order, store.InMemory, OrderIndexes> = store.Table(),
   pub paid: Memory = store.Table(),
 
   // Every order's bill. It's on disk because even a free resubmission adds to it.
@@ -56,6 +74,16 @@ pub fn State.words_left(self, month: YearMonth) -> Size {
 // Orders are never removed, so they're numbered from 1 with no gaps.
 pub fn State.next_order_number(self) -> Int { @orders.size() + 1 }
 
+// Only a canceled order's sentences have to be read from the disk.
+pub fn State.text_of(self, id: SentenceId) -> Text? {
+  @paid.get(id)?.text else @lines.get(id)?.text
+}
+
+// The uncanceled orders that have a discount from this one.
+pub fn State.orders_relying_on(self, number: Int) -> List<Int> {
+  @orders.all_with_key(it => it.relied_on, number).keys()
+}
+
 pub State is saved_state.Stored {
   keeps_members = true
 
@@ -66,6 +94,7 @@ pub State is saved_state.Stored {
     is_manager = tx.role >= manager_role
     tx.guard_rule("only the manager changes the plan", is_manager or plan == before.plan)
     check_allowance(before, after, edit tx)
+    check_orders(before, after, edit tx)
     check_bills(before, after, edit tx)
     check_memory(before, after, edit tx)
   }
@@ -81,7 +110,7 @@ fn check_allowance(before: State, after: State, edit tx: Tx) {
   adds_up = after.orders.totals_match(
     before.orders,
     key: order => order.month,
-    amount: order => order.cost,
+    amount: order => order.words_used(),
     totals: after.words_used,
     totals_before: before.words_used,
     total: used => used,
@@ -90,12 +119,37 @@ fn check_allowance(before: State, after: State, edit tx: Tx) {
   tx.guard_rule("a month's words used are what its orders cost", adds_up)
 }
 
+fn check_orders(before: State, after: State, edit tx: Tx) {
+  only_ends = after.orders.all_changes(before.orders, (_, old_order, new_order) => {
+    order = new_order else return false
+    earlier = old_order else return order.status is :open
+    earlier == Order { ..order, status: :open }
+  })
+
+  tx.guard_rule("an order only changes by being delivered or canceled, once", only_ends)
+
+  is_allowed = after.orders.all_changes(before.orders, (_, _, new_order) => {
+    order = new_order else return true
+    tx.role >= manager_role or (order.writer_id == tx.user_id and order.status is not :delivered)
+  })
+
+  tx.guard_rule("a writer can only place and cancel their own orders", is_allowed)
+
+  earn_nothing = after.orders.all_changes(before.orders, (number, _, order) => {
+    order?.status != :canceled
+      or (after.paid.count_under(number) == 0 and after.orders_relying_on(number).is_empty())
+  })
+
+  tx.guard_rule("canceled work earns no discount", earn_nothing)
+}
+
 fn check_bills(before: State, after: State, edit tx: Tx) {
   tx.guard_rule("a bill never changes", after.lines.all_old_rows(before.lines, _ => false))
 
-  are_earned = after.lines.all_changes(before.lines, (_, _, added) => {
+  are_earned = after.lines.all_changes(before.lines, ((number, _), _, added) => {
     line = added else return true
-    line.charges.all(charge => is_earned(before.paid, line, charge))
+    order = after.orders.get(number) else return false
+    line.charges.all(charge => is_earned(before.paid, order, line, charge))
   })
 
   tx.guard_rule("a discount names an earlier sentence that was paid for", are_earned)
@@ -109,10 +163,11 @@ fn check_bills(before: State, after: State, edit tx: Tx) {
   tx.guard_rule("what's paid for is remembered", are_remembered)
 }
 
-fn is_earned(paid: Memory, line: Line, charge: Charge) -> Bool {
+fn is_earned(paid: Memory, order: Order, line: Line, charge: Charge) -> Bool {
   id = charge.found.earlier() else return charge.cost == line.words
   earlier = paid.get(id) else return false
   earlier.languages.has(charge.language)
+    and order.relies_on.has(id.0)
     and (charge.found is :exact(_)) == (earlier.text == line.text)
 }
 
@@ -125,4 +180,11 @@ fn check_memory(before: State, after: State, edit tx: Tx) {
   })
 
   tx.guard_rule("nobody pays twice for a sentence in one language", are_paid_once)
+
+  follows_orders = after.paid.all_changes(before.paid, ((number, _), old_row, new_row) => {
+    status = after.orders.get(number)?.status
+    if new_row is none { status == :canceled } else { old_row is none and status == :open }
+  })
+
+  tx.guard_rule("a paid sentence is remembered until its order is canceled", follows_orders)
 }

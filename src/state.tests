@@ -31,6 +31,7 @@ fn order_costing(cost: Size) -> Order {
     month: march,
     shares: [],
     cost,
+    relies_on: [],
   }
 }
 
@@ -52,6 +53,10 @@ test "words are used only by orders, and within the allowance" {
 fn add_line(edit state: State, text: Str, language: Language, found: Match, cost: Size) {
   id = (state.next_order_number(), 1)
   add_order(edit state, cost, used: state.used_in(march) + cost)
+  if found.earlier() is some((earlier, _)) {
+    _ = state.orders.update(id.0, order => order.relies_on.push(earlier))
+  }
+
   charges: List<Charge> = [Charge { language, found, cost }]
   state.lines.insert(id, Line { text, words: 2, occurrences: 1, charges })
   if cost > 0 {
@@ -95,4 +100,44 @@ test "a bill never changes, and what it paid for is remembered" {
   })
 
   expect refusal == "what's paid for is remembered"
+}
+
+fn set_status(edit state: State, status: Status) {
+  _ = state.orders.update(1, order => order.status = status)
+}
+
+fn cancel_first(edit state: State) {
+  set_status(edit state, :canceled)
+  state.words_used.put(march, 0)
+  state.paid.remove((1, 1))
+}
+
+test "a writer can only place and cancel their own orders" {
+  (before, rule) = (with_paid_order(), "a writer can only place and cancel their own orders")
+  expect broken_rule(before, each("ann", "manager"), state => cancel_first(edit state)) is none
+  expect broken_rule(before, "bo", state => cancel_first(edit state)) == rule
+  expect broken_rule(before, "ann", state => set_status(edit state, :delivered)) == rule
+}
+
+test "a delivered order isn't canceled" {
+  var before = with_paid_order()
+  set_status(edit before, :delivered)
+  expect broken_rule(before, "manager", state => cancel_first(edit state))
+    == "an order only changes by being delivered or canceled, once"
+}
+
+test "canceled work earns no discount, and only canceled work is forgotten" {
+  var before = with_paid_order()
+  expect broken_rule(before, "ann", state => state.paid.remove((1, 1)))
+    == "a paid sentence is remembered until its order is canceled"
+
+  still_remembered = broken_rule(before, "ann", state => {
+    set_status(edit state, :canceled)
+    state.words_used.put(march, 0)
+  })
+
+  add_line(edit before, "Tap Go.", "fr", :exact((1, 1)), 0)
+  still_relied_on = broken_rule(before, "ann", state => cancel_first(edit state))
+  expect still_remembered == "canceled work earns no discount"
+    and still_relied_on == still_remembered
 }

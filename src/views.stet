@@ -30,6 +30,7 @@ pub data OrderView is Json {
   article: Text,
   writer: Text,
   placed_at: Moment,
+  status: Text,
   cost: Int,
   languages: List<LanguageView>,
   sentences: List<SentenceView>? = none,
@@ -53,6 +54,7 @@ pub fn summary(number: Int, order: Order) -> OrderView {
     article: order.article,
     writer: order.writer_name,
     placed_at: order.placed_at,
+    status: order.status.name,
     cost: order.cost,
     languages: order.shares.map(language_view),
   }
@@ -93,6 +95,6 @@ fn sentence_view(state: State, place: Int, line: Line) -> SentenceView {
 
 fn earlier_view(state: State, found: Match) -> EarlierView? {
   (order, sentence) = try found.earlier()
-  text = state.paid.get((order, sentence))?.text else panic("a discount names a paid sentence")
+  text = state.text_of((order, sentence)) else panic("a discount names a billed sentence")
   EarlierView { order, sentence, text, distance: if found is :near(_, edits) { edits } else { 0 } }
 }
