@@ -44,7 +44,7 @@ pub fn place(
     fail error.new(402, "too few words are left for the first language", code: "out_of_words")
   }
 
-  number = state.next_order_number()
+  (number, month, cost) = (state.next_order_number(), month_of(tx.now), priced.cost())
   lines = priced.funded_lines()
   for at, line in lines {
     id = (number, at + 1)
@@ -52,13 +52,12 @@ pub fn place(
 
     // A free sentence isn't remembered again, so a discount always names the order that paid.
     if line.cost() > 0 {
-      words = submission.sentences[at].words
-      paid = PaidSentence { text: line.text, words, languages: line.paid_languages() }
+      (words, languages) = (submission.sentences[at].words, line.paid_languages())
+      paid = PaidSentence { text: line.text, words, languages, month, cost: line.cost() }
       state.paid.insert(id, Frozen.of(paid))
     }
   }
 
-  (month, cost) = (month_of(tx.now), priced.cost())
   state.words_used.put(month, state.used_in(month) + cost)
   state.orders.insert(number, Order {
     article: submission.article,

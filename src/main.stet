@@ -12,12 +12,14 @@ import server/saved_state_disk
 import ./accounts
 import ./orders
 import ./plan
+import ./reports
 import ./state { database, manager_role }
 
 fn add_routes(edit router: http.Router<Text>) {
   accounts.add_routes(edit router)
   orders.add_routes(edit router)
   plan.add_routes(edit router)
+  reports.add_routes(edit router)
   router.health("/healthz", () => true)
 }
 

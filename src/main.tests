@@ -260,6 +260,41 @@ test "an order that races a cancel either blocks it or pays in full" with scenar
   })
 }
 
+test "costly edits are ranked across a month's uncanceled orders" with scenarios {
+  with_plan(100, (manager, ann) => {
+    _ = order(ann, "Tap Go. Open the billing page.")
+    _ = order(manager, "Tap Go. Open the new billing page.")
+    _ = order(ann, "This one is long and will be canceled.")
+    _ = cancel(ann, 3)
+
+    listed = ann.get("/costly-edits")
+    expect listed.int_at("edits.size") == 3
+    expect [0, 1, 2].map(at => listed.int_at("edits.{at}.cost")) == [4, 3, 2]
+    expect listed.text_at("edits.1.writer") == "maria" and listed.int_at("edits.1.order") == 2
+    expect listed.text_at("edits.1.charges.0.earlier.text") == "Open the billing page."
+
+    next = ann.get("/costly-edits?limit=2").text_at("next")
+    expect ann.get("/costly-edits?from={next}").text_at("edits.0.text") == "Tap Go."
+
+    wait(31 * day)
+    later = log_in("ann")
+    expect later.get("/costly-edits").int_at("edits.size") == 0
+    expect later.get("/costly-edits?month=2027-03").body == listed.body
+    expect later.get("/costly-edits?month=March").status() == 400
+  })
+}
+
+test "orders are listed newest first, and outlast their writer's account" with scenarios {
+  with_plan(100, (manager, ann) => {
+    for text in ["Tap Go.", "Open the app."] { _ = order(ann, text) }
+    _ = manager.delete("/members/{manager.get("/members").text_at("members.1.id")}")
+
+    first = manager.get("/orders?limit=1")
+    expect first.int_at("orders.0.id") == 2 and first.text_at("orders.0.writer") == "ann"
+    expect manager.get("/orders?from={first.text_at("next")}").int_at("orders.0.id") == 1
+  })
+}
+
 // Sends the texts at the same time, in many different interleavings.
 fn order_at_once(writers: [TestClient], texts: [Str]) -> List<Reply> {
   simulate(only: [], () => tasks.map_index(texts.size, at => order(writers[at], texts[at])))

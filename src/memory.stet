@@ -1,19 +1,31 @@
 // The translation memory: the sentences that have been paid for, and the search for a match.
+import time { YearMonth }
 import server/store
 import ./distance
 import ./language { Language }
 import ./pricing { Match, SentenceId }
 import ./sentences { Sentence }
 
-// `languages` are those that this order paid for. Other orders may have paid for the same text in
-// other languages.
-pub data PaidSentence { text: Text, words: List<Text>, languages: List<Language> }
+// `languages` are those that this order paid for, and `cost` is for all of them. Other orders may
+// have paid for the same text in other languages.
+pub data PaidSentence {
+  text: Text,
+  words: List<Text>,
+  languages: List<Language>,
+  month: YearMonth,
+  cost: Size,
+}
 
-pub data Indexes { text: store.Index<Text>, word: store.Index<Text> }
+pub data Indexes {
+  text: store.Index<Text>,
+  word: store.Index<Text>,
+  cost: store.Index<(YearMonth, Int)>,
+}
 
 pub Indexes is store.Indexes<SentenceId, Frozen<PaidSentence>> {
   fn add_keys(edit self, _id: SentenceId, paid: Frozen<PaidSentence>) {
     @text.add(paid.text)
+    @cost.add((paid.month, paid.cost))
     for word in paid.words { @word.add(word) }
   }
 }

@@ -10,7 +10,14 @@ fn sentence_of(words: [Word]) -> Sentence {
 }
 
 fn remember(edit memory: Memory, sentence: Sentence, language: Language) {
-  paid = PaidSentence { text: sentence.text, words: sentence.words, languages: [language] }
+  paid = PaidSentence {
+    text: sentence.text,
+    words: sentence.words,
+    languages: [language],
+    month: YearMonth { year: 2027, month: 3 },
+    cost: 1,
+  }
+
   memory.insert((memory.size() + 1, 1), Frozen.of(paid))
 }
 

@@ -60,7 +60,8 @@ fn add_line(edit state: State, text: Str, language: Language, found: Match, cost
   charges: List<Charge> = [Charge { language, found, cost }]
   state.lines.insert(id, Line { text, words: 2, occurrences: 1, charges })
   if cost > 0 {
-    state.paid.insert(id, Frozen.of(PaidSentence { text, words: [], languages: [language] }))
+    paid = PaidSentence { text, words: [], languages: [language], month: march, cost }
+    state.paid.insert(id, Frozen.of(paid))
   }
 }
 

@@ -1,8 +1,9 @@
 // What clients are sent. These have types of their own, so that stored rows can change apart from
 // the API.
+import format
 import json { Json }
 import ./funding { Share }
-import ./pricing { Match }
+import ./pricing { Match, SentenceId }
 import ./quote { Line, Quote }
 import ./state { Order, State }
 
@@ -65,6 +66,20 @@ pub fn bill(state: State, number: Int) -> OrderView? {
   order = try state.orders.get(number)
   lines = state.lines.all().under(number).values()
   OrderView { ..summary(number, order), sentences: costliest_first(state, lines) }
+}
+
+pub data EditView is Json {
+  order: Int,
+  article: Text,
+  writer: Text,
+  billed: format.Flat<SentenceView>,
+}
+
+pub fn costly_edit(state: State, id: SentenceId) -> EditView {
+  order = state.orders.get(id.0) else panic("a paid sentence has an order")
+  line = state.lines.get(id) else panic("a paid sentence is on a bill")
+  billed = format.Flat(sentence_view(state, id.1, line))
+  EditView { order: id.0, article: order.article, writer: order.writer_name, billed }
 }
 
 fn language_view(share: Share) -> LanguageView {
