@@ -3,7 +3,10 @@ import json
 import tasks
 import server/access_test { Customer }
 import server/request_search
-import server/scenarios { Reply, TestClient, anonymous, as_user, day, kill, start, wait }
+import server/scenarios {
+  Reply, TestClient, anonymous, as_user, day, kill, move_clock, start, wait,
+}
+import ./model { Model, Phrase, Tongue }
 
 fn with_server(scene: fn()) {
   scenarios.run(main, settings: ["MANAGER_NAME=maria", "MANAGER_PASSWORD=maria password"], scene)
@@ -334,6 +337,60 @@ test "whatever fails, an acknowledged order is kept and a retry isn't charged ag
     retries = tasks.map_index(2, key => order_with_key(ann, key))
     expect retries.all(reply => reply.int_at("cost") == 3)
     expect words_used(ann) == 6 and ann.get("/orders/3").status() == 404
+  })
+}
+
+type Phrases = List<Phrase> where 1 <= it.size <= 4
+type Tongues = List<Tongue> where 1 <= it.size <= 3
+type OrderNumber = Int where 1 <= it <= 5
+type FewWords = Int where 0 <= it <= 60
+
+type Action =
+  | nothing
+  | cancel(OrderNumber)
+  | deliver(OrderNumber)
+  | plan(FewWords, Tongues)
+  | next_month
+  | crash
+
+// Every turn begins with an order, since the other actions do little without some.
+data Turn { phrases: Phrases, languages: Tongues, then: Action }
+type Turns = List<Turn> where it.size <= 12
+
+fn tags_of(languages: [Tongue]) -> List<Text> { languages.map(language => "{language.name}") }
+
+test "the server agrees with a plain model" (turns: Turns) with scenarios {
+  set_time_limit(5m)
+  with_server(() => {
+    var manager = log_in("maria"), plain = Model { monthly_words: 40 }
+    _ = put_plan(manager, 40, [])
+    for turn in turns {
+      text = turn.phrases.map(phrase => phrase.text).join(" ")
+      plain.order(turn.phrases, turn.languages, order(manager, text, tags_of(turn.languages)))
+      match turn.then {
+        :nothing => {}
+        :cancel(id) => expect cancel(manager, id).status() == plain.end(id, "canceled")
+        :deliver(id) => {
+          expect manager.post("/orders/{id}/deliver", "").status() == plain.end(id, "delivered")
+        }
+        :plan(monthly_words, priority) => {
+          _ = put_plan(manager, monthly_words, tags_of(priority))
+          plain.monthly_words = monthly_words
+          plain.priority = Set.of(priority).keys()
+        }
+        :next_month => {
+          move_clock(31 * day)
+          plain.month += 1
+          manager = log_in("maria")
+        }
+        :crash => {
+          kill()
+          start([])
+        }
+      }
+
+      expect words_used(manager) == plain.used()
+    }
   })
 }
 
