@@ -18,7 +18,7 @@ pub data PaidSentence {
 
 pub data Indexes {
   text: store.Index<Text>,
-  word: store.Index<Text>,
+  pair: store.Index<Text>,
   cost: store.Index<(YearMonth, Int)>,
 }
 
@@ -26,8 +26,13 @@ pub Indexes is store.Indexes<SentenceId, Frozen<PaidSentence>> {
   fn add_keys(edit self, _id: SentenceId, paid: Frozen<PaidSentence>) {
     @text.add(paid.text)
     @cost.add((paid.month, paid.cost))
-    for word in paid.words { @word.add(word) }
+    for gap in 0..=paid.words.size { @pair.add(pair_at(paid.words, gap)) }
   }
+}
+
+// The words on either side of a gap. The first and last gaps have a word on just one side.
+fn pair_at(words: [Text], gap: Size) -> Text {
+  "{words.get(gap - 1) else ""} {words.get(gap) else ""}"
 }
 
 // Rows are Frozen so that a search can read thousands without unpacking each.
@@ -55,22 +60,36 @@ pub fn improved(
     keep_if_closer(edit best, languages, row.value(), :exact(row.key()))
   }
 
-  // A sentence that lacks n of our words is at least n edits away. So every near match has one of
-  // any few of them, and the rarest lead to the fewest candidates.
+  // An edit breaks at most one of these pairs, as they don't overlap, so a sentence that lacks n of
+  // them is at least n edits away. The rarest lead to the fewest candidates.
   words = sentence.words
-  rarest = words.map(word => (memory.count_by(it => it.word, word), word[..])).sorted()
+  pairs = List.filled_by(words.size / 2 + 1, at => pair_at(words, 2 * at))
+  rarest = pairs.map(pair => (memory.count_by(it => it.pair, pair), pair[..])).sorted()
   var tried = Set<SentenceId>()
-  for lacking, (_, word) in rarest.first_items(pricing.max_near_distance(words.size) + 1) {
-    for row in memory.all_with_key(it => it.word, word).from(first_order).reversed() {
-      if best.all(found => found.is_within(lacking)) { return best }
-      if tried.has(row.key()) { continue }
-      tried.add(row.key())
-      found = near_match(words, row.key(), row.value().words) else continue
-      keep_if_closer(edit best, languages, row.value(), found)
+  for lacking, (_, pair) in rarest[..pricing.max_near_distance(words.size) + 1] {
+    var wanted = languages_beyond(lacking, best, languages)
+    for row in memory.all_with_key(it => it.pair, pair).from(first_order).reversed() {
+      if wanted.is_empty() { return best }
+      (id, paid) = (row.key(), row.value())
+      if not wanted.any(language => paid.languages.has(language)) or tried.has(id) { continue }
+      tried.add(id)
+      found = near_match(words, id, paid.words) else continue
+      keep_if_closer(edit best, languages, paid, found)
+      wanted = languages_beyond(lacking, best, languages)
     }
   }
 
   best
+}
+
+// The languages that could still get a closer match, if the rest are at least `edits` away.
+fn languages_beyond(edits: Int, best: [Match], languages: [Language]) -> List<Language> {
+  var wanted = List<Language>()
+  for at, language in languages {
+    if not best[at].is_within(edits) { wanted.push(language) }
+  }
+
+  wanted
 }
 
 fn near_match(words: [Text], id: SentenceId, earlier: [Text]) -> Match? {

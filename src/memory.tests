@@ -75,7 +75,7 @@ test "the search finds as close a match as a full scan does" (
   }
 }
 
-test "a match is found when the rarest words are just the ones that changed" {
+test "a match is found when the rarest pairs are just the ones that changed" {
   var memory = Memory()
   remember(edit memory, sentence_of([:a, :a, :a, :a, :a, :a, :a, :a]), "fr")
   expect matches(memory, sentence_of([:b, :a, :a, :c, :a, :a]), ["fr"]) == [:new]
