@@ -9,7 +9,11 @@ import web
 data Login is Json { name: Text, password: Text }
 data Session is Json { token: Text }
 data Plan is Json { monthly_words: Int, priority: List<Text> }
+data Order is Json { article: Text, text: Text, languages: List<Text> }
+data Bill is Json { cost: Int }
 
+const most_sentences = 2_000
+const most_languages = 50
 const manager_name: Literal = "maria"
 const manager_password: Literal = "a long password"
 
@@ -31,19 +35,39 @@ fn start() -> exec.Child {
   server
 }
 
+// Places the largest order that's allowed. Its sentences have eight words and fill 50 bytes each,
+// and are all near each other, which is hard on the search.
+fn expect_cost(api: web.Client, verb: Str, expected: Int) {
+  sentences = List.filled_by(most_sentences, at => {
+    "Warning {at.zero_pad(4)} means that the last transfer {verb}.\n"
+  })
+
+  languages = List.filled_by(most_languages, at => "xx-{at}")
+  order = Order { article: "warnings", text: sentences.join(""), languages }
+  cost = api.post_json<Bill>("/orders", json.encode(order)).cost
+  if cost != expected { panic("the order cost {cost}, and not {expected}") }
+}
+
 fn main() {
   url = settings.url("URL") else panic("URL isn't set")
   var api = web.Client { site: web.site(url) }, server = start()
   login = Login { name: manager_name, password: manager_password }
   token = api.post_json<Session>("/login", json.encode(login)).token
   api.auth = web.bearer_from_secret(copy token, url)
-  plan = Plan { monthly_words: 500, priority: ["fr"] }
+  plan = Plan { monthly_words: 10_000_000, priority: [] }
   _ = api.request("/plan", web.Request { method: "PUT", body: :json(json.encode(plan)) })
 
-  // The plan is really on the disk.
+  full_price = most_sentences * 8 * most_languages
+  expect_cost(api, "failed", full_price)
+  expect_cost(api, "paused", full_price / 2)
+  _ = api.post("/orders/2/cancel", :empty)
+
+  // The orders and the cancel are really on the disk.
   _ = exec.stop(server, :kill, 0s)
   server = start()
-  if api.get_json<Plan>("/plan") != plan { panic("the plan is lost") }
+  if api.get_json<Bill>("/orders/1").cost != full_price { panic("the order is lost") }
+  expect_cost(api, "failed", 0)
+  expect_cost(api, "paused", full_price / 2)
 
   // On Windows, :term is a kill.
   stopped = exec.stop(server, :term, 10s)
