@@ -40,7 +40,7 @@ pub type Memory = store.Table<SentenceId, Frozen<PaidSentence>, store.InMemory, 
 
 // Returns the sentence's closest match in each of the languages.
 pub fn matches(memory: Memory, sentence: Sentence, languages: [Language]) -> List<Match> {
-  improved(memory, sentence, languages, List.filled(languages.size, Match.new), first_order: 1)
+  search(memory, sentence, languages, List.filled(languages.size, Match.new), first_order: 1)
 }
 
 // Does the same, given the closest matches among the orders before `first_order`, some of
@@ -56,6 +56,17 @@ pub fn improved(
     return matches(memory, sentence, languages)
   }
 
+  search(memory, sentence, languages, best, first_order)
+}
+
+// Improves on `best` with any exact match, and with near matches from `first_order` on.
+fn search(
+  memory: Memory,
+  sentence: Sentence,
+  languages: [Language],
+  take best: List<Match>,
+  first_order: Int,
+) -> List<Match> {
   for row in memory.all_with_key(it => it.text, sentence.text) {
     keep_if_closer(edit best, languages, row.value(), :exact(row.key()))
   }
@@ -93,11 +104,11 @@ fn languages_beyond(edits: Int, best: [Match], languages: [Language]) -> List<La
 }
 
 fn near_match(words: [Text], id: SentenceId, earlier: [Text]) -> Match? {
-  claim (result is not none) == pricing.is_near(
-    distance.fewest_edits(words, earlier, words.size, earlier.size),
-    words.size,
-    earlier.size,
-  )
+  spec fewest = distance.fewest_edits(words, earlier, words.size, earlier.size)
+  claim (result is not none) == (words.size >= 2 and 4 * fewest <= max(words.size, earlier.size))
+  claim if result is some(found) {
+    found is :near(named, edits) and named == id and edits == fewest
+  }
 
   // The lengths alone rule out most candidates.
   if not pricing.is_near((words.size - earlier.size).abs(), words.size, earlier.size) {

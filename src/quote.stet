@@ -30,6 +30,13 @@ pub fn of(
 }
 
 fn line_of(sentence: Sentence, languages: [Language], matches: [Match]) -> Line {
+  claim result.charges.size == languages.size
+  claim every at, charge in result.charges {
+    charge.language == languages[at]
+      and charge.found == matches[at]
+      and charge.cost == pricing.price(charge.found, sentence.words.size)
+  }
+
   words = sentence.words.size
   charges = List.filled_by(languages.size, at => {
     Charge { language: languages[at], found: matches[at], cost: pricing.price(matches[at], words) }

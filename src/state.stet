@@ -40,6 +40,8 @@ pub data OrderIndexes { relied_on: store.Index<Int> }
 
 pub OrderIndexes is store.Indexes<Int, Order> {
   fn add_keys(edit self, _number: Int, order: Order) {
+    claim if order.status is :canceled { identical(self, old self) }
+
     if order.status is :canceled { return }
     for earlier in order.relies_on { @relied_on.add(earlier) }
   }
@@ -84,6 +86,7 @@ pub fn State.orders_relying_on(self, number: Int) -> List<Int> {
   @orders.all_with_key(it => it.relied_on, number).keys()
 }
 
+// Every rule is checked on every change. Those with a `proved require` are also proved.
 pub State is saved_state.Stored {
   keeps_members = true
 
@@ -92,7 +95,9 @@ pub State is saved_state.Stored {
     State { plan, words_used: _, orders: _, paid: _, lines: _ } = after
 
     is_manager = tx.role >= manager_role
-    tx.guard_rule("only the manager changes the plan", is_manager or plan == before.plan)
+    kept_plan =
+      tx.keeps_rule("only the manager changes the plan", is_manager or plan == before.plan)
+    proved require kept_plan
     check_allowance(before, after, edit tx)
     check_orders(before, after, edit tx)
     check_bills(before, after, edit tx)
@@ -105,7 +110,9 @@ fn check_allowance(before: State, after: State, edit tx: Tx) {
     (new_used else 0) <= max(old_used else 0, after.plan.monthly_words)
   })
 
-  tx.guard_rule("no order takes a month over its allowance", within_allowance)
+  kept_within_allowance =
+    tx.keeps_rule("no order takes a month over its allowance", within_allowance)
+  proved require kept_within_allowance
 
   adds_up = after.orders.totals_match(
     before.orders,
@@ -116,7 +123,8 @@ fn check_allowance(before: State, after: State, edit tx: Tx) {
     total: used => used,
   )
 
-  tx.guard_rule("a month's words used are what its orders cost", adds_up)
+  kept_adds_up = tx.keeps_rule("a month's words used are what its orders cost", adds_up)
+  proved require kept_adds_up
 }
 
 fn check_orders(before: State, after: State, edit tx: Tx) {
@@ -126,25 +134,32 @@ fn check_orders(before: State, after: State, edit tx: Tx) {
     earlier == Order { ..order, status: :open }
   })
 
-  tx.guard_rule("an order only changes by being delivered or canceled, once", only_ends)
+  kept_only_ends =
+    tx.keeps_rule("an order only changes by being delivered or canceled, once", only_ends)
+  proved require kept_only_ends
 
   is_allowed = after.orders.all_changes(before.orders, (_, _, new_order) => {
     order = new_order else return true
     tx.role >= manager_role or (order.writer_id == tx.user_id and order.status is not :delivered)
   })
 
-  tx.guard_rule("a writer can only place and cancel their own orders", is_allowed)
+  kept_is_allowed = tx.keeps_rule("a writer can only place and cancel their own orders", is_allowed)
+  proved require kept_is_allowed
 
   earn_nothing = after.orders.all_changes(before.orders, (number, _, order) => {
     order?.status != :canceled
-      or (after.paid.count_under(number) == 0 and after.orders_relying_on(number).is_empty())
+      or (after.paid.count_under(number) == 0
+        and after.orders.count_by(it => it.relied_on, number) == 0)
   })
 
-  tx.guard_rule("canceled work earns no discount", earn_nothing)
+  kept_earn_nothing = tx.keeps_rule("canceled work earns no discount", earn_nothing)
+  proved require kept_earn_nothing
 }
 
 fn check_bills(before: State, after: State, edit tx: Tx) {
-  tx.guard_rule("a bill never changes", after.lines.all_old_rows(before.lines, _ => false))
+  kept_bills =
+    tx.keeps_rule("a bill never changes", after.lines.all_old_rows(before.lines, _ => false))
+  proved require kept_bills
 
   are_earned = after.lines.all_changes(before.lines, ((number, _), _, added) => {
     line = added else return true
@@ -186,5 +201,7 @@ fn check_memory(before: State, after: State, edit tx: Tx) {
     if new_row is none { status == :canceled } else { old_row is none and status == :open }
   })
 
-  tx.guard_rule("a paid sentence is remembered until its order is canceled", follows_orders)
+  kept_follows_orders =
+    tx.keeps_rule("a paid sentence is remembered until its order is canceled", follows_orders)
+  proved require kept_follows_orders
 }
