@@ -20,7 +20,6 @@ pub fn between(a: [Text], b: [Text]) -> Int {
   // One row of the usual table, which is overwritten from left to right.
   var row = List.filled_by(b.size + 1, j => Int(j))
   for i, word in a {
-    invariant row.size == b.size + 1
     invariant every k in 0..b.size + 1 { row[k] == fewest_edits(a, b, i, k) }
 
     var diagonal = row[0]
@@ -28,6 +27,8 @@ pub fn between(a: [Text], b: [Text]) -> Int {
     for j, other in b {
       invariant row.size == b.size + 1 and diagonal == fewest_edits(a, b, i, j)
       invariant every k in 0..j + 1 { row[k] == fewest_edits(a, b, i + 1, k) }
+
+      // The cells to the right still hold the previous row.
       invariant every k in j + 1..b.size + 1 { row[k] == fewest_edits(a, b, i, k) }
 
       replaced = diagonal + if word == other { 0 } else { 1 }

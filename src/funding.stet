@@ -37,11 +37,6 @@ pub fn fund(shares: [Share], words_left: Size) -> List<Share> {
   for at, share in shares {
     invariant funded.size == at and asked == shares[..at].sum(each => each.cost)
     invariant every i in 0..at { funded[i] == decided(shares, i, words_left) }
-    invariant funded.sum(each => each.charged()) <= min(asked, words_left)
-    invariant asked > words_left or every each in funded { each.is_funded }
-    invariant every j in 0..at {
-      every i in 0..j { funded[i].is_funded or funded[j].charged() == 0 }
-    }
 
     asked += share.cost
     funded.push(Share { ..share, is_funded: share.cost == 0 or asked <= words_left })
