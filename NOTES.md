@@ -10,6 +10,8 @@ The spec is silent on these. Each says what the service does today.
 - **Does a language that didn't fit wait for next month?** No. Articles change constantly, so a
   queue would spend next month's words on stale text. The writer submits again, which is free in
   the languages that were paid for.
+- **Do the manager's priorities hold words back between orders?** No. They rank the languages within
+  an order, and orders are served as they come.
 - **When does work count as paid, and until when can it be canceled?** It's paid once it's ordered.
   It can be canceled until the manager marks it delivered.
 
@@ -23,3 +25,27 @@ The spec is silent on these. Each says what the service does today.
    orders cost.
 6. When words run short, no language takes words ahead of one that the manager put first.
 7. Only the manager changes the plan, and only an order's writer or the manager cancels it.
+
+## Other rules
+- One server is one help center, and every member sees every order. The allowance starts at 0.
+- Months are calendar months in UTC, and unused words don't carry over. A refund goes to the month
+  that was charged. A change of allowance applies at once, even if it's below what's been used.
+- Paid sentences earn discounts in any article, for any writer, and never expire.
+- Each language of an order is funded in full or not at all. Once one doesn't fit, only free ones
+  follow. One that isn't funded costs nothing and earns nothing.
+- Languages that the manager didn't rank go last, in the order that they were asked for. Tags ignore
+  case, and are otherwise compared as they are, so "pt" and "pt-BR" share nothing.
+- Text is plain text or Markdown. HTML's tags count as words.
+- A sentence ends at a line break, at a stop that's followed by a space, or at a Chinese or Japanese
+  stop. So rewrapping a paragraph changes its sentences, and a heading needs a line of its own. A few
+  abbreviations, such as "e.g." and "Dr.", don't end one.
+- Bullets, step numbers and lone symbols at the start of a sentence aren't part of it.
+- An exact match ignores spacing and how accents are encoded. A change of just case or punctuation is
+  a near match at distance 0. A sentence of one word is never a near match.
+- Words are found by Unicode's rules, so "e-mail" is two. In Chinese, Thai and other scripts that
+  have no spaces, most characters count as a word each.
+- Sentences that are only near each other in one order earn no discount, as neither is earlier.
+- A discount names the closest earlier sentence, in the order that paid for it. If several are as
+  close, it may name any.
+- Costly edits include sentences that are wholly new, and leave out canceled orders.
+- The manager chooses a writer's first password. A removed writer's orders stay.

@@ -1,3 +1,88 @@
 # Translation Word Allowance
 
-An HTTP service that charges help articles against a monthly allowance of translated words.
+An HTTP service that charges a help center's articles against a shared monthly allowance of
+translated words. It splits an article into sentences, and compares each with earlier paid work in
+the same language.
+
+| Match | When | Cost in each language |
+|-|-|-|
+| `exact` | The same text was paid for | Nothing |
+| `near` | The word-level edit distance is at most a quarter of the longer sentence | Half its words, rounded up |
+| `new` | Otherwise | Its words |
+
+NOTES.md has the open questions and the finer rules.
+
+## Running it
+Build it with `stet build`, and name the localization manager at the first start:
+
+    MANAGER_NAME=maria MANAGER_PASSWORD='a long password' tmp/main
+
+It listens on 127.0.0.1:8080 and keeps its data in data/. HOST, PORT and DATA change those. Then log
+in, set the plan, order an article and price an edit to it:
+
+    token=$(curl -s 127.0.0.1:8080/login --json '{"name":"maria","password":"a long password"}' | sed 's/.*"token":"\([^"]*\)".*/\1/')
+    api() { curl -s -H "Authorization: Bearer $token" "127.0.0.1:8080$@"; }
+    api /plan -X PUT --json '{"monthly_words":10000,"priority":["fr","de"]}'
+    api /orders --json '{"article":"billing","text":"Open the billing page.","languages":["fr","de"]}'
+    api /quotes --json '{"article":"billing","text":"Open the new billing page.","languages":["fr","de"]}'
+
+The last one answers:
+
+    {"cost":6,
+     "languages":[{"language":"fr","cost":3,"funded":true},{"language":"de","cost":3,"funded":true}],
+     "sentences":[{"sentence":1,"text":"Open the new billing page.","words":5,"occurrences":1,"cost":6,
+       "charges":[{"languages":["fr","de"],"match":"near","cost":3,
+         "earlier":{"order":1,"sentence":1,"text":"Open the billing page.","distance":1}}]}]}
+
+Sentences come costliest first. A charge's `cost` is for each of its languages.
+
+## Routes
+| Route | Who | What it does |
+|-|-|-|
+| `POST /orders` | Writers | Charges `{article, text, languages}`. A language that doesn't fit has `"funded":false`, and if none fits, it answers 402 |
+| `POST /quotes` | Writers | Prices the same body, and saves nothing |
+| `GET /orders`, `GET /orders/:id` | Writers | Lists orders, newest first, or shows one's bill |
+| `POST /orders/:id/cancel` | Its writer | Refunds it. If other orders have discounts from it, a 409 lists them |
+| `GET /costly-edits` | Writers | Ranks the sentences that were paid for this month, or in `?month=2027-03` |
+| `GET /allowance`, `GET /plan` | Writers | Shows this month's words used and left, or the plan |
+| `PUT /plan` | Manager | Sets `{monthly_words, priority}` |
+| `POST /orders/:id/deliver` | Manager | Marks it translated, so that it can't be canceled |
+| `POST /members`, `GET /members`, `DELETE /members/:id` | Manager | Adds a writer as `{name, password}`, lists members, or removes a writer |
+| `POST /password`, `POST /logout` | Writers | Takes `{old_password, new_password}`, or ends the session |
+| `POST /login`, `GET /healthz` | Anyone | Gives a token for `{name, password}`, or says that it's up |
+
+The manager may do all that a writer may, and cancel anyone's order. Orders and edits are listed in
+pages: pass `limit`, and the last page's `next` as `from`. A write that's retried with the same
+`Idempotency-Key` header is done once.
+
+An order may have 100,000 bytes of text, 2,000 different sentences of up to 4,000 bytes each, and 50
+languages. With 100,000 paid sentences, the server took about 250 MB, and an article of 100
+sentences took 0.1 s. Thousands of nearly identical sentences, or dozens of very long ones, can take
+seconds.
+
+## How far it's checked
+**Proved, for every route,** taking the store's word for how it keeps rows:
+- No order takes a month over its allowance, and a month's words used are the total cost of its
+  uncanceled orders.
+- Only the manager changes the plan or marks an order delivered, and a writer cancels only their own.
+- An order is canceled or delivered at most once, and its bill is never edited.
+- A cancel removes all of the order's sentences from those that can be matched, and nothing else
+  removes any.
+
+**Proved, of the pricing functions:**
+- The distance is the fewest words to add, remove or replace, and a sentence that's compared is near
+  just when the table above says, if it has two words or more.
+- Each match costs what the table says, and a near match is never free or full price.
+- Languages are funded in the manager's order for as long as they fit. None takes words while one
+  before it goes without, and a free one always goes ahead.
+
+**Checked on every write,** which saves nothing if one fails:
+- Every discount names a sentence that an earlier, uncanceled order paid for in that language, and
+  an exact match has the same text.
+- An order isn't canceled while an uncanceled one has a discount from it.
+- Nobody pays twice for a sentence in one language.
+
+**Only tested:** splitting text into sentences and words, and so that resubmitting or reordering is
+free; that the search finds the closest match; that a bill's sentences add up to its cost; the
+replies; and races, crashes and disk faults. The tests compare the server with a plain model of the
+rules.
