@@ -42,8 +42,8 @@ The spec is silent on these. Each says what the service does today.
 - Bullets, step numbers and lone symbols at the start of a sentence aren't part of it.
 - An exact match ignores spacing and how accents are encoded. A change of just case or punctuation is
   a near match at distance 0. A sentence of one word is never a near match.
-- Words are found by Unicode's rules, so "e-mail" is two. In Chinese, Thai and other scripts that
-  have no spaces, most characters count as a word each.
+- A word is a run of letters and digits. "Can't", "3.50" and "example.com" are one each, and "e-mail"
+  is two. In Chinese, Thai and other scripts that have no spaces, each character counts as a word.
 - Sentences that are only near each other in one order earn no discount, as neither is earlier.
 - A discount names the closest earlier sentence, in the order that paid for it. If several are as
   close, it may name any.

@@ -1,9 +1,9 @@
-// Splits an article into sentences, and a sentence into words.
+// Splits an article into sentences.
 //
 // Where a sentence ends depends only on its own text, so it's the same sentence wherever it's
 // moved. Unicode's rules look at what follows, and would join "Tap Go." to "iPhones restart."
 import unicode
-import extra/ucd/breaks
+import ./words
 
 // `text` is what an exact match compares, and `words` are what's counted and what a near match
 // compares. `occurrences` is how often the article has it.
@@ -23,11 +23,7 @@ const abbreviations: List<Text> = [
 pub fn distinct(article: Str) -> List<Sentence> {
   var counts = Map<Text, Int>()
   for text in split(article) { counts.increment(text) }
-  counts.map((text, occurrences) => Sentence { text, words: words_of(text), occurrences })
-}
-
-fn words_of(text: Str) -> List<Text> {
-  breaks.words(text).map(word => unicode.fold_simple(word.text))
+  counts.map((text, occurrences) => Sentence { text, words: words.of(text), occurrences })
 }
 
 // Returns the sentences in one Unicode form, with single spaces between their words.
@@ -70,7 +66,7 @@ fn with_breaks_after_unspaced_stops(text: Str) -> Text {
 // A bullet or a step's number isn't part of its sentence, or moving a step would cost words.
 fn is_marker(token: Str) -> Bool {
   number = token.strip_suffix(".") else token.strip_suffix(")")
-  breaks.words(token).first() is none or number?.to_u64() is not none
+  words.of(token).is_empty() or number?.to_u64() is not none
 }
 
 fn ends_sentence(token: Str) -> Bool {

@@ -29,10 +29,6 @@ test "spacing and the encoding of accents don't make a sentence different" {
     == [Sentence { text: "Le café ferme.", words: ["le", "café", "ferme"], occurrences: 2 }]
 }
 
-test "words have no case and no punctuation" {
-  expect words_of("Can't pay $3.50 — Retry!") == ["can't", "pay", "3.50", "retry"]
-}
-
 const pieces: List<Text> = [
   "Go", "iOS", "e.g.", "etc.", "1.", "2", "-", "é", "語", ".", "?", "。", ")", "\"", "»", " ", " ",
   "\n",
@@ -40,7 +36,7 @@ const pieces: List<Text> = [
 
 test "sentences stay the same in any order" (choices: List<u8>, seed: u64) {
   var sentences = split(choices.map(choice => pieces[Int(choice) % pieces.size]).join(""))
-  expect sentences.all(text => not words_of(text).is_empty())
+  expect sentences.all(text => not words.of(text).is_empty())
 
   var rng = random.new(seed)
   rng.shuffle(edit sentences)
