@@ -14,6 +14,9 @@ The spec is silent on these. Each says what the service does today.
   an order, and orders are served as they come.
 - **When does work count as paid, and until when can it be canceled?** It's paid once it's ordered.
   It can be canceled until the manager marks it delivered.
+- **Is the "1.2" that starts a sentence a step number or an amount?** It's an amount if a word in
+  lower case or a common unit follows, as in "1.2 hours" or "1.2 GB", and otherwise a step number.
+  A wrong guess either charges for moving the step, or makes a change to the amount free.
 
 ## Rules that must always hold
 1. Resubmitting text that was paid for, or reordering its sentences, costs nothing.
@@ -39,7 +42,9 @@ The spec is silent on these. Each says what the service does today.
 - A sentence ends at a line break, at a stop that's followed by a space, or at a Chinese or Japanese
   stop. So rewrapping a paragraph changes its sentences, and a heading needs a line of its own. A few
   abbreviations, such as "e.g." and "Dr.", don't end one.
-- Bullets, step numbers and lone symbols at the start of a sentence aren't part of it.
+- Bullets, step numbers and lone symbols at the start of a sentence aren't part of it. A step
+  number looks like "3.", "b)", "(iv)", "[3]" or "1.2", and has a space after it. A bare "3" and
+  "Step 3:" are words.
 - An exact match ignores spacing and how accents are encoded. A change of just case or punctuation is
   a near match at distance 0. A sentence of one word is never a near match.
 - A word is a run of letters and digits. "Can't", "3.50" and "example.com" are one each, and "e-mail"

@@ -163,6 +163,15 @@ test "resubmitting or reordering is free, even with no words left" with scenario
   })
 }
 
+test "moving a step is free, however the steps are numbered" with scenarios {
+  with_plan(6, (_, ann) => {
+    expect order(ann, "a) Open the door\nb) Press the bell").int_at("cost") == 6
+    for (first, second) in [("a) ", "\nb) "), ("1.2 ", "\n1.3 "), ("(3) ", "\n(4) "), ("", "\r")] {
+      expect order(ann, "{first}Press the bell{second}Open the door").int_at("cost") == 0
+    }
+  })
+}
+
 test "a language that didn't fit earns nothing, and is all that a resubmission costs"
     with scenarios {
   with_plan(3, (manager, ann) => {

@@ -3,6 +3,7 @@
 // Where a sentence ends depends only on its own text, so it's the same sentence wherever it's
 // moved. Unicode's rules look at what follows, and would join "Tap Go." to "iPhones restart."
 import unicode
+import ./markers
 import ./words
 
 // `text` is what an exact match compares, and `words` are what's counted and what a near match
@@ -11,6 +12,7 @@ pub data Sentence { text: Text, words: List<Text>, occurrences: Int = 1 }
 
 const stops = ".!?…؟।。！？"
 const stops_without_spaces = "。！？"
+const line_breaks = "\n\r\u{b}\u{c}\u{85}\u{2028}\u{2029}"
 const openers = "\"'([“‘«*_"
 const closers = "\"')]”’»*_`」』）"
 
@@ -30,10 +32,11 @@ pub fn distinct(article: Str) -> List<Sentence> {
 fn split(article: Str) -> List<Text> {
   var found = List<Text>()
   plain = with_breaks_after_unspaced_stops(unicode.nfc(article.replace("\u{feff}", "")))
-  for line in plain.lines() {
+  for line in unicode.split_where(plain, char => is_among(char, line_breaks)) {
+    spaced = unicode.words(line)
     var tokens = List<Str>()
-    for token in unicode.words(line) {
-      if tokens.is_empty() and is_marker(token) { continue }
+    for at, token in spaced {
+      if tokens.is_empty() and markers.is_marker(token, spaced.get(at + 1) else "") { continue }
       tokens.push(token)
       if ends_sentence(token) {
         found.push(tokens.join(" "))
@@ -61,12 +64,6 @@ fn with_breaks_after_unspaced_stops(text: Str) -> Text {
   }
 
   broken
-}
-
-// A bullet or a step's number isn't part of its sentence, or moving a step would cost words.
-fn is_marker(token: Str) -> Bool {
-  number = token.strip_suffix(".") else token.strip_suffix(")")
-  words.of(token).is_empty() or number?.to_u64() is not none
 }
 
 fn ends_sentence(token: Str) -> Bool {

@@ -24,6 +24,37 @@ test "bullets, step numbers and lines with no words are left out" {
   expect split(each("", " \n", "...", "12.")).is_empty()
 }
 
+test "a step may be numbered in any usual way" {
+  number =
+    each("a)", "B.", "(c)", "б)", "(3)", "[3]", "**4.**", "1.2", "1.2.", "10.4.1", "iv)", "XII.")
+  expect split("{number} Open the door.") == ["Open the door."]
+}
+
+test "an amount or a short word isn't a step number" {
+  text = each(
+    "2.5 GB/s is the limit.",
+    "2.5 GBまで。",
+    "1.5 hours remain.",
+    "2.5 % is the fee.",
+    "1.2.3 fixes it.",
+    "192.168.1.1 Opens it.",
+    "404 Not Found",
+    "A dialog opens.",
+    "(Optional) Tap Go.",
+    "Mix.",
+    "Xi.",
+    "語.",
+    "See step a) or (3).",
+  )
+
+  expect split(text) == [text]
+}
+
+test "every kind of line break ends a sentence" {
+  line_break = each("\n", "\r\n", "\r", "\u{b}", "\u{c}", "\u{85}", "\u{2028}", "\u{2029}")
+  expect split("Sign in{line_break}2. Sign out") == ["Sign in", "Sign out"]
+}
+
 test "spacing and the encoding of accents don't make a sentence different" {
   expect distinct("\u{feff}Le  cafe\u{301}\tferme. Le\u{a0}café ferme.")
     == [Sentence { text: "Le café ferme.", words: ["le", "café", "ferme"], occurrences: 2 }]
@@ -45,4 +76,87 @@ test "sentences stay the same in any order" (choices: List<u8>, seed: u64) {
   // A heading has no stop, so it needs its line. The others can share one.
   stopped = sentences.filter(text => unicode.words(text).any(token => ends_sentence(token)))
   expect split(stopped.join(" ")) == stopped
+}
+
+// The next test writes an article from sentences that it knows, so that it sees what the splitter
+// misses.
+table Start | text: Str {
+  verb      | "Open"
+  article   | "A"
+  brand     | "iPhones"
+  count     | "5 tries"
+  amount    | "2.5 GB"
+  aside     | "(Optional)"
+  title     | "Dr. Lee"
+  japanese  | "設定"
+}
+
+table Middle | text: Str {
+  plain      | "door"
+  example    | "e.g. this"
+  reference  | "a) or 1.2"
+  address    | "example.com"
+  accented   | "café"
+}
+
+// A sentence with no stop needs the rest of its line.
+table End   | text: Str {
+  period    | " now."
+  question  | " now?"
+  quotation | " \"now.\""
+  japanese  | "開く。"
+  no_stop   | " now"
+}
+
+table Break  | text: Str {
+  space      | " "
+  lf         | "\n"
+  crlf       | "\r\n"
+  cr         | "\r"
+  blank_line | " \n\n\t"
+  separator  | "\u{2028}"
+}
+
+type Numbering = plain | bullet | dotted | bracketed | lettered | capital | roman | outline
+
+fn Numbering.of_step(self, at: Size) -> Text {
+  letter = Char(u8(Int('a') + at))
+  match self {
+    :plain => ""
+    :bullet => "• "
+    :dotted => "{at + 1}. "
+    :bracketed => "({at + 1}) "
+    :lettered => "{letter}) "
+    :capital => "{letter}. ".upper_ascii()
+    :roman => "{["i", "ii", "iii", "iv", "v", "vi"][at]}. "
+    :outline => "1.{at + 1} "
+  }
+}
+
+data Step { start: Start, middle: List<Middle>, end: End, then: Break }
+type Steps = List<Step> where it.size <= 6
+
+fn Step.text(self) -> Text {
+  "{@start.text}{@middle.map(it => " {it.text}").join("")}{@end.text}"
+}
+
+fn article_of(steps: [Step], numbering: Numbering) -> Text {
+  var article = ""
+  for at, step in steps {
+    then: Break = if step.end is :no_stop and step.then is :space { :lf } else { step.then }
+    article.add("{numbering.of_step(at)}{step.text()}{then.text}")
+  }
+
+  article
+}
+
+test "an article has the sentences it was written from, however they're ordered and numbered" (
+  steps: Steps,
+  seed: u64,
+) {
+  var moved = copy steps, rng = random.new(seed)
+  rng.shuffle(edit moved)
+  for numbering in Numbering.all {
+    expect split(article_of(moved, numbering)) == moved.map(step => step.text())
+  }
 }
