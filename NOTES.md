@@ -45,6 +45,8 @@ The spec is silent on these. Each says what the service does today.
 - Bullets, step numbers and lone symbols at the start of a sentence aren't part of it. A step
   number looks like "3.", "b)", "(iv)", "[3]" or "1.2", and has a space after it. A bare "3" and
   "Step 3:" are words.
+- A sentence that an earlier release saved with its step number is matched and shown as a
+  discount's source without it. Its own bill stays as it was.
 - An exact match ignores spacing and how accents are encoded. A change of just case or punctuation is
   a near match at distance 0. A sentence of one word is never a near match.
 - A word is a run of letters and digits. "Can't", "3.50" and "example.com" are one each, and "e-mail"

@@ -16,6 +16,28 @@ pub data PaidSentence {
   cost: Size,
 }
 
+// The first version kept step numbers such as "a)" in a sentence, which no new one would match.
+data PaidSentenceV1 {
+  text: Text,
+  words: List<Text>,
+  languages: List<Language>,
+  month: YearMonth,
+  cost: Size,
+}
+
+pub PaidSentenceV1 is store.Row
+
+pub PaidSentence is store.Row {
+  version = 2
+
+  fn upgrade(take old: PaidSentenceV1) -> PaidSentence {
+    PaidSentenceV1 { text, words, languages, month, cost } = take old
+    paid = PaidSentence { text, words, languages, month, cost }
+    [sentence] = sentences.distinct(paid.text) else return paid
+    PaidSentence { ..paid, text: sentence.text, words: sentence.words }
+  }
+}
+
 pub data Indexes {
   text: store.Index<Text>,
   pair: store.Index<Text>,

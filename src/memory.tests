@@ -1,3 +1,5 @@
+import ./words
+
 // Few words, so that generated sentences are often near each other.
 type Word = a | b | c | d | e
 type Words = List<Word> where 1 <= it.size <= 13
@@ -92,4 +94,22 @@ test "an earlier search is corrected for orders that were placed or canceled sin
 
   memory.remove((2, 1))
   expect improved(memory, sentence, ["fr"], [:near((2, 1), 1)], 3) == [:near((1, 1), 2)]
+}
+
+fn upgraded(text: Str) -> PaidSentence {
+  month = YearMonth { year: 2027, month: 3 }
+  PaidSentence.upgrade(PaidSentenceV1 {
+    text,
+    words: words.of(text),
+    languages: ["fr"],
+    month,
+    cost: 4,
+  })
+}
+
+test "a sentence that was saved with its step number matches without it" {
+  paid = upgraded(each("a) Open the door.", "1.2 Open the door.", "Open the door."))
+  expect paid.text == "Open the door." and paid.words == ["open", "the", "door"]
+  expect paid.languages == ["fr"] and paid.cost == 4
+  expect upgraded("a.").text == "a."
 }

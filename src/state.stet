@@ -187,11 +187,13 @@ fn is_earned(paid: Memory, order: Order, line: Line, charge: Charge) -> Bool {
 }
 
 fn check_memory(before: State, after: State, edit tx: Tx) {
-  are_paid_once = after.paid.all_changes(before.paid, (_, _, added) => {
+  are_paid_once = after.paid.all_changes(before.paid, (id, _, added) => {
     sentence = added else return true
-    same_text = after.paid.all_with_key(it => it.text, sentence.text).values()
-    languages = same_text.flat_map(paid => paid.languages)
-    Set.of(languages).size == languages.size
+    same_text = after.paid.all_with_key(it => it.text, sentence.text).keys()
+    sentence.languages.all(language => {
+      sentence.languages.count(each => each == language) == 1
+        and same_text.all(other => other == id or not is_paid_in(after.paid, other, language))
+    })
   })
 
   tx.guard_rule("nobody pays twice for a sentence in one language", are_paid_once)
@@ -204,4 +206,8 @@ fn check_memory(before: State, after: State, edit tx: Tx) {
   kept_follows_orders =
     tx.keeps_rule("a paid sentence is remembered until its order is canceled", follows_orders)
   proved require kept_follows_orders
+}
+
+fn is_paid_in(paid: Memory, id: SentenceId, language: Language) -> Bool {
+  paid.get(id) is some(sentence) and sentence.languages.has(language)
 }

@@ -91,6 +91,12 @@ test "nobody pays twice for a sentence in one language" {
   expect refusal_of("Tap Go.", "fr", :new, 2) == "nobody pays twice for a sentence in one language"
 }
 
+test "two old payments that lost their step numbers don't block another language" {
+  var before = with_paid_order()
+  add_line(edit before, "Tap Go.", "fr", :new, 2)
+  expect broken_rule(before, "ann", state => add_line(edit state, "Tap Go.", "de", :new, 2)) is none
+}
+
 test "a bill never changes, and what it paid for is remembered" {
   before = with_paid_order()
   expect broken_rule(before, "ann", state => state.lines.remove((1, 1))) == "a bill never changes"

@@ -36,7 +36,7 @@ const unspaced_scripts: List<unicode.Script> = [
 ]
 
 fn kind_of(grapheme: Str) -> Kind {
-  (base, _) = grapheme.decode_char(0) else panic("a grapheme isn't empty")
+  (base, _) = grapheme.decode_char(0) else return :other
   if unicode.category(base).label.starts_with("N") { return :digit }
   if not unicode.is_letter(base) { return :other }
   if unspaced_scripts.has(unicode.script(base)) { :whole_word } else { :letter }
