@@ -199,6 +199,27 @@ test "a slight edit is half price where the earlier sentence was paid for" with 
   })
 }
 
+test "a long sentence is near after several edits, up to a quarter of its words" with scenarios {
+  with_plan(100, (_, ann) => {
+    _ = order(ann, "Open the billing page and download your receipt before the month ends.")
+    for (text, distance, cost) in [
+      ("Open the account page and print your receipt before the month ends.", 2, 6),
+      ("Open billing and download your receipt before month ends.", 3, 5),
+      (
+        "Now open the new billing page and then download your receipt before the month really ends.",
+        4,
+        8,
+      ),
+    ] {
+      quoted = ann.post("/quotes", order_body(text, ["fr"]))
+      expect quoted.int_at("cost") == cost
+      expect quoted.int_at("sentences.0.charges.0.earlier.distance") == distance
+    }
+
+    expect order(ann, "Open billing and download receipt before month ends.").int_at("cost") == 8
+  })
+}
+
 test "sentences in one order don't discount each other" with scenarios {
   with_plan(100, (_, ann) => {
     expect order(ann, "Open the billing page. Open the account page.").int_at("cost") == 8
@@ -368,13 +389,13 @@ type Turns = List<Turn> where it.size <= 12
 
 fn tags_of(languages: [Tongue]) -> List<Text> { languages.map(language => "{language.name}") }
 
-test "the server agrees with a plain model" (turns: Turns) with scenarios {
+test "the server agrees with a plain model" (turns: Turns, is_tight: Bool) with scenarios {
   set_time_limit(5m)
   with_server(() => {
-    var manager = log_in("maria"), plain = Model { monthly_words: 40 }
-    _ = put_plan(manager, 40, [])
+    var manager = log_in("maria"), plain = Model { monthly_words: if is_tight { 40 } else { 400 } }
+    _ = put_plan(manager, plain.monthly_words, [])
     for turn in turns {
-      text = turn.phrases.map(phrase => phrase.text).join(" ")
+      text = turn.phrases.map(phrase => phrase.text()).join(" ")
       plain.order(turn.phrases, turn.languages, order(manager, text, tags_of(turn.languages)))
       match turn.then {
         :nothing => {}

@@ -2,19 +2,50 @@
 // the server's code.
 import server/scenarios { Reply }
 
-pub table Phrase | text: Str {
-  billing        | "Open the billing page."
-  account        | "Open the account page."
-  new_billing    | "Open the new billing page."
-  new_account    | "Open the new account page."
-  shouted        | "OPEN the billing page!"
-  short          | "Open the page."
-  other          | "Tap Go."
+pub table Short | text: Str {
+  billing       | "Open the billing page."
+  account       | "Open the account page."
+  new_billing   | "Open the new billing page."
+  new_account   | "Open the new account page."
+  shouted       | "OPEN the billing page!"
+  short         | "Open the page."
+  other         | "Tap Go."
+}
+
+// These are long enough to be near each other after as many as four edits.
+pub table Long | text: Str {
+  invoice      | "Open the billing page and download your invoice."
+  receipt      | "Open the billing page and download your receipt before the month ends."
+}
+
+pub type Word = the | new | page
+pub type Edit = remove(at: u8) | replace(at: u8, word: Word) | add(at: u8, word: Word)
+pub type Edits = List<Edit> where it.size <= 5
+pub type Phrase = edited(Long, Edits) | short(Short)
+
+pub fn Phrase.text(self) -> Text {
+  match self {
+    :short(phrase) => phrase.text
+    :edited(phrase, changes) => edited(phrase.text, changes)
+  }
+}
+
+fn edited(text: Str, changes: [Edit]) -> Text {
+  var changed = words(text)
+  for change in changes {
+    match change {
+      :remove(at) => changed.remove(Int(at) % changed.size)
+      :replace(at, word) => changed[Int(at) % changed.size] = word.name
+      :add(at, word) => changed.insert(Int(at) % (changed.size + 1), word.name)
+    }
+  }
+
+  "{changed.join(" ")}."
 }
 
 pub type Tongue = fr | de | ja
 
-data Payment { order: Int, text: Text, language: Tongue }
+data Payment { order: Int, sentence: Int, text: Text, language: Tongue }
 data PlainOrder { month: Int, cost: Int, sources: List<Int>, status: Text = "open" }
 
 pub data Model {
@@ -33,17 +64,29 @@ fn words(text: Str) -> List<Text> {
   text.lower_ascii().replace(".", "").replace("!", "").words().map(word => "{word}")
 }
 
-fn edits(a: [Text], b: [Text]) -> Int {
+// `known` has the answers so far, by the numbers of words that are left.
+fn edits(a: [Text], b: [Text], edit known: Map<(Int, Int), Int>) -> Int {
   if a.is_empty() or b.is_empty() { return a.size + b.size }
-  if a[0] == b[0] { return edits(a[1..], b[1..]) }
-  1 + min(edits(a[1..], b[1..]), min(edits(a[1..], b), edits(a, b[1..])))
+  if a[0] == b[0] { return edits(a[1..], b[1..], edit known) }
+  if known.get((a.size, b.size)) is some(answer) { return answer }
+  replaced = edits(a[1..], b[1..], edit known)
+  removed = edits(a[1..], b, edit known)
+  added = edits(a, b[1..], edit known)
+  answer = 1 + min(replaced, min(removed, added))
+  known[(a.size, b.size)] = answer
+  answer
+}
+
+fn distance(text: Str, earlier: Str) -> Int {
+  var known = Map<(Int, Int), Int>()
+  edits(words(text), words(earlier), edit known)
 }
 
 // What a sentence would cost if this were the only earlier one.
 fn cost_after(text: Str, earlier: Str) -> Int {
   (ours, theirs) = (words(text), words(earlier))
   if text == earlier { return 0 }
-  if 4 * edits(ours, theirs) <= max(ours.size, theirs.size) { return (ours.size + 1) / 2 }
+  if 4 * distance(text, earlier) <= max(ours.size, theirs.size) { return (ours.size + 1) / 2 }
   ours.size
 }
 
@@ -54,7 +97,7 @@ fn Model.cost(self, text: Str, language: Tongue) -> Int {
 
 // Takes the order that the server gave this reply to, and checks the reply.
 pub fn Model.order(edit self, phrases: [Phrase], languages: [Tongue], reply: Reply) {
-  texts = Set.of(phrases.map(phrase => "{phrase.text}")).keys()
+  texts = Set.of(phrases.map(phrase => phrase.text())).keys()
   asked = Set.of(languages).keys()
   ranked = @priority.filter(it => asked.has(it)) + asked.filter(it => not @priority.has(it))
 
@@ -77,36 +120,85 @@ pub fn Model.order(edit self, phrases: [Phrase], languages: [Tongue], reply: Rep
   for at, language in ranked {
     expect reply.text_at("languages.{at}.language") == language.name
     expect reply.json_at("languages.{at}.funded") == "{funded.has(language)}"
+    expect reply.int_at("languages.{at}.cost") == texts.sum(text => @cost(text, language))
   }
 
   var sources = List<Int>()
-  for at in 0..texts.size { sources += @checked_sources(reply, "sentences.{at}") }
+  for at in 0..texts.size {
+    sources += @checked_sources(reply, "sentences.{at}", texts, funded)
+  }
+
   @orders.push(PlainOrder { month: @month, cost: total, sources })
-  @payments += texts.flat_map(text => {
+  for at, text in texts {
     charged = funded.filter(language => @cost(text, language) > 0)
-    charged.map(language => Payment { order: @orders.size, text, language })
-  })
+    @payments += charged.map(language => Payment {
+      order: @orders.size,
+      sentence: at + 1,
+      text,
+      language,
+    })
+  }
 }
 
-// Several earlier sentences may earn the same discount, so this accepts any that does, and returns
-// the orders that the server chose.
-fn Model.checked_sources(self, reply: Reply, sentence: Str) -> List<Int> {
-  text = reply.text_at("{sentence}.text")
-  var sources = List<Int>()
+// Checks one sentence of a bill, and returns the orders that its discounts name.
+fn Model.checked_sources(
+  self,
+  reply: Reply,
+  sentence: Str,
+  texts: [Text],
+  funded: [Tongue],
+) -> List<Int> {
+  text = texts[reply.int_at("{sentence}.sentence") - 1]
+  expect reply.text_at("{sentence}.text") == text
+    and reply.int_at("{sentence}.words") == words(text).size
+  expect reply.int_at("{sentence}.cost") == funded.sum(language => @cost(text, language))
+
+  var sources = List<Int>(), billed = List<Tongue>()
   for at in 0..reply.int_at("{sentence}.charges.size") {
     charge = "{sentence}.charges.{at}"
-    cost = reply.int_at("{charge}.cost")
     for language in Tongue.all.filter(it => reply.json_at("{charge}.languages").contains(it.name)) {
-      expect cost == @cost(text, language)
-      if cost == words(text).size { continue }
-      order = reply.int_at("{charge}.earlier.order")
-      earlier = Payment { order, text: reply.text_at("{charge}.earlier.text"), language }
-      expect @payments.has(earlier) and cost == cost_after(text, earlier.text)
-      sources.push(order)
+      billed.push(language)
+      expect reply.int_at("{charge}.cost") == @cost(text, language)
+      if @cost(text, language) == words(text).size {
+        expect reply.text_at("{charge}.match") == "new"
+      } else {
+        sources.push(@checked_source(reply, charge, text, language))
+      }
     }
   }
 
+  expect billed.size == funded.size and Set.of(billed) == Set.of(funded)
   sources
+}
+
+// Several earlier sentences may be as close, so this accepts any of them, and returns the order
+// that the server chose.
+fn Model.checked_source(self, reply: Reply, charge: Str, text: Str, language: Tongue) -> Int {
+  earlier = Payment {
+    order: reply.int_at("{charge}.earlier.order"),
+    sentence: reply.int_at("{charge}.earlier.sentence"),
+    text: reply.text_at("{charge}.earlier.text"),
+    language,
+  }
+
+  cost = @cost(text, language)
+  expect @payments.has(earlier) and cost_after(text, earlier.text) == cost
+  expect reply.text_at("{charge}.match") == if cost == 0 { "exact" } else { "near" }
+
+  as_cheap = @payments.filter(it => it.language == language and cost_after(text, it.text) == cost)
+  closest = as_cheap.map(it => distance(text, it.text)).min()
+  expect closest == distance(text, earlier.text)
+
+  // These are apart so that `stet test` reports it if no run meets a distant match.
+  reported = reply.int_at("{charge}.earlier.distance")
+  match closest else 0 {
+    0 => expect reported == 0
+    1 => expect reported == 1
+    2 => expect reported == 2
+    else => expect reported == closest
+  }
+
+  earlier.order
 }
 
 // Cancels or delivers an order, and returns the HTTP status that's due.
