@@ -2,11 +2,12 @@
 import time { YearMonth }
 import server/saved_state { Tx }
 import server/store
+import ./audit
 import ./funding { Share }
 import ./language { Language }
 import ./memory { Memory }
 import ./pricing { SentenceId }
-import ./quote { Charge, Line }
+import ./quote { Line }
 
 // The localization manager's role. Writers have role 0.
 pub const manager_role = 1
@@ -100,7 +101,9 @@ pub State is saved_state.Stored {
     proved require kept_plan
     check_allowance(before, after, edit tx)
     check_orders(before, after, edit tx)
+    check_funding(before, after, edit tx)
     check_bills(before, after, edit tx)
+    check_charges(before, after, edit tx)
     check_memory(before, after, edit tx)
   }
 }
@@ -156,34 +159,65 @@ fn check_orders(before: State, after: State, edit tx: Tx) {
   proved require kept_earn_nothing
 }
 
+fn check_funding(before: State, after: State, edit tx: Tx) {
+  month = month_of(tx.now)
+  follows_plan = after.orders.all_changes(before.orders, (_, old_order, new_order) => {
+    if old_order is not none { return true }
+    order = new_order else return true
+    order.month == month
+      and audit.is_in_priority_order(order.shares, before.plan.priority)
+      and audit.is_funded_in_turn(order.shares, before.words_left(month))
+      and order.cost == order.shares.sum(share => share.charged())
+  })
+
+  tx.guard_rule("this month's words go to languages in the manager's order", follows_plan)
+}
+
 fn check_bills(before: State, after: State, edit tx: Tx) {
   kept_bills =
     tx.keeps_rule("a bill never changes", after.lines.all_old_rows(before.lines, _ => false))
   proved require kept_bills
 
+  // A change places at most one order, so all of its new lines are that order's bill.
+  next = before.next_order_number()
+  are_together = after.lines.all_changes(before.lines, ((number, _), _, _) => number == next)
+    and after.orders.all_changes(before.orders, (number, old_order, _) => {
+      old_order is not none or number == next
+    })
+
+  tx.guard_rule("an order and its whole bill are saved together", are_together)
+
+  placed_cost = if before.orders.has(next) { 0 } else { after.orders.get(next)?.cost else 0 }
+  adds_up = after.lines.total_change(before.lines, line => line.cost()) == i128(placed_cost)
+  tx.guard_rule("an order costs what its bill adds up to", adds_up)
+}
+
+fn check_charges(before: State, after: State, edit tx: Tx) {
   are_earned = after.lines.all_changes(before.lines, ((number, _), _, added) => {
     line = added else return true
     order = after.orders.get(number) else return false
-    line.charges.all(charge => is_earned(before.paid, order, line, charge))
+    line.charges.all(charge => audit.is_earned(before.paid, order.relies_on, line, charge))
   })
 
   tx.guard_rule("a discount names an earlier sentence that was paid for", are_earned)
 
+  are_priced = after.lines.all_changes(before.lines, (_, _, added) => {
+    line = added else return true
+    line.charges.all(charge => audit.is_priced(before.paid, line, charge))
+  })
+
+  tx.guard_rule("a charge is the price of its match", are_priced)
+
   are_remembered = after.lines.all_changes(before.lines, (id, _, added) => {
     line = added else return true
     paid = after.paid.get(id) else return line.cost() == 0
-    paid.text == line.text and paid.languages == line.paid_languages()
+    paid.text == line.text
+      and paid.languages == line.paid_languages()
+      and paid.words.size == line.words
+      and paid.cost == line.cost()
   })
 
   tx.guard_rule("what's paid for is remembered", are_remembered)
-}
-
-fn is_earned(paid: Memory, order: Order, line: Line, charge: Charge) -> Bool {
-  id = charge.found.earlier() else return charge.cost == line.words
-  earlier = paid.get(id) else return false
-  earlier.languages.has(charge.language)
-    and order.relies_on.has(id.0)
-    and (charge.found is :exact(_)) == (earlier.text == line.text)
 }
 
 fn check_memory(before: State, after: State, edit tx: Tx) {
@@ -197,6 +231,12 @@ fn check_memory(before: State, after: State, edit tx: Tx) {
   })
 
   tx.guard_rule("nobody pays twice for a sentence in one language", are_paid_once)
+
+  are_billed = after.paid.all_changes(before.paid, (id, _, added) => {
+    added is none or (after.lines.has(id) and not before.lines.has(id))
+  })
+
+  tx.guard_rule("only what's on a new bill is remembered", are_billed)
 
   follows_orders = after.paid.all_changes(before.paid, ((number, _), old_row, new_row) => {
     status = after.orders.get(number)?.status

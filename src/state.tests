@@ -3,6 +3,8 @@
 
 import ./memory { PaidSentence }
 import ./pricing { Match }
+import ./quote { Charge }
+import ./words
 
 // Returns the name of the rule that refuses this edit, or none if it's allowed.
 fn broken_rule(before: State, user_id: Str, make_edit: fn(edit State)) -> Text? {
@@ -19,7 +21,7 @@ test "only the manager changes the plan" {
     == "only the manager changes the plan"
 }
 
-const march = YearMonth { year: 2027, month: 3 }
+const this_month = month_of(Moment.epoch())
 
 fn order_costing(cost: Size) -> Order {
   placed_at = Moment.epoch()
@@ -28,16 +30,40 @@ fn order_costing(cost: Size) -> Order {
     writer_id: "ann",
     writer_name: "ann",
     placed_at,
-    month: march,
-    shares: [],
+    month: this_month,
+    shares: [Share { language: "fr", cost, is_funded: true }],
     cost,
     relies_on: [],
   }
 }
 
+// Adds an order for one sentence, and remembers it if it costs anything.
+fn add_line(edit state: State, text: Str, language: Language, found: Match, cost: Size) {
+  id = (state.next_order_number(), 1)
+  relies_on: List<Int> = if found.earlier() is some((earlier, _)) { [earlier] } else { [] }
+  shares: List<Share> = [Share { language, cost, is_funded: true }]
+  state.orders.insert(id.0, Order { ..order_costing(cost), shares, relies_on })
+  state.words_used.put(this_month, state.used_in(this_month) + cost)
+
+  charges: List<Charge> = [Charge { language, found, cost }]
+  state.lines.insert(id, Line { text, words: words.of(text).size, occurrences: 1, charges })
+  if cost > 0 {
+    paid = PaidSentence {
+      text,
+      words: words.of(text),
+      languages: [language],
+      month: this_month,
+      cost,
+    }
+
+    state.paid.insert(id, Frozen.of(paid))
+  }
+}
+
+// Adds an order for `cost` new words, and says that the month has used `used`.
 fn add_order(edit state: State, cost: Size, used: Int) {
-  state.orders.insert(state.next_order_number(), order_costing(cost))
-  state.words_used.put(march, used)
+  add_line(edit state, "go ".repeat(cost), "fr", :new, cost)
+  state.words_used.put(this_month, used)
 }
 
 test "words are used only by orders, and within the allowance" {
@@ -49,20 +75,35 @@ test "words are used only by orders, and within the allowance" {
     == "a month's words used are what its orders cost"
 }
 
-// Adds an order for one sentence of two words, and remembers it if it costs anything.
-fn add_line(edit state: State, text: Str, language: Language, found: Match, cost: Size) {
-  id = (state.next_order_number(), 1)
-  add_order(edit state, cost, used: state.used_in(march) + cost)
-  if found.earlier() is some((earlier, _)) {
-    _ = state.orders.update(id.0, order => order.relies_on.push(earlier))
-  }
+// Returns the rule that refuses an order for two French words, with three left in the allowance.
+fn refusal_of_shares(priority: List<Language>, shares: [(Language, Size, Bool)]) -> Text? {
+  broken_rule(State { plan: Plan { monthly_words: 3, priority } }, "ann", state => {
+    add_line(edit state, "Tap Go.", "fr", :new, 2)
+    _ = state.orders.update(1, order => {
+      order.shares =
+        shares.map(((language, cost, is_funded)) => Share { language, cost, is_funded })
+    })
+  })
+}
 
-  charges: List<Charge> = [Charge { language, found, cost }]
-  state.lines.insert(id, Line { text, words: 2, occurrences: 1, charges })
-  if cost > 0 {
-    paid = PaidSentence { text, words: [], languages: [language], month: march, cost }
-    state.paid.insert(id, Frozen.of(paid))
-  }
+test "this month's words go to languages in the manager's order" {
+  rule = "this month's words go to languages in the manager's order"
+  expect refusal_of_shares(["fr", "de"], [("fr", 2, true), ("de", 2, false)]) is none
+  expect refusal_of_shares(["de", "fr"], [("fr", 2, true), ("de", 2, false)]) == rule
+  expect refusal_of_shares(["de"], [("fr", 2, true), ("de", 2, false)]) == rule
+  expect refusal_of_shares(["de", "fr"], [("de", 4, false), ("fr", 2, true)]) == rule
+  expect refusal_of_shares([], [("fr", 2, true), ("de", 1, false)]) == rule
+  expect refusal_of_shares([], [("fr", 1, true)]) == rule
+
+  in_another_month = broken_rule(State { plan: Plan { monthly_words: 3 } }, "ann", state => {
+    month = YearMonth { year: 1970, month: 2 }
+    add_line(edit state, "Tap Go.", "fr", :new, 2)
+    _ = state.orders.update(1, order => order.month = month)
+    state.words_used.remove(this_month)
+    state.words_used.put(month, 2)
+  })
+
+  expect in_another_month == rule
 }
 
 fn with_paid_order() -> State {
@@ -82,8 +123,32 @@ test "a discount names an earlier sentence that was paid for" {
   expect refusal_of("Tap Go.", "fr", :exact((1, 2)), 0) == rule
   expect refusal_of("Tap Go.", "de", :exact((1, 1)), 0) == rule
   expect refusal_of("Tap Stop.", "fr", :exact((1, 1)), 0) == rule
-  expect refusal_of("Tap Stop.", "fr", :new, 1) == rule
   expect refusal_of("Tap Go!", "fr", :near((2, 1), 0), 1) == rule
+}
+
+test "a charge is the price of its match" {
+  rule = "a charge is the price of its match"
+  expect refusal_of("Tap Go!", "fr", :near((1, 1), 0), 1) is none
+  expect refusal_of("Tap Go!", "fr", :near((1, 1), 0), each(0, 2)) == rule
+  expect refusal_of("Tap Stop.", "fr", :near((1, 1), 1), 1) == rule
+  expect refusal_of("Tap Stop.", "fr", :new, each(1, 3)) == rule
+  expect refusal_of("Tap Go.", "fr", :exact((1, 1)), 1) == rule
+}
+
+test "an order costs what its bill adds up to, and they're saved together" {
+  before = with_paid_order()
+  without_bill = broken_rule(before, "ann", state => {
+    add_line(edit state, "Tap Stop.", "fr", :new, 2)
+    state.lines.remove((2, 1))
+  })
+
+  expect without_bill == "an order costs what its bill adds up to"
+
+  free = Line { text: "Tap Stop.", words: 2, occurrences: 1, charges: [] }
+  added_later = broken_rule(before, "ann", state => state.lines.insert((1, 2), free))
+  out_of_turn = broken_rule(before, "ann", state => state.orders.insert(3, order_costing(0)))
+  expect added_later == "an order and its whole bill are saved together"
+    and out_of_turn == added_later
 }
 
 test "nobody pays twice for a sentence in one language" {
@@ -107,6 +172,13 @@ test "a bill never changes, and what it paid for is remembered" {
   })
 
   expect refusal == "what's paid for is remembered"
+
+  unbilled = broken_rule(before, "ann", state => {
+    paid = state.paid.get((1, 1)) else panic("it was paid for")
+    state.paid.insert((1, 2), Frozen.of(PaidSentence { ..paid, text: "Tap Stop." }))
+  })
+
+  expect unbilled == "only what's on a new bill is remembered"
 }
 
 fn set_status(edit state: State, status: Status) {
@@ -115,7 +187,7 @@ fn set_status(edit state: State, status: Status) {
 
 fn cancel_first(edit state: State) {
   set_status(edit state, :canceled)
-  state.words_used.put(march, 0)
+  state.words_used.put(this_month, 0)
   state.paid.remove((1, 1))
 }
 
@@ -140,7 +212,7 @@ test "canceled work earns no discount, and only canceled work is forgotten" {
 
   still_remembered = broken_rule(before, "ann", state => {
     set_status(edit state, :canceled)
-    state.words_used.put(march, 0)
+    state.words_used.put(this_month, 0)
   })
 
   add_line(edit before, "Tap Go.", "fr", :exact((1, 1)), 0)

@@ -1,0 +1,47 @@
+// What the rules in state.stet ask of a new order and its bill. These don't call the code that
+// prices or funds an order, so that one slip can't change both.
+import ./funding { Share }
+import ./language { Language }
+import ./memory { Memory }
+import ./quote { Charge, Line }
+
+// Whether a discount names a paid sentence in its language, from one of the orders in `relies_on`.
+pub fn is_earned(paid: Memory, relies_on: [Int], line: Line, charge: Charge) -> Bool {
+  id = charge.found.earlier() else return true
+  earlier = paid.get(id) else return false
+  earlier.languages.has(charge.language)
+    and relies_on.has(id.0)
+    and (charge.found is :exact(_)) == (earlier.text == line.text)
+}
+
+pub fn is_priced(paid: Memory, line: Line, charge: Charge) -> Bool {
+  match charge.found {
+    :exact(_) => charge.cost == 0
+    :near(id, distance) => {
+      earlier = paid.get(id) else return false
+      0 <= distance <= max(line.words, earlier.words.size) / 4
+        and line.words <= 2 * charge.cost <= line.words + 1
+        and charge.cost < line.words
+    }
+    :new => charge.cost == line.words
+  }
+}
+
+pub fn is_in_priority_order(shares: [Share], priority: [Language]) -> Bool {
+  every j in 0..shares.size {
+    every i in 0..j {
+      not outranks(shares[j].language, shares[i].language, priority)
+    }
+  }
+}
+
+fn outranks(language: Language, other: Language, priority: [Language]) -> Bool {
+  priority.find(language) is some(at) and not priority[..=at].has(other)
+}
+
+// Whether the funded languages are just those that are free, or that fit with all before them.
+pub fn is_funded_in_turn(shares: [Share], words_left: Size) -> Bool {
+  every at, share in shares {
+    share.is_funded == (share.cost == 0 or shares[..=at].sum(each => each.cost) <= words_left)
+  }
+}
