@@ -41,7 +41,29 @@ fn outranks(language: Language, other: Language, priority: [Language]) -> Bool {
 
 // Whether the funded languages are just those that are free, or that fit with all before them.
 pub fn is_funded_in_turn(shares: [Share], words_left: Size) -> Bool {
-  every at, share in shares {
-    share.is_funded == (share.cost == 0 or shares[..=at].sum(each => each.cost) <= words_left)
+  claim result == funded_in_turn(shares, words_left)
+
+  var asked = 0
+  for at, share in shares {
+    invariant asked == shares[..at].sum(each => each.cost)
+    invariant every i in 0..at { has_its_turn(shares, i, words_left) }
+
+    asked += share.cost
+    prove has_its_turn(shares, at, words_left)
+      == (share.is_funded == (share.cost == 0 or asked <= words_left))
+    if share.is_funded != (share.cost == 0 or asked <= words_left) { return false }
   }
+
+  true
+}
+
+pub spec fn funded_in_turn(shares: [Share], words_left: Int) -> Bool {
+  every at in 0..shares.size { has_its_turn(shares, at, words_left) }
+}
+
+spec fn has_its_turn(shares: [Share], at: Int, words_left: Int) -> Bool {
+  require 0 <= at < shares.size
+
+  fits = shares[..at + 1].sum(each => each.cost) <= words_left
+  shares[at].is_funded == (shares[at].cost == 0 or fits)
 }

@@ -1,4 +1,5 @@
 // Prices a whole article, from what each of its sentences matches.
+import ./audit
 import ./funding { Share }
 import ./language { Language }
 import ./pricing { Match }
@@ -19,14 +20,24 @@ pub fn of(
   priority: [Language],
   words_left: Size,
 ) -> Quote {
-  claim result.cost() <= words_left
+  claim result.shares.sum(share => share.charged()) <= words_left
+  claim audit.is_in_priority_order(result.shares, priority)
+  claim audit.funded_in_turn(result.shares, words_left)
 
   lines = List.filled_by(sentences.size, at => line_of(sentences[at], languages, matches[at]))
   shares = List.filled_by(languages.size, at => {
     Share { language: languages[at], cost: lines.sum(line => line.charges[at].cost) }
   })
 
-  Quote { lines, shares: funding.fund(funding.in_priority_order(shares, priority), words_left) }
+  ranked = funding.in_priority_order(shares, priority)
+  funded = funding.fund(ranked, words_left)
+  prove every at in 0..funded.size {
+    funded[..at + 1].sum(each => each.cost) == ranked[..at + 1].sum(each => each.cost)
+  } by {
+    prove funded[..at + 1].map(each => each.cost) == ranked[..at + 1].map(each => each.cost)
+  }
+
+  Quote { lines, shares: funded }
 }
 
 fn line_of(sentence: Sentence, languages: [Language], matches: [Match]) -> Line {

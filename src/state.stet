@@ -170,7 +170,9 @@ fn check_funding(before: State, after: State, edit tx: Tx) {
       and order.cost == order.shares.sum(share => share.charged())
   })
 
-  tx.guard_rule("this month's words go to languages in the manager's order", follows_plan)
+  kept_follows_plan =
+    tx.keeps_rule("this month's words go to languages in the manager's order", follows_plan)
+  proved require kept_follows_plan
 }
 
 fn check_bills(before: State, after: State, edit tx: Tx) {
