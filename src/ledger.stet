@@ -2,7 +2,7 @@
 import error
 import server/saved_state { Tx }
 import ./language { Language }
-import ./memory { PaidSentence }
+import ./memory { Memory, PaidSentence }
 import ./pricing { Match }
 import ./quote { Quote }
 import ./sentences { Sentence }
@@ -11,35 +11,45 @@ import ./state { manager_role, month_of, Order, State }
 // What a writer asks to have translated.
 pub data Submission { article: Text, sentences: List<Sentence>, languages: List<Language> }
 
-// Each sentence's match in each language, among the orders before `next_order`.
-pub type Search { matches: List<List<Match>>, next_order: Int }
+// Each sentence's match in each language, in the memory as it was before `next_order`.
+pub type Search {
+  submission: Submission,
+  paid: Memory,
+  matches: List<List<Match>>,
+  next_order: Int,
+}
+  claim @matches.size == @submission.sentences.size
+  claim every at, sentence in @submission.sentences {
+    memory.are_true_matches(@paid, sentence, @submission.languages, @matches[at])
+  }
 
 // This is the slow part of an order. It's done before the change, which other writers wait for.
 pub fn search(state: State, submission: Submission) -> Search {
   Submission { sentences, languages, .. } = submission
   matches = sentences.map(sentence => memory.matches(state.paid, sentence, languages))
-  Search { matches, next_order: state.next_order_number() }
+  Search { submission, paid: copy state.paid, matches, next_order: state.next_order_number() }
 }
 
 // Prices a submission as things are now, including any orders that came after the search.
-pub fn quote_for(state: State, submission: Submission, earlier: Search, now: Moment) -> Quote {
-  Submission { sentences, languages, .. } = submission
+pub fn quote_for(state: State, earlier: Search, now: Moment) -> Quote {
+  Submission { sentences, languages, .. } = earlier.submission
   matches = List.filled_by(sentences.size, at => {
-    memory.improved(state.paid, sentences[at], languages, earlier.matches[at], earlier.next_order)
+    memory.improved(
+      state.paid,
+      sentences[at],
+      languages,
+      earlier.paid,
+      earlier.matches[at],
+      earlier.next_order,
+    )
   })
 
   quote.of(sentences, languages, matches, state.plan.priority, state.words_left(month_of(now)))
 }
 
 // Charges for the languages that fit, and returns the new order's number.
-pub fn place(
-  edit state: State,
-  tx: Tx,
-  submission: Submission,
-  earlier: Search,
-  writer_name: Str,
-) -> Int {
-  priced = quote_for(state, submission, earlier, tx.now)
+pub fn place(edit state: State, tx: Tx, earlier: Search, writer_name: Str) -> Int {
+  (submission, priced) = (earlier.submission, quote_for(state, earlier, tx.now))
   if not priced.shares.any(share => share.is_funded) {
     fail error.new(402, "too few words are left for the first language", code: "out_of_words")
   }

@@ -46,6 +46,10 @@ pub data Indexes {
 
 pub Indexes is store.Indexes<SentenceId, Frozen<PaidSentence>> {
   fn add_keys(edit self, _id: SentenceId, paid: Frozen<PaidSentence>) {
+    claim every text: Text {
+      @text.has(text) == ((old @text).has(text) or text == paid.text)
+    }
+
     @text.add(paid.text)
     @cost.add((paid.month, paid.cost))
     for gap in 0..=paid.words.size { @pair.add(pair_at(paid.words, gap)) }
@@ -60,21 +64,74 @@ fn pair_at(words: [Text], gap: Size) -> Text {
 // Rows are Frozen so that a search can read thousands without unpacking each.
 pub type Memory = store.Table<SentenceId, Frozen<PaidSentence>, store.InMemory, Indexes>
 
+// Whether the sentence that a discount names was paid for in this language, and is as near as the
+// match says.
+pub spec fn is_true_match(
+  memory: Memory,
+  sentence: Sentence,
+  language: Language,
+  found: Match,
+) -> Bool {
+  id = found.earlier() else return true
+  paid = memory.row(id) else return false
+  paid.languages.has(language) and describes(found, sentence, paid)
+}
+
+spec fn describes(found: Match, sentence: Sentence, paid: PaidSentence) -> Bool {
+  :near(_, edits) = found else return paid.text == sentence.text
+  (words, earlier) = (sentence.words, paid.words)
+  edits == distance.fewest_edits(words, earlier, words.size, earlier.size)
+    and words.size >= 2
+    and 4 * edits <= max(words.size, earlier.size)
+}
+
+pub spec fn are_true_matches(
+  memory: Memory,
+  sentence: Sentence,
+  languages: [Language],
+  best: [Match],
+) -> Bool {
+  best.size == languages.size
+    and every at in 0..best.size { is_true_match(memory, sentence, languages[at], best[at]) }
+}
+
+pub spec fn is_unpaid(memory: Memory, text: Str, language: Language) -> Bool {
+  every id: SentenceId {
+    if memory.row(id) is some(paid) { paid.text != text or not paid.languages.has(language) }
+  }
+}
+
+// Whether the match is exact in each language that the text has been paid for in.
+pub spec fn miss_no_exact(memory: Memory, text: Str, languages: [Language], best: [Match]) -> Bool {
+  best.size == languages.size and every at in 0..best.size {
+    best[at] is :exact(_) or is_unpaid(memory, text, languages[at])
+  }
+}
+
 // Returns the sentence's closest match in each of the languages.
 pub fn matches(memory: Memory, sentence: Sentence, languages: [Language]) -> List<Match> {
+  claim are_true_matches(memory, sentence, languages, result)
+  claim miss_no_exact(memory, sentence.text, languages, result)
+
   search(memory, sentence, languages, List.filled(languages.size, Match.new), first_order: 1)
 }
 
-// Does the same, given the closest matches among the orders before `first_order`, some of
-// which may have been canceled since.
+// Does the same, given the closest matches in `searched`, which is the memory as it was before
+// `first_order` was placed. Some of its orders may have been canceled since.
 pub fn improved(
   memory: Memory,
   sentence: Sentence,
   languages: [Language],
+  searched: Memory,
   take best: List<Match>,
   first_order: Int,
 ) -> List<Match> {
-  if best.any(found => found.earlier() is some(id) and not memory.has(id)) {
+  proved require are_true_matches(searched, sentence, languages, best)
+  claim are_true_matches(memory, sentence, languages, result)
+  claim miss_no_exact(memory, sentence.text, languages, result)
+
+  named = Set.of(best.filter_map(found => found.earlier()))
+  if named.any(id => memory.get(id) != searched.get(id)) {
     return matches(memory, sentence, languages)
   }
 
@@ -89,9 +146,11 @@ fn search(
   take best: List<Match>,
   first_order: Int,
 ) -> List<Match> {
-  for row in memory.all_with_key(it => it.text, sentence.text) {
-    keep_if_closer(edit best, languages, row.value(), :exact(row.key()))
-  }
+  proved require are_true_matches(memory, sentence, languages, best)
+  claim are_true_matches(memory, sentence, languages, result)
+  claim miss_no_exact(memory, sentence.text, languages, result)
+
+  add_exact(edit best, memory, sentence, languages)
 
   // An edit breaks at most one of these pairs, as they don't overlap, so a sentence that lacks n of
   // them is at least n edits away. The rarest lead to the fewest candidates.
@@ -100,8 +159,14 @@ fn search(
   rarest = pairs.map(pair => (memory.count_by(it => it.pair, pair), pair[..])).sorted()
   var tried = Set<SentenceId>()
   for lacking, (_, pair) in rarest[..pricing.max_near_distance(words.size) + 1] {
+    invariant are_true_matches(memory, sentence, languages, best)
+    invariant miss_no_exact(memory, sentence.text, languages, best)
+
     var wanted = languages_beyond(lacking, best, languages)
     for row in memory.all_with_key(it => it.pair, pair).from(first_order).reversed() {
+      invariant are_true_matches(memory, sentence, languages, best)
+      invariant miss_no_exact(memory, sentence.text, languages, best)
+
       if wanted.is_empty() { return best }
       (id, paid) = (row.key(), row.value())
       if not wanted.any(language => paid.languages.has(language)) or tried.has(id) { continue }
@@ -113,6 +178,24 @@ fn search(
   }
 
   best
+}
+
+fn add_exact(edit best: List<Match>, memory: Memory, sentence: Sentence, languages: [Language]) {
+  proved require are_true_matches(memory, sentence, languages, best)
+  claim are_true_matches(memory, sentence, languages, best)
+  claim miss_no_exact(memory, sentence.text, languages, best)
+
+  rows = memory.all_with_key(it => it.text, sentence.text).to_list()
+  for done, (id, paid) in rows {
+    invariant are_true_matches(memory, sentence, languages, best)
+    invariant every i in 0..done {
+      every at in 0..best.size {
+        best[at] is :exact(_) or not rows[i].1.languages.has(languages[at])
+      }
+    }
+
+    keep_if_closer(edit best, languages, paid, :exact(id))
+  }
 }
 
 // The languages that could still get a closer match, if the rest are at least `edits` away.
@@ -142,6 +225,13 @@ fn near_match(words: [Text], id: SentenceId, earlier: [Text]) -> Match? {
 }
 
 fn keep_if_closer(edit best: List<Match>, languages: [Language], paid: PaidSentence, found: Match) {
+  proved require best.size == languages.size
+  claim best.size == languages.size
+  claim every at, was in old best {
+    best[at]
+      == if found.is_closer_than(was) and paid.languages.has(languages[at]) { found } else { was }
+  }
+
   for at, language in languages {
     if found.is_closer_than(best[at]) and paid.languages.has(language) { best[at] = found }
   }

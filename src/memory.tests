@@ -89,11 +89,13 @@ test "an earlier search is corrected for orders that were placed or canceled sin
   var memory = Memory()
   sentence = sentence_of([:a, :a, :a, :a, :b, :b, :b, :b])
   remember(edit memory, sentence_of([:a, :a, :a, :a, :b, :b, :c, :c]), "fr")
+  with_one = copy memory
   remember(edit memory, sentence_of([:a, :a, :a, :a, :b, :b, :b, :c]), "fr")
-  expect improved(memory, sentence, ["fr"], [:near((1, 1), 2)], 2) == [:near((2, 1), 1)]
+  expect improved(memory, sentence, ["fr"], with_one, [:near((1, 1), 2)], 2) == [:near((2, 1), 1)]
 
+  with_both = copy memory
   memory.remove((2, 1))
-  expect improved(memory, sentence, ["fr"], [:near((2, 1), 1)], 3) == [:near((1, 1), 2)]
+  expect improved(memory, sentence, ["fr"], with_both, [:near((2, 1), 1)], 3) == [:near((1, 1), 2)]
 }
 
 fn upgraded(text: Str) -> PaidSentence {

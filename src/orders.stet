@@ -48,7 +48,7 @@ fn show_quote(_: SignedIn<Text>, request: Request, body: OrderBody) -> QuoteView
   (submission, now) = (read_submission(request, body), Clock.now())
   database.read(request, state => {
     search = ledger.search(state, submission)
-    views.quote(state, ledger.quote_for(state, submission, search, now))
+    views.quote(state, ledger.quote_for(state, search, now))
   })
 }
 
@@ -57,7 +57,7 @@ fn place_order(caller: SignedIn<Text>, request: Request, body: OrderBody) -> Res
   search = database.read(request, state => ledger.search(state, submission))
   database.write(request, caller, (state, tx) => {
     writer = tx.members.get(tx.user_id) else panic("a change's caller is a member")
-    number = ledger.place(edit state, tx, submission, search, writer.name)
+    number = ledger.place(edit state, tx, search, writer.name)
     http.json_of(201, views.bill(state, number) else panic("the order was just saved"))
   })
 }
