@@ -1,12 +1,13 @@
 // The changes that orders make to the stored data.
 import error
+import time { YearMonth }
 import server/saved_state { Tx }
 import ./language { Language }
 import ./memory { Memory, PaidSentence }
-import ./pricing { Match }
-import ./quote { Quote }
+import ./pricing { Match, SentenceId }
+import ./quote { Line, Quote }
 import ./sentences { Sentence }
-import ./state { manager_role, month_of, Order, State }
+import ./state { Bills, manager_role, month_of, Order, State }
 
 // What a writer asks to have translated.
 pub data Submission { article: Text, sentences: List<Sentence>, languages: List<Language> }
@@ -32,6 +33,11 @@ pub fn search(state: State, submission: Submission) -> Search {
 
 // Prices a submission as things are now, including any orders that came after the search.
 pub fn quote_for(state: State, earlier: Search, now: Moment) -> Quote {
+  claim result.lines.size == earlier.submission.sentences.size
+  claim every at, line in result.lines {
+    is_right(line, earlier.submission.sentences[at], state.paid)
+  }
+
   Submission { sentences, languages, .. } = earlier.submission
   matches = List.filled_by(sentences.size, at => {
     memory.improved(
@@ -47,6 +53,17 @@ pub fn quote_for(state: State, earlier: Search, now: Moment) -> Quote {
   quote.of(sentences, languages, matches, state.plan.priority, state.words_left(month_of(now)))
 }
 
+// Whether each of the line's charges is the price of a true match, and is free if it was paid for.
+spec fn is_right(line: Line, sentence: Sentence, paid: Memory) -> Bool {
+  line.text == sentence.text
+    and line.words == sentence.words.size
+    and every charge in line.charges {
+      memory.is_true_match(paid, sentence, charge.language, charge.found)
+        and (charge.found is :exact(_) or memory.is_unpaid(paid, line.text, charge.language))
+        and charge.cost == pricing.price(charge.found, line.words)
+    }
+}
+
 // Charges for the languages that fit, and returns the new order's number.
 pub fn place(edit state: State, tx: Tx, earlier: Search, writer_name: Str) -> Int {
   (submission, priced) = (earlier.submission, quote_for(state, earlier, tx.now))
@@ -56,18 +73,9 @@ pub fn place(edit state: State, tx: Tx, earlier: Search, writer_name: Str) -> In
 
   (number, month, cost) = (state.next_order_number(), month_of(tx.now), priced.cost())
   lines = priced.funded_lines()
-  for at, line in lines {
-    id = (number, at + 1)
-    state.lines.insert(id, line)
-
-    // A free sentence isn't remembered again, so a discount always names the order that paid.
-    if line.cost() > 0 {
-      (words, languages) = (submission.sentences[at].words, line.paid_languages())
-      paid = PaidSentence { text: line.text, words, languages, month, cost: line.cost() }
-      state.paid.insert(id, Frozen.of(paid))
-    }
-  }
-
+  prove every at, line in lines { is_right(line, submission.sentences[at], state.paid) }
+  save_bill(edit state.lines, number, lines)
+  remember(edit state.paid, number, lines, submission.sentences, month)
   state.words_used.put(month, state.used_in(month) + cost)
   state.orders.insert(number, Order {
     article: submission.article,
@@ -81,6 +89,77 @@ pub fn place(edit state: State, tx: Tx, earlier: Search, writer_name: Str) -> In
   })
 
   number
+}
+
+fn save_bill(edit bills: Bills, number: Int, lines: [Line]) {
+  claim every id: SentenceId {
+    if is_among(id, number, lines.size) {
+      (old bills).row(id) is none and identical(bills.row(id), some(lines[id.1 - 1]))
+    } else {
+      identical(bills.row(id), (old bills).row(id))
+    }
+  }
+
+  for at, line in lines {
+    invariant every id: SentenceId {
+      if is_among(id, number, at) {
+        (old bills).row(id) is none and identical(bills.row(id), some(lines[id.1 - 1]))
+      } else {
+        identical(bills.row(id), (old bills).row(id))
+      }
+    }
+
+    bills.insert((number, at + 1), line)
+  }
+}
+
+// Whether it's one of an order's first `count` sentences.
+spec fn is_among(id: SentenceId, number: Int, count: Int) -> Bool {
+  id.0 == number and 1 <= id.1 <= count
+}
+
+// A free sentence isn't remembered again, so a discount always names the order that paid.
+fn remember(
+  edit paid: Memory,
+  number: Int,
+  lines: [Line],
+  sentences: [Sentence],
+  month: YearMonth,
+) {
+  proved require sentences.size == lines.size
+  claim every id: SentenceId {
+    if is_among(id, number, lines.size) and lines[id.1 - 1].total() > 0 {
+      (old paid).row(id) is none
+        and paid.row(id) is some(row)
+        and is_record_of(row, lines[id.1 - 1], sentences[id.1 - 1])
+    } else {
+      identical(paid.row(id), (old paid).row(id))
+    }
+  }
+
+  for at, line in lines {
+    invariant every id: SentenceId {
+      if is_among(id, number, at) and lines[id.1 - 1].total() > 0 {
+        (old paid).row(id) is none
+          and paid.row(id) is some(row)
+          and is_record_of(row, lines[id.1 - 1], sentences[id.1 - 1])
+      } else {
+        identical(paid.row(id), (old paid).row(id))
+      }
+    }
+
+    if line.cost() == 0 { continue }
+    (words, languages) = (sentences[at].words, line.paid_languages())
+    row = PaidSentence { text: line.text, words, languages, month, cost: line.cost() }
+    paid.insert((number, at + 1), Frozen.of(row))
+  }
+}
+
+spec fn is_record_of(row: PaidSentence, line: Line, sentence: Sentence) -> Bool {
+  row.text == line.text
+    and row.words == sentence.words
+    and row.cost == line.total()
+    and row.languages == line.languages_with_a_cost()
 }
 
 // An order can't be canceled while these have discounts from it.

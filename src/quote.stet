@@ -21,6 +21,8 @@ pub fn of(
   words_left: Size,
 ) -> Quote {
   claim result.shares.sum(share => share.charged()) <= words_left
+  claim result.lines.size == sentences.size
+  claim every at, line in result.lines { line.is_for(sentences[at], languages, matches[at]) }
   claim audit.is_in_priority_order(result.shares, priority)
   claim audit.funded_in_turn(result.shares, words_left)
 
@@ -41,12 +43,7 @@ pub fn of(
 }
 
 fn line_of(sentence: Sentence, languages: [Language], matches: [Match]) -> Line {
-  claim result.charges.size == languages.size
-  claim every at, charge in result.charges {
-    charge.language == languages[at]
-      and charge.found == matches[at]
-      and charge.cost == pricing.price(charge.found, sentence.words.size)
-  }
+  claim result.is_for(sentence, languages, matches)
 
   words = sentence.words.size
   charges = List.filled_by(languages.size, at => {
@@ -56,9 +53,33 @@ fn line_of(sentence: Sentence, languages: [Language], matches: [Match]) -> Line 
   Line { text: sentence.text, words, occurrences: sentence.occurrences, charges }
 }
 
-pub fn Line.cost(self) -> Size { @charges.sum(charge => charge.cost) }
+pub spec fn Line.is_for(self, sentence: Sentence, languages: [Language], matches: [Match]) -> Bool {
+  @text == sentence.text
+    and @words == sentence.words.size
+    and @charges.size == languages.size
+    and every at, charge in @charges {
+      charge.language == languages[at]
+        and matches.get(at) == charge.found
+        and charge.cost == pricing.price(charge.found, @words)
+    }
+}
+
+pub fn Line.cost(self) -> Size {
+  claim result == @total()
+
+  @charges.sum(charge => charge.cost)
+}
+
+// The cost, for claims, where it can't overflow.
+pub spec fn Line.total(self) -> Int { @charges.sum(charge => charge.cost) }
 
 pub fn Line.paid_languages(self) -> List<Language> {
+  claim result == @languages_with_a_cost()
+
+  @charges.filter(charge => charge.cost > 0).map(charge => charge.language)
+}
+
+pub spec fn Line.languages_with_a_cost(self) -> List<Language> {
   @charges.filter(charge => charge.cost > 0).map(charge => charge.language)
 }
 
@@ -66,12 +87,25 @@ pub fn Quote.cost(self) -> Size { @shares.sum(share => share.charged()) }
 
 // The orders that earned these lines' discounts.
 pub fn earlier_orders(lines: [Line]) -> List<Int> {
+  claim every line in lines {
+    every charge in line.charges {
+      if charge.found.earlier() is some(id) { result.has(id.0) }
+    }
+  }
+
   Set.of(lines.flat_map(line => line.charges.filter_map(charge => charge.found.earlier()?.0)))
     .keys()
 }
 
 // The lines as they're billed, without the languages that didn't fit.
 pub fn Quote.funded_lines(self) -> List<Line> {
+  claim result.size == @lines.size
+  claim every at, line in result {
+    line.text == @lines[at].text
+      and line.words == @lines[at].words
+      and every charge in line.charges { @lines[at].charges.has(charge) }
+  }
+
   funded = @shares.filter(share => share.is_funded).map(share => share.language)
   @lines.map(line => Line { ..line, charges: line.charges.filter(it => funded.has(it.language)) })
 }

@@ -48,6 +48,8 @@ pub OrderIndexes is store.Indexes<Int, Order> {
   }
 }
 
+pub type Bills = store.Table<SentenceId, Line, store.OnDisk>
+
 pub type State {
   pub plan: Plan = Plan {},
   pub words_used: store.Table<YearMonth, Int> = store.Table(),
@@ -55,7 +57,7 @@ pub type State {
   pub paid: Memory = store.Table(),
 
   // Every order's bill. It's on disk because even a free resubmission adds to it.
-  pub lines: store.Table<SentenceId, Line, store.OnDisk> = store.Table(),
+  pub lines: Bills = store.Table(),
 }
 
 pub State is store.Tables
@@ -187,7 +189,8 @@ fn check_bills(before: State, after: State, edit tx: Tx) {
       old_order is not none or number == next
     })
 
-  tx.guard_rule("an order and its whole bill are saved together", are_together)
+  kept_are_together = tx.keeps_rule("an order and its whole bill are saved together", are_together)
+  proved require kept_are_together
 
   placed_cost = if before.orders.has(next) { 0 } else { after.orders.get(next)?.cost else 0 }
   adds_up = after.lines.total_change(before.lines, line => line.cost()) == i128(placed_cost)
@@ -201,25 +204,25 @@ fn check_charges(before: State, after: State, edit tx: Tx) {
     line.charges.all(charge => audit.is_earned(before.paid, order.relies_on, line, charge))
   })
 
-  tx.guard_rule("a discount names an earlier sentence that was paid for", are_earned)
+  kept_are_earned =
+    tx.keeps_rule("a discount names an earlier sentence that was paid for", are_earned)
+  proved require kept_are_earned
 
   are_priced = after.lines.all_changes(before.lines, (_, _, added) => {
     line = added else return true
     line.charges.all(charge => audit.is_priced(before.paid, line, charge))
   })
 
-  tx.guard_rule("a charge is the price of its match", are_priced)
+  kept_are_priced = tx.keeps_rule("a charge is the price of its match", are_priced)
+  proved require kept_are_priced
 
   are_remembered = after.lines.all_changes(before.lines, (id, _, added) => {
     line = added else return true
-    paid = after.paid.get(id) else return line.cost() == 0
-    paid.text == line.text
-      and paid.languages == line.paid_languages()
-      and paid.words.size == line.words
-      and paid.cost == line.cost()
+    line.cost() == 0 or (after.paid.has(id) and not before.paid.has(id))
   })
 
-  tx.guard_rule("what's paid for is remembered", are_remembered)
+  kept_are_remembered = tx.keeps_rule("what's paid for is remembered", are_remembered)
+  proved require kept_are_remembered
 }
 
 fn check_memory(before: State, after: State, edit tx: Tx) {
@@ -235,10 +238,17 @@ fn check_memory(before: State, after: State, edit tx: Tx) {
   tx.guard_rule("nobody pays twice for a sentence in one language", are_paid_once)
 
   are_billed = after.paid.all_changes(before.paid, (id, _, added) => {
-    added is none or (after.lines.has(id) and not before.lines.has(id))
+    paid = added else return true
+    line = after.lines.get(id) else return false
+    not before.lines.has(id)
+      and paid.text == line.text
+      and paid.languages == line.paid_languages()
+      and paid.words.size == line.words
+      and paid.cost == line.cost()
   })
 
-  tx.guard_rule("only what's on a new bill is remembered", are_billed)
+  kept_are_billed = tx.keeps_rule("only what's on a new bill is remembered", are_billed)
+  proved require kept_are_billed
 
   follows_orders = after.paid.all_changes(before.paid, ((number, _), old_row, new_row) => {
     status = after.orders.get(number)?.status
