@@ -2,7 +2,8 @@
 // prices or funds an order, so that one slip can't change both.
 import ./funding { Share }
 import ./language { Language }
-import ./memory { Memory }
+import ./memory { Memory, PaidSentence }
+import ./pricing { SentenceId }
 import ./quote { Charge, Line }
 
 // Whether a discount names a paid sentence in its language, from one of the orders in `relies_on`.
@@ -24,6 +25,25 @@ pub fn is_priced(paid: Memory, line: Line, charge: Charge) -> Bool {
         and charge.cost < line.words
     }
     :new => charge.cost == line.words
+  }
+}
+
+// Whether the sentence has each language once, and no other with its text has any of them.
+pub fn is_paid_once(paid: Memory, id: SentenceId, sentence: PaidSentence) -> Bool {
+  claim result == paid_once(paid, id, sentence)
+
+  same_text = paid.all_with_key(it => it.text, sentence.text).to_list()
+  Set.of(sentence.languages).size == sentence.languages.size
+    and same_text.all(((other_id, other)) => {
+      other_id == id or not other.languages.any(language => sentence.languages.has(language))
+    })
+}
+
+pub spec fn paid_once(paid: Memory, id: SentenceId, sentence: PaidSentence) -> Bool {
+  sentence.languages.all_distinct(language => language) and every other_id: SentenceId {
+    if other_id != id and paid.row(other_id) is some(other) and other.text == sentence.text {
+      every language in other.languages { not sentence.languages.has(language) }
+    }
   }
 }
 

@@ -2,6 +2,7 @@
 import error
 import time { YearMonth }
 import server/saved_state { Tx }
+import ./audit
 import ./language { Language }
 import ./memory { Memory, PaidSentence }
 import ./pricing { Match, SentenceId }
@@ -10,7 +11,17 @@ import ./sentences { Sentence }
 import ./state { Bills, manager_role, month_of, Order, State }
 
 // What a writer asks to have translated.
-pub data Submission { article: Text, sentences: List<Sentence>, languages: List<Language> }
+pub type Submission {
+  article: Text,
+  pub readonly sentences: List<Sentence>,
+  languages: List<Language>,
+}
+  claim @sentences.all_distinct(sentence => sentence.text)
+  claim @languages.all_distinct(language => language)
+
+pub fn Submission.new(article: Str, text: Str, languages: [Language]) -> Submission {
+  Submission { article, sentences: sentences.distinct(text), languages: Set.of(languages).keys() }
+}
 
 // Each sentence's match in each language, in the memory as it was before `next_order`.
 pub type Search {
@@ -57,6 +68,7 @@ pub fn quote_for(state: State, earlier: Search, now: Moment) -> Quote {
 spec fn is_right(line: Line, sentence: Sentence, paid: Memory) -> Bool {
   line.text == sentence.text
     and line.words == sentence.words.size
+    and line.charges.all_distinct(charge => charge.language)
     and every charge in line.charges {
       memory.is_true_match(paid, sentence, charge.language, charge.found)
         and (charge.found is :exact(_) or memory.is_unpaid(paid, line.text, charge.language))
@@ -126,7 +138,12 @@ fn remember(
   sentences: [Sentence],
   month: YearMonth,
 ) {
-  proved require sentences.size == lines.size
+  proved require sentences.size == lines.size and sentences.all_distinct(sentence => sentence.text)
+  proved require every at, line in lines { is_right(line, sentences[at], paid) }
+  claim every id: SentenceId {
+    if (old paid).row(id) is none and paid.row(id) is some(row) { audit.paid_once(paid, id, row) }
+  }
+
   claim every id: SentenceId {
     if is_among(id, number, lines.size) and lines[id.1 - 1].total() > 0 {
       (old paid).row(id) is none

@@ -5,7 +5,6 @@ import server/http { Request, Response, SignedIn, Staff }
 import server/verbs { Verbs }
 import ./language { LanguageTags }
 import ./ledger { ReliedOn, Submission }
-import ./sentences
 import ./state { database, State }
 import ./views { OrderView, QuoteView }
 
@@ -35,12 +34,13 @@ fn read_submission(request: Request, body: OrderBody) -> Submission {
   languages = language.read_all("languages", body.languages)
   error.check(not languages.is_empty(), "name at least one language", code: "no_languages")
 
-  found = request.compute(() => sentences.distinct(body.text))
+  submission = request.compute(() => Submission(body.article, body.text, languages))
+  found = submission.sentences
   error.check(not found.is_empty(), "the text has no sentences", code: "no_sentences")
   error.check(found.size <= max_sentences, "the text has over 2,000 sentences", code: "too_long")
   are_short = found.all(sentence => sentence.text.size <= max_sentence_bytes)
   error.check(are_short, "a sentence is over 4,000 bytes", code: "too_long")
-  Submission { article: body.article, sentences: found, languages }
+  submission
 }
 
 // Says what an order would cost now, and saves nothing.

@@ -80,6 +80,11 @@ pub fn Line.paid_languages(self) -> List<Language> {
 }
 
 pub spec fn Line.languages_with_a_cost(self) -> List<Language> {
+  claim if @charges.all_distinct(it => it.language) { result.all_distinct(language => language) }
+  claim every language in result {
+    any charge in @charges { charge.language == language and charge.cost > 0 }
+  }
+
   @charges.filter(charge => charge.cost > 0).map(charge => charge.language)
 }
 
@@ -104,6 +109,12 @@ pub fn Quote.funded_lines(self) -> List<Line> {
     line.text == @lines[at].text
       and line.words == @lines[at].words
       and every charge in line.charges { @lines[at].charges.has(charge) }
+  }
+
+  claim every at, line in result {
+    if @lines[at].charges.all_distinct(it => it.language) {
+      line.charges.all_distinct(it => it.language)
+    }
   }
 
   funded = @shares.filter(share => share.is_funded).map(share => share.language)

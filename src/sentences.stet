@@ -23,6 +23,8 @@ const abbreviations: List<Text> = [
 
 // Returns each different sentence once, in the order that they first appear.
 pub fn distinct(article: Str) -> List<Sentence> {
+  claim result.all_distinct(sentence => sentence.text)
+
   var counts = Map<Text, Int>()
   for text in split(article) { counts.increment(text) }
   counts.map((text, occurrences) => Sentence { text, words: words.of(text), occurrences })

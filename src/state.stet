@@ -228,14 +228,12 @@ fn check_charges(before: State, after: State, edit tx: Tx) {
 fn check_memory(before: State, after: State, edit tx: Tx) {
   are_paid_once = after.paid.all_changes(before.paid, (id, _, added) => {
     sentence = added else return true
-    same_text = after.paid.all_with_key(it => it.text, sentence.text).keys()
-    sentence.languages.all(language => {
-      sentence.languages.count(each => each == language) == 1
-        and same_text.all(other => other == id or not is_paid_in(after.paid, other, language))
-    })
+    audit.is_paid_once(after.paid, id, sentence)
   })
 
-  tx.guard_rule("nobody pays twice for a sentence in one language", are_paid_once)
+  kept_are_paid_once =
+    tx.keeps_rule("nobody pays twice for a sentence in one language", are_paid_once)
+  proved require kept_are_paid_once
 
   are_billed = after.paid.all_changes(before.paid, (id, _, added) => {
     paid = added else return true
@@ -258,8 +256,4 @@ fn check_memory(before: State, after: State, edit tx: Tx) {
   kept_follows_orders =
     tx.keeps_rule("a paid sentence is remembered until its order is canceled", follows_orders)
   proved require kept_follows_orders
-}
-
-fn is_paid_in(paid: Memory, id: SentenceId, language: Language) -> Bool {
-  paid.get(id) is some(sentence) and sentence.languages.has(language)
 }
