@@ -28,6 +28,15 @@ pub fn is_priced(paid: Memory, line: Line, charge: Charge) -> Bool {
   }
 }
 
+// What a line adds to its bill. A proof can't add up amounts that may overflow, so this stops at a
+// number that's more than any order can cost.
+pub fn amount_of(line: Line) -> Int {
+  claim never panics
+  claim result == min(line.total(), Int.max_value())
+
+  Int(min(line.charges.sum(charge => i128(charge.cost)), i128(Int.max_value())))
+}
+
 // Whether the sentence has each language once, and no other with its text has any of them.
 pub fn is_paid_once(paid: Memory, id: SentenceId, sentence: PaidSentence) -> Bool {
   claim result == paid_once(paid, id, sentence)

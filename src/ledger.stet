@@ -83,10 +83,14 @@ pub fn place(edit state: State, tx: Tx, earlier: Search, writer_name: Str) -> In
     fail error.new(402, "too few words are left for the first language", code: "out_of_words")
   }
 
-  (number, month, cost) = (state.next_order_number(), month_of(tx.now), priced.cost())
+  (number, month) = (state.next_order_number(), month_of(tx.now))
   lines = priced.funded_lines()
   prove every at, line in lines { is_right(line, submission.sentences[at], state.paid) }
-  save_bill(edit state.lines, number, lines)
+  prove every line in lines {
+    every charge in line.charges { audit.is_priced(state.paid, line, charge) }
+  }
+
+  cost = save_bill(edit state.lines, number, lines)
   remember(edit state.paid, number, lines, submission.sentences, month)
   state.words_used.put(month, state.used_in(month) + cost)
   state.orders.insert(number, Order {
@@ -103,7 +107,10 @@ pub fn place(edit state: State, tx: Tx, earlier: Search, writer_name: Str) -> In
   number
 }
 
-fn save_bill(edit bills: Bills, number: Int, lines: [Line]) {
+// Returns what the bill adds up to.
+fn save_bill(edit bills: Bills, number: Int, lines: [Line]) -> Size {
+  claim result == lines.sum(line => line.total())
+  claim bills.sum_change(old bills, audit.amount_of) == result
   claim every id: SentenceId {
     if is_among(id, number, lines.size) {
       (old bills).row(id) is none and identical(bills.row(id), some(lines[id.1 - 1]))
@@ -112,7 +119,10 @@ fn save_bill(edit bills: Bills, number: Int, lines: [Line]) {
     }
   }
 
+  var cost = 0
   for at, line in lines {
+    invariant cost == lines[..at].sum(each => each.total())
+    invariant bills.sum_change(old bills, audit.amount_of) == cost
     invariant every id: SentenceId {
       if is_among(id, number, at) {
         (old bills).row(id) is none and identical(bills.row(id), some(lines[id.1 - 1]))
@@ -122,7 +132,10 @@ fn save_bill(edit bills: Bills, number: Int, lines: [Line]) {
     }
 
     bills.insert((number, at + 1), line)
+    cost += line.cost()
   }
+
+  cost
 }
 
 // Whether it's one of an order's first `count` sentences.

@@ -1,4 +1,6 @@
 // Prices a whole article, from what each of its sentences matches.
+part proofs/quote
+
 import ./audit
 import ./funding { Share }
 import ./language { Language }
@@ -10,7 +12,26 @@ pub data Charge { language: Language, found: Match, cost: Size }
 // One of an article's different sentences, with a charge for each language.
 pub data Line { text: Text, words: Size, occurrences: Int, charges: List<Charge> }
 
-pub data Quote { lines: List<Line>, shares: List<Share> }
+// Every line has one charge for each share, and each share is the total of its charges.
+pub type Quote { pub readonly lines: List<Line>, pub readonly shares: List<Share> }
+  claim @shares.all_distinct(share => share.language)
+  claim every line in @lines { line.is_charged_in(@shares.map(share => share.language)) }
+  claim every share in @shares {
+    share.cost == @lines.sum(line => line.cost_in(share.language))
+  }
+
+// Whether it has one charge in each of the languages, and no others.
+pub spec fn Line.is_charged_in(self, languages: [Language]) -> Bool {
+  @charges.all_distinct(charge => charge.language)
+    and (every charge in @charges { languages.has(charge.language) })
+    and (every language in languages {
+      any charge in @charges { charge.language == language }
+    })
+}
+
+pub spec fn Line.cost_in(self, language: Language) -> Int {
+  @charges.sum(charge => if charge.language == language { charge.cost } else { 0 })
+}
 
 // `matches[s][l]` is sentence s's match in language l.
 pub fn of(
@@ -20,6 +41,7 @@ pub fn of(
   priority: [Language],
   words_left: Size,
 ) -> Quote {
+  proved require languages.all_distinct(language => language)
   claim result.shares.sum(share => share.charged()) <= words_left
   claim result.lines.size == sentences.size
   claim every at, line in result.lines { line.is_for(sentences[at], languages, matches[at]) }
@@ -31,6 +53,14 @@ pub fn of(
     Share { language: languages[at], cost: lines.sum(line => line.charges[at].cost) }
   })
 
+  prove every at, share in shares {
+    share.cost == lines.sum(line => line.cost_in(share.language))
+  } by {
+    prove every line in lines { line.cost_in(languages[at]) == line.charges[at].cost } by {
+      cost_of_only_charge(line, at)
+    }
+  }
+
   ranked = funding.in_priority_order(shares, priority)
   funded = funding.fund(ranked, words_left)
   prove every at in 0..funded.size {
@@ -39,6 +69,16 @@ pub fn of(
     prove funded[..at + 1].map(each => each.cost) == ranked[..at + 1].map(each => each.cost)
   }
 
+  prove ranked.all_distinct(share => share.language) by {
+    permutation_distinct(ranked, shares, share => share.language)
+  }
+
+  proof permutation_has_same_items(ranked, shares)
+  prove every language in languages {
+    any share in funded { share.language == language }
+  }
+
+  prove every share in funded { languages.has(share.language) }
   Quote { lines, shares: funded }
 }
 
@@ -111,12 +151,58 @@ pub fn Quote.funded_lines(self) -> List<Line> {
       and every charge in line.charges { @lines[at].charges.has(charge) }
   }
 
-  claim every at, line in result {
-    if @lines[at].charges.all_distinct(it => it.language) {
-      line.charges.all_distinct(it => it.language)
-    }
+  claim every line in result { line.is_charged_in(funded_languages(@shares)) }
+  claim every share in @shares {
+    share.charged() == result.sum(line => line.cost_in(share.language))
   }
 
+  claim result.sum(line => line.total()) == @shares.sum(share => share.charged())
+
   funded = @shares.filter(share => share.is_funded).map(share => share.language)
-  @lines.map(line => Line { ..line, charges: line.charges.filter(it => funded.has(it.language)) })
+  billed = @lines.map(line => line.only_in(funded))
+  prove every share in @shares { funded.has(share.language) == share.is_funded }
+  prove every share in @shares {
+    share.charged() == billed.sum(line => line.cost_in(share.language))
+  } by {
+    prove billed.map(line => line.cost_in(share.language))
+      == @lines.map(line => if share.is_funded { line.cost_in(share.language) } else { 0 })
+  }
+
+  prove every line in billed {
+    line.total() == @shares.sum(share => line.cost_in(share.language))
+  } by {
+    total_by_language(line, @shares)
+  }
+
+  proof sum_by_rows_or_columns(
+    billed,
+    @shares,
+    (line, share) => line.cost_in(share.language),
+    line => line.total(),
+    share => share.charged(),
+  )
+
+  billed
+}
+
+pub spec fn funded_languages(shares: [Share]) -> List<Language> {
+  shares.filter(share => share.is_funded).map(share => share.language)
+}
+
+fn Line.only_in(self, languages: [Language]) -> Line {
+  claim result.text == @text and result.words == @words
+  claim every charge in result.charges { @charges.has(charge) and languages.has(charge.language) }
+  claim every charge in @charges {
+    result.charges.has(charge) or not languages.has(charge.language)
+  }
+
+  claim if @charges.all_distinct(it => it.language) {
+    result.charges.all_distinct(it => it.language)
+  }
+
+  claim every language: Language {
+    result.cost_in(language) == if languages.has(language) { @cost_in(language) } else { 0 }
+  }
+
+  Line { ..self, charges: @charges.filter(it => languages.has(it.language)) }
 }

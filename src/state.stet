@@ -193,8 +193,9 @@ fn check_bills(before: State, after: State, edit tx: Tx) {
   proved require kept_are_together
 
   placed_cost = if before.orders.has(next) { 0 } else { after.orders.get(next)?.cost else 0 }
-  adds_up = after.lines.total_change(before.lines, line => line.cost()) == i128(placed_cost)
-  tx.guard_rule("an order costs what its bill adds up to", adds_up)
+  adds_up = after.lines.total_change(before.lines, audit.amount_of) == i128(placed_cost)
+  kept_adds_up = tx.keeps_rule("an order costs what its bill adds up to", adds_up)
+  proved require kept_adds_up
 }
 
 fn check_charges(before: State, after: State, edit tx: Tx) {
