@@ -6,6 +6,7 @@ import ./audit
 import ./language { Language }
 import ./memory { Memory, PaidSentence }
 import ./pricing { Match, SentenceId }
+import ./promises { added_in }
 import ./quote { Line, Quote }
 import ./sentences { Sentence }
 import ./state { Bills, manager_role, month_of, Order, State }
@@ -90,6 +91,12 @@ pub fn place(edit state: State, tx: Tx, earlier: Search, writer_name: Str) -> In
     every charge in line.charges { audit.is_priced(state.paid, line, charge) }
   }
 
+  prove every line in lines {
+    every charge in line.charges {
+      if charge.found is :near(_, _) { line.total() > 0 }
+    }
+  }
+
   cost = save_bill(edit state.lines, number, lines)
   remember(edit state.paid, number, lines, submission.sentences, month)
   state.words_used.put(month, state.used_in(month) + cost)
@@ -111,6 +118,10 @@ pub fn place(edit state: State, tx: Tx, earlier: Search, writer_name: Str) -> In
 fn save_bill(edit bills: Bills, number: Int, lines: [Line]) -> Size {
   claim result == lines.sum(line => line.total())
   claim bills.sum_change(old bills, audit.amount_of) == result
+  claim every language: Language {
+    added_in(language, old bills, bills) == lines.sum(line => line.cost_in(language))
+  }
+
   claim every id: SentenceId {
     if is_among(id, number, lines.size) {
       (old bills).row(id) is none and identical(bills.row(id), some(lines[id.1 - 1]))
@@ -123,6 +134,10 @@ fn save_bill(edit bills: Bills, number: Int, lines: [Line]) -> Size {
   for at, line in lines {
     invariant cost == lines[..at].sum(each => each.total())
     invariant bills.sum_change(old bills, audit.amount_of) == cost
+    invariant every language: Language {
+      added_in(language, old bills, bills) == lines[..at].sum(each => each.cost_in(language))
+    }
+
     invariant every id: SentenceId {
       if is_among(id, number, at) {
         (old bills).row(id) is none and identical(bills.row(id), some(lines[id.1 - 1]))

@@ -7,6 +7,7 @@ import ./funding { Share }
 import ./language { Language }
 import ./memory { Memory }
 import ./pricing { SentenceId }
+import ./promises
 import ./quote { Line }
 
 // The localization manager's role. Writers have role 0.
@@ -89,7 +90,8 @@ pub fn State.orders_relying_on(self, number: Int) -> List<Int> {
   @orders.all_with_key(it => it.relied_on, number).keys()
 }
 
-// Every rule is checked on every change. Those with a `proved require` are also proved.
+// Every rule is proved for every route, and those with a `keeps_rule` are also checked on every
+// change.
 pub State is saved_state.Stored {
   keeps_members = true
 
@@ -107,6 +109,12 @@ pub State is saved_state.Stored {
     check_bills(before, after, edit tx)
     check_charges(before, after, edit tx)
     check_memory(before, after, edit tx)
+
+    // Only the tests that break a rule on purpose may skip proofs, as package.stet says.
+    if not tx.skips_proof {
+      proved require promises.has_true_distances(before, after)
+      proved require promises.is_billed_as_funded(before, after)
+    }
   }
 }
 
