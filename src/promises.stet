@@ -2,9 +2,9 @@
 // slow, since other writers wait for it.
 import ./distance
 import ./language { Language }
-import ./memory { PaidSentence }
+import ./memory { Memory, PaidSentence }
 import ./pricing { SentenceId }
-import ./quote
+import ./quote { Charge, Line }
 import ./state { Bills, State }
 
 // Whether each new near match says how far its words are from the sentence that it names.
@@ -44,4 +44,64 @@ pub spec fn is_billed_as_funded(before: State, after: State) -> Bool {
 
 pub spec fn added_in(language: Language, before: Bills, after: Bills) -> Int? {
   after.sum_change(before, line => line.cost_in(language))
+}
+
+// What's true of all the rows at once. A new server starts out this way, and every change keeps it.
+pub spec fn is_valid(state: State) -> Bool {
+  (every id: SentenceId {
+    if state.paid.row(id) is not none { is_standing(state, id.0) }
+  })
+    and every id: SentenceId {
+      if state.lines.row(id) is some(line) {
+        state.orders.row(id.0) is some(order)
+          and (order.status is :canceled or every charge in line.charges {
+            is_backed(state.paid, order.relies_on, id, line, charge)
+          })
+      }
+    }
+}
+
+pub proof fn new_state_is_valid() { claim is_valid(State {}) }
+
+spec fn is_standing(state: State, number: Int) -> Bool {
+  state.orders.row(number) is some(order) and order.status is not :canceled
+}
+
+// Whether the sentence that earned a charge's discount is still remembered, and so is its own text.
+pub spec fn is_backed(
+  paid: Memory,
+  relies_on: [Int],
+  id: SentenceId,
+  line: Line,
+  charge: Charge,
+) -> Bool {
+  payer = if charge.found is :exact(earlier) { earlier } else { id }
+  (if charge.found.earlier() is some(source) {
+    relies_on.has(source.0) and is_paid_in(paid, source, charge.language)
+  })
+    and (line.words == 0
+      or (is_paid_in(paid, payer, charge.language) and paid.row(payer)?.text == line.text))
+}
+
+spec fn is_paid_in(paid: Memory, id: SentenceId, language: Language) -> Bool {
+  paid.row(id) is some(sentence) and sentence.languages.has(language)
+}
+
+// An uncanceled order never has a discount from a canceled one, whichever came first.
+pub proof fn canceled_work_earns_nothing(state: State, id: SentenceId, line: Line, charge: Charge) {
+  require is_valid(state),
+    is_standing(state, id.0),
+    state.lines.row(id) == line,
+    line.charges.has(charge)
+  claim if charge.found.earlier() is some(source) { is_standing(state, source.0) }
+}
+
+// Whatever is on an uncanceled order's bill counts as paid for, even if it was free there.
+// `ledger.place` charges nothing for such sentences.
+pub proof fn billed_work_stays_paid(state: State, id: SentenceId, line: Line, charge: Charge) {
+  require is_valid(state),
+    is_standing(state, id.0),
+    state.lines.row(id) == line,
+    line.charges.has(charge)
+  claim line.words == 0 or not memory.is_unpaid(state.paid, line.text, charge.language)
 }

@@ -121,6 +121,7 @@ pub fn Line.paid_languages(self) -> List<Language> {
 
 pub spec fn Line.languages_with_a_cost(self) -> List<Language> {
   claim if @charges.all_distinct(it => it.language) { result.all_distinct(language => language) }
+  claim every charge in @charges { charge.cost == 0 or result.has(charge.language) }
   claim every language in result {
     any charge in @charges { charge.language == language and charge.cost > 0 }
   }

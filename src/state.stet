@@ -43,9 +43,20 @@ pub data OrderIndexes { relied_on: store.Index<Int> }
 pub OrderIndexes is store.Indexes<Int, Order> {
   fn add_keys(edit self, _number: Int, order: Order) {
     claim if order.status is :canceled { identical(self, old self) }
+    claim if order.status is not :canceled {
+      every earlier: Int {
+        @relied_on.has(earlier) == ((old @relied_on).has(earlier) or order.relies_on.has(earlier))
+      }
+    }
 
     if order.status is :canceled { return }
-    for earlier in order.relies_on { @relied_on.add(earlier) }
+    for at, earlier in order.relies_on {
+      invariant every other: Int {
+        @relied_on.has(other) == ((old @relied_on).has(other) or order.relies_on[..at].has(other))
+      }
+
+      @relied_on.add(earlier)
+    }
   }
 }
 
@@ -87,6 +98,13 @@ pub fn State.text_of(self, id: SentenceId) -> Text? {
 
 // The uncanceled orders that have a discount from this one.
 pub fn State.orders_relying_on(self, number: Int) -> List<Int> {
+  claim every other: Int {
+    result.has(other)
+      == (@orders.row(other) is some(order)
+        and order.status is not :canceled
+        and order.relies_on.has(number))
+  }
+
   @orders.all_with_key(it => it.relied_on, number).keys()
 }
 
@@ -114,6 +132,7 @@ pub State is saved_state.Stored {
     if not tx.skips_proof {
       proved require promises.has_true_distances(before, after)
       proved require promises.is_billed_as_funded(before, after)
+      proved require if promises.is_valid(before) { promises.is_valid(after) }
     }
   }
 }
