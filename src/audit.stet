@@ -90,7 +90,7 @@ pub spec fn funded_in_turn(shares: [Share], words_left: Int) -> Bool {
   every at in 0..shares.size { has_its_turn(shares, at, words_left) }
 }
 
-spec fn has_its_turn(shares: [Share], at: Int, words_left: Int) -> Bool {
+pub spec fn has_its_turn(shares: [Share], at: Int, words_left: Int) -> Bool {
   require 0 <= at < shares.size
 
   fits = shares[..at + 1].sum(each => each.cost) <= words_left

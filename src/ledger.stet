@@ -1,8 +1,11 @@
 // The changes that orders make to the stored data.
+part proofs/ledger
+
 import error
 import time { YearMonth }
 import server/saved_state { Tx }
 import ./audit
+import ./funding { Share }
 import ./language { Language }
 import ./memory { Memory, PaidSentence }
 import ./pricing { Match, SentenceId }
@@ -45,6 +48,20 @@ pub fn search(state: State, submission: Submission) -> Search {
 
 // Prices a submission as things are now, including any orders that came after the search.
 pub fn quote_for(state: State, earlier: Search, now: Moment) -> Quote {
+  claim every language: Language {
+    result.shares.any(share => share.language == language)
+      == earlier.submission.languages.has(language)
+  }
+
+  claim every share in result.shares {
+    share.cost <= earlier.submission.sentences.sum(it => it.words.size)
+      and if is_paid_for(earlier.submission.sentences, share.language, state.paid) {
+        share.cost == 0
+      }
+  }
+
+  claim audit.is_in_priority_order(result.shares, state.plan.priority)
+  claim audit.funded_in_turn(result.shares, state.words_left(month_of(now)))
   claim result.lines.size == earlier.submission.sentences.size
   claim every at, line in result.lines {
     is_right(line, earlier.submission.sentences[at], state.paid)
@@ -62,7 +79,17 @@ pub fn quote_for(state: State, earlier: Search, now: Moment) -> Quote {
     )
   })
 
-  quote.of(sentences, languages, matches, state.plan.priority, state.words_left(month_of(now)))
+  priced =
+    quote.of(sentences, languages, matches, state.plan.priority, state.words_left(month_of(now)))
+  prove every at, line in priced.lines { is_right(line, sentences[at], state.paid) }
+  prove every share in priced.shares {
+    share.cost <= sentences.sum(it => it.words.size)
+      and if is_paid_for(sentences, share.language, state.paid) { share.cost == 0 }
+  } by {
+    cost_of_language(priced.lines, sentences, state.paid, share.language)
+  }
+
+  priced
 }
 
 // Whether each of the line's charges is the price of a true match, and is free if it was paid for.
@@ -77,9 +104,50 @@ spec fn is_right(line: Line, sentence: Sentence, paid: Memory) -> Bool {
     }
 }
 
+spec fn is_paid_for(sentences: [Sentence], language: Language, paid: Memory) -> Bool {
+  every sentence in sentences { not memory.is_unpaid(paid, sentence.text, language) }
+}
+
 // Charges for the languages that fit, and returns the new order's number.
 pub fn place(edit state: State, tx: Tx, earlier: Search, writer_name: Str) -> Int {
+  // Sentences that have all been paid for are accepted for nothing, in any order and with no words
+  // left.
+  claim every language in earlier.submission.languages {
+    if is_paid_for(earlier.submission.sentences, language, old state.paid) {
+      succeeds
+        and state.orders.row(result) is some(order)
+        and order.shares.has(Share { language, cost: 0, is_funded: true })
+    }
+  }
+
+  // So is any order whose first language would fit at full price.
+  claim if not earlier.submission.languages.is_empty()
+      and earlier.submission.sentences.sum(it => it.words.size)
+        <= (old state).words_left(month_of(tx.now)) {
+    succeeds
+  }
+
+  // The order is for just the languages that were asked for, and its bill has every sentence.
+  claim if succeeds {
+    state.orders.row(result) is some(order)
+      and (every language: Language {
+        order.shares.any(share => share.language == language)
+          == earlier.submission.languages.has(language)
+      })
+      and every at, sentence in earlier.submission.sentences {
+        state.lines.row((result, at + 1)) is some(line)
+          and line.text == sentence.text
+          and line.words == sentence.words.size
+      }
+  }
+
   (submission, priced) = (earlier.submission, quote_for(state, earlier, tx.now))
+  prove if submission.languages.first() is some(first) {
+    priced.shares.any(share => share.language == first)
+      and audit.has_its_turn(priced.shares, 0, state.words_left(month_of(tx.now)))
+      and priced.shares[..1].sum(share => share.cost) == priced.shares[0].cost
+  }
+
   if not priced.shares.any(share => share.is_funded) {
     fail error.new(402, "too few words are left for the first language", code: "out_of_words")
   }
@@ -212,6 +280,13 @@ pub data ReliedOn { orders: List<Int> }
 
 // Gives the order's words back to the month that was charged, and forgets its sentences.
 pub fn cancel(edit state: State, tx: Tx, number: Int) {
+  claim succeeds
+    == ((old state).orders.row(number) is some(was)
+      and was.status is :open
+      and (was.writer_id == tx.user_id or tx.role >= manager_role)
+      and (old state).orders_relying_on(number).is_empty())
+  claim if succeeds { state.orders.row(number)?.status == :canceled }
+
   order = error.found(state.orders.get(number))
   if order.writer_id != tx.user_id and tx.role < manager_role {
     fail error.forbidden("only its writer or the manager can cancel an order", code: "not_yours")

@@ -7,6 +7,8 @@ pub type SentenceId = (Int, Int)
 pub type Match = exact(earlier: SentenceId) | near(earlier: SentenceId, distance: Int) | new
 
 pub fn Match.earlier(self) -> SentenceId? {
+  claim (result is none) == (self is :new)
+
   match self {
     :exact(earlier) | :near(earlier, _) => earlier
     :new => none

@@ -45,6 +45,10 @@ pub fn of(
   claim result.shares.sum(share => share.charged()) <= words_left
   claim result.lines.size == sentences.size
   claim every at, line in result.lines { line.is_for(sentences[at], languages, matches[at]) }
+  claim every language: Language {
+    result.shares.any(share => share.language == language) == languages.has(language)
+  }
+
   claim audit.is_in_priority_order(result.shares, priority)
   claim audit.funded_in_turn(result.shares, words_left)
 

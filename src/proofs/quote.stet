@@ -6,7 +6,7 @@ proof fn sum_of_one<T: Exact>(xs: [T], at: Int, f: fn(T) -> Int) {
   claim xs.sum(f) == f(xs[at])
 }
 
-proof fn cost_of_only_charge(line: Line, at: Int) {
+pub proof fn cost_of_only_charge(line: Line, at: Int) {
   require 0 <= at < line.charges.size, line.charges.all_distinct(charge => charge.language)
   claim line.cost_in(line.charges[at].language) == line.charges[at].cost
 
