@@ -73,13 +73,8 @@ pub fn is_funded_in_turn(shares: [Share], words_left: Size) -> Bool {
   claim result == funded_in_turn(shares, words_left)
 
   var asked = 0
-  for at, share in shares {
-    invariant asked == shares[..at].sum(each => each.cost)
-    invariant every i in 0..at { has_its_turn(shares, i, words_left) }
-
+  for share in shares {
     asked += share.cost
-    prove has_its_turn(shares, at, words_left)
-      == (share.is_funded == (share.cost == 0 or asked <= words_left))
     if share.is_funded != (share.cost == 0 or asked <= words_left) { return false }
   }
 

@@ -20,6 +20,7 @@ pub fn between(a: [Text], b: [Text]) -> Int {
   // One row of the usual table, which is overwritten from left to right.
   var row = List.filled_by(b.size + 1, j => Int(j))
   for i, word in a {
+    // The row has the distances from the first `i` words of `a`.
     invariant every k in 0..b.size + 1 { row[k] == fewest_edits(a, b, i, k) }
 
     var diagonal = row[0]

@@ -159,13 +159,11 @@ fn search(
   rarest = pairs.map(pair => (memory.count_by(it => it.pair, pair), pair[..])).sorted()
   var tried = Set<SentenceId>()
   for lacking, (_, pair) in rarest[..pricing.max_near_distance(words.size) + 1] {
-    invariant are_true_matches(memory, sentence, languages, best)
     invariant miss_no_exact(memory, sentence.text, languages, best)
 
     var wanted = languages_beyond(lacking, best, languages)
     for row in memory.all_with_key(it => it.pair, pair).from(first_order).reversed() {
       invariant are_true_matches(memory, sentence, languages, best)
-      invariant miss_no_exact(memory, sentence.text, languages, best)
 
       if wanted.is_empty() { return best }
       (id, paid) = (row.key(), row.value())

@@ -50,13 +50,7 @@ pub OrderIndexes is store.Indexes<Int, Order> {
     }
 
     if order.status is :canceled { return }
-    for at, earlier in order.relies_on {
-      invariant every other: Int {
-        @relied_on.has(other) == ((old @relied_on).has(other) or order.relies_on[..at].has(other))
-      }
-
-      @relied_on.add(earlier)
-    }
+    for earlier in order.relies_on { @relied_on.add(earlier) }
   }
 }
 

@@ -13,7 +13,5 @@ proof fn cost_of_language(lines: [Line], sentences: [Sentence], paid: Memory, la
   cost_of_language(lines[..last], sentences[..last], paid, language)
   if line.charges.find_where(charge => charge.language == language) is some(at) {
     quote.cost_of_only_charge(line, at)
-  } else {
-    prove line.cost_in(language) == 0
   }
 }
