@@ -119,7 +119,7 @@ pub fn place(edit state: State, tx: Tx, earlier: Search, writer_name: Str) -> In
     }
   }
 
-  // So is any order whose first language would fit at full price.
+  // An order isn't refused if its first language would fit at full price.
   claim if not earlier.submission.languages.is_empty()
       and earlier.submission.sentences.sum(it => it.words.size)
         <= (old state).words_left(month_of(tx.now)) {

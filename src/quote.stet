@@ -133,13 +133,24 @@ pub spec fn Line.languages_with_a_cost(self) -> List<Language> {
   @charges.filter(charge => charge.cost > 0).map(charge => charge.language)
 }
 
-pub fn Quote.cost(self) -> Size { @shares.sum(share => share.charged()) }
+pub fn Quote.cost(self) -> Size {
+  claim result == @shares.sum(share => if share.is_funded { share.cost } else { 0 })
+
+  @shares.sum(share => share.charged())
+}
 
 // The orders that earned these lines' discounts.
 pub fn earlier_orders(lines: [Line]) -> List<Int> {
   claim every line in lines {
     every charge in line.charges {
       if charge.found.earlier() is some(id) { result.has(id.0) }
+    }
+  }
+
+  // An order that's listed for no reason couldn't be canceled.
+  claim every number in result {
+    any line in lines {
+      any charge in line.charges { charge.found.earlier()?.0 == number }
     }
   }
 

@@ -181,6 +181,39 @@ test "a bill never changes, and what it paid for is remembered" {
   expect unbilled == "only what's on a new bill is remembered"
 }
 
+test "a sentence is remembered just as it was billed" {
+  billed = PaidSentence {
+    text: "Tap Stop.",
+    words: ["tap", "stop"],
+    languages: ["fr"],
+    month: this_month,
+    cost: 2,
+  }
+
+  remembered = each(
+    PaidSentence { ..billed, text: "Tap Start." },
+    PaidSentence { ..billed, words: ["tap"] },
+    PaidSentence { ..billed, languages: ["fr", "de"] },
+    PaidSentence { ..billed, cost: 1 },
+  )
+
+  refusal = broken_rule(with_paid_order(), "ann", state => {
+    add_line(edit state, billed.text, "fr", :new, 2)
+    state.paid.put((2, 1), Frozen.of(remembered))
+  })
+
+  expect refusal == "only what's on a new bill is remembered"
+}
+
+test "an order lists the orders that its discounts came from" {
+  refusal = broken_rule(with_paid_order(), "ann", state => {
+    add_line(edit state, "Tap Go.", "fr", :exact((1, 1)), 0)
+    _ = state.orders.update(2, order => order.relies_on.clear())
+  })
+
+  expect refusal == "a discount names an earlier sentence that was paid for"
+}
+
 fn set_status(edit state: State, status: Status) {
   _ = state.orders.update(1, order => order.status = status)
 }
