@@ -23,9 +23,9 @@ The spec is silent on these. Each says what the service does today.
 2. Nobody pays twice for a sentence in one language, even if an order repeats it.
 3. Every discount names the earlier sentence that earned it, and canceled work never earns one.
 4. An exact match is free, a near match costs less than full price, and a new sentence costs its
-   words.
+   words. A near match gives its true distance.
 5. No order takes the month over its allowance, and the words used are just what its uncanceled
-   orders cost.
+   orders cost. An order costs what its bill adds up to.
 6. When words run short, no language takes words ahead of one that the manager put first.
 7. Only the manager changes the plan, and only an order's writer or the manager cancels it.
 
@@ -42,11 +42,15 @@ The spec is silent on these. Each says what the service does today.
 - A sentence ends at a line break, at a stop that's followed by a space, or at a Chinese or Japanese
   stop. So rewrapping a paragraph changes its sentences, and a heading needs a line of its own. A few
   abbreviations, such as "e.g." and "Dr.", don't end one.
+- A lone carriage return, a form feed and Unicode's other line breaks all count as line breaks.
+- A straight quote or a `*` right after a Chinese or Japanese stop stays with the sentence before it,
+  even if it opens the next. Moving such a sentence changes both.
 - Bullets, step numbers and lone symbols at the start of a sentence aren't part of it. A step
   number looks like "3.", "b)", "(iv)", "[3]" or "1.2", and has a space after it. A bare "3" and
   "Step 3:" are words.
 - A sentence that an earlier release saved with its step number is matched and shown as a
-  discount's source without it. Its own bill stays as it was.
+  discount's source without it. Its own bill stays as it was. Lines that such a release joined at a
+  lone carriage return can't be parted, and are charged once more.
 - An exact match ignores spacing and how accents are encoded. A change of just case or punctuation is
   a near match at distance 0. A sentence of one word is never a near match.
 - A word is a run of letters and digits. "Can't", "3.50" and "example.com" are one each, and "e-mail"

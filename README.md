@@ -61,28 +61,51 @@ sentences took 0.1 s. Thousands of nearly identical sentences, or dozens of very
 seconds.
 
 ## How far it's checked
-**Proved, for every route,** taking the store's word for how it keeps rows:
+The proofs start from an article's sentences and their words, and end at what's saved. They take the
+store's word for how it keeps rows, and say nothing of a request that panics or runs out of time.
+
+**Proved for every route, and also checked on every write** (src/state.stet):
 - No order takes a month over its allowance, and a month's words used are the total cost of its
   uncanceled orders.
+- An order costs what its bill adds up to, and each charge is what the table above says for its
+  match. A near match is never free or full price.
+- Every discount names a sentence that's been paid for in that language, and an exact match has the
+  same text.
+- Nobody pays twice for a sentence in one language, even if an order repeats it. Only a cancel makes
+  it cost words again.
+- A saved order's languages are in the manager's order, and are funded for as long as they fit in
+  what's left of the month. None takes words while one before it goes without, and a free one always
+  goes ahead.
 - Only the manager changes the plan or marks an order delivered, and a writer cancels only their own.
-- An order is canceled or delivered at most once, and its bill is never edited.
-- A cancel removes all of the order's sentences from those that can be matched, and nothing else
-  removes any.
+- An order is canceled or delivered at most once, and its bill is never edited or added to.
+- An order isn't canceled while an uncanceled one has a discount from it. A cancel removes all of the
+  order's sentences from those that can be matched, and nothing else removes any.
 
-**Proved, of the pricing functions:**
-- The distance is the fewest words to add, remove or replace, and a sentence that's compared is near
-  just when the table above says, if it has two words or more.
-- Each match costs what the table says, and a near match is never free or full price.
-- Languages are funded in the manager's order for as long as they fit. None takes words while one
-  before it goes without, and a free one always goes ahead.
+**Proved for every route, with no check at run time** (src/promises.stet):
+- A near match's distance is the fewest words to add, remove or replace to get the sentence that it
+  names.
+- A bill has one charge for each sentence in each funded language, and none in any other. Those in a
+  language add up to that language's cost.
+- No uncanceled order has a discount from a canceled one, and every sentence on its bill still counts
+  as paid for. This one is proved for a store that started empty on this release. For older data,
+  it rests on the checks that were made as that was written.
 
-**Checked on every write,** which saves nothing if one fails:
-- Every discount names a sentence that an earlier, uncanceled order paid for in that language, and
-  an exact match has the same text.
-- An order isn't canceled while an uncanceled one has a discount from it.
-- Nobody pays twice for a sentence in one language.
+**Proved, of placing and canceling an order** (src/ledger.stet):
+- A language in which all of the sentences have been paid for is accepted and costs nothing, in
+  whatever order they come, and even with no words left.
+- An order isn't refused for lack of words if one language would fit at full price. It has just the
+  languages that were asked for, and its bill has every sentence.
+- An open order that no uncanceled one relies on can be canceled by its writer or the manager.
 
-**Only tested:** splitting text into sentences and words, and so that resubmitting or reordering is
-free; that the search finds the closest match; that a bill's sentences add up to its cost; the
-replies; and races, crashes and disk faults. The tests compare the server with a plain model of the
-rules.
+**Only tested:**
+- Splitting text into sentences and words. So resubmitting or reordering is proved free once the
+  same sentences are found, and finding them is only tested. NOTES.md says where that can fail.
+- That the search finds a near match when there is one, and the closest.
+- Which month it is, and that languages which the manager didn't rank keep the order that they were
+  asked for in.
+- Reading requests, signing in, and the replies, including quotes and the list of costly edits.
+- Upgrading sentences that an earlier release saved with their step numbers.
+- Races, crashes and disk faults.
+
+The tests write articles from known sentences, and reorder and renumber them. They also compare the
+server with a plain model of the rules, on sentences that are near after several edits.
