@@ -1,3 +1,5 @@
+import random
+import tasks
 import ./words
 
 // Few words, so that generated sentences are often near each other.
@@ -96,6 +98,26 @@ test "an earlier search is corrected for orders that were placed or canceled sin
   with_both = copy memory
   memory.remove((2, 1))
   expect improved(memory, sentence, ["fr"], with_both, [:near((2, 1), 1)], 3) == [:near((1, 1), 2)]
+}
+
+// A test's CPU time is counted in steps, so the limit doesn't depend on the machine.
+fn match_within(limit: Duration, memory: Memory, sentence: Sentence) -> Match {
+  tasks.isolated(limits: tasks.Limits { cpu: :total(limit) }, () => {
+    matches(memory, sentence, ["fr"])[0]
+  })
+}
+
+// Thai has no stops and each letter counts as a word, so a paragraph is one long sentence.
+fn thai_paragraph(edit rng: random.Rng) -> Sentence {
+  letters = "กขคงจชดตทนบปพมยรลวสหอะาเแไ".char_list()
+  text = List.filled_by(300, _ => "{letters[rng.below(letters.size)]}").join("")
+  Sentence { text, words: words.of(text) }
+}
+
+test "a Thai paragraph is soon priced after a thousand others" {
+  var memory = Memory(), rng = random.new(1)
+  for _ in 0..1_000 { remember(edit memory, thai_paragraph(edit rng), "fr") }
+  expect match_within(150ms, memory, thai_paragraph(edit rng)) == :new
 }
 
 fn upgraded(text: Str) -> PaidSentence {
