@@ -120,6 +120,26 @@ test "a Thai paragraph is soon priced after a thousand others" {
   expect match_within(150ms, memory, thai_paragraph(edit rng)) == :new
 }
 
+// However long the sentences are, however few words they draw on, and whether or not they're drafts
+// of one another, the same amount of paid text is searched in the same time.
+test "a search's time depends only on how many words were paid for" {
+  (size, vocabulary, are_drafts) = (each(20, 200, 1_000), each(2, 30, 5_000), each(false, true))
+  var memory = Memory(), rng = random.new(1)
+  first = List.filled_by(size, _ => "{rng.below(vocabulary)}")
+  var draft = copy first
+  for _ in 0..100_000 / size {
+    for at in 0..size {
+      if not are_drafts or rng.below(size) == 0 { draft[at] = "{rng.below(vocabulary)}" }
+    }
+
+    remember(edit memory, Sentence { text: draft.join(" "), words: draft }, "fr")
+  }
+
+  // This goes back to the first draft, so each older one is closer than the last.
+  found = match_within(50ms, memory, Sentence { text: "{first.join(" ")}.", words: first })
+  expect found is :near(_, _) or not are_drafts
+}
+
 fn upgraded(text: Str) -> PaidSentence {
   month = YearMonth { year: 2027, month: 3 }
   PaidSentence.upgrade(PaidSentenceV1 {
