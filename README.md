@@ -57,8 +57,9 @@ pages: pass `limit`, and the last page's `next` as `from`. A write that's retrie
 
 An order may have 100,000 bytes of text, 2,000 different sentences of up to 4,000 bytes each, and 50
 languages. With 100,000 paid sentences, the server took about 250 MB, and an article of 100
-sentences took 0.1 s. Thousands of nearly identical sentences, or dozens of very long ones, can take
-seconds.
+sentences took 0.1 s. Thousands of nearly identical sentences can take seconds. Long sentences that
+draw on few words, as in Thai, are each compared with all of the others: after 2,000 paragraphs,
+an article of 20 took about 1 s.
 
 ## How far it's checked
 The proofs start from an article's sentences and their words, and end at what's saved. They take the

@@ -4,6 +4,7 @@ import server/store
 import ./distance
 import ./language { Language }
 import ./pricing { Match, SentenceId }
+import ./ruler { Ruler }
 import ./sentences { Sentence }
 
 // `languages` are those that this order paid for, and `cost` is for all of them. Other orders may
@@ -151,31 +152,59 @@ fn search(
   claim miss_no_exact(memory, sentence.text, languages, result)
 
   add_exact(edit best, memory, sentence, languages)
-
-  // An edit breaks at most one of these pairs, as they don't overlap, so a sentence that lacks n of
-  // them is at least n edits away. The rarest lead to the fewest candidates.
-  words = sentence.words
-  pairs = List.filled_by(words.size / 2 + 1, at => pair_at(words, 2 * at))
-  rarest = pairs.map(pair => (memory.count_by(it => it.pair, pair), pair[..])).sorted()
-  var tried = Set<SentenceId>()
-  for lacking, (_, pair) in rarest[..pricing.max_near_distance(words.size) + 1] {
+  for id in closer_sentences(memory, sentence.words, languages, best, first_order) {
+    invariant are_true_matches(memory, sentence, languages, best)
     invariant miss_no_exact(memory, sentence.text, languages, best)
 
-    var wanted = languages_beyond(lacking, best, languages)
-    for row in memory.all_with_key(it => it.pair, pair).from(first_order).reversed() {
-      invariant are_true_matches(memory, sentence, languages, best)
-
-      if wanted.is_empty() { return best }
-      (id, paid) = (row.key(), row.value())
-      if not wanted.any(language => paid.languages.has(language)) or tried.has(id) { continue }
-      tried.add(id)
-      found = near_match(words, id, paid.words) else continue
-      keep_if_closer(edit best, languages, paid, found)
-      wanted = languages_beyond(lacking, best, languages)
-    }
+    paid = memory.get(id) else panic("the search names paid sentences")
+    found = near_match(sentence.words, id, paid.words) else panic("the search names near matches")
+    keep_if_closer(edit best, languages, paid, found)
   }
 
   best
+}
+
+// Returns the closest near match from `first_order` on, for each language where that beats `known`.
+fn closer_sentences(
+  memory: Memory,
+  words: [Text],
+  languages: [Language],
+  known: [Match],
+  first_order: Int,
+) -> List<SentenceId> {
+  proved require known.size == languages.size
+
+  // An edit breaks at most one of these pairs, as they don't overlap, so a sentence that lacks n of
+  // them is at least n edits away. The rarest lead to the fewest candidates.
+  pairs = List.filled_by(words.size / 2 + 1, at => pair_at(words, 2 * at))
+  rarest = pairs.map(pair => (memory.count_by(it => it.pair, pair), pair[..])).sorted()
+  ruler = Ruler(words)
+  var best = copy known, tried = Set<SentenceId>()
+  for lacking, (_, pair) in rarest[..pricing.max_near_distance(words.size) + 1] {
+    var wanted = languages_beyond(lacking, best, languages)
+    for row in memory.all_with_key(it => it.pair, pair).from(first_order).reversed() {
+      if wanted.is_empty() { break }
+      id = row.key()
+      if tried.has(id) { continue }
+      paid = row.value()
+      if not wanted.any(language => paid.languages.has(language)) { continue }
+      tried.add(id)
+
+      // The lengths alone rule out most candidates.
+      size = paid.words.size
+      if not pricing.is_near((words.size - size).abs(), words.size, size) { continue }
+      edits = ruler.edits_to(paid.words)
+      if not pricing.is_near(edits, words.size, size) { continue }
+      keep_if_closer(edit best, languages, paid, :near(id, edits))
+      wanted = languages_beyond(lacking, best, languages)
+    }
+
+    if wanted.is_empty() { break }
+  }
+
+  changed =
+    List.filled_by(best.size, at => if best[at] == known[at] { Match.new } else { best[at] })
+  Set.of(changed.filter_map(found => found.earlier())).keys()
 }
 
 fn add_exact(edit best: List<Match>, memory: Memory, sentence: Sentence, languages: [Language]) {
@@ -211,11 +240,6 @@ fn near_match(words: [Text], id: SentenceId, earlier: [Text]) -> Match? {
   claim (result is not none) == (words.size >= 2 and 4 * fewest <= max(words.size, earlier.size))
   claim if result is some(found) {
     found is :near(named, edits) and named == id and edits == fewest
-  }
-
-  // The lengths alone rule out most candidates.
-  if not pricing.is_near((words.size - earlier.size).abs(), words.size, earlier.size) {
-    return none
   }
 
   edits = distance.between(words, earlier)

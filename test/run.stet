@@ -2,6 +2,7 @@
 // program's path in PROGRAM and a free address in URL.
 import exec
 import json { Json }
+import random
 import settings
 import unix
 import web
@@ -48,6 +49,15 @@ fn expect_cost(api: web.Client, verb: Str, expected: Int) {
   if cost != expected { panic("the order cost {cost}, and not {expected}") }
 }
 
+// Places an order that's full of the longest sentences. They share most of their pairs of words,
+// so each is compared with every earlier one, though none is near.
+fn order_longest_sentences(api: web.Client, edit rng: random.Rng) {
+  sentences = List.filled_by(25, _ => List.filled_by(2_000, _ => "{rng.below(10)}").join(" "))
+  order = Order { article: "digits", text: sentences.join("\n"), languages: ["fr"] }
+  cost = api.post_json<Bill>("/orders", json.encode(order)).cost
+  if cost != 50_000 { panic("the longest sentences cost {cost}") }
+}
+
 fn main() {
   url = settings.url("URL") else panic("URL isn't set")
   var api = web.Client { site: web.site(url) }, server = start()
@@ -68,6 +78,9 @@ fn main() {
   if api.get_json<Bill>("/orders/1").cost != full_price { panic("the order is lost") }
   expect_cost(api, "failed", 0)
   expect_cost(api, "paused", full_price / 2)
+
+  var rng = random.new(1)
+  for _ in 0..4 { order_longest_sentences(api, edit rng) }
 
   // On Windows, :term is a kill.
   stopped = exec.stop(server, :term, 10s)
