@@ -172,6 +172,18 @@ test "moving a step is free, however the steps are numbered" with scenarios {
   })
 }
 
+test "moving a sentence is free, though a quote or emphasis stays where it was" with scenarios {
+  (text, moved) = each(
+    ("**Open the app. Tap the button.**", "**Tap the button. Open the app.**"),
+    ("設定を開きます。**保存**を押します。", "**保存**を押します。設定を開きます。"),
+  )
+
+  with_plan(100, (_, ann) => {
+    _ = order(ann, text)
+    expect order(ann, moved).int_at("cost") == 0
+  })
+}
+
 test "a language that didn't fit earns nothing, and is all that a resubmission costs"
     with scenarios {
   with_plan(3, (manager, ann) => {
