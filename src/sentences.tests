@@ -160,3 +160,51 @@ test "an article has the sentences it was written from, however they're ordered 
     expect split(article_of(moved, numbering)) == moved.map(step => step.text())
   }
 }
+
+// Marks that may go around a sentence's first word, or around several sentences.
+table Marks  | open: Str | close: Str {
+  unmarked   | ""        | ""
+  bold       | "**"      | "**"
+  italic     | "_"       | "_"
+  code       | "`"       | "`"
+  straight   | "\""      | "\""
+  single     | "'"       | "'"
+  curly      | "“"       | "”"
+  german     | "„"       | "“"
+  angled     | "«"       | "»"
+  round      | "("       | ")"
+  corner     | "「"      | "」"
+  lenticular | "【"      | "】"
+  bullet     | "・"      | ""
+}
+
+fn Marks.around(self, text: Str) -> Text { "{@open}{text}{@close}" }
+
+table Script | first: Str | rest: Str  | gap: Str {
+  english    | "Open"     | " it."     | " "
+  japanese   | "設定"     | "を開く。" | ""
+}
+
+type Openings = List<Marks> where 1 <= it.size <= 5
+
+fn passage_of(texts: [Text], script: Script, marks: Marks, marked: Size) -> Text {
+  ([marks.around(texts[..marked].join(script.gap))] + texts[marked..]).join(script.gap)
+}
+
+test "a reordered passage has no new sentence, whatever marks are in it or around it" (
+  openings: Openings,
+  script: Script,
+  marks: Marks,
+  seed: u64,
+) {
+  var texts = List.filled_by(openings.size, at => {
+    "{openings[at].around("{script.first}{at}")}{script.rest}"
+  })
+
+  var rng = random.new(seed)
+  marked = 1 + rng.below(texts.size)
+  before = passage_of(texts, script, marks, marked)
+  rng.shuffle(edit texts)
+  after = passage_of(texts, script, marks, marked)
+  expect distinct(before).size == texts.size and distinct("{before}\n{after}").size == texts.size
+}
