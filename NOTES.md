@@ -43,16 +43,18 @@ The spec is silent on these. Each says what the service does today.
   stop. So rewrapping a paragraph changes its sentences, and a heading needs a line of its own. A few
   abbreviations, such as "e.g." and "Dr.", don't end one.
 - A lone carriage return, a form feed and Unicode's other line breaks all count as line breaks.
-- A straight quote or a `*` right after a Chinese or Japanese stop stays with the sentence before it,
-  even if it opens the next. Moving such a sentence changes both.
+- A straight quote or a `*` right after a Chinese or Japanese stop is shown with the sentence before
+  it, even if it opens the next.
 - Bullets, step numbers and lone symbols at the start of a sentence aren't part of it. A step
   number looks like "3.", "b)", "(iv)", "[3]" or "1.2", and has a space after it. A bare "3" and
   "Step 3:" are words.
 - A sentence that an earlier release saved with its step number is matched and shown as a
   discount's source without it. Its own bill stays as it was. Lines that such a release joined at a
   lone carriage return can't be parted, and are charged once more.
-- An exact match ignores spacing and how accents are encoded. A change of just case or punctuation is
-  a near match at distance 0. A sentence of one word is never a near match.
+- An exact match ignores spacing, how accents are encoded, and any quotes, brackets or emphasis
+  before a sentence's first word or after its stop. So does the count of a sentence's repeats. Any
+  other change of just case or punctuation is a near match at distance 0. A sentence of one word is
+  never a near match.
 - A word is a run of letters and digits. "Can't", "3.50" and "example.com" are one each, and "e-mail"
   is two. In Chinese, Thai and other scripts that have no spaces, each character counts as a word.
 - Sentences that are only near each other in one order earn no discount, as neither is earlier.

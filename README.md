@@ -6,7 +6,7 @@ the same language.
 
 | Match | When | Cost in each language |
 |-|-|-|
-| `exact` | The same text was paid for | Nothing |
+| `exact` | The same text was paid for, apart from quotes, brackets or emphasis around it | Nothing |
 | `near` | The word-level edit distance is at most a quarter of the longer sentence | Half its words, rounded up |
 | `new` | Otherwise | Its words |
 

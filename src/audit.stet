@@ -5,6 +5,7 @@ import ./language { Language }
 import ./memory { Memory, PaidSentence }
 import ./pricing { SentenceId }
 import ./quote { Charge, Line }
+import ./sentences { core }
 
 // Whether a discount names a paid sentence in its language, from one of the orders in `relies_on`.
 pub fn is_earned(paid: Memory, relies_on: [Int], line: Line, charge: Charge) -> Bool {
@@ -12,7 +13,7 @@ pub fn is_earned(paid: Memory, relies_on: [Int], line: Line, charge: Charge) -> 
   earlier = paid.get(id) else return false
   earlier.languages.has(charge.language)
     and relies_on.has(id.0)
-    and (charge.found is :exact(_)) == (earlier.text == line.text)
+    and (charge.found is :exact(_)) == (core(earlier.text) == core(line.text))
 }
 
 pub fn is_priced(paid: Memory, line: Line, charge: Charge) -> Bool {
@@ -41,7 +42,7 @@ pub fn amount_of(line: Line) -> Int {
 pub fn is_paid_once(paid: Memory, id: SentenceId, sentence: PaidSentence) -> Bool {
   claim result == paid_once(paid, id, sentence)
 
-  same_text = paid.all_with_key(it => it.text, sentence.text).to_list()
+  same_text = paid.all_with_key(it => it.core, core(sentence.text)).to_list()
   Set.of(sentence.languages).size == sentence.languages.size
     and same_text.all(((other_id, other)) => {
       other_id == id or not other.languages.any(language => sentence.languages.has(language))
@@ -50,7 +51,9 @@ pub fn is_paid_once(paid: Memory, id: SentenceId, sentence: PaidSentence) -> Boo
 
 pub spec fn paid_once(paid: Memory, id: SentenceId, sentence: PaidSentence) -> Bool {
   sentence.languages.all_distinct(language => language) and every other_id: SentenceId {
-    if other_id != id and paid.row(other_id) is some(other) and other.text == sentence.text {
+    if other_id != id
+        and paid.row(other_id) is some(other)
+        and core(other.text) == core(sentence.text) {
       every language in other.languages { not sentence.languages.has(language) }
     }
   }

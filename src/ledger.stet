@@ -11,7 +11,7 @@ import ./memory { Memory, PaidSentence }
 import ./pricing { Match, SentenceId }
 import ./promises { added_in }
 import ./quote { Line, Quote }
-import ./sentences { Sentence }
+import ./sentences { core, Sentence }
 import ./state { Bills, manager_role, month_of, Order, State }
 
 // What a writer asks to have translated.
@@ -20,7 +20,7 @@ pub type Submission {
   pub readonly sentences: List<Sentence>,
   languages: List<Language>,
 }
-  claim @sentences.all_distinct(sentence => sentence.text)
+  claim @sentences.all_distinct(sentence => core(sentence.text))
   claim @languages.all_distinct(language => language)
 
 pub fn Submission.new(article: Str, text: Str, languages: [Language]) -> Submission {
@@ -232,7 +232,8 @@ fn remember(
   sentences: [Sentence],
   month: YearMonth,
 ) {
-  proved require sentences.size == lines.size and sentences.all_distinct(sentence => sentence.text)
+  proved require sentences.size == lines.size
+    and sentences.all_distinct(sentence => core(sentence.text))
   proved require every at, line in lines { is_right(line, sentences[at], paid) }
   claim every id: SentenceId {
     if (old paid).row(id) is none and paid.row(id) is some(row) { audit.paid_once(paid, id, row) }

@@ -5,7 +5,7 @@ import ./distance
 import ./language { Language }
 import ./pricing { Match, SentenceId }
 import ./ruler { Ruler }
-import ./sentences { Sentence }
+import ./sentences { core, Sentence }
 
 // `languages` are those that this order paid for, and `cost` is for all of them. Other orders may
 // have paid for the same text in other languages.
@@ -40,7 +40,7 @@ pub PaidSentence is store.Row {
 }
 
 pub data Indexes {
-  text: store.Index<Text>,
+  core: store.Index<Text>,
   pair: store.Index<Text>,
   cost: store.Index<(YearMonth, Int)>,
 }
@@ -48,10 +48,10 @@ pub data Indexes {
 pub Indexes is store.Indexes<SentenceId, Frozen<PaidSentence>> {
   fn add_keys(edit self, _id: SentenceId, paid: Frozen<PaidSentence>) {
     claim every text: Text {
-      @text.has(text) == ((old @text).has(text) or text == paid.text)
+      @core.has(text) == ((old @core).has(text) or text == core(paid.text))
     }
 
-    @text.add(paid.text)
+    @core.add(core(paid.text))
     @cost.add((paid.month, paid.cost))
     for gap in 0..=paid.words.size { @pair.add(pair_at(paid.words, gap)) }
   }
@@ -79,7 +79,7 @@ pub spec fn is_true_match(
 }
 
 spec fn describes(found: Match, sentence: Sentence, paid: PaidSentence) -> Bool {
-  :near(_, edits) = found else return paid.text == sentence.text
+  :near(_, edits) = found else return core(paid.text) == core(sentence.text)
   (words, earlier) = (sentence.words, paid.words)
   edits == distance.fewest_edits(words, earlier, words.size, earlier.size)
     and words.size >= 2
@@ -98,7 +98,9 @@ pub spec fn are_true_matches(
 
 pub spec fn is_unpaid(memory: Memory, text: Str, language: Language) -> Bool {
   every id: SentenceId {
-    if memory.row(id) is some(paid) { paid.text != text or not paid.languages.has(language) }
+    if memory.row(id) is some(paid) {
+      core(paid.text) != core(text) or not paid.languages.has(language)
+    }
   }
 }
 
@@ -212,7 +214,7 @@ fn add_exact(edit best: List<Match>, memory: Memory, sentence: Sentence, languag
   claim are_true_matches(memory, sentence, languages, best)
   claim miss_no_exact(memory, sentence.text, languages, best)
 
-  rows = memory.all_with_key(it => it.text, sentence.text).to_list()
+  rows = memory.all_with_key(it => it.core, core(sentence.text)).to_list()
   for done, (id, paid) in rows {
     invariant are_true_matches(memory, sentence, languages, best)
     invariant every i in 0..done {

@@ -5,6 +5,7 @@ import ./language { Language }
 import ./memory { Memory, PaidSentence }
 import ./pricing { SentenceId }
 import ./quote { Charge, Line }
+import ./sentences { core }
 import ./state { Bills, State }
 
 // Whether each new near match says how far its words are from the sentence that it names.
@@ -80,7 +81,9 @@ pub spec fn is_backed(
     relies_on.has(source.0) and is_paid_in(paid, source, charge.language)
   })
     and (line.words == 0
-      or (is_paid_in(paid, payer, charge.language) and paid.row(payer)?.text == line.text))
+      or (is_paid_in(paid, payer, charge.language)
+        and paid.row(payer) is some(row)
+        and core(row.text) == core(line.text)))
 }
 
 spec fn is_paid_in(paid: Memory, id: SentenceId, language: Language) -> Bool {

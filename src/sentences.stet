@@ -6,14 +6,13 @@ import unicode
 import ./markers
 import ./words
 
-// `text` is what an exact match compares, and `words` are what's counted and what a near match
-// compares. `occurrences` is how often the article has it.
+// An exact match compares the `core` of `text`, and `words` are what's counted and what a near
+// match compares. `occurrences` is how often the article has it.
 pub data Sentence { text: Text, words: List<Text>, occurrences: Int = 1 }
 
 const stops = ".!?…؟।。！？"
 const stops_without_spaces = "。！？"
 const line_breaks = "\n\r\u{b}\u{c}\u{85}\u{2028}\u{2029}"
-const openers = "\"'([“‘«*_"
 const closers = "\"')]”’»*_`」』）"
 
 // Only those that can't end a sentence belong here, which rules out "etc." and "U.S."
@@ -23,11 +22,41 @@ const abbreviations: List<Text> = [
 
 // Returns each different sentence once, in the order that they first appear.
 pub fn distinct(article: Str) -> List<Sentence> {
-  claim result.all_distinct(sentence => sentence.text)
+  claim result.all_distinct(sentence => core(sentence.text))
 
-  var counts = Map<Text, Int>()
-  for text in split(article) { counts.increment(text) }
-  counts.map((text, occurrences) => Sentence { text, words: words.of(text), occurrences })
+  var found = Map<Text, Sentence>()
+  for done, text in split(article) {
+    invariant every key, sentence in found {
+      core(sentence.text) == key and sentence.occurrences <= done
+    }
+
+    key = core(text)
+    if edit found.get(key) is some(first) {
+      first.occurrences += 1
+    } else {
+      found[key] = Sentence { text, words: words.of(text) }
+    }
+  }
+
+  found.values()
+}
+
+// A sentence without the quotes, brackets and emphasis before its first word and after its stop.
+// Those may belong to its neighbor or to a whole passage, and so change when it's moved.
+pub fn core(text: Str) -> Text {
+  claim never panics
+  claim terminates
+
+  (_, opened) = unicode.split_prefix_where(text, is_wrapper)
+  (closed, _) = unicode.split_suffix_where(opened, is_wrapper)
+  (_, stop) = unicode.split_suffix_where(closed, char => is_among(char, stops))
+  if stop.is_empty() { opened } else { closed }
+}
+
+fn is_wrapper(char: Char) -> Bool {
+  is_among(char, "\"'*_`・•")
+    or unicode.category(char) is :open_punctuation | :close_punctuation | :initial_punctuation
+      | :final_punctuation
 }
 
 // Returns the sentences in one Unicode form, with single spaces between their words.
@@ -69,7 +98,7 @@ fn with_breaks_after_unspaced_stops(text: Str) -> Text {
 }
 
 fn ends_sentence(token: Str) -> Bool {
-  bare = unicode.trim_where(token, char => is_among(char, openers) or is_among(char, closers))
+  bare = unicode.trim_where(token, is_wrapper)
   bare.char_list().last() is some(last) and is_among(last, stops) and not abbreviations.has(bare)
 }
 

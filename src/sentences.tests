@@ -60,6 +60,12 @@ test "spacing and the encoding of accents don't make a sentence different" {
     == [Sentence { text: "Le café ferme.", words: ["le", "café", "ferme"], occurrences: 2 }]
 }
 
+test "only the marks at a sentence's two ends are left out of its core" {
+  expect core(each("Tap Go.", "**Tap Go.**", "(Tap Go.", `Tap Go."`, "「Tap Go.」")) == "Tap Go."
+  text = each("Tap **Go**.", `Tap "Go".`, "-5 is cold.", "$5 is due.", "It's free*", `Height 5"`)
+  expect core(text) == text
+}
+
 const pieces: List<Text> = [
   "Go", "iOS", "e.g.", "etc.", "1.", "2", "-", "é", "語", ".", "?", "。", ")", "\"", "»", " ", " ",
   "\n",
