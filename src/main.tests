@@ -184,6 +184,18 @@ test "moving a sentence is free, though a quote or emphasis stays where it was" 
   })
 }
 
+test "moving a sentence is free, if it ends in a link or in another script's stop" with scenarios {
+  (first, second) = each(
+    ("[Read the guide.](https://example.com/guide)", "Then open the app."),
+    ("ایپ کھولیں۔", "بٹن دبائیں۔"),
+  )
+
+  with_plan(100, (_, ann) => {
+    _ = order(ann, "{first} {second}")
+    expect order(ann, "{second} {first}").int_at("cost") == 0
+  })
+}
+
 test "a language that didn't fit earns nothing, and is all that a resubmission costs"
     with scenarios {
   with_plan(3, (manager, ann) => {
