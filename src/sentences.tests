@@ -214,3 +214,43 @@ test "a reordered passage has no new sentence, whatever marks are in it or aroun
   after = passage_of(texts, script, marks, marked)
   expect distinct(before).size == texts.size and distinct("{before}\n{after}").size == texts.size
 }
+
+// What may come right after a stop, and still be part of its sentence.
+table Trailer   | text: Str {
+  nothing       | ""
+  emphasis      | "**"
+  struck        | "~~"
+  bracket       | "】"
+  quotation     | "”"
+  link          | "](https://example.com/a_(b)?c=1)"
+  footnote      | "[^1]"
+  citation      | "[12]"
+  superscript   | "¹"
+  tag           | "</b>"
+  right_to_left | "\u{200f}"
+}
+
+type Trailers = List<Trailer> where it.size <= 3
+
+test "every stop that Unicode lists ends a sentence, whatever trails it" (trailers: Trailers) {
+  trailing = trailers.map(trailer => "{trailer.text}").join("")
+  ranges = unicode.property_ranges("Sentence_Terminal") else panic("Unicode lists its stops")
+  for range in ranges.chunks(2) {
+    for code in range[0]..=range[1] {
+      stop = Char.of(u32(code)) else panic("a stop is a character")
+      expect split("Open it{stop}{trailing} Tap it") == ["Open it{stop}{trailing}", "Tap it"]
+    }
+  }
+}
+
+test "in Chinese and Japanese, no space need follow a stop or its trailers" (trailers: Trailers) {
+  trailing = trailers.map(trailer => "{trailer.text}").join("")
+  for stop in ["。", "｡", "．", "！", "？", "!", "?", "！？"] {
+    expect split("開く{stop}{trailing}保存") == ["開く{stop}{trailing}", "保存"]
+  }
+}
+
+test "an emoji right after a stop doesn't hide it" {
+  emoji = each("🎉", "👍🏽", "❤️", "👩‍💻", "🇫🇷")
+  expect split("**Done!{emoji}** Tap it") == ["**Done!{emoji}**", "Tap it"]
+}
