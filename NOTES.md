@@ -42,6 +42,8 @@ The spec is silent on these. Each says what the service does today.
 - A sentence ends at a line break, at a stop that's followed by a space, or at a Chinese or Japanese
   stop. So rewrapping a paragraph changes its sentences, and a heading needs a line of its own. A few
   abbreviations, such as "e.g." and "Dr.", don't end one.
+- The stops are "…" and those that Unicode lists for any script. Closing quotes, brackets, emphasis
+  and tags, a link's address, a footnote or an emoji may come between a stop and its space.
 - A lone carriage return, a form feed and Unicode's other line breaks all count as line breaks.
 - A straight quote or a `*` right after a Chinese or Japanese stop is shown with the sentence before
   it, even if it opens the next.

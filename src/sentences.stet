@@ -4,21 +4,14 @@
 // moved. Unicode's rules look at what follows, and would join "Tap Go." to "iPhones restart."
 import unicode
 import ./markers
+import ./stops
 import ./words
 
 // An exact match compares the `core` of `text`, and `words` are what's counted and what a near
 // match compares. `occurrences` is how often the article has it.
 pub data Sentence { text: Text, words: List<Text>, occurrences: Int = 1 }
 
-const stops = ".!?…؟।。！？"
-const stops_without_spaces = "。！？"
 const line_breaks = "\n\r\u{b}\u{c}\u{85}\u{2028}\u{2029}"
-const closers = "\"')]”’»*_`」』）"
-
-// Only those that can't end a sentence belong here, which rules out "etc." and "U.S."
-const abbreviations: List<Text> = [
-  "e.g.", "E.g.", "i.e.", "I.e.", "vs.", "cf.", "approx.", "Mr.", "Mrs.", "Ms.", "Dr.",
-]
 
 // Returns each different sentence once, in the order that they first appear.
 pub fn distinct(article: Str) -> List<Sentence> {
@@ -47,29 +40,23 @@ pub fn core(text: Str) -> Text {
   claim never panics
   claim terminates
 
-  (_, opened) = unicode.split_prefix_where(text, is_wrapper)
-  (closed, _) = unicode.split_suffix_where(opened, is_wrapper)
-  (_, stop) = unicode.split_suffix_where(closed, char => is_among(char, stops))
+  (_, opened) = unicode.split_prefix_where(text, stops.is_wrapper)
+  (closed, _) = unicode.split_suffix_where(opened, stops.is_wrapper)
+  (_, stop) = unicode.split_suffix_where(closed, stops.is_stop)
   if stop.is_empty() { opened } else { closed }
-}
-
-fn is_wrapper(char: Char) -> Bool {
-  is_among(char, "\"'*_`・•")
-    or unicode.category(char) is :open_punctuation | :close_punctuation | :initial_punctuation
-      | :final_punctuation
 }
 
 // Returns the sentences in one Unicode form, with single spaces between their words.
 fn split(article: Str) -> List<Text> {
   var found = List<Text>()
-  plain = with_breaks_after_unspaced_stops(unicode.nfc(article.replace("\u{feff}", "")))
-  for line in unicode.split_where(plain, char => is_among(char, line_breaks)) {
+  plain = stops.with_breaks_after_unspaced(unicode.nfc(article.replace("\u{feff}", "")))
+  for line in unicode.split_where(plain, char => line_breaks.chars.has(char)) {
     spaced = unicode.words(line)
     var tokens = List<Str>()
     for at, token in spaced {
       if tokens.is_empty() and markers.is_marker(token, spaced.get(at + 1) else "") { continue }
       tokens.push(token)
-      if ends_sentence(token) {
+      if stops.ends_sentence(token) {
         found.push(tokens.join(" "))
         tokens.clear()
       }
@@ -80,26 +67,3 @@ fn split(article: Str) -> List<Text> {
 
   found
 }
-
-// Chinese and Japanese put no space after a sentence, so this gives each a line of its own.
-fn with_breaks_after_unspaced_stops(text: Str) -> Text {
-  var broken = "", has_stopped = false
-  for char in text.chars {
-    if has_stopped and not is_among(char, stops) and not is_among(char, closers) {
-      broken.push('\n')
-      has_stopped = false
-    }
-
-    broken.push_char(char)
-    if is_among(char, stops_without_spaces) { has_stopped = true }
-  }
-
-  broken
-}
-
-fn ends_sentence(token: Str) -> Bool {
-  bare = unicode.trim_where(token, is_wrapper)
-  bare.char_list().last() is some(last) and is_among(last, stops) and not abbreviations.has(bare)
-}
-
-fn is_among(char: Char, set: Str) -> Bool { set.chars.has(char) }

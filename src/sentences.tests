@@ -13,6 +13,18 @@ test "a number, an address or an abbreviation doesn't end a sentence" {
   expect split(text) == [text]
 }
 
+test "a picture, or a stop in an address or a number, doesn't end a sentence" {
+  text = each(
+    "Tap ![](icon.png) to save.",
+    "まず![印](icon.png)を押す。",
+    "See [this](https://example.com/?q=a.b) or example.com/a?b=1 now.",
+    "Use [e.g.](#list) one.",
+    "約１．５倍です。",
+  )
+
+  expect split(text) == [text]
+}
+
 test "a sentence ends whatever follows it" {
   expect split("Wait 20 ms. iPhones restart. 5 tries remain.")
     == ["Wait 20 ms.", "iPhones restart.", "5 tries remain."]
@@ -80,7 +92,7 @@ test "sentences stay the same in any order" (choices: List<u8>, seed: u64) {
   expect split(sentences.join("\n")) == sentences
 
   // A heading has no stop, so it needs its line. The others can share one.
-  stopped = sentences.filter(text => unicode.words(text).any(token => ends_sentence(token)))
+  stopped = sentences.filter(text => unicode.words(text).any(token => stops.ends_sentence(token)))
   expect split(stopped.join(" ")) == stopped
 }
 

@@ -35,11 +35,13 @@ const unspaced_scripts: List<unicode.Script> = [
   :myanmar,
 ]
 
+pub fn is_unspaced(char: Char) -> Bool { unspaced_scripts.has(unicode.script(char)) }
+
 fn kind_of(grapheme: Str) -> Kind {
   (base, _) = grapheme.decode_char(0) else return :other
   if unicode.category(base).label.starts_with("N") { return :digit }
   if not unicode.is_letter(base) { return :other }
-  if unspaced_scripts.has(unicode.script(base)) { :whole_word } else { :letter }
+  if is_unspaced(base) { :whole_word } else { :letter }
 }
 
 // Whether punctuation is inside a word, as in "can't", "example.com" or "1,000".
