@@ -196,6 +196,19 @@ test "moving a sentence is free, if it ends in a link or in another script's sto
   })
 }
 
+test "a changed date, price or phone number isn't an exact match" with scenarios {
+  (text, changed, cost) = each(
+    ("The offer ends Jan. 15.", "The offer ends Jan. 31.", 1),
+    ("Monthly price\n9.99", "Monthly price\n19.99", 1),
+    ("(800) 555-0199 is our line.", "(888) 555-0199 is our line.", 3),
+  )
+
+  with_plan(100, (_, ann) => {
+    _ = order(ann, text)
+    expect order(ann, changed).int_at("cost") == cost
+  })
+}
+
 test "a language that didn't fit earns nothing, and is all that a resubmission costs"
     with scenarios {
   with_plan(3, (manager, ann) => {
