@@ -266,3 +266,37 @@ test "an emoji right after a stop doesn't hide it" {
   emoji = each("🎉", "👍🏽", "❤️", "👩‍💻", "🇫🇷")
   expect split("**Done!{emoji}** Tap it") == ["**Done!{emoji}**", "Tap it"]
 }
+
+// Figures that look like step numbers or bullets, as they turn up in help articles.
+type Fact = date | reference | year | phone | currency | limit | time | priced | alone | cell
+
+fn Fact.text(self, n: Int) -> Text {
+  match self {
+    :date => "It ends Jan. {n}."
+    :reference => "See ver. 2.{n}."
+    :year => "{2000 + n}. That's the year."
+    :phone => "({800 + n}) 555-0199 is our line."
+    :currency => "{["€", "$", "£", "₹"][n % 4]} {n} is the fee."
+    :limit => "{["<", "≤", "≥", "±"][n % 4]} {n} GB is free."
+    :time => "9.{n.zero_pad(2)} {["AM", "PM"][n % 2]} is when we open."
+    :priced => "{n}.99 {["CHF", "CAD", "AUD", "JPY"][n % 4]} is the fee."
+    :alone => "{n}.99"
+    :cell => "{n}.99 | Basic plan."
+  }
+}
+
+type Day = Int where 1 <= it <= 31
+
+test "nothing but its marker is lost from a line, wherever it has a figure" (n: Day, other: Day) {
+  for fact in Fact.all {
+    for before in ["", "Read this. "] {
+      for after in ["", " Then go on.", " Renew by Feb. {other}."] {
+        if fact is :alone and after != "" { continue }
+        text = "{before}{fact.text(n)}{after}"
+        for marker in ["", "- ", "| ", "(b) ", "40. "] {
+          expect split("{marker}{text}").join(" ") == text
+        }
+      }
+    }
+  }
+}
