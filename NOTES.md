@@ -50,6 +50,10 @@ The spec is silent on these. Each says what the service does today.
 - Bullets, step numbers and lone symbols at the start of a sentence aren't part of it. A step
   number looks like "3.", "b)", "(iv)", "[3]" or "1.2", and has a space after it. A bare "3" and
   "Step 3:" are words.
+- A figure stays, even where it starts a sentence: a year, an area code, a number that ends its line
+  or its table cell, and a currency sign or one such as "<" before a digit. In the middle of a line,
+  "15." is a step number only if it's in a run of numbers with the one that starts the line.
+  Otherwise it's a sentence of one word, as in "It ends Jan. 15."
 - A sentence that an earlier release saved with its step number is matched and shown as a
   discount's source without it. Its own bill stays as it was. Lines that such a release joined at a
   lone carriage return can't be parted, and are charged once more.

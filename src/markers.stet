@@ -2,12 +2,50 @@
 import unicode
 import ./words
 
-// Whether a token at the start of a sentence is one. `next` is the token after it, or "".
-pub fn is_marker(token: Str, next: Str) -> Bool {
+// A line's tokens, and the numbers that count its steps if it has several, as in "1. Tap. 2. Wait."
+pub type Line { pub readonly tokens: List<Str>, first_word: Int, steps: Set<Int> }
+
+pub fn Line.new(text: Str) -> Line {
+  tokens = unicode.words(text)
+  first_word = tokens.find_where(token => not words.of(token).is_empty()) else 0
+  Line { steps: steps_from(tokens.get(first_word) else "", tokens), tokens, first_word }
+}
+
+// The unbroken run of numbers on a line that has its first token. Any other is a figure, such as
+// the day in "1. Pay by Jan. 15. Then wait."
+fn steps_from(first: Str, tokens: [Str]) -> Set<Int> {
+  var steps = Set<Int>()
+  start = dotted_count(first) else return steps
+  counts = Set.of(tokens.filter_map(dotted_count))
+  for count in start..=max_count {
+    if not counts.has(count) { break }
+    steps.add(count)
+  }
+
+  for count in reverse 0..start {
+    if not counts.has(count) { break }
+    steps.add(count)
+  }
+
+  steps
+}
+
+// Whether the token at `at`, which starts a sentence, is a marker. Dropping anything else would
+// make a change to it free.
+pub fn Line.has_marker_at(self, at: Size) -> Bool {
+  (token, next) = (@tokens.get(at) else "", @tokens.get(at + 1) else "")
+  if words.of(token).is_empty() { return not (is_sign(token) and leading_digits(next) > 0) }
+
   bare = token.trim_chars(emphasis)
-  words.of(token).is_empty()
-    or (inside_punctuation(bare) is some(label) and is_label(label))
-    or (is_outline_number(bare) and not is_measured(next))
+  has_step = next != "" and next != "|"
+  if is_outline_number(bare) { return has_step and not is_measured(next) }
+  if bare.strip_suffix(".") is some(label) and is_number(label) {
+    return has_step and (at == @first_word or (count_of(label) is some(n) and @steps.has(n)))
+  }
+
+  label = inside_punctuation(bare) else return false
+  is_area_code = count_of(label) is not none and label.size >= 2 and leading_digits(next) >= 3
+  (is_number(label) and not is_area_code) or is_letter(label) or is_roman(label)
 }
 
 const emphasis = ascii_set("*_")
@@ -19,8 +57,24 @@ fn inside_punctuation(token: Str) -> Str? {
   token.strip_suffix(".") else token.strip_suffix(")")
 }
 
-fn is_label(label: Str) -> Bool {
-  label.to_u64() is not none or is_outline_number(label) or is_letter(label) or is_roman(label)
+// A larger number is a year or a code.
+const max_count = 999
+type Count = Int where 0 <= it <= max_count
+
+fn count_of(label: Str) -> Count? { Count.of(try Int.of(try label.to_u64())) }
+
+fn dotted_count(token: Str) -> Int? { count_of(try token.trim_chars(emphasis).strip_suffix(".")) }
+
+fn is_number(label: Str) -> Bool { count_of(label) is not none or is_outline_number(label) }
+
+fn leading_digits(token: Str) -> Size {
+  unicode.split_prefix_where(token, char => char.is_digit()).0.size
+}
+
+// ">", "+" and "-" are left out, since Markdown starts lines with them.
+fn is_sign(token: Str) -> Bool {
+  token.char_list() is [char]
+    and (unicode.category(char) is :currency_symbol or char is '<' | '≤' | '≥' | '±' | '≈')
 }
 
 // Such as "1.2" or "10.4.1".
@@ -45,8 +99,9 @@ const signs: List<Text> = ["%", "°", "$", "€", "£"]
 
 // Those that are all in lower case needn't be listed.
 const units: List<Text> = [
-  "USD", "EUR", "GBP", "kB", "KB", "MB", "GB", "TB", "KiB", "MiB", "GiB", "TiB", "Kbps", "Mbps",
-  "Gbps", "Hz", "kHz", "MHz", "GHz", "V", "W", "kW", "kWh", "mA", "mAh", "dB", "mL",
+  "USD", "EUR", "GBP", "CHF", "CAD", "AUD", "JPY", "AM", "PM", "kB", "KB", "MB", "GB", "TB", "KiB",
+  "MiB", "GiB", "TiB", "Kbps", "Mbps", "Gbps", "Hz", "kHz", "MHz", "GHz", "V", "W", "kW", "kWh",
+  "mA", "mAh", "dB", "mL",
 ]
 
 // Whether a number before this token is an amount, as in "2.5 GB" or "1.5 hours". Leaving that out

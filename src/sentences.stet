@@ -50,11 +50,11 @@ pub fn core(text: Str) -> Text {
 fn split(article: Str) -> List<Text> {
   var found = List<Text>()
   plain = stops.with_breaks_after_unspaced(unicode.nfc(article.replace("\u{feff}", "")))
-  for line in unicode.split_where(plain, char => line_breaks.chars.has(char)) {
-    spaced = unicode.words(line)
+  for text in unicode.split_where(plain, char => line_breaks.chars.has(char)) {
+    line = markers.Line(text)
     var tokens = List<Str>()
-    for at, token in spaced {
-      if tokens.is_empty() and markers.is_marker(token, spaced.get(at + 1) else "") { continue }
+    for at, token in line.tokens {
+      if tokens.is_empty() and line.has_marker_at(at) { continue }
       tokens.push(token)
       if stops.ends_sentence(token) {
         found.push(tokens.join(" "))

@@ -33,7 +33,16 @@ test "a sentence ends whatever follows it" {
 test "bullets, step numbers and lines with no words are left out" {
   expect split("# Help\n---\n1. Open it.\n 2) Tap it. 🎉\n- Close it\n")
     == ["Help", "Open it.", "Tap it.", "Close it"]
-  expect split(each("", " \n", "...", "12.")).is_empty()
+  expect split(each("", " \n", "...")).is_empty()
+}
+
+test "a number with nothing after it isn't a step number" {
+  expect split("It ends on January\n12.") == ["It ends on January", "12."]
+}
+
+test "steps may share a line, in any order" {
+  expect split("2. Tap Go. 1. Pay by Jan. 15. 3. Wait.")
+    == ["Tap Go.", "Pay by Jan.", "15.", "Wait."]
 }
 
 test "a step may be numbered in any usual way" {
@@ -93,8 +102,15 @@ test "sentences stay the same in any order" (choices: List<u8>, seed: u64) {
 
   // A heading has no stop, so it needs its line. The others can share one.
   stopped = sentences.filter(text => unicode.words(text).any(token => stops.ends_sentence(token)))
-  expect split(stopped.join(" ")) == stopped
+  shared = split(stopped.join(" "))
+  expect shared.all(text => stopped.has(text))
+
+  // A lone "15." that's moved to the start of a line numbers the next sentence, which is free too.
+  expect shared.filter(text => not is_lone_number(text))
+    == stopped.filter(text => not is_lone_number(text))
 }
+
+fn is_lone_number(text: Str) -> Bool { text.bytes.all(byte => byte.is_digit() or byte == '.') }
 
 // The next test writes an article from sentences that it knows, so that it sees what the splitter
 // misses.
