@@ -172,6 +172,18 @@ test "moving a step is free, however the steps are numbered" with scenarios {
   })
 }
 
+test "moving a step is free after 'Step 1:', or a number with no space" with scenarios {
+  (one, two, first, second) = each(
+    ("Step 1: ", "Step 2: ", "Open the door.", "Press the bell."),
+    ("1.", "2.", "設定を開く。", "保存を押す。"),
+  )
+
+  with_plan(100, (_, ann) => {
+    _ = order(ann, "{one}{first}\n{two}{second}")
+    expect order(ann, "{one}{second}\n{two}{first}").int_at("cost") == 0
+  })
+}
+
 test "moving a sentence is free, though a quote or emphasis stays where it was" with scenarios {
   (text, moved) = each(
     ("**Open the app. Tap the button.**", "**Tap the button. Open the app.**"),
