@@ -316,3 +316,39 @@ test "nothing but its marker is lost from a line, wherever it has a figure" (n: 
     }
   }
 }
+
+// A step number is any of these digits in any of these frames, with or without a space after it.
+table Digits | one: Char {
+  ascii      | '1'
+  wide       | '１'
+}
+
+table Frame  | open: Str | close: Str {
+  dot        | ""        | "."
+  wide_dot   | ""        | "．"
+  comma      | ""        | "、"
+  half       | ""        | ")"
+  wide_half  | ""        | "）"
+  round      | "("       | ")"
+  wide_round | "（"      | "）"
+}
+
+type StepNumber = Int where 1 <= it <= 9
+
+fn nth(first: Char, n: StepNumber) -> Char {
+  Char.of(u32(Int(first) + n - 1)) else panic("digits are characters")
+}
+
+test "a step is the same sentence, however its number is written" (n: StepNumber) {
+  framed = Frame.all.flat_map(frame => {
+    Digits.all.map(digits => "{frame.open}{nth(digits.one, n)}{frame.close}")
+  })
+
+  numbers = framed + ["{nth('①', n)}", "{nth('❶', n)}", "{n}\u{fe0f}\u{20e3}"]
+  labels: List<Text> = ["Step {n}: ", "**Step {n}:** ", "**STEP {n}**: ", "## Step {n}: "]
+  for marker in numbers + numbers.map(number => "{number} ") + labels {
+    for step in ["Open the door.", "設定を開く。", "「保存」を押す。", "打开设置。"] {
+      expect split("{marker}{step}") == [step]
+    }
+  }
+}
