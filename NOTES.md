@@ -48,8 +48,9 @@ The spec is silent on these. Each says what the service does today.
 - A straight quote or a `*` right after a Chinese or Japanese stop is shown with the sentence before
   it, even if it opens the next.
 - Bullets, step numbers and lone symbols at the start of a sentence aren't part of it. A step
-  number looks like "3.", "b)", "(iv)", "[3]" or "1.2", and has a space after it. A bare "3" and
-  "Step 3:" are words.
+  number looks like "3.", "b)", "(iv)", "[3]", "1.2", "Step 3:", "３．", "3、", "（3）" or "③". One of
+  one or two digits needs no space before a capitalized word, or before Chinese or Japanese that
+  doesn't refer to it, as "②を押す" does.
 - A figure stays, even where it starts a sentence: a year, an area code, a number that ends its line
   or its table cell, and a currency sign or one such as "<" before a digit. In the middle of a line,
   "15." is a step number only if it's in a run of numbers with the one that starts the line.

@@ -1,5 +1,6 @@
 // Bullets and step numbers. They aren't part of a sentence, or moving a step would cost words.
 import unicode
+import ./stops
 import ./words
 
 // A line's tokens, and the numbers that count its steps if it has several, as in "1. Tap. 2. Wait."
@@ -30,9 +31,17 @@ fn steps_from(first: Str, tokens: [Str]) -> Set<Int> {
   steps
 }
 
-// Whether the token at `at`, which starts a sentence, is a marker. Dropping anything else would
-// make a change to it free.
-pub fn Line.has_marker_at(self, at: Size) -> Bool {
+// Returns the token at `at`, which starts a sentence, without its marker. That may be all of it.
+pub fn Line.unmarked(self, at: Size) -> Text {
+  if @has_marker_at(at) { return "" }
+  token = @tokens.get(at) else ""
+  (_, opened) = unicode.split_prefix_where(token, char => char is '*' | '_')
+  step = after_number(opened) else return token
+  if is_step(step) { step } else { token }
+}
+
+// Dropping anything but a marker would make a change to it free.
+fn Line.has_marker_at(self, at: Size) -> Bool {
   (token, next) = (@tokens.get(at) else "", @tokens.get(at + 1) else "")
   if words.of(token).is_empty() { return not (is_sign(token) and leading_digits(next) > 0) }
 
@@ -42,6 +51,10 @@ pub fn Line.has_marker_at(self, at: Size) -> Bool {
   if bare.strip_suffix(".") is some(label) and is_number(label) {
     return has_step and (at == @first_word or (count_of(label) is some(n) and @steps.has(n)))
   }
+
+  if is_step_label(token, next) { return at + 2 < @tokens.size }
+  if is_step_label(@tokens.get(at - 1) else "", token) { return has_step }
+  if not bare.is_ascii() and after_number(bare) == "" { return has_step }
 
   label = inside_punctuation(bare) else return false
   is_area_code = count_of(label) is not none and label.size >= 2 and leading_digits(next) >= 3
@@ -55,6 +68,48 @@ fn inside_punctuation(token: Str) -> Str? {
   if token.strip_prefix("(") is some(rest) { return rest.strip_suffix(")") }
   if token.strip_prefix("[") is some(rest) { return rest.strip_suffix("]") }
   token.strip_suffix(".") else token.strip_suffix(")")
+}
+
+// Such as "Step 3:". A stop in place of the colon makes that a sentence of its own.
+fn is_step_label(word: Str, number: Str) -> Bool {
+  word.trim_chars(emphasis).equals_no_case_ascii("step")
+    and number.trim_chars(emphasis).strip_suffix(":") is some(label)
+    and is_number(label.trim_chars(emphasis))
+}
+
+// Returns what follows a step number that needs no space, such as "3.", "（３）", "3、" or "③".
+fn after_number(token: Str) -> Str? {
+  (circled, after_circled) =
+    unicode.split_prefix_where(token, char => char is '①'..='⑳' | '❶'..='❿')
+  if circled.char_count() == 1 { return after_circled }
+
+  inside = token.strip_prefix("(") else token.strip_prefix("（")
+  (digits, rest) =
+    unicode.split_prefix_where(inside else token, char => char is '0'..='9' | '０'..='９')
+  if not (1 <= digits.char_count() <= 2) { return none }
+  for close in closings {
+    if rest.strip_prefix(close) is some(after) { return after }
+  }
+
+  none
+}
+
+// The last makes a digit's emoji.
+const closings: List<Text> = [".", "．", "、", ")", "）", "\u{fe0f}\u{20e3}"]
+
+// After these, a number refers to a step or a picture, as in "②を押す".
+const particles = "をにのとはがでへも和是为与"
+
+// Whether this is a step's own text, though there's no space between it and the number. The "x" of
+// "2.x" and the "5" of "2.5" aren't.
+fn is_step(text: Str) -> Bool {
+  (_, opened) = unicode.split_prefix_where(text, stops.is_wrapper)
+  [first, second, ..] = opened.char_list() else return false
+  if words.is_unspaced(first) {
+    return unicode.is_letter(first) and not particles.chars.has(first)
+  }
+
+  unicode.is_upper(first) and unicode.is_lower(second)
 }
 
 // A larger number is a year or a code.

@@ -17,8 +17,17 @@ pub data PaidSentence {
   cost: Size,
 }
 
-// The first version kept step numbers such as "a)" in a sentence, which no new one would match.
+// Earlier versions kept step numbers in a sentence, which no new one would match. The first kept
+// those such as "a)", and the second those such as "Step 1:".
 data PaidSentenceV1 {
+  text: Text,
+  words: List<Text>,
+  languages: List<Language>,
+  month: YearMonth,
+  cost: Size,
+}
+
+data PaidSentenceV2 {
   text: Text,
   words: List<Text>,
   languages: List<Language>,
@@ -28,11 +37,22 @@ data PaidSentenceV1 {
 
 pub PaidSentenceV1 is store.Row
 
-pub PaidSentence is store.Row {
+pub PaidSentenceV2 is store.Row {
   version = 2
 
-  fn upgrade(take old: PaidSentenceV1) -> PaidSentence {
+  fn upgrade(take old: PaidSentenceV1) -> PaidSentenceV2 {
     PaidSentenceV1 { text, words, languages, month, cost } = take old
+    paid = PaidSentenceV2 { text, words, languages, month, cost }
+    [sentence] = sentences.distinct(paid.text) else return paid
+    PaidSentenceV2 { ..paid, text: sentence.text, words: sentence.words }
+  }
+}
+
+pub PaidSentence is store.Row {
+  version = 3
+
+  fn upgrade(take old: PaidSentenceV2) -> PaidSentence {
+    PaidSentenceV2 { text, words, languages, month, cost } = take old
     paid = PaidSentence { text, words, languages, month, cost }
     [sentence] = sentences.distinct(paid.text) else return paid
     PaidSentence { ..paid, text: sentence.text, words: sentence.words }

@@ -142,17 +142,17 @@ test "a search's time depends only on how many words were paid for" {
 
 fn upgraded(text: Str) -> PaidSentence {
   month = YearMonth { year: 2027, month: 3 }
-  PaidSentence.upgrade(PaidSentenceV1 {
+  PaidSentence.upgrade(PaidSentenceV2.upgrade(PaidSentenceV1 {
     text,
     words: words.of(text),
     languages: ["fr"],
     month,
     cost: 4,
-  })
+  }))
 }
 
 test "a sentence that was saved with its step number matches without it" {
-  paid = upgraded(each("a) Open the door.", "1.2 Open the door.", "Open the door."))
+  paid = upgraded("{each("a) ", "1.2 ", "Step 2: ", "2.", "② ", "")}Open the door.")
   expect paid.text == "Open the door." and paid.words == ["open", "the", "door"]
   expect paid.languages == ["fr"] and paid.cost == 4
   expect upgraded("a.").text == "a."

@@ -52,9 +52,10 @@ fn split(article: Str) -> List<Text> {
   plain = stops.with_breaks_after_unspaced(unicode.nfc(article.replace("\u{feff}", "")))
   for text in unicode.split_where(plain, char => line_breaks.chars.has(char)) {
     line = markers.Line(text)
-    var tokens = List<Str>()
-    for at, token in line.tokens {
-      if tokens.is_empty() and line.has_marker_at(at) { continue }
+    var tokens = List<Text>()
+    for at, whole in line.tokens {
+      token: Text = if tokens.is_empty() { line.unmarked(at) } else { whole }
+      if token.is_empty() { continue }
       tokens.push(token)
       if stops.ends_sentence(token) {
         found.push(tokens.join(" "))

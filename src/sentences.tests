@@ -66,6 +66,14 @@ test "an amount or a short word isn't a step number" {
     "Xi.",
     "語.",
     "See step a) or (3).",
+    "Step 3 is optional.",
+    "Step 3:",
+    "2.x is old.",
+    "4.NET is old.",
+    "2.5倍になる。",
+    "1、2の順に押す。",
+    "②を押す。",
+    "（1）の手順に戻る。",
   )
 
   expect split(text) == [text]
