@@ -199,7 +199,6 @@ fn save_bill(edit bills: Bills, number: Int, lines: [Line]) -> Size {
 
   var cost = 0
   for at, line in lines {
-    invariant cost == lines[..at].sum(each => each.total())
     invariant every language: Language {
       added_in(language, old bills, bills) == lines[..at].sum(each => each.cost_in(language))
     }

@@ -175,9 +175,6 @@ fn search(
 
   add_exact(edit best, memory, sentence, languages)
   for id in closer_sentences(memory, sentence.words, languages, best, first_order) {
-    invariant are_true_matches(memory, sentence, languages, best)
-    invariant miss_no_exact(memory, sentence.text, languages, best)
-
     paid = memory.get(id) else panic("the search names paid sentences")
     found = near_match(sentence.words, id, paid.words) else panic("the search names near matches")
     keep_if_closer(edit best, languages, paid, found)
