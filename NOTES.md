@@ -4,19 +4,33 @@
 The spec is silent on these. Each says what the service does today.
 - **What if an order is canceled after a later one got a discount from it?** The cancel is refused
   until the later order is canceled. The other choice, repricing the later order, would change a
-  bill that its writer has already accepted.
+  bill that its writer has already accepted. Even a free resubmission blocks the cancel, and for
+  good once it's delivered.
 - **How near is a near match, and what does it cost?** At most a quarter of the longer sentence's
   words differ, and it costs half of its words, rounded up.
 - **Does a language that didn't fit wait for next month?** No. Articles change constantly, so a
   queue would spend next month's words on stale text. The writer submits again, which is free in
   the languages that were paid for.
 - **Do the manager's priorities hold words back between orders?** No. They rank the languages within
-  an order, and orders are served as they come.
+  an order, and orders are served as they come. So an order in just the last language can take the
+  words that the first one needs a moment later.
 - **When does work count as paid, and until when can it be canceled?** It's paid once it's ordered.
   It can be canceled until the manager marks it delivered.
 - **Is the "1.2" that starts a sentence a step number or an amount?** It's an amount if a word in
-  lower case or a common unit follows, as in "1.2 hours" or "1.2 GB", and otherwise a step number.
-  A wrong guess either charges for moving the step, or makes a change to the amount free.
+  lower case, a common unit or the end of its line or table cell follows, as in "1.2 hours" or
+  "1.2 GB", and otherwise a step number. A wrong guess either charges for moving the step, as in
+  "| 1.2 | Open it |", or makes a change to the amount free, as in "1.5 - 2 hours" or "1.5 倍".
+- **Should whatever looks just like a bullet or a step number be left out?** It is, so a change to
+  it is free and isn't shown: "✅" to "❌", the "J." of "J. Smith", the day in "3. März" or
+  "15.01.27 Maintenance", and the day in "1. Pay by Jan. 2. Then wait." The other choice charges for
+  moving steps that are marked that way.
+- **Should rewrapping a paragraph be free?** It isn't, since a line break ends a sentence. A writer
+  who wraps lines by hand and moves one sentence may pay in full for the paragraph. The other choice
+  is to join lines as Markdown does, which would join a plain heading to the sentence below it.
+- **Should moving a sentence be free where nothing marks its start or its end?** It costs words
+  after a label such as "Note:" or a bare "3", after a sentence that ends in "Dr." or in Greek's ";",
+  for ".NET" right after "。", and in Thai, where a whole line is one sentence. Each reads just like
+  the middle of a sentence. Writers can give such a sentence a line of its own, with no label.
 
 ## Rules that must always hold
 1. Resubmitting text that was paid for, or reordering its sentences, costs nothing.
@@ -48,16 +62,17 @@ The spec is silent on these. Each says what the service does today.
 - A straight quote or a `*` right after a Chinese or Japanese stop is shown with the sentence before
   it, even if it opens the next.
 - Bullets, step numbers and lone symbols at the start of a sentence aren't part of it. A step
-  number looks like "3.", "b)", "(iv)", "[3]", "1.2", "Step 3:", "３．", "3、", "（3）" or "③". One of
-  one or two digits needs no space before a capitalized word, or before Chinese or Japanese that
-  doesn't refer to it, as "②を押す" does.
+  number looks like "3.", "b)", "(iv)", "[3]", "1.2", "Step 3:", "３．", "3、", "（3）" or "③". One
+  that's in digits needs no space before a capitalized word, or before Chinese or Japanese, unless
+  that starts like a particle, as in "②を押す" or "1.はじめに".
 - A figure stays, even where it starts a sentence: a year, an area code, a number that ends its line
   or its table cell, and a currency sign or one such as "<" before a digit. In the middle of a line,
   "15." is a step number only if it's in a run of numbers with the one that starts the line.
   Otherwise it's a sentence of one word, as in "It ends Jan. 15."
 - A sentence that an earlier release saved with its step number is matched and shown as a
-  discount's source without it. Its own bill stays as it was. Lines that such a release joined at a
-  lone carriage return can't be parted, and are charged once more.
+  discount's source without it. Its own bill stays as it was. Sentences that such a release joined,
+  as at a lone carriage return, a link or an Urdu stop, can't be parted, and are charged once more.
+  So are those from which it dropped a figure.
 - An exact match ignores spacing, how accents are encoded, and any quotes, brackets or emphasis
   before a sentence's first word or after its stop. So does the count of a sentence's repeats. Any
   other change of just case or punctuation is a near match at distance 0. A sentence of one word is

@@ -53,7 +53,8 @@ Sentences come costliest first. A charge's `cost` is for each of its languages.
 
 The manager may do all that a writer may, and cancel anyone's order. Orders and edits are listed in
 pages: pass `limit`, and the last page's `next` as `from`. A write that's retried with the same
-`Idempotency-Key` header is done once.
+`Idempotency-Key` header is done once. If its bill was very large, the retry gets 409 `already_done`
+in place of it.
 
 An order may have 100,000 bytes of text, 2,000 different sentences of up to 4,000 bytes each, and 50
 languages. With 100,000 paid sentences, the server took about 250 MB, and an article of 100
@@ -71,7 +72,7 @@ store's word for how it keeps rows, and say nothing of a request that panics or 
 - An order costs what its bill adds up to, and each charge is what the table above says for its
   match. A near match is never free or full price.
 - Every discount names a sentence that's been paid for in that language, and an exact match has the
-  same text.
+  same text, apart from the marks around it.
 - Nobody pays twice for a sentence in one language, even if an order repeats it. Only a cancel makes
   it cost words again.
 - A saved order's languages are in the manager's order, and are funded for as long as they fit in
@@ -101,11 +102,13 @@ store's word for how it keeps rows, and say nothing of a request that panics or 
 **Only tested:**
 - Splitting text into sentences and words. So resubmitting or reordering is proved free once the
   same sentences are found, and finding them is only tested. NOTES.md says where that can fail.
-- That the search finds a near match when there is one, and the closest.
+- Which quotes, brackets and emphasis around a sentence are ignored when two are compared.
+- That the search finds a near match when there is one, and the closest, and how long it takes.
 - Which month it is, and that languages which the manager didn't rank keep the order that they were
   asked for in.
 - Reading requests, signing in, and the replies, including quotes and the list of costly edits.
-- Upgrading sentences that an earlier release saved with their step numbers.
+- Upgrading sentences that an earlier release saved with their step numbers. The proof that paid
+  work stays free doesn't cover a release that splits text differently.
 - Races, crashes and disk faults.
 
 The tests write articles from known sentences, and reorder and renumber them. They also compare the
