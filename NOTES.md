@@ -1,36 +1,7 @@
 # Notes
 
 ## Open questions
-The spec is silent on these. Each says what the service does today.
-- **What if an order is canceled after a later one got a discount from it?** The cancel is refused
-  until the later order is canceled. The other choice, repricing the later order, would change a
-  bill that its writer has already accepted. Even a free resubmission blocks the cancel, and for
-  good once it's delivered.
-- **How near is a near match, and what does it cost?** At most a quarter of the longer sentence's
-  words differ, and it costs half of its words, rounded up.
-- **Does a language that didn't fit wait for next month?** No. Articles change constantly, so a
-  queue would spend next month's words on stale text. The writer submits again, which is free in
-  the languages that were paid for.
-- **Do the manager's priorities hold words back between orders?** No. They rank the languages within
-  an order, and orders are served as they come. So an order in just the last language can take the
-  words that the first one needs a moment later.
-- **When does work count as paid, and until when can it be canceled?** It's paid once it's ordered.
-  It can be canceled until the manager marks it delivered.
-- **Is the "1.2" that starts a sentence a step number or an amount?** It's an amount if a word in
-  lower case, a common unit or the end of its line or table cell follows, as in "1.2 hours" or
-  "1.2 GB", and otherwise a step number. A wrong guess either charges for moving the step, as in
-  "| 1.2 | Open it |", or makes a change to the amount free, as in "1.5 - 2 hours" or "1.5 倍".
-- **Should whatever looks just like a bullet or a step number be left out?** It is, so a change to
-  it is free and isn't shown: "✅" to "❌", the "J." of "J. Smith", the day in "3. März" or
-  "15.01.27 Maintenance", and the day in "1. Pay by Jan. 2. Then wait." The other choice charges for
-  moving steps that are marked that way.
-- **Should rewrapping a paragraph be free?** It isn't, since a line break ends a sentence. A writer
-  who wraps lines by hand and moves one sentence may pay in full for the paragraph. The other choice
-  is to join lines as Markdown does, which would join a plain heading to the sentence below it.
-- **Should moving a sentence be free where nothing marks its start or its end?** It costs words
-  after a label such as "Note:" or a bare "3", after a sentence that ends in "Dr." or in Greek's ";",
-  for ".NET" right after "。", and in Thai, where a whole line is one sentence. Each reads just like
-  the middle of a sentence. Writers can give such a sentence a line of its own, with no label.
+None.
 
 ## Rules that must always hold
 1. Resubmitting text that was paid for, or reordering its sentences, costs nothing.
@@ -42,8 +13,47 @@ The spec is silent on these. Each says what the service does today.
    orders cost. An order costs what its bill adds up to.
 6. When words run short, no language takes words ahead of one that the manager put first.
 7. Only the manager changes the plan, and only an order's writer or the manager cancels it.
+8. No order spends words that are held for a language ranked ahead of the one that it's paying for.
+9. A reserve never stops work that costs nothing, and never lets a month go over its allowance.
+10. The words counted against a language in a month are just what it cost in that month's uncanceled
+    orders.
 
 ## Other rules
+### Settled by the owner
+- An order can't be canceled while an uncanceled one has a discount from it. Even a free resubmission
+  blocks the cancel, and for good once it's delivered.
+- A near match differs in at most a quarter of the longer sentence's words, and costs half of its
+  words, rounded up.
+- There is no queue. A language that wasn't funded waits until someone orders it again.
+- Work is paid when it's ordered, and can be canceled until the manager marks it delivered.
+
+The next four are good enough as they are, and aren't to be sharpened.
+- The "1.2" that starts a sentence is an amount if a word in lower case, a common unit or the end of
+  its line or table cell follows, as in "1.2 hours" or "1.2 GB", and otherwise a step number. A wrong
+  guess either charges for moving the step, as in "| 1.2 | Open it |", or makes a change to the
+  amount free, as in "1.5 - 2 hours" or "1.5 倍".
+- Whatever looks just like a bullet or a step number is left out, so a change to it is free and isn't
+  shown: "✅" to "❌", the "J." of "J. Smith", the day in "3. März" or "15.01.27 Maintenance", and the
+  day in "1. Pay by Jan. 2. Then wait."
+- Rewrapping a paragraph costs words, since a line break ends a sentence.
+- Moving a sentence costs words where nothing marks its start or its end: after a label such as
+  "Note:" or a bare "3", after a sentence that ends in "Dr." or in Greek's ";", for ".NET" right after
+  "。", and in Thai, where a whole line is one sentence.
+
+### Reserves
+- A plan may give each language in its `priority` one reserve, with the limits of `monthly_words`.
+  Together they may be more than the allowance. A plan that's put without `reserves` has none.
+- The words held for a language are its reserve less what it has cost this month in uncanceled
+  orders, and never below 0. Orders from before the reserve was set count, whichever release saved
+  them. Each month starts with the whole reserve held.
+- Each language of an order or a quote has to fit in the words left less those held for the languages
+  ranked ahead of it, whether or not it asks for those. Both are counted after what the order has
+  just charged. Every ranked language is ahead of an unranked one.
+- A reserve is no cap on its own language, and holds nothing back from those ranked ahead of it. So
+  more words may be held than are left. The words used and left take no account of reserves.
+- A change of reserves applies at once, and alters no saved order.
+
+### The rest
 - One server is one help center, and every member sees every order. The allowance starts at 0.
 - Months are calendar months in UTC, and unused words don't carry over. A refund goes to the month
   that was charged. A change of allowance applies at once, even if it's below what's been used.
