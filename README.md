@@ -10,7 +10,18 @@ the same language.
 | `near` | The word-level edit distance is at most a quarter of the longer sentence | Half its words, rounded up |
 | `new` | Otherwise | Its words |
 
-NOTES.md has the open questions and the finer rules.
+NOTES.md has the finer rules.
+
+## For writers
+Moving a sentence is free, but these can still cost words:
+- Rewrapping a paragraph, since a line break ends a sentence. Keep each paragraph on one line.
+- Moving a sentence that follows a label such as "Note:", a bare "3" or a sentence that ends in "Dr.",
+  or one within a line of Thai. Give it a line of its own, with no label.
+- Renumbering a step whose number reads as an amount, as in "1.2 open it".
+
+A change to what looks like a bullet or a step number at a sentence's start goes unnoticed. It's free,
+and isn't on the bill. That includes "✅" to "❌", the "J." of "J. Smith", the day in "3. März" and the
+"1.5" of "1.5 - 2 hours". If it matters, put a word before it.
 
 ## Running it
 Build it with `stet build`, and name the localization manager at the first start:
@@ -45,7 +56,7 @@ Sentences come costliest first. A charge's `cost` is for each of its languages.
 | `POST /orders/:id/cancel` | Its writer | Refunds it. If other orders have discounts from it, a 409 lists them |
 | `GET /costly-edits` | Writers | Ranks the sentences that were paid for this month, or in `?month=2027-03` |
 | `GET /allowance`, `GET /plan` | Writers | Shows this month's words used and left, or the plan |
-| `PUT /plan` | Manager | Sets `{monthly_words, priority}` |
+| `PUT /plan` | Manager | Sets `{monthly_words, priority, reserves}`. `reserves` is an optional list of `{language, words}` |
 | `POST /orders/:id/deliver` | Manager | Marks it translated, so that it can't be canceled |
 | `POST /members`, `GET /members`, `DELETE /members/:id` | Manager | Adds a writer as `{name, password}`, lists members, or removes a writer |
 | `POST /password`, `POST /logout` | Writers | Takes `{old_password, new_password}`, or ends the session |

@@ -1,5 +1,5 @@
 // These tests run the real server on a simulated network, disk and clock.
-import json
+import json { Json }
 import tasks
 import server/access_test { Customer }
 import server/request_search
@@ -30,6 +30,20 @@ fn put_plan(client: TestClient, monthly_words: Int, priority: List<Text>) -> Rep
   client.put("/plan", body.finish())
 }
 
+data Reserved is Json { language: Text, words: Int }
+
+// Puts a plan that ranks French, German and Swedish, in that order, unless it's told another.
+fn put_reserves(
+  client: TestClient,
+  reserves: [(Text, Int)],
+  monthly_words: Int = 100,
+  priority: List<Text> = ["fr", "de", "sv"],
+) -> Reply {
+  body = json.object().put("monthly_words", monthly_words).put("priority", priority)
+  listed = reserves.map(((language, words)) => Reserved { language, words })
+  client.put("/plan", body.put("reserves", listed).finish())
+}
+
 fn order_body(text: Str, languages: List<Text>) -> Text {
   json.object().put("article", "help").put("text", text).put("languages", languages).finish()
 }
@@ -54,12 +68,12 @@ fn with_plan(monthly_words: Int, scene: fn(TestClient, TestClient)) {
 test "the manager's plan survives a crash" with scenarios {
   with_server(() => {
     manager = log_in("maria")
-    expect manager.get("/plan").body == `{"monthly_words":0,"priority":[]}`
+    expect manager.get("/plan").body == `{"monthly_words":0,"priority":[],"reserves":[]}`
     expect put_plan(manager, 500, ["FR", "de"]).status() == 200
 
     kill()
     start([])
-    expect manager.get("/plan").body == `{"monthly_words":500,"priority":["fr","de"]}`
+    expect manager.get("/plan").body == `{"monthly_words":500,"priority":["fr","de"],"reserves":[]}`
   })
 }
 
@@ -70,6 +84,41 @@ test "a plan needs a signed-in manager, a real allowance and real languages" wit
     expect put_plan(add_writer(manager, "ann"), 500, []).status() == 403
     expect put_plan(manager, -1, []).status() == 400
     expect put_plan(manager, 500, ["not a tag"]).text_at("field") == "priority"
+  })
+}
+
+test "a plan lists its reserves in priority order, and has none if they're left out"
+    with scenarios {
+  with_server(() => {
+    manager = log_in("maria")
+    saved = put_reserves(manager, [("sv", 0), ("FR", 1_000_000_000)])
+    expect saved.json_at("reserves")
+      == `[{"language":"fr","words":1000000000},{"language":"sv","words":0}]`
+
+    kill()
+    start([])
+    expect manager.get("/plan").body == saved.body
+    expect put_plan(manager, 100, ["fr", "de", "sv"]).json_at("reserves") == "[]"
+    expect manager.get("/plan").json_at("reserves") == "[]"
+  })
+}
+
+test "a reserve needs the manager, a real size and a ranked language of its own" with scenarios {
+  with_server(() => {
+    manager = log_in("maria")
+    reserves: List<(Text, Int)> = [("de", 20), ("FR", 50)]
+    saved = put_reserves(manager, reserves)
+    for tag in ["nl", "fr", "FR", "fr-CA", "not a tag"] {
+      refused = put_reserves(manager, reserves + [(tag, 5)], monthly_words: 7)
+      expect refused.status() == 400 and refused.text_at("field") == "reserves"
+    }
+
+    for words in [-1, 1_000_000_001] {
+      expect put_reserves(manager, reserves + [("sv", words)]).status() == 400
+    }
+
+    expect put_reserves(add_writer(manager, "ann"), reserves, monthly_words: 7).status() == 403
+    expect manager.get("/plan").body == saved.body
   })
 }
 
@@ -477,7 +526,7 @@ test "the server agrees with a plain model" (turns: Turns, is_tight: Bool) with 
 fn set_up_writer(name: Str) -> Customer {
   manager = log_in("maria")
   writer = add_writer(manager, name)
-  _ = put_plan(manager, 30, ["fr", "de"])
+  _ = put_reserves(manager, [("fr", 10)], monthly_words: 30, priority: ["fr", "de"])
   _ = order(writer, "Call {name} now. Call {name} right now.", ["fr"])
   _ = writer.post("/quotes", order_body("Call {name} back now.", ["fr"]))
   Customer {

@@ -15,8 +15,15 @@ pub const manager_role = 1
 
 pub type Allowance = Int where 0 <= it <= 1_000_000_000
 
-// `priority` lists the languages that go first when words run short.
-pub data Plan { monthly_words: Allowance = 0, priority: List<Language> = [] }
+// Words of each month's allowance that the languages ranked after this one can't spend.
+pub data Reserve { language: Language, words: Allowance }
+
+// `priority` lists the languages that go first when words run short. `reserves` has its order.
+pub data Plan {
+  monthly_words: Allowance = 0,
+  priority: List<Language> = [],
+  reserves: List<Reserve> = [],
+}
 
 pub type Status = open | delivered | canceled
 
