@@ -55,7 +55,7 @@ Sentences come costliest first. A charge's `cost` is for each of its languages.
 | `GET /orders`, `GET /orders/:id` | Writers | Lists orders, newest first, or shows one's bill |
 | `POST /orders/:id/cancel` | Its writer | Refunds it. If other orders have discounts from it, a 409 lists them |
 | `GET /costly-edits` | Writers | Ranks the sentences that were paid for this month, or in `?month=2027-03` |
-| `GET /allowance`, `GET /plan` | Writers | Shows this month's words used and left, or the plan |
+| `GET /allowance`, `GET /plan` | Writers | Shows this month's words used, left and held for each reserve, or the plan |
 | `PUT /plan` | Manager | Sets `{monthly_words, priority, reserves}`. `reserves` is an optional list of `{language, words}` |
 | `POST /orders/:id/deliver` | Manager | Marks it translated, so that it can't be canceled |
 | `POST /members`, `GET /members`, `DELETE /members/:id` | Manager | Adds a writer as `{name, password}`, lists members, or removes a writer |

@@ -56,6 +56,17 @@ fn cancel(client: TestClient, id: Int) -> Reply { client.post("/orders/{id}/canc
 
 fn words_used(client: TestClient) -> Int { client.get("/allowance").int_at("used") }
 
+// The words that are held for each language with a reserve, in priority order.
+fn words_held(client: TestClient) -> List<Int> {
+  allowance = client.get("/allowance")
+  List.filled_by(allowance.int_at("reserves.size"), at => allowance.int_at("reserves.{at}.held"))
+}
+
+// A sentence of `count` words, which shares none with a sentence that has another `letter`.
+fn sentence_of(count: Size, letter: Str) -> Text {
+  List.filled_by(count, at => "{letter}{at}").join(" ") + "."
+}
+
 // Runs a scene with the manager and a writer, under a plan that puts French before German.
 fn with_plan(monthly_words: Int, scene: fn(TestClient, TestClient)) {
   with_server(() => {
@@ -177,12 +188,68 @@ test "each month has its own allowance, which may be lowered below what's used" 
   with_plan(5, (manager, ann) => {
     _ = order(ann, "Open the app.")
     _ = put_plan(manager, 2, [])
-    expect ann.get("/allowance").body == `{"month":"2027-03","monthly_words":2,"used":3,"left":0}`
+    expect ann.get("/allowance").body
+      == `{"month":"2027-03","monthly_words":2,"used":3,"left":0,"reserves":[]}`
 
     wait(30 * day + 14h)  // to 23:00 on March 31
     expect order(log_in("ann"), "Tap Go.").status() == 402
     wait(1h)
     expect order(log_in("ann"), "Tap Go.").status() == 201
+  })
+}
+
+test "a reserve is held less what its language cost in this month's uncanceled orders"
+    with scenarios {
+  with_plan(30, (manager, ann) => {
+    _ = order(ann, sentence_of(10, "a"), ["fr", "de"])
+    _ = order(ann, sentence_of(6, "b"), ["fr", "de"])  // German doesn't fit.
+    _ = put_reserves(manager, [("fr", 15), ("de", 15), ("sv", 15)])
+    expect words_held(ann) == [0, 5, 15]
+
+    _ = manager.post("/orders/2/deliver", "")
+    _ = cancel(ann, 1)
+    expect words_held(ann) == [9, 15, 15]
+  })
+}
+
+test "each month starts with the whole reserve held, whatever is canceled from the last"
+    with scenarios {
+  with_plan(100, (manager, ann) => {
+    _ = put_reserves(manager, [("fr", 50)])
+    _ = order(ann, sentence_of(40, "a"))
+    move_clock(31 * day)
+    later = log_in("ann")
+    expect words_held(later) == [50]
+
+    _ = order(later, sentence_of(5, "b"))
+    expect cancel(later, 1).status() == 200 and words_held(later) == [45]
+  })
+}
+
+// This is the journal that the last release without reserves wrote on 2027-01-07. It has French
+// orders of 40 and 10 words, and the second is canceled.
+const journal_before_reserves: [u8] = embed "golden/before-reserves.journal"
+
+test "orders that were saved before there were reserves count against one" with scenarios {
+  scenarios.run(main, autostart: false, files: [("data/state.1", journal_before_reserves)], () => {
+    move_clock(-52 * day)
+
+    // No password matches a real hash in a test, so this adds another manager.
+    start(["MANAGER_NAME=mo", "MANAGER_PASSWORD=mo password"])
+    manager = log_in("mo")
+    expect manager.get("/plan").body == `{"monthly_words":100,"priority":["fr","de"],"reserves":[]}`
+    for (id, text, cost, status) in [
+      (1, sentence_of(40, "a"), 40, "open"),
+      (2, sentence_of(10, "b"), 10, "canceled"),
+    ] {
+      bill = manager.get("/orders/{id}")
+      expect bill.text_at("status") == status and bill.int_at("cost") == cost
+      expect bill.text_at("sentences.0.text") == text and bill.int_at("sentences.0.cost") == cost
+      expect bill.int_at("sentences.size") == 1 and bill.int_at("languages.0.cost") == cost
+    }
+
+    _ = put_reserves(manager, [("fr", 50)])
+    expect words_held(manager) == [10] and words_used(manager) == 40
   })
 }
 

@@ -51,7 +51,15 @@ fn set_plan(manager: Staff<Text>, request: Request, body: PlanBody) -> Response 
   })
 }
 
-data AllowanceView is Json { month: Text, monthly_words: Int, used: Int, left: Int }
+data ReserveView is Json { language: Text, words: Int, held: Int }
+
+data AllowanceView is Json {
+  month: Text,
+  monthly_words: Int,
+  used: Int,
+  left: Int,
+  reserves: List<ReserveView>,
+}
 
 fn show_allowance(_: SignedIn<Text>) -> AllowanceView {
   (state, month) = (database.state(), month_of(Clock.now()))
@@ -60,5 +68,8 @@ fn show_allowance(_: SignedIn<Text>) -> AllowanceView {
     monthly_words: state.plan.monthly_words,
     used: state.used_in(month),
     left: state.words_left(month),
+    reserves: state.plan.reserves.map(it => {
+      ReserveView { language: "{it.language}", words: it.words, held: state.held(it, month) }
+    }),
   }
 }

@@ -45,7 +45,9 @@ pub fn Order.words_used(self) -> Size {
   if @status is :canceled { 0 } else { @cost }
 }
 
-pub data OrderIndexes { relied_on: store.Index<Int> }
+// `charged` totals what each language cost in each month. An index is built from the orders at each
+// start, so it also counts those that an earlier release saved.
+pub data OrderIndexes { relied_on: store.Index<Int>, charged: store.Index<(YearMonth, Language)> }
 
 pub OrderIndexes is store.Indexes<Int, Order> {
   fn add_keys(edit self, _number: Int, order: Order) {
@@ -58,6 +60,11 @@ pub OrderIndexes is store.Indexes<Int, Order> {
 
     if order.status is :canceled { return }
     for earlier in order.relies_on { @relied_on.add(earlier) }
+    for share in order.shares {
+      if share.charged() > 0 {
+        @charged.add_amount((order.month, share.language), share.charged())
+      }
+    }
   }
 }
 
@@ -87,6 +94,16 @@ pub fn State.used_in(self, month: YearMonth) -> Int { @words_used.get(month) els
 // The manager may lower the allowance below what's already used, and then nothing is left.
 pub fn State.words_left(self, month: YearMonth) -> Size {
   max(@plan.monthly_words - @used_in(month), 0)
+}
+
+// What the language cost in the month's uncanceled orders.
+fn State.spent_on(self, language: Language, month: YearMonth) -> Size {
+  @orders.sum_by(it => it.charged, (month, language))
+}
+
+// The part of a reserve that its language hasn't spent in the month.
+pub fn State.held(self, reserve: Reserve, month: YearMonth) -> Allowance {
+  max(reserve.words - @spent_on(reserve.language, month), 0)
 }
 
 // Orders are never removed, so they're numbered from 1 with no gaps.
