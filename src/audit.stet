@@ -1,6 +1,6 @@
 // What the rules in state.stet ask of a new order and its bill. These don't call the code that
 // prices or funds an order, so that one slip can't change both.
-import ./funding { Share }
+import ./funding { Budget, Hold, Share }
 import ./language { Language }
 import ./memory { Memory, PaidSentence }
 import ./pricing { SentenceId }
@@ -71,26 +71,56 @@ fn outranks(language: Language, other: Language, priority: [Language]) -> Bool {
   priority.find(language) is some(at) and not priority[..=at].has(other)
 }
 
-// Whether the funded languages are just those that are free, or that fit with all before them.
-pub fn is_funded_in_turn(shares: [Share], words_left: Size) -> Bool {
-  claim result == funded_in_turn(shares, words_left)
+// Whether the funded languages are just those that are free, or that fit with all before them and
+// with the words that are still held ahead of them.
+pub fn is_funded_in_turn(shares: [Share], budget: Budget) -> Bool {
+  claim result == funded_in_turn(shares, budget)
 
   var asked = 0
-  for share in shares {
+  for at, share in shares {
     asked += share.cost
-    if share.is_funded != (share.cost == 0 or asked <= words_left) { return false }
+    fits = shares[..at].all(each => each.is_funded)
+      and asked + words_held_ahead_of(share.language, budget, shares[..at]) <= budget.words_left
+    if share.is_funded != (share.cost == 0 or fits) { return false }
   }
 
   true
 }
 
-pub spec fn funded_in_turn(shares: [Share], words_left: Int) -> Bool {
-  every at in 0..shares.size { has_its_turn(shares, at, words_left) }
+pub spec fn funded_in_turn(shares: [Share], budget: Budget) -> Bool {
+  every at in 0..shares.size { has_its_turn(shares, at, budget) }
 }
 
-pub spec fn has_its_turn(shares: [Share], at: Int, words_left: Int) -> Bool {
+pub spec fn has_its_turn(shares: [Share], at: Int, budget: Budget) -> Bool {
   require 0 <= at < shares.size
 
-  fits = shares[..at + 1].sum(each => each.cost) <= words_left
+  held = held_ahead_of(shares[at].language, budget, shares[..at])
+  fits = shares[..at].all(each => each.is_funded)
+    and shares[..at + 1].sum(each => each.cost) + held <= budget.words_left
   shares[at].is_funded == (shares[at].cost == 0 or fits)
+}
+
+fn words_held_ahead_of(language: Language, budget: Budget, shares: [Share]) -> Int {
+  claim result == held_ahead_of(language, budget, shares)
+
+  var held = 0
+  for hold in budget.holds {
+    if not outranks(hold.language, language, budget.priority) { continue }
+    charged = shares.sum(each => if each.language == hold.language { each.charged() } else { 0 })
+    held += max(hold.words - charged, 0)
+  }
+
+  held
+}
+
+// The words that are held for the languages ranked ahead of this one, once `shares` are charged.
+pub spec fn held_ahead_of(language: Language, budget: Budget, shares: [Share]) -> Int {
+  budget.holds.sum(hold => {
+    if outranks(hold.language, language, budget.priority) { still_held(hold, shares) } else { 0 }
+  })
+}
+
+spec fn still_held(hold: Hold, shares: [Share]) -> Int {
+  charged = shares.sum(each => if each.language == hold.language { each.charged() } else { 0 })
+  max(hold.words - charged, 0)
 }

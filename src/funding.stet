@@ -1,9 +1,16 @@
 // Which of an order's languages go ahead when words run short.
+import ./audit
 import ./language { Language }
 
 // What a whole order costs in one language. A language is funded in full or not at all, since half
 // of an article is no use to a reader.
 pub data Share { language: Language, cost: Size, is_funded: Bool = false }
+
+// The part of a language's reserve that it hasn't spent yet.
+pub data Hold { language: Language, words: Size }
+
+// What an order has to draw on. The held words are among those left, and may be more than them.
+pub data Budget { words_left: Size, priority: List<Language> = [], holds: List<Hold> = [] }
 
 // The manager's languages come first, and any others follow in the order that they were asked for.
 pub fn in_priority_order(shares: [Share], priority: [Language]) -> List<Share> {
@@ -21,14 +28,21 @@ fn rank(language: Language, priority: [Language]) -> Int {
   priority.find(language) else priority.size
 }
 
-// Funds the shares in order, until one doesn't fit. Cheaper ones after it don't get its words,
-// though a free one still goes ahead.
-pub fn fund(shares: [Share], words_left: Size) -> List<Share> {
+// Funds the shares in order, until one doesn't fit beside the words that are held ahead of it.
+// Cheaper ones after it don't get its words, though a free one still goes ahead.
+pub fn fund(shares: [Share], budget: Budget) -> List<Share> {
   claim result.size == shares.size
-  claim every i in 0..shares.size { result[i] == decided(shares, i, words_left) }
+  claim every i in 0..shares.size {
+    result[i].language == shares[i].language and result[i].cost == shares[i].cost
+  }
+
+  claim audit.funded_in_turn(result, budget)
+  claim if budget.holds.is_empty() {
+    every i in 0..shares.size { result[i] == decided(shares, i, budget.words_left) }
+  }
 
   // Nothing is overspent, and no language takes words while one before it goes without.
-  claim result.sum(share => share.charged()) <= words_left
+  claim result.sum(share => share.charged()) <= budget.words_left
   claim every j in 0..result.size {
     every i in 0..j { result[i].is_funded or result[j].charged() == 0 }
   }
@@ -36,15 +50,31 @@ pub fn fund(shares: [Share], words_left: Size) -> List<Share> {
   var funded = List<Share>(), asked = 0
   for at, share in shares {
     invariant funded.size == at and asked == shares[..at].sum(each => each.cost)
-    invariant every i in 0..at { funded[i] == decided(shares, i, words_left) }
 
     asked += share.cost
-    funded.push(Share { ..share, is_funded: share.cost == 0 or asked <= words_left })
+    fits = funded.all(earlier => earlier.is_funded)
+      and asked + held_from(share.language, budget, funded) <= budget.words_left
+    funded.push(Share { ..share, is_funded: share.cost == 0 or fits })
   }
 
   funded
 }
 
+// The words that a language can't spend, once the order has charged for `funded`.
+fn held_from(language: Language, budget: Budget, funded: [Share]) -> Int {
+  claim result == audit.held_ahead_of(language, budget, funded)
+
+  var held = 0
+  for hold in budget.holds {
+    if rank(hold.language, budget.priority) >= rank(language, budget.priority) { continue }
+    spent = funded.sum(share => if share.language == hold.language { share.charged() } else { 0 })
+    held += max(hold.words - spent, 0)
+  }
+
+  held
+}
+
+// How a share is funded if there are no reserves.
 spec fn decided(shares: [Share], at: Int, words_left: Int) -> Share {
   require 0 <= at < shares.size
 

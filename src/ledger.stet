@@ -61,7 +61,7 @@ pub fn quote_for(state: State, earlier: Search, now: Moment) -> Quote {
   }
 
   claim audit.is_in_priority_order(result.shares, state.plan.priority)
-  claim audit.funded_in_turn(result.shares, state.words_left(month_of(now)))
+  claim audit.funded_in_turn(result.shares, state.budget(month_of(now)))
   claim result.lines.size == earlier.submission.sentences.size
   claim every at, line in result.lines {
     is_right(line, earlier.submission.sentences[at], state.paid)
@@ -79,8 +79,7 @@ pub fn quote_for(state: State, earlier: Search, now: Moment) -> Quote {
     )
   })
 
-  priced =
-    quote.of(sentences, languages, matches, state.plan.priority, state.words_left(month_of(now)))
+  priced = quote.of(sentences, languages, matches, state.budget(month_of(now)))
   prove every share in priced.shares {
     share.cost <= sentences.sum(it => it.words.size)
       and if is_paid_for(sentences, share.language, state.paid) { share.cost == 0 }
@@ -119,11 +118,13 @@ pub fn place(edit state: State, tx: Tx, earlier: Search, writer_name: Str) -> In
     }
   }
 
-  // An order isn't refused if its first language would fit at full price.
-  claim if not earlier.submission.languages.is_empty()
-      and earlier.submission.sentences.sum(it => it.words.size)
+  // An order isn't refused if one language would fit at full price, beside what's held ahead of it.
+  claim every language in earlier.submission.languages {
+    if earlier.submission.sentences.sum(it => it.words.size)
+          + audit.held_ahead_of(language, (old state).budget(month_of(tx.now)), [])
         <= (old state).words_left(month_of(tx.now)) {
-    succeeds
+      succeeds
+    }
   }
 
   // The order is for just the languages that were asked for, and its bill has every sentence.
@@ -143,7 +144,7 @@ pub fn place(edit state: State, tx: Tx, earlier: Search, writer_name: Str) -> In
   (submission, priced) = (earlier.submission, quote_for(state, earlier, tx.now))
   prove if submission.languages.first() is some(first) {
     priced.shares.any(share => share.language == first)
-      and audit.has_its_turn(priced.shares, 0, state.words_left(month_of(tx.now)))
+      and audit.has_its_turn(priced.shares, 0, state.budget(month_of(tx.now)))
       and priced.shares[..1].sum(share => share.cost) == priced.shares[0].cost
   }
 

@@ -226,6 +226,61 @@ test "each month starts with the whole reserve held, whatever is canceled from t
   })
 }
 
+fn left_and_held(client: TestClient) -> (Int, List<Int>) {
+  (client.get("/allowance").int_at("left"), words_held(client))
+}
+
+fn funded_in(reply: Reply) -> List<Text> {
+  List
+    .filled_by(reply.int_at("languages.size"), at => at)
+    .filter(at => reply.json_at("languages.{at}.funded") == "true")
+    .map(at => reply.text_at("languages.{at}.language"))
+}
+
+test "reserves hold words back for the first languages, from one order to the next" with scenarios {
+  with_plan(100, (manager, ann) => {
+    reserves: List<(Text, Int)> = [("de", 20), ("FR", 50)]
+    _ = put_reserves(manager, reserves)
+    expect left_and_held(ann) == (100, [50, 20])
+    expect ann.get("/allowance").json_at("reserves")
+      == `[{"language":"fr","words":50,"held":50},{"language":"de","words":20,"held":20}]`
+
+    (a, b) = (sentence_of(30, "a"), sentence_of(15, "b"))
+    for tag in ["sv", "nl"] {
+      expect order(ann, sentence_of(31, "c"), [tag]).status() == 402
+    }
+
+    first = order(ann, a, ["sv"])
+    expect first.status() == 201 and first.int_at("cost") == 30
+    expect left_and_held(ann) == (70, [50, 20])
+
+    for path in ["/quotes", "/orders"] {
+      priced = ann.post(path, order_body(b, ["sv", "de", "fr"]))
+      expect funded_in(priced) == ["fr", "de"] and priced.int_at("cost") == 30
+    }
+
+    expect left_and_held(ann) == (40, [35, 5])
+
+    again = order(ann, a, ["sv"])
+    expect again.status() == 201 and again.int_at("cost") == 0
+    expect order(ann, sentence_of(6, "d"), ["de"]).status() == 402
+
+    long = order(ann, sentence_of(38, "e"), ["fr", "de"])
+    expect long.status() == 201 and funded_in(long) == ["fr"] and left_and_held(ann) == (2, [0, 5])
+    expect cancel(ann, long.int_at("id")).status() == 200 and left_and_held(ann) == (40, [35, 5])
+    kill()
+    start([])
+    expect left_and_held(ann) == (40, [35, 5])
+
+    bill = ann.get("/orders/2").body
+    _ = put_plan(manager, 100, ["fr", "de", "sv"])
+    unreserved = order(ann, b, ["sv"])
+    expect unreserved.status() == 201 and unreserved.int_at("cost") == 15
+    _ = put_reserves(manager, reserves)
+    expect left_and_held(ann) == (25, [35, 5]) and ann.get("/orders/2").body == bill
+  })
+}
+
 // This is the journal that the last release without reserves wrote on 2027-01-07. It has French
 // orders of 40 and 10 words, and the second is canceled.
 const journal_before_reserves: [u8] = embed "golden/before-reserves.journal"
@@ -513,6 +568,34 @@ test "two writers can't both spend the last words" with scenarios {
   })
 }
 
+test "writers who order at once can't spend a reserve between them" with scenarios {
+  with_plan(100, (manager, ann) => {
+    _ = put_reserves(manager, [("fr", 50)])
+    orders = [("a", "de"), ("b", "sv"), ("c", "fr")]
+    replies = simulate(only: [], () => tasks.map(orders, ((letter, tag)) => {
+      order(ann, sentence_of(30, letter), [tag])
+    }))
+
+    expect [replies[0].status(), replies[1].status()].sorted() == [201, 402]
+    expect replies[2].status() == 201 and left_and_held(ann) == (40, [20])
+  })
+}
+
+test "an order that races a new reserve is either funded before it or refused" with scenarios {
+  with_plan(100, (manager, ann) => {
+    replies = simulate(only: [], () => tasks.map_index(2, at => {
+      if at == 0 {
+        order(ann, "Tap Go.", ["fr", "de"])
+      } else {
+        put_reserves(manager, [("fr", 99)])
+      }
+    }))
+
+    outcome = (funded_in(replies[0]).size, left_and_held(ann))
+    expect outcome == (2, (96, [97])) or outcome == (1, (98, [97]))
+  })
+}
+
 fn order_with_key(client: TestClient, key: Int) -> Reply {
   order(client.with_header("idempotency-key", "key-{key}"), "Read part {key}.")
 }
@@ -540,11 +623,15 @@ type Tongues = List<Tongue> where 1 <= it.size <= 3
 type OrderNumber = Int where 1 <= it <= 5
 type FewWords = Int where 0 <= it <= 60
 
+// Languages in priority order, and the reserves of those that have one.
+type Ranking = List<(Tongue, FewWords?)> where it.size <= 3
+
 type Action =
   | nothing
   | cancel(OrderNumber)
   | deliver(OrderNumber)
   | plan(FewWords, Tongues)
+  | rank(Ranking)
   | next_month
   | crash
 
@@ -554,11 +641,20 @@ type Turns = List<Turn> where it.size <= 12
 
 fn tags_of(languages: [Tongue]) -> List<Text> { languages.map(language => "{language.name}") }
 
-test "the server agrees with a plain model" (turns: Turns, is_tight: Bool) with scenarios {
+fn put_ranking(manager: TestClient, edit plain: Model, ranking: Ranking) {
+  plain.priority = Set.of(ranking.map(((language, _)) => language)).keys()
+  plain.reserves = Map.of_pairs(ranking.filter_map(((language, words)) => (language, try words)))
+  reserves = plain.reserves.map((language, words) => ("{language.name}", words))
+  saved = put_reserves(manager, reserves, plain.monthly_words, tags_of(plain.priority))
+  expect saved.status() == 200
+}
+
+test "the server agrees with a plain model" (turns: Turns, is_tight: Bool, first: Ranking)
+    with scenarios {
   set_time_limit(5m)
   with_server(() => {
     var manager = log_in("maria"), plain = Model { monthly_words: if is_tight { 40 } else { 400 } }
-    _ = put_plan(manager, plain.monthly_words, [])
+    put_ranking(manager, edit plain, first)
     for turn in turns {
       text = turn.phrases.map(phrase => phrase.text()).join(" ")
       plain.order(turn.phrases, turn.languages, order(manager, text, tags_of(turn.languages)))
@@ -572,7 +668,9 @@ test "the server agrees with a plain model" (turns: Turns, is_tight: Bool) with 
           _ = put_plan(manager, monthly_words, tags_of(priority))
           plain.monthly_words = monthly_words
           plain.priority = Set.of(priority).keys()
+          plain.reserves = Map()
         }
+        :rank(ranking) => put_ranking(manager, edit plain, ranking)
         :next_month => {
           move_clock(31 * day)
           plain.month += 1
@@ -584,7 +682,7 @@ test "the server agrees with a plain model" (turns: Turns, is_tight: Bool) with 
         }
       }
 
-      expect words_used(manager) == plain.used()
+      expect words_used(manager) == plain.used() and words_held(manager) == plain.all_held()
     }
   })
 }

@@ -46,18 +46,51 @@ fn edited(text: Str, changes: [Edit]) -> Text {
 pub type Tongue = fr | de | ja
 
 data Payment { order: Int, sentence: Int, text: Text, language: Tongue }
-data PlainOrder { month: Int, cost: Int, sources: List<Int>, status: Text = "open" }
+data PlainOrder { month: Int, costs: Map<Tongue, Int>, sources: List<Int>, status: Text = "open" }
 
 pub data Model {
   monthly_words: Int,
   priority: List<Tongue> = [],
+  reserves: Map<Tongue, Int> = Map(),
   month: Int = 0,
   orders: List<PlainOrder> = [],
   payments: List<Payment> = [],
 }
 
-pub fn Model.used(self) -> Int {
-  @orders.filter(it => it.month == @month and it.status != "canceled").sum(it => it.cost)
+fn Model.used_by(self, language: Tongue) -> Int {
+  counted = @orders.filter(it => it.month == @month and it.status != "canceled")
+  counted.sum(it => it.costs.get(language) else 0)
+}
+
+pub fn Model.used(self) -> Int { Tongue.all.sum(language => @used_by(language)) }
+
+fn Model.held(self, language: Tongue) -> Int {
+  max((@reserves.get(language) else 0) - @used_by(language), 0)
+}
+
+pub fn Model.all_held(self) -> List<Int> {
+  @priority.filter(language => @reserves.has(language)).map(language => @held(language))
+}
+
+// Charges the languages one at a time, on a copy, and returns the costs of those that are funded.
+fn Model.funded_costs(self, texts: [Text], ranked: [Tongue]) -> Map<Tongue, Int> {
+  var trial = copy self, costs = Map<Tongue, Int>(), is_short = false
+  for language in ranked {
+    cost = texts.sum(text => @cost(text, language))
+    left = max(@monthly_words - trial.used(), 0)
+    ahead = @priority[..@priority.find(language) else @priority.size]
+    if cost > 0 and (is_short or cost > left - ahead.sum(other => trial.held(other))) {
+      // This is here so that `stet test` reports it if no run is stopped by a reserve alone.
+      if not is_short and cost <= left { expect ahead.any(other => @reserves.has(other)) }
+      is_short = true
+      continue
+    }
+
+    costs[language] = cost
+    trial.orders = @orders + [PlainOrder { month: @month, costs, sources: [] }]
+  }
+
+  costs
 }
 
 fn words(text: Str) -> List<Text> {
@@ -101,19 +134,8 @@ pub fn Model.order(edit self, phrases: [Phrase], languages: [Tongue], reply: Rep
   asked = Set.of(languages).keys()
   ranked = @priority.filter(it => asked.has(it)) + asked.filter(it => not @priority.has(it))
 
-  var left = max(@monthly_words - @used(), 0), funded = List<Tongue>(), total = 0
-  for language in ranked {
-    cost = texts.sum(text => @cost(text, language))
-    if cost > left {
-      left = 0
-      continue
-    }
-
-    funded.push(language)
-    left -= cost
-    total += cost
-  }
-
+  costs = @funded_costs(texts, ranked)
+  (funded, total) = (costs.keys(), costs.values().sum())
   expect reply.status() == if funded.is_empty() { 402 } else { 201 }
   if funded.is_empty() { return }
   expect reply.int_at("cost") == total and reply.int_at("sentences.size") == texts.size
@@ -128,7 +150,7 @@ pub fn Model.order(edit self, phrases: [Phrase], languages: [Tongue], reply: Rep
     sources += @checked_sources(reply, "sentences.{at}", texts, funded)
   }
 
-  @orders.push(PlainOrder { month: @month, cost: total, sources })
+  @orders.push(PlainOrder { month: @month, costs, sources })
   for at, text in texts {
     charged = funded.filter(language => @cost(text, language) > 0)
     @payments += charged.map(language => Payment {

@@ -2,7 +2,7 @@
 part proofs/quote
 
 import ./audit
-import ./funding { Share }
+import ./funding { Budget, Share }
 import ./language { Language }
 import ./pricing { Match }
 import ./sentences { Sentence }
@@ -38,19 +38,18 @@ pub fn of(
   sentences: [Sentence],
   languages: [Language],
   matches: [List<Match>],
-  priority: [Language],
-  words_left: Size,
+  budget: Budget,
 ) -> Quote {
   proved require languages.all_distinct(language => language)
-  claim result.shares.sum(share => share.charged()) <= words_left
+  claim result.shares.sum(share => share.charged()) <= budget.words_left
   claim result.lines.size == sentences.size
   claim every at, line in result.lines { line.is_for(sentences[at], languages, matches[at]) }
   claim every language: Language {
     result.shares.any(share => share.language == language) == languages.has(language)
   }
 
-  claim audit.is_in_priority_order(result.shares, priority)
-  claim audit.funded_in_turn(result.shares, words_left)
+  claim audit.is_in_priority_order(result.shares, budget.priority)
+  claim audit.funded_in_turn(result.shares, budget)
 
   lines = List.filled_by(sentences.size, at => line_of(sentences[at], languages, matches[at]))
   shares = List.filled_by(languages.size, at => {
@@ -65,14 +64,8 @@ pub fn of(
     }
   }
 
-  ranked = funding.in_priority_order(shares, priority)
-  funded = funding.fund(ranked, words_left)
-  prove every at in 0..funded.size {
-    funded[..at + 1].sum(each => each.cost) == ranked[..at + 1].sum(each => each.cost)
-  } by {
-    prove funded[..at + 1].map(each => each.cost) == ranked[..at + 1].map(each => each.cost)
-  }
-
+  ranked = funding.in_priority_order(shares, budget.priority)
+  funded = funding.fund(ranked, budget)
   prove ranked.all_distinct(share => share.language) by {
     permutation_distinct(ranked, shares, share => share.language)
   }

@@ -3,7 +3,7 @@ import time { YearMonth }
 import server/saved_state { Tx }
 import server/store
 import ./audit
-import ./funding { Share }
+import ./funding { Budget, Hold, Share }
 import ./language { Language }
 import ./memory { Memory }
 import ./pricing { SentenceId }
@@ -104,6 +104,11 @@ fn State.spent_on(self, language: Language, month: YearMonth) -> Size {
 // The part of a reserve that its language hasn't spent in the month.
 pub fn State.held(self, reserve: Reserve, month: YearMonth) -> Allowance {
   max(reserve.words - @spent_on(reserve.language, month), 0)
+}
+
+pub fn State.budget(self, month: YearMonth) -> Budget {
+  holds = @plan.reserves.map(it => Hold { language: it.language, words: @held(it, month) })
+  Budget { words_left: @words_left(month), priority: @plan.priority, holds }
 }
 
 // Orders are never removed, so they're numbered from 1 with no gaps.
@@ -213,7 +218,7 @@ fn check_funding(before: State, after: State, edit tx: Tx) {
     order = new_order else return true
     order.month == month
       and audit.is_in_priority_order(order.shares, before.plan.priority)
-      and audit.is_funded_in_turn(order.shares, before.words_left(month))
+      and audit.is_funded_in_turn(order.shares, before.budget(month))
       and order.cost == order.shares.sum(share => share.charged())
   })
 

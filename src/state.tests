@@ -106,6 +106,22 @@ test "this month's words go to languages in the manager's order" {
   expect in_another_month == rule
 }
 
+// Returns the rule that refuses an order for `cost` French words, with five in the allowance.
+fn refusal_with_reserve(priority: List<Language>, reserve: Reserve, cost: Size) -> Text? {
+  before = State { plan: Plan { monthly_words: 5, priority, reserves: [reserve] } }
+  broken_rule(before, "ann", state => add_order(edit state, cost, used: cost))
+}
+
+test "an order can't spend words that are held for a language ahead" {
+  rule = "this month's words go to languages in the manager's order"
+  german = Reserve { language: "de", words: 3 }
+  expect refusal_with_reserve(["de", "fr"], german, 2) is none
+  expect refusal_with_reserve(["de", "fr"], german, 3) == rule
+  expect refusal_with_reserve(["de"], german, 3) == rule
+  expect refusal_with_reserve(["fr", "de"], german, 5) is none
+  expect refusal_with_reserve(["fr"], Reserve { language: "fr", words: 3 }, 5) is none
+}
+
 fn with_paid_order() -> State {
   var state = State { plan: Plan { monthly_words: 100 } }
   add_line(edit state, "Tap Go.", "fr", :new, 2)
