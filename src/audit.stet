@@ -1,5 +1,7 @@
 // What the rules in state.stet ask of a new order and its bill. These don't call the code that
 // prices or funds an order, so that one slip can't change both.
+part proofs/audit
+
 import ./funding { Budget, Hold, Share }
 import ./language { Language }
 import ./memory { Memory, PaidSentence }

@@ -142,10 +142,14 @@ pub fn place(edit state: State, tx: Tx, earlier: Search, writer_name: Str) -> In
   }
 
   (submission, priced) = (earlier.submission, quote_for(state, earlier, tx.now))
-  prove if submission.languages.first() is some(first) {
-    priced.shares.any(share => share.language == first)
-      and audit.has_its_turn(priced.shares, 0, state.budget(month_of(tx.now)))
-      and priced.shares[..1].sum(share => share.cost) == priced.shares[0].cost
+  spec budget = state.budget(month_of(tx.now))
+  spec full_price = submission.sentences.sum(it => it.words.size)
+  prove every language in submission.languages {
+    if full_price + audit.held_ahead_of(language, budget, []) <= budget.words_left {
+      priced.shares.any(share => share.is_funded)
+    }
+  } by {
+    audit.first_is_funded(priced.shares, budget, language, full_price)
   }
 
   if not priced.shares.any(share => share.is_funded) {

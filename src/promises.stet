@@ -1,6 +1,8 @@
 // The rules on the stored data that are only proved. Checking them on every write would be too
 // slow, since other writers wait for it.
+import ./audit
 import ./distance
+import ./funding { Budget, Share }
 import ./language { Language }
 import ./memory { Memory, PaidSentence }
 import ./pricing { SentenceId }
@@ -107,4 +109,16 @@ pub proof fn billed_work_stays_paid(state: State, id: SentenceId, line: Line, ch
     state.lines.row(id) == line,
     line.charges.has(charge)
   claim line.words == 0 or not memory.is_unpaid(state.paid, line.text, charge.language)
+}
+
+// Once an order that passes the rule on funding is paid for, the words that are left still cover
+// all that's held ahead of each language that it paid for.
+pub proof fn held_words_are_not_spent(shares: [Share], budget: Budget, at: Int) {
+  require audit.is_in_priority_order(shares, budget.priority), audit.funded_in_turn(shares, budget)
+  require 0 <= at < shares.size, shares[at].charged() > 0
+  claim budget.words_left - shares.sum(share => share.charged())
+    >= audit.held_ahead_of(shares[at].language, budget, shares)
+
+  audit.leaves_what_is_held(shares, budget, at, shares.size)
+  prove shares[..shares.size] == shares
 }
