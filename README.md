@@ -10,6 +10,11 @@ the same language.
 | `near` | The word-level edit distance is at most a quarter of the longer sentence | Half its words, rounded up |
 | `new` | Otherwise | Its words |
 
+When words run short, an order's languages are funded in the manager's order. The manager can also
+give a ranked language a reserve for each month. What it hasn't spent of that is *held*, and the
+languages ranked after it can't spend those words. So an order can get 402 while words are left, and
+`GET /allowance` shows why.
+
 NOTES.md has the finer rules.
 
 ## For writers
@@ -33,7 +38,7 @@ in, set the plan, order an article and price an edit to it:
 
     token=$(curl -s 127.0.0.1:8080/login --json '{"name":"maria","password":"a long password"}' | sed 's/.*"token":"\([^"]*\)".*/\1/')
     api() { curl -s -H "Authorization: Bearer $token" "127.0.0.1:8080$@"; }
-    api /plan -X PUT --json '{"monthly_words":10000,"priority":["fr","de"]}'
+    api /plan -X PUT --json '{"monthly_words":10000,"priority":["fr","de"],"reserves":[{"language":"fr","words":2000}]}'
     api /orders --json '{"article":"billing","text":"Open the billing page.","languages":["fr","de"]}'
     api /quotes --json '{"article":"billing","text":"Open the new billing page.","languages":["fr","de"]}'
 
@@ -87,8 +92,8 @@ store's word for how it keeps rows, and say nothing of a request that panics or 
 - Nobody pays twice for a sentence in one language, even if an order repeats it. Only a cancel makes
   it cost words again.
 - A saved order's languages are in the manager's order, and are funded for as long as they fit in
-  what's left of the month. None takes words while one before it goes without, and a free one always
-  goes ahead.
+  what's left of the month, less the words held ahead of them. None takes words while one before it
+  goes without, and a free one always goes ahead, whatever is held.
 - Only the manager changes the plan or marks an order delivered, and a writer cancels only their own.
 - An order is canceled or delivered at most once, and its bill is never edited or added to.
 - An order isn't canceled while an uncanceled one has a discount from it. A cancel removes all of the
@@ -99,6 +104,8 @@ store's word for how it keeps rows, and say nothing of a request that panics or 
   names.
 - A bill has one charge for each sentence in each funded language, and none in any other. Those in a
   language add up to that language's cost.
+- After an order, the words left cover all that's still held ahead of each language that it paid for.
+  This and the rule on funding take the words held before the order as given.
 - No uncanceled order has a discount from a canceled one, and every sentence on its bill still counts
   as paid for. This one is proved for a store that started empty on this release. For older data,
   it rests on the checks that were made as that was written.
@@ -106,8 +113,8 @@ store's word for how it keeps rows, and say nothing of a request that panics or 
 **Proved, of placing and canceling an order** (src/ledger.stet):
 - A language in which all of the sentences have been paid for is accepted and costs nothing, in
   whatever order they come, and even with no words left.
-- An order isn't refused for lack of words if one language would fit at full price. It has just the
-  languages that were asked for, and its bill has every sentence.
+- An order isn't refused for lack of words if one language would fit at full price, beside the words
+  held ahead of it. It has just the languages that were asked for, and its bill has every sentence.
 - An open order that no uncanceled one relies on can be canceled by its writer or the manager.
 
 **Only tested:**
@@ -115,6 +122,8 @@ store's word for how it keeps rows, and say nothing of a request that panics or 
   same sentences are found, and finding them is only tested. NOTES.md says where that can fail.
 - Which quotes, brackets and emphasis around a sentence are ignored when two are compared.
 - That the search finds a near match when there is one, and the closest, and how long it takes.
+- Working out the words that are held: that a language's count is just what it cost in the month's
+  uncanceled orders, including those from an earlier release, and that it's taken from its reserve.
 - Which month it is, and that languages which the manager didn't rank keep the order that they were
   asked for in.
 - Reading requests, signing in, and the replies, including quotes and the list of costly edits.
@@ -123,4 +132,5 @@ store's word for how it keeps rows, and say nothing of a request that panics or 
 - Races, crashes and disk faults.
 
 The tests write articles from known sentences, and reorder and renumber them. They also compare the
-server with a plain model of the rules, on sentences that are near after several edits.
+server with a plain model of the rules, on sentences that are near after several edits, and under
+reserves that change between orders.

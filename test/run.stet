@@ -9,12 +9,16 @@ import web
 
 data Login is Json { name: Text, password: Text }
 data Session is Json { token: Text }
-data Plan is Json { monthly_words: Int, priority: List<Text> }
+data Reserve is Json { language: Text, words: Int }
+data Plan is Json { monthly_words: Int, priority: List<Text>, reserves: List<Reserve> }
+data Held is Json { held: Int }
+data Allowance is Json { reserves: List<Held> }
 data Order is Json { article: Text, text: Text, languages: List<Text> }
 data Bill is Json { cost: Int }
 
 const most_sentences = 2_000
 const most_languages = 50
+const languages: List<Text> = List.filled_by(most_languages, at => "xx-{at}")
 const manager_name: Literal = "maria"
 const manager_password: Literal = "a long password"
 
@@ -43,7 +47,6 @@ fn expect_cost(api: web.Client, verb: Str, expected: Int) {
     "Warning {at.zero_pad(4)} means that the last transfer {verb}.\n"
   })
 
-  languages = List.filled_by(most_languages, at => "xx-{at}")
   order = Order { article: "warnings", text: sentences.join(""), languages }
   cost = api.post_json<Bill>("/orders", json.encode(order)).cost
   if cost != expected { panic("the order cost {cost}, and not {expected}") }
@@ -64,7 +67,8 @@ fn main() {
   login = Login { name: manager_name, password: manager_password }
   token = api.post_json<Session>("/login", json.encode(login)).token
   api.auth = web.bearer_from_secret(copy token, url)
-  plan = Plan { monthly_words: 10_000_000, priority: [] }
+  reserves = languages.map(language => Reserve { language, words: 20_000 })
+  plan = Plan { monthly_words: 10_000_000, priority: languages, reserves }
   _ = api.request("/plan", web.Request { method: "PUT", body: :json(json.encode(plan)) })
 
   full_price = most_sentences * 8 * most_languages
@@ -76,6 +80,9 @@ fn main() {
   _ = exec.stop(server, :kill, 0s)
   server = start()
   if api.get_json<Bill>("/orders/1").cost != full_price { panic("the order is lost") }
+  held = api.get_json<Allowance>("/allowance").reserves.map(reserve => reserve.held)
+  expected = List.filled(most_languages, 20_000 - most_sentences * 8)
+  if held != expected { panic("the words held are {held}") }
   expect_cost(api, "failed", 0)
   expect_cost(api, "paused", full_price / 2)
 
