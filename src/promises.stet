@@ -120,5 +120,4 @@ pub proof fn held_words_are_not_spent(shares: [Share], budget: Budget, at: Int) 
     >= audit.held_ahead_of(shares[at].language, budget, shares)
 
   audit.leaves_what_is_held(shares, budget, at, shares.size)
-  prove shares[..shares.size] == shares
 }

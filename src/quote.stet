@@ -66,9 +66,7 @@ pub fn of(
 
   ranked = funding.in_priority_order(shares, budget.priority)
   funded = funding.fund(ranked, budget)
-  prove ranked.all_distinct(share => share.language) by {
-    permutation_distinct(ranked, shares, share => share.language)
-  }
+  prove ranked.all_distinct(share => share.language)
 
   proof permutation_has_same_items(ranked, shares)
   prove every language in languages {

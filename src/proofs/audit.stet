@@ -6,13 +6,6 @@ proof fn held_grows_with_rank(shares: [Share], i: Int, j: Int, budget: Budget, p
   require is_in_priority_order(shares, budget.priority), 0 <= i <= j < shares.size
   claim held_ahead_of(shares[i].language, budget, paid)
     <= held_ahead_of(shares[j].language, budget, paid)
-
-  prove not outranks(shares[j].language, shares[i].language, budget.priority)
-  prove every hold in budget.holds {
-    if outranks(hold.language, shares[i].language, budget.priority) {
-      outranks(hold.language, shares[j].language, budget.priority)
-    }
-  }
 }
 
 // If any of the languages would fit at the most that one costs, so does the first.
@@ -24,8 +17,6 @@ pub proof fn first_is_funded(shares: [Share], budget: Budget, language: Language
 
   at = shares.find_where(share => share.language == language) else return
   held_grows_with_rank(shares, 0, at, budget, shares[..0])
-  prove shares[..0] == []
-  prove has_its_turn(shares, 0, budget) and shares[..1].sum(share => share.cost) == shares[0].cost
 }
 
 // What's left after the first `count` shares covers what's still held ahead of any that was
@@ -39,18 +30,11 @@ pub proof fn leaves_what_is_held(shares: [Share], budget: Budget, at: Int, count
     <= budget.words_left
 
   last = count - 1
-  prove shares[..count] == shares[..last] + [shares[last]]
-  prove every hold in budget.holds {
-    still_held(hold, shares[..count]) <= still_held(hold, shares[..last])
-  }
-
   prove held_ahead_of(shares[at].language, budget, shares[..count])
     <= held_ahead_of(shares[at].language, budget, shares[..last])
   if shares[last].charged() == 0 {
     leaves_what_is_held(shares, budget, at, last)
   } else {
-    prove has_its_turn(shares, last, budget)
-    prove shares[..count].sum(share => share.charged()) <= shares[..count].sum(share => share.cost)
     held_grows_with_rank(shares, at, last, budget, shares[..last])
   }
 }
