@@ -1,7 +1,11 @@
 # Notes
 
 ## Open questions
-None.
+1. Should a dismissal with `"languages":[]` dismiss every language? It dismisses none, since only
+   leaving the list out is said to mean all, and a dismissal can't be undone.
+2. Should a 402 that's retried with the same `Idempotency-Key` count as one submission? A refused
+   order has always been tried again, and may then get 201. So each try is a submission, and a late
+   retry makes its text current again.
 
 ## Rules that must always hold
 1. Resubmitting text that was paid for, or reordering its sentences, costs nothing.
@@ -17,6 +21,12 @@ None.
 9. A reserve never stops work that costs nothing, and never lets a month go over its allowance.
 10. The words counted against a language in a month are just what it cost in that month's uncanceled
     orders.
+11. An article is in the backlog in a language just when it's waiting in it.
+12. A catch-up orders only current text that's waiting, even while others submit or cancel. It stays
+    within `max_words`, retries included, and keeps every rule of other orders.
+13. With enough words and no other change, a catch-up empties the backlog for just what the summary
+    said.
+14. Only the manager catches up or dismisses, and nothing is ever ordered automatically.
 
 ## Other rules
 ### Settled by the owner
@@ -24,7 +34,8 @@ None.
   blocks the cancel, and for good once it's delivered.
 - A near match differs in at most a quarter of the longer sentence's words, and costs half of its
   words, rounded up.
-- There is no queue. A language that wasn't funded waits until someone orders it again.
+- A language that wasn't funded waits in the backlog, until someone orders it again or the manager
+  catches up or dismisses it.
 - Work is paid when it's ordered, and can be canceled until the manager marks it delivered.
 
 The next four are good enough as they are, and aren't to be sharpened.
@@ -52,6 +63,35 @@ The next four are good enough as they are, and aren't to be sharpened.
 - A reserve is no cap on its own language, and holds nothing back from those ranked ahead of it. So
   more words may be held than are left. The words used and left take no account of reserves.
 - A change of reserves applies at once, and alters no saved order.
+
+### The backlog
+- A submission is a `POST /orders` that gets 201 or 402. Canceling its order withdraws it, so one
+  that got 402 can't be withdrawn. Orders from earlier releases count, and their refusals are lost.
+- Articles are told apart by their exact names. An article's current text is that of its latest
+  submission that isn't withdrawn. It's wanted in each language that one of those has asked for since
+  that language was last dismissed.
+- It's waiting in a wanted language unless its latest uncanceled order that funded the language has
+  just the current text's sentences, as exact matches, in any order and however often. So removing a
+  sentence, or going back to an older text, makes it wait, at a cost of 0.
+- A sentence that an earlier release billed with its step number is compared and ordered without it.
+- Entries go by the manager's language order, then by the alphabet, and within a language by the
+  oldest current submission. Resubmitting an article sends it to the back, even if it's unchanged.
+- A `from` that the backlog didn't give gets the first page. An entry that moves between two pages,
+  by a submission or a change of priority, may be on both or neither.
+- `waiting`, in the reply to a catch-up or a dismissal, counts the whole backlog's entries.
+- An article whose submissions were all withdrawn can still be dismissed, which changes nothing.
+- `"languages":null` in a dismissal and `"max_words":null` in a catch-up get 400.
+
+### Catching up
+- It tries each entry once, in the backlog's order as it was at the start. One that has been
+  submitted again since is ordered in its new text, and one that no longer waits is passed over.
+- An entry that doesn't fit the allowance, the reserves or `max_words` is skipped, and its language's
+  other entries are still tried. Later languages, even unranked ones, then get only their free entries.
+- Its orders belong to the submission's writer, who may cancel them. They aren't submissions, so
+  that undoes just the order. It doesn't give the catch-up more to spend.
+- A retry with the same `Idempotency-Key` goes on with a catch-up that was cut short, and lists the
+  orders of all its tries. After it has ended, a retry gets the same reply and orders nothing. A key
+  lasts a day, as for any write.
 
 ### The rest
 - One server is one help center, and every member sees every order. The allowance starts at 0.
