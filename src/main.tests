@@ -44,12 +44,16 @@ fn put_reserves(
   client.put("/plan", body.put("reserves", listed).finish())
 }
 
-fn order_body(text: Str, languages: List<Text>) -> Text {
-  json.object().put("article", "help").put("text", text).put("languages", languages).finish()
+fn order_body(text: Str, languages: List<Text>, article: Str = "help") -> Text {
+  json.object().put("article", article).put("text", text).put("languages", languages).finish()
 }
 
 fn order(client: TestClient, text: Str, languages: List<Text> = ["fr"]) -> Reply {
   client.post("/orders", order_body(text, languages))
+}
+
+fn submit(client: TestClient, article: Str, text: Str, languages: List<Text>) -> Reply {
+  client.post("/orders", order_body(text, languages, article))
 }
 
 fn cancel(client: TestClient, id: Int) -> Reply { client.post("/orders/{id}/cancel", "") }
@@ -545,6 +549,27 @@ test "orders are listed newest first, and outlast their writer's account" with s
     first = manager.get("/orders?limit=1")
     expect first.int_at("orders.0.id") == 2 and first.text_at("orders.0.writer") == "ann"
     expect manager.get("/orders?from={first.text_at("next")}").int_at("orders.0.id") == 1
+  })
+}
+
+fn order_ids(page: Reply) -> List<Int> {
+  List.filled_by(page.int_at("orders.size"), at => page.int_at("orders.{at}.id"))
+}
+
+test "an article's orders are listed by its exact name, even if they're canceled" with scenarios {
+  with_plan(100, (_, ann) => {
+    names = ["faq", "FAQ", "faq/old", " faq", "faq\u{0}", "faq", "faq"]
+    for name in names { _ = submit(ann, name, "Tap Go.", ["fr"]) }
+    _ = cancel(ann, 6)
+
+    first = ann.get("/orders?article=faq&limit=2")
+    expect order_ids(first) == [7, 6]
+    expect order_ids(ann.get("/orders?article=faq&from={first.text_at("next")}")) == [1]
+    for at in 1..5 {
+      expect order_ids(ann.get("/orders?article={names[at].percent_encode()}")) == [at + 1]
+    }
+
+    expect ann.get("/orders?article=news").body == `{"orders":[]}`
   })
 }
 

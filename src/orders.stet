@@ -25,7 +25,7 @@ pub fn add_routes(edit router: http.Router<Text>) {
   })
 }
 
-type ArticleName = Text where 1 <= it.size <= 200
+pub type ArticleName = Text where 1 <= it.size <= 200
 type ArticleText = Text where it.size <= max_text_bytes
 
 data OrderBody is Json { article: ArticleName, text: ArticleText, languages: LanguageTags }

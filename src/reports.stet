@@ -3,6 +3,7 @@ import json { Json }
 import time { YearMonth }
 import server/http { Request, SignedIn }
 import server/verbs { Verbs }
+import ./orders { ArticleName }
 import ./state { database, month_of }
 import ./views { EditView, OrderView }
 
@@ -13,13 +14,24 @@ pub fn add_routes(edit router: http.Router<Text>) {
 
 type PageSize = Int where 1 <= it <= 200
 
-data Paging is http.Query { from: Text = "", limit: PageSize = 50 }
+data OrderQuery is http.Query {
+  article: ArticleName? = none,
+  from: Text = "",
+  limit: PageSize = 50,
+}
+
 data OrderPage is Json { orders: List<OrderView>, next: Text? }
 
-fn list_orders(_: SignedIn<Text>, request: Request, paging: Paging) -> OrderPage {
+fn list_orders(_: SignedIn<Text>, request: Request, query: OrderQuery) -> OrderPage {
   database.read(request, state => {
-    newest_first = state.orders.all().reversed()
-    page = newest_first.page(paging.from, paging.limit, (id, order) => views.summary(id, order))
+    page = if query.article is some(name) {
+      newest_first = state.orders.all_with_key(it => it.article, name).reversed()
+      newest_first.page(query.from, query.limit, (id, order) => views.summary(id, order))
+    } else {
+      newest_first = state.orders.all().reversed()
+      newest_first.page(query.from, query.limit, (id, order) => views.summary(id, order))
+    }
+
     OrderPage { orders: page.items, next: page.next }
   })
 }

@@ -47,17 +47,29 @@ pub fn Order.words_used(self) -> Size {
 
 // `charged` totals what each language cost in each month. An index is built from the orders at each
 // start, so it also counts those that an earlier release saved.
-pub data OrderIndexes { relied_on: store.Index<Int>, charged: store.Index<(YearMonth, Language)> }
+pub data OrderIndexes {
+  article: store.Index<Text>,
+  relied_on: store.Index<Int>,
+  charged: store.Index<(YearMonth, Language)>,
+}
 
 pub OrderIndexes is store.Indexes<Int, Order> {
   fn add_keys(edit self, _number: Int, order: Order) {
-    claim if order.status is :canceled { identical(self, old self) }
+    claim every name: Text {
+      @article.has(name) == ((old @article).has(name) or name == order.article)
+    }
+
+    claim if order.status is :canceled {
+      identical(@relied_on, old @relied_on) and identical(@charged, old @charged)
+    }
+
     claim if order.status is not :canceled {
       every earlier: Int {
         @relied_on.has(earlier) == ((old @relied_on).has(earlier) or order.relies_on.has(earlier))
       }
     }
 
+    @article.add(order.article)
     if order.status is :canceled { return }
     for earlier in order.relies_on { @relied_on.add(earlier) }
     for share in order.shares {
