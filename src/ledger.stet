@@ -181,6 +181,7 @@ pub fn place(edit state: State, tx: Tx, earlier: Search, writer_name: Str) -> In
     shares: priced.shares,
     cost,
     relies_on: quote.earlier_orders(lines),
+    fingerprint: sentences.fingerprint(submission.sentences),
   })
 
   number

@@ -10,6 +10,7 @@ import server/members
 import server/saved_state
 import server/saved_state_disk
 import ./accounts
+import ./backlog
 import ./orders
 import ./plan
 import ./reports
@@ -17,6 +18,7 @@ import ./state { database, manager_role }
 
 fn add_routes(edit router: http.Router<Text>) {
   accounts.add_routes(edit router)
+  backlog.add_routes(edit router)
   orders.add_routes(edit router)
   plan.add_routes(edit router)
   reports.add_routes(edit router)

@@ -16,7 +16,7 @@ fn credentials(name: Str) -> Text {
   json.object().put("name", name).put("password", "{name} password").finish()
 }
 
-fn log_in(name: Str) -> TestClient {
+pub fn log_in(name: Str) -> TestClient {
   as_user(name).with_login(anonymous().post("/login", credentials(name)))
 }
 
@@ -25,7 +25,7 @@ fn add_writer(manager: TestClient, name: Str) -> TestClient {
   log_in(name)
 }
 
-fn put_plan(client: TestClient, monthly_words: Int, priority: List<Text>) -> Reply {
+pub fn put_plan(client: TestClient, monthly_words: Int, priority: List<Text>) -> Reply {
   body = json.object().put("monthly_words", monthly_words).put("priority", priority)
   client.put("/plan", body.finish())
 }
@@ -52,11 +52,11 @@ fn order(client: TestClient, text: Str, languages: List<Text> = ["fr"]) -> Reply
   client.post("/orders", order_body(text, languages))
 }
 
-fn submit(client: TestClient, article: Str, text: Str, languages: List<Text>) -> Reply {
+pub fn submit(client: TestClient, article: Str, text: Str, languages: List<Text>) -> Reply {
   client.post("/orders", order_body(text, languages, article))
 }
 
-fn cancel(client: TestClient, id: Int) -> Reply { client.post("/orders/{id}/cancel", "") }
+pub fn cancel(client: TestClient, id: Int) -> Reply { client.post("/orders/{id}/cancel", "") }
 
 fn words_used(client: TestClient) -> Int { client.get("/allowance").int_at("used") }
 
@@ -67,12 +67,12 @@ fn words_held(client: TestClient) -> List<Int> {
 }
 
 // A sentence of `count` words, which shares none with a sentence that has another `letter`.
-fn sentence_of(count: Size, letter: Str) -> Text {
+pub fn sentence_of(count: Size, letter: Str) -> Text {
   List.filled_by(count, at => "{letter}{at}").join(" ") + "."
 }
 
 // Runs a scene with the manager and a writer, under a plan that puts French before German.
-fn with_plan(monthly_words: Int, scene: fn(TestClient, TestClient)) {
+pub fn with_plan(monthly_words: Int, scene: fn(TestClient, TestClient)) {
   with_server(() => {
     manager = log_in("maria")
     expect put_plan(manager, monthly_words, ["fr", "de"]).status() == 200

@@ -12,7 +12,7 @@ pub fn add_routes(edit router: http.Router<Text>) {
   router.read("GET /costly-edits", list_costly_edits)
 }
 
-type PageSize = Int where 1 <= it <= 200
+pub type PageSize = Int where 1 <= it <= 200
 
 data OrderQuery is http.Query {
   article: ArticleName? = none,

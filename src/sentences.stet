@@ -2,6 +2,7 @@
 //
 // Where a sentence ends depends only on its own text, so it's the same sentence wherever it's
 // moved. Unicode's rules look at what follows, and would join "Tap Go." to "iPhones restart."
+import sha256
 import unicode
 import ./markers
 import ./stops
@@ -32,6 +33,32 @@ pub fn distinct(article: Str) -> List<Sentence> {
   }
 
   found.values()
+}
+
+// Keeps the first of any sentences that match exactly, and counts the others as its repeats.
+pub fn without_repeats(sentences: [Sentence]) -> List<Sentence> {
+  claim result.all_distinct(sentence => core(sentence.text))
+
+  var found = Map<Text, Sentence>()
+  for sentence in sentences {
+    invariant every key, kept in found { core(kept.text) == key }
+
+    key = core(sentence.text)
+    if edit found.get(key) is some(first) {
+      first.occurrences += sentence.occurrences
+    } else {
+      found[key] = sentence
+    }
+  }
+
+  found.values()
+}
+
+// Two texts have the same fingerprint if they have the same sentences, in any order.
+pub type Fingerprint = [u8; 32]
+
+pub fn fingerprint(different: [Sentence]) -> Fingerprint {
+  sha256.sha256(different.map(sentence => core(sentence.text)).sorted().join("\n"))
 }
 
 // A sentence without the quotes, brackets and emphasis before its first word and after its stop.

@@ -9,6 +9,7 @@ import ./memory { Memory }
 import ./pricing { SentenceId }
 import ./promises
 import ./quote { Line }
+import ./sentences { Fingerprint }
 
 // The localization manager's role. Writers have role 0.
 pub const manager_role = 1
@@ -28,7 +29,7 @@ pub data Plan {
 pub type Status = open | delivered | canceled
 
 // `cost` is what was taken from the allowance of `month`, and `relies_on` lists the orders that
-// earned this one's discounts.
+// earned this one's discounts. An order from before there was a backlog has no `fingerprint`.
 pub data Order {
   article: Text,
   writer_id: Text,
@@ -39,6 +40,11 @@ pub data Order {
   cost: Size,
   relies_on: List<Int>,
   status: Status = :open,
+  fingerprint: Fingerprint? = none,
+}
+
+pub fn Order.funds(self, language: Language) -> Bool {
+  @shares.any(share => share.is_funded and share.language == language)
 }
 
 pub fn Order.words_used(self) -> Size {

@@ -1,0 +1,65 @@
+// The routes for the backlog of articles that are waiting to be translated.
+import json { Json }
+import server/http { Request, SignedIn }
+import server/verbs { Verbs }
+import ./language { Language }
+import ./reports { PageSize }
+import ./state { database }
+import ./waiting { Entry, Place }
+import ./pricing
+import ./memory
+
+pub fn add_routes(edit router: http.Router<Text>) {
+  router.with(http.Options { cpu: 10s }, group => { group.read("GET /backlog", list_entries) })
+}
+
+data EntryQuery is http.Query { language: Text? = none, from: Text = "", limit: PageSize = 50 }
+
+data EntryView is Json {
+  article: Text,
+  language: Text,
+  writer: Text,
+  submitted_at: Moment,
+  cost: Int,
+}
+
+data EntryPage is Json { entries: List<EntryView>, next: Text? }
+
+// A cursor has its entry's place and not its index, so it skips nothing if earlier entries leave.
+fn cursor_after(entry: Entry) -> Text { "{entry.language}.{entry.current.order}" }
+
+fn read_cursor(cursor: Str, priority: [Language]) -> Place? {
+  [tag, order] = cursor.split('.').list() else return none
+  waiting.place_of(try Language.of(tag), try order.to_int(), priority)
+}
+
+fn list_entries(_: SignedIn<Text>, request: Request, query: EntryQuery) -> EntryPage {
+  only = if query.language is some(tag) { language.read_all("language", [tag]) } else { [] }
+  database.read(request, state => {
+    priority = state.plan.priority
+    after = read_cursor(query.from, priority)
+    rest = waiting.entries(state).filter(entry => {
+      (only.is_empty() or only.has(entry.language))
+        and not (after is some(place) and entry.place(priority) <= place)
+    })
+
+    page = rest.first_items(query.limit)
+    entries = page.map(entry => {
+      found = waiting.current_sentences(state, entry)
+      cost = found.sum(it => {
+        pricing.price(memory.matches(state.paid, it, [entry.language])[0], it.words.size)
+      })
+
+      view_of(entry, cost)
+    })
+
+    next = if rest.size > page.size { page.last().map(cursor_after) } else { none }
+    EntryPage { entries, next }
+  })
+}
+
+fn view_of(entry: Entry, cost: Int) -> EntryView {
+  Entry { article, language, current } = entry
+  (writer, submitted_at) = (current.writer_name, current.submitted_at)
+  EntryView { article, language: "{language}", writer, submitted_at, cost }
+}

@@ -1,0 +1,106 @@
+// Scenes of the backlog, on the real server.
+import server/scenarios { Reply, TestClient, kill, move_clock, start, wait, day }
+import ./main { cancel, log_in, put_plan, sentence_of, submit, with_plan }
+
+with scenarios
+
+const p = sentence_of(10, "p")
+const q = sentence_of(8, "q")
+const r = sentence_of(6, "r")
+const u = sentence_of(4, "u")
+
+// Each item of a reply's list, as its article, language and cost.
+fn listed(reply: Reply, list: Str) -> List<Text> {
+  List.filled_by(reply.int_at("{list}.size"), at => {
+    (article, language) =
+      (reply.text_at("{list}.{at}.article"), reply.text_at("{list}.{at}.language"))
+    "{article} {language} {reply.int_at("{list}.{at}.cost")}"
+  })
+}
+
+fn backlog(client: TestClient, query: Str = "") -> List<Text> {
+  listed(client.get("/backlog{query}"), "entries")
+}
+
+test "an article waits in a language until its latest order there has just its sentences" {
+  with_plan(100, (manager, ann) => {
+    _ = submit(ann, "faq", "{p} {q}", ["fr", "de"])
+    _ = submit(ann, "faq", "1. **{q}**\n2. {p} {q}", ["fr"])
+    expect ann.get("/backlog").body == `{"entries":[]}`
+
+    wait(1h)
+    shorter = submit(manager, "faq", p, ["fr"])
+    expect backlog(ann) == ["faq de 0"]
+    entry = ann.get("/backlog")
+    expect entry.text_at("entries.0.writer") == "maria"
+    expect entry.text_at("entries.0.submitted_at") == shorter.text_at("placed_at")
+
+    // German had this text once, but its latest order has another.
+    _ = submit(ann, "faq", p.replace("p9", "new"), ["de"])
+    expect backlog(ann) == ["faq fr 5"]
+    _ = submit(ann, "faq", "{p} {q}", ["fr"])
+    expect backlog(ann) == ["faq de 0"]
+  })
+}
+
+test "canceling an order withdraws its text and its languages" {
+  with_plan(14, (_, ann) => {
+    _ = submit(ann, "faq", r, ["fr", "de", "sv"])
+    _ = put_plan(log_in("maria"), 16, ["fr", "de"])
+    _ = submit(ann, "faq", u, ["fr", "nl"])
+    expect backlog(ann) == ["faq de 4", "faq nl 4", "faq sv 4"]
+    expect cancel(ann, 2).status() == 200 and backlog(ann) == ["faq sv 6"]
+    expect cancel(ann, 1).status() == 200 and backlog(ann).is_empty()
+  })
+}
+
+test "the backlog is paged by language and age, and skips nothing if an entry leaves" {
+  with_plan(4, (manager, ann) => {
+    for article in ["b", "c", "a", "c"] { _ = submit(ann, article, u, ["sv", "de", "da", "fr"]) }
+    expect backlog(ann, "?language=DA") == ["b da 4", "a da 4", "c da 4"]
+    expect ann.get("/backlog?language=x").text_at("field") == "language"
+    expect ann.get("/backlog?limit={each(0, 201)}").status() == 400
+
+    first = ann.get("/backlog?limit=4")
+    expect listed(first, "entries") == ["b de 4", "a de 4", "c de 4", "b da 4"]
+    expect ann.get("/backlog?limit=4&from=nonsense").body == first.body
+
+    _ = put_plan(manager, 8, ["fr", "de"])
+    _ = submit(ann, "c", u, ["de"])
+    last = ann.get("/backlog?limit=5&from={first.text_at("next")}")
+    expect listed(last, "entries") == ["a da 4", "c da 4", "b sv 4", "a sv 4", "c sv 4"]
+    expect not last.contains("next")
+  })
+}
+
+// This is the journal that the last release without a backlog wrote on 2027-01-07. It has "billing"
+// as P Q in French and German, with only French funded, and then a canceled order for P Q U.
+const journal_before_backlog: [u8] = embed "golden/before-backlog.journal"
+
+test "orders that were saved before there was a backlog count as submissions" {
+  scenarios.run(
+    main.main,
+    autostart: false,
+    files: [("data/state.1", journal_before_backlog)],
+    () => {
+      move_clock(-52 * day)
+      start(["MANAGER_NAME=mo", "MANAGER_PASSWORD=mo password"])
+      manager = log_in("mo")
+      (first, second) = (manager.get("/orders/1"), manager.get("/orders/2"))
+      expect first.json_at("languages")
+        == `[{"language":"fr","cost":18,"funded":true},{"language":"de","cost":18,"funded":false}]`
+      expect [0, 1].map(at => first.text_at("sentences.{at}.text")) == [p, q]
+      expect [0, 1, 2].map(at => second.text_at("sentences.{at}.text")) == [u, p, q]
+      expect first.int_at("cost") == 18 and second.int_at("cost") == 4
+      expect second.text_at("status") == "canceled"
+      expect backlog(manager) == ["billing de 18"]
+
+      // A new order is compared with the old one's bill.
+      _ = put_plan(manager, 100, ["fr", "de"])
+      _ = submit(manager, "billing", "{q} {p}", ["de"])
+      expect backlog(manager).is_empty()
+      _ = submit(manager, "billing", q, ["de"])
+      expect backlog(manager) == ["billing fr 0"]
+    },
+  )
+}
