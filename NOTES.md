@@ -67,6 +67,7 @@ The next four are good enough as they are, and aren't to be sharpened.
 ### The backlog
 - A submission is a `POST /orders` that gets 201 or 402. Canceling its order withdraws it, so one
   that got 402 can't be withdrawn. Orders from earlier releases count, and their refusals are lost.
+- A 402 has the header `x-partly-done`, which the server library adds since its text was saved.
 - Articles are told apart by their exact names. An article's current text is that of its latest
   submission that isn't withdrawn. It's wanted in each language that one of those has asked for since
   that language was last dismissed.

@@ -55,7 +55,7 @@ Sentences come costliest first. A charge's `cost` is for each of its languages.
 ## Routes
 | Route | Who | What it does |
 |-|-|-|
-| `POST /orders` | Writers | Charges `{article, text, languages}`. A language that doesn't fit has `"funded":false`, and if none fits, it answers 402 |
+| `POST /orders` | Writers | Charges `{article, text, languages}`. A language that doesn't fit has `"funded":false`, and if none fits, it answers 402. What isn't funded waits in the backlog |
 | `POST /quotes` | Writers | Prices the same body, and saves nothing |
 | `GET /orders`, `GET /orders/:id` | Writers | Lists orders, newest first, or shows one's bill. `?article=` lists just one article's |
 | `POST /orders/:id/cancel` | Its writer | Refunds it. If other orders have discounts from it, a 409 lists them |

@@ -26,11 +26,14 @@ data EntryView is Json {
 data EntryPage is Json { entries: List<EntryView>, next: Text? }
 
 // A cursor has its entry's place and not its index, so it skips nothing if earlier entries leave.
-fn cursor_after(entry: Entry) -> Text { "{entry.language}.{entry.current.order}" }
+fn cursor_after(entry: Entry) -> Text {
+  (order, refusal) = entry.current.position
+  "{entry.language}.{order}.{refusal}"
+}
 
 fn read_cursor(cursor: Str, priority: [Language]) -> Place? {
-  [tag, order] = cursor.split('.').list() else return none
-  waiting.place_of(try Language.of(tag), try order.to_int(), priority)
+  [tag, order, refusal] = cursor.split('.').list() else return none
+  waiting.place_of(try Language.of(tag), (try order.to_int(), try refusal.to_int()), priority)
 }
 
 fn list_entries(_: SignedIn<Text>, request: Request, query: EntryQuery) -> EntryPage {

@@ -1,12 +1,13 @@
 // Scenes of the backlog, on the real server.
 import server/scenarios { Reply, TestClient, kill, move_clock, start, wait, day }
-import ./main { cancel, log_in, put_plan, sentence_of, submit, with_plan }
+import ./main { cancel, log_in, order_body, put_plan, sentence_of, submit, with_plan }
 
 with scenarios
 
 const p = sentence_of(10, "p")
 const q = sentence_of(8, "q")
 const r = sentence_of(6, "r")
+const t = sentence_of(20, "t")
 const u = sentence_of(4, "u")
 
 // Each item of a reply's list, as its article, language and cost.
@@ -70,6 +71,62 @@ test "the backlog is paged by language and age, and skips nothing if an entry le
     last = ann.get("/backlog?limit=5&from={first.text_at("next")}")
     expect listed(last, "entries") == ["a da 4", "c da 4", "b sv 4", "a sv 4", "c sv 4"]
     expect not last.contains("next")
+  })
+}
+
+// With an allowance of 20, this is one order and three refusals.
+fn submit_four_articles(ann: TestClient) {
+  expect submit(ann, "billing", "{p} {q}", ["fr", "de"]).int_at("cost") == 18
+  expect submit(ann, "login", "{q} {t}", ["fr", "de"]).status() == 402
+  expect submit(ann, "faq", r, ["fr", "sv"]).status() == 402
+  expect submit(ann, "tips", q, ["de"]).status() == 402
+}
+
+test "refused articles wait, even after a restart, but a quote or a bad order leaves no trace" {
+  with_plan(20, (_, ann) => {
+    submit_four_articles(ann)
+    expect ann.post("/quotes", order_body(u, ["fr"], "news")).status() == 200
+    expect submit(ann, "news", u, ["fr", "x"]).status() == 400
+    expect backlog(ann)
+      == ["login fr 20", "faq fr 6", "billing de 18", "login de 28", "tips de 8", "faq sv 6"]
+
+    before = ann.get("/backlog").body
+    kill()
+    start([])
+    expect ann.get("/backlog").body == before
+    expect submit(ann, "short", "Tap Go.", ["fr"]).int_at("id") == 2
+  })
+}
+
+test "a refusal replaces the text before it for good, and adds to the languages" {
+  with_plan(10, (manager, ann) => {
+    _ = submit(ann, "faq", r, ["fr"])
+    _ = submit(ann, "faq", p, ["de"])
+    _ = submit(manager, "faq", q, ["sv"])
+    expect backlog(ann) == ["faq fr 8", "faq de 8", "faq sv 8"]
+
+    _ = submit(ann, "faq", u, ["fr"])
+    expect backlog(ann) == ["faq de 4", "faq sv 4"]
+    for id in [2, 1] {
+      expect cancel(ann, id).status() == 200
+      expect backlog(ann, "?language=de") == ["faq de 8"]
+      expect ann.get("/backlog").text_at("entries.0.writer") == "maria"
+    }
+
+    expect backlog(ann) == ["faq de 8", "faq sv 8"]
+  })
+}
+
+test "a refusal's status and body are as they were, and its retry can be funded" {
+  with_plan(0, (manager, ann) => {
+    retrying = ann.with_header("idempotency-key", "key-1")
+    refused = submit(retrying, "faq", r, ["fr"])
+    expect refused.status() == 402
+    expect refused.body
+      == `{"error":"out_of_words","message":"too few words are left for the first language"}`
+
+    _ = put_plan(manager, 6, [])
+    expect submit(retrying, "faq", r, ["fr"]).status() == 201 and backlog(ann).is_empty()
   })
 }
 

@@ -12,7 +12,7 @@ import ./pricing { Match, SentenceId }
 import ./promises { added_in }
 import ./quote { Line, Quote }
 import ./sentences { core, Sentence }
-import ./state { Bills, manager_role, month_of, Order, State }
+import ./state { Bills, manager_role, month_of, Order, Refusal, State }
 
 // What a writer asks to have translated.
 pub type Submission {
@@ -277,6 +277,21 @@ spec fn is_record_of(row: PaidSentence, line: Line, sentence: Sentence) -> Bool 
     and row.words == sentence.words
     and row.cost == line.total()
     and row.languages == line.languages_with_a_cost()
+}
+
+// Keeps a submission that no language had the words for, as its article's current text.
+pub fn keep_refused(edit state: State, tx: Tx, submission: Submission, writer_name: Str) {
+  state.refusal_count += 1
+  state.refusals.put(submission.article, Refusal {
+    position: (state.orders.size(), state.refusal_count),
+    writer_id: tx.user_id,
+    writer_name,
+    submitted_at: tx.now,
+    fingerprint: sentences.fingerprint(submission.sentences),
+  })
+
+  state.refused_texts.put(submission.article, submission.sentences)
+  for language in submission.languages { state.marks.put((submission.article, language), :refused) }
 }
 
 // An order can't be canceled while these have discounts from it.

@@ -44,7 +44,7 @@ fn put_reserves(
   client.put("/plan", body.put("reserves", listed).finish())
 }
 
-fn order_body(text: Str, languages: List<Text>, article: Str = "help") -> Text {
+pub fn order_body(text: Str, languages: List<Text>, article: Str = "help") -> Text {
   json.object().put("article", article).put("text", text).put("languages", languages).finish()
 }
 

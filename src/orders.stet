@@ -2,6 +2,7 @@
 import error
 import json { Json }
 import server/http { Request, Response, SignedIn, Staff }
+import server/saved_state { Tx }
 import server/verbs { Verbs }
 import ./language { LanguageTags }
 import ./ledger { ReliedOn, Submission }
@@ -56,10 +57,22 @@ fn place_order(caller: SignedIn<Text>, request: Request, body: OrderBody) -> Res
   submission = read_submission(request, body)
   search = database.read(request, state => ledger.search(state, submission))
   database.write(request, caller, (state, tx) => {
-    writer = tx.members.get(tx.user_id) else panic("a change's caller is a member")
-    number = ledger.place(edit state, tx, search, writer.name)
+    number = ledger.place(edit state, tx, search, name_of_caller(tx))
     http.json_of(201, views.bill(state, number) else panic("the order was just saved"))
-  })
+  }) catch refusal {
+    // A write that refuses saves nothing, and leaves its idempotency key free for a retry.
+    if refusal.status == 402 {
+      database.change(caller, (state, tx) => {
+        ledger.keep_refused(edit state, tx, submission, name_of_caller(tx))
+      })
+    }
+
+    fail refusal
+  }
+}
+
+fn name_of_caller(tx: Tx) -> Text {
+  tx.members.get(tx.user_id)?.name else panic("a change's caller is a member")
 }
 
 fn show_order(_: SignedIn<Text>, request: Request, id: Int) -> OrderView {

@@ -9,7 +9,7 @@ import ./memory { Memory }
 import ./pricing { SentenceId }
 import ./promises
 import ./quote { Line }
-import ./sentences { Fingerprint }
+import ./sentences { Fingerprint, Sentence }
 
 // The localization manager's role. Writers have role 0.
 pub const manager_role = 1
@@ -86,6 +86,23 @@ pub OrderIndexes is store.Indexes<Int, Order> {
   }
 }
 
+// Puts submissions in order, even if the clock goes back. It's the number of the latest order, and
+// then 0 for that order itself, or a refusal's number.
+pub type Position = (Int, Int)
+
+// An article's latest submission that got 402. That can't be withdrawn, so no text from before it
+// can ever be current again.
+pub data Refusal {
+  position: Position,
+  writer_id: Text,
+  writer_name: Text,
+  submitted_at: Moment,
+  fingerprint: Fingerprint,
+}
+
+// What an article's orders don't say about whether it's wanted in a language.
+pub type Mark = refused
+
 pub type Bills = store.Table<SentenceId, Line, store.OnDisk>
 
 pub type State {
@@ -96,6 +113,12 @@ pub type State {
 
   // Every order's bill. It's on disk because even a free resubmission adds to it.
   pub lines: Bills = store.Table(),
+
+  // These are all by the article's name.
+  pub refusals: store.Table<Text, Refusal> = store.Table(),
+  pub refused_texts: store.Table<Text, List<Sentence>, store.OnDisk> = store.Table(),
+  pub marks: store.Table<(Text, Language), Mark> = store.Table(),
+  pub refusal_count: Int = 0,
 }
 
 pub State is store.Tables
@@ -156,7 +179,17 @@ pub State is saved_state.Stored {
 
   fn rules(before: State, after: State, edit tx: Tx) {
     // A new table won't compile until it's listed here.
-    State { plan, words_used: _, orders: _, paid: _, lines: _ } = after
+    State {
+      plan,
+      words_used: _,
+      orders: _,
+      paid: _,
+      lines: _,
+      refusals: _,
+      refused_texts: _,
+      marks: _,
+      refusal_count: _,
+    } = after
 
     is_manager = tx.role >= manager_role
     kept_plan =
@@ -168,6 +201,7 @@ pub State is saved_state.Stored {
     check_bills(before, after, edit tx)
     check_charges(before, after, edit tx)
     check_memory(before, after, edit tx)
+    check_refusals(before, after, edit tx)
 
     // Only the tests that break a rule on purpose may skip proofs, as package.stet says.
     if not tx.skips_proof {
@@ -325,4 +359,18 @@ fn check_memory(before: State, after: State, edit tx: Tx) {
   kept_follows_orders =
     tx.keeps_rule("a paid sentence is remembered until its order is canceled", follows_orders)
   proved require kept_follows_orders
+}
+
+fn check_refusals(before: State, after: State, edit tx: Tx) {
+  are_latest = after.refusals.all_changes(before.refusals, (article, _, added) => {
+    refusal = added else return false
+    refusal.writer_id == tx.user_id
+      and refusal.position.0 == before.orders.size()
+      and refusal.position.1 > before.refusal_count
+      and after.refused_texts.has(article)
+  })
+
+  kept_are_latest =
+    tx.keeps_rule("a refusal is kept until a writer's later one replaces it", are_latest)
+  proved require kept_are_latest
 }

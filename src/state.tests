@@ -5,6 +5,7 @@ import ./memory { PaidSentence }
 import ./pricing { Match }
 import ./quote { Charge }
 import ./words
+import ./ledger
 
 // Returns the name of the rule that refuses this edit, or none if it's allowed.
 fn broken_rule(before: State, user_id: Str, make_edit: fn(edit State)) -> Text? {
@@ -268,4 +269,25 @@ test "canceled work earns no discount, and only canceled work is forgotten" {
   still_relied_on = broken_rule(before, "ann", state => cancel_first(edit state))
   expect still_remembered == "canceled work earns no discount"
     and still_relied_on == still_remembered
+}
+
+test "a refusal is kept until a writer's later one replaces it" {
+  rule = "a refusal is kept until a writer's later one replaces it"
+  var before = with_paid_order()
+  submission = ledger.Submission("a", "Tap Stop.", ["fr"])
+  by_ann = saved_state.fake_tx("ann", Moment.epoch(), 0)
+  ledger.keep_refused(edit before, by_ann, submission, "ann")
+  for (user_id, broken) in [("ann", none), ("bo", some(rule))] {
+    expect broken_rule(before, user_id, state => {
+      ledger.keep_refused(edit state, by_ann, submission, "ann")
+    }) == broken
+  }
+
+  expect broken_rule(before, "ann", state => state.refusals.remove("a")) == rule
+  position = each((0, 2), (1, 0))
+  moved_back = broken_rule(before, "ann", state => {
+    _ = state.refusals.update("a", refusal => refusal.position = position)
+  })
+
+  expect moved_back == rule
 }

@@ -1,30 +1,46 @@
-// Which articles are waiting in which languages. It's worked out from the orders each time, so
+// Which articles are waiting in which languages. It's worked out from the submissions each time, so
 // there's no saved list that a cancel could leave out of date.
 import ./language { Language }
 import ./sentences { core, Fingerprint, Sentence }
-import ./state { Order, State }
+import ./state { Mark, Order, Position, Refusal, State }
 import ./words
 
 // The submission that has an article's current text.
-pub data Current { order: Int, writer_name: Text, submitted_at: Moment }
+pub data Current { position: Position, writer_name: Text, submitted_at: Moment }
+
+// The number of its order, or none if it was refused.
+fn Current.order(self) -> Int? {
+  if @position is (number, 0) { number } else { none }
+}
 
 pub data Entry { article: Text, language: Language, current: Current }
 
 // What decides where one article is waiting. `orders` are its uncanceled ones, oldest first.
-data History { orders: List<(Int, Order)> }
+data History { orders: List<(Int, Order)>, refusal: Refusal?, marks: Map<Language, Mark> }
 
 fn history_of(state: State, article: Str) -> History {
   orders = state.orders.all_with_key(it => it.article, article).to_list()
-  History { orders: orders.filter(((_, order)) => order.status is not :canceled) }
+  History {
+    orders: orders.filter(((_, order)) => order.status is not :canceled),
+    refusal: state.refusals.get(article),
+    marks: Map.of_pairs(state.marks.all().under(article).map(row => (row.key().1, row.value()))),
+  }
 }
 
 fn History.current(self) -> Current? {
-  (number, order) = try @orders.last()
-  Current { order: number, writer_name: order.writer_name, submitted_at: order.placed_at }
+  latest = @orders.last()
+  if @refusal is some(refusal) and refusal.position.0 >= (latest?.0 else 0) {
+    Refusal { position, writer_name, submitted_at, .. } = refusal
+    return Current { position, writer_name, submitted_at }
+  }
+
+  (number, order) = try latest
+  Current { position: (number, 0), writer_name: order.writer_name, submitted_at: order.placed_at }
 }
 
 fn History.wanted(self) -> List<Language> {
-  Set.of(@orders.flat_map(((_, order)) => order.shares.map(share => share.language))).keys()
+  ordered = @orders.flat_map(((_, order)) => order.shares.map(share => share.language))
+  Set.of(ordered + @marks.keys()).keys()
 }
 
 // The number of the latest order that funded the language.
@@ -37,40 +53,47 @@ pub fn entries_of(state: State, article: Str) -> List<Entry> {
   current = history.current() else return []
   wanted = history.wanted()
   latest = Set.of(wanted.filter_map(language => history.last_funded(language))).keys()
-  up_to_date = with_current_text(state, current, latest)
+  up_to_date = with_current_text(state, article, current, latest)
   wanted
     .filter(language => not (history.last_funded(language) is some(at) and up_to_date.has(at)))
     .map(language => Entry { article, language, current })
 }
 
 // Those of the orders that have just the current text's sentences.
-fn with_current_text(state: State, current: Current, orders: [Int]) -> List<Int> {
+fn with_current_text(state: State, article: Str, current: Current, orders: [Int]) -> List<Int> {
   // This is the usual case, and it saves reading an old order's bill from the disk.
-  if orders.all(number => number == current.order) { return copy orders }
-  text = fingerprint_of(state, current.order)
-  orders.filter(number => number == current.order or fingerprint_of(state, number) == text)
+  if orders.all(number => number == current.order()) { return copy orders }
+  text = if current.order() is some(number) {
+    fingerprint_of(state, number)
+  } else {
+    state.refusals.get(article)?.fingerprint else panic("a current text has an order or a refusal")
+  }
+
+  orders.filter(number => number == current.order() or fingerprint_of(state, number) == text)
 }
 
 // Entries go by the rank of their language, its tag, and then their submission.
-pub type Place = (Int, Text, Int)
+pub type Place = (Int, Text, Position)
 
-pub fn place_of(language: Language, order: Int, priority: [Language]) -> Place {
-  (priority.find(language) else priority.size, "{language}", order)
+pub fn place_of(language: Language, position: Position, priority: [Language]) -> Place {
+  (priority.find(language) else priority.size, "{language}", position)
 }
 
 pub fn Entry.place(self, priority: [Language]) -> Place {
-  place_of(@language, @current.order, priority)
+  place_of(@language, @current.position, priority)
 }
 
 // The whole backlog, in its order.
 pub fn entries(state: State) -> List<Entry> {
-  articles = Set.of(state.orders.all().map(row => row.value().article)).keys()
+  ordered = state.orders.all().map(row => row.value().article)
+  articles = Set.of(ordered + state.refusals.all().keys()).keys()
   found = articles.flat_map(article => entries_of(state, article))
   found.sorted_by(entry => entry.place(state.plan.priority))
 }
 
 pub fn current_sentences(state: State, entry: Entry) -> List<Sentence> {
-  billed_sentences(state, entry.current.order)
+  if entry.current.order() is some(number) { return billed_sentences(state, number) }
+  state.refused_texts.get(entry.article) else panic("a refusal is saved with its text")
 }
 
 fn fingerprint_of(state: State, number: Int) -> Fingerprint {
