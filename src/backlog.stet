@@ -1,8 +1,9 @@
 // The routes for the backlog of articles that are waiting to be translated.
 import json { Json }
-import server/http { Request, SignedIn }
+import server/http { Request, Response, SignedIn, Staff }
 import server/verbs { Verbs }
-import ./language { Language }
+import ./language { Language, LanguageTags }
+import ./orders { ArticleName }
 import ./reports { PageSize }
 import ./state { database }
 import ./waiting { Entry, Place }
@@ -10,7 +11,10 @@ import ./pricing
 import ./memory
 
 pub fn add_routes(edit router: http.Router<Text>) {
-  router.with(http.Options { cpu: 10s }, group => { group.read("GET /backlog", list_entries) })
+  router.with(http.Options { cpu: 10s }, group => {
+    group.read("GET /backlog", list_entries)
+    group.write("POST /backlog/dismiss", dismiss_article)
+  })
 }
 
 data EntryQuery is http.Query { language: Text? = none, from: Text = "", limit: PageSize = 50 }
@@ -65,4 +69,17 @@ fn view_of(entry: Entry, cost: Int) -> EntryView {
   Entry { article, language, current } = entry
   (writer, submitted_at) = (current.writer_name, current.submitted_at)
   EntryView { article, language: "{language}", writer, submitted_at, cost }
+}
+
+data Dismissal { article: ArticleName, languages: LanguageTags? = none }
+Dismissal is Json { null_is_none = false }
+
+data DismissalView is Json { waiting: Int }
+
+fn dismiss_article(manager: Staff<Text>, request: Request, body: Dismissal) -> Response {
+  languages = body.languages.map(tags => language.read_all("languages", tags))
+  database.write(request, manager, (state, _) => {
+    waiting.dismiss(edit state, body.article, languages)
+    http.json_of(200, DismissalView { waiting: waiting.entries(state).size })
+  })
 }

@@ -130,6 +130,41 @@ test "a refusal's status and body are as they were, and its retry can be funded"
   })
 }
 
+fn dismiss(client: TestClient, body: Str) -> Reply { client.post("/backlog/dismiss", body) }
+
+test "a dismissed language stays out until a submission that isn't withdrawn asks again" {
+  with_plan(12, (manager, ann) => {
+    _ = submit(ann, "faq", r, ["fr", "de", "sv"])
+    _ = submit(ann, "tips", p, ["sv"])
+    bill = ann.get("/orders/1").body
+
+    // German is up to date, and stays dismissed when the text changes.
+    dismissed = dismiss(manager, `{"article":"faq","languages":["sv","DE","nl"]}`)
+    expect dismissed.body == `{"waiting":1}`
+    expect submit(ann, "faq", q, ["fr"]).status() == 402
+    expect backlog(ann) == ["faq fr 8", "tips sv 10"]
+
+    _ = submit(ann, "faq", r, ["fr", "sv"])
+    expect backlog(ann) == ["tips sv 10", "faq sv 6"]
+    _ = cancel(ann, 2)
+    expect backlog(ann) == ["faq fr 8", "tips sv 10"] and ann.get("/orders/1").body == bill
+  })
+}
+
+test "a dismissal needs the manager, real languages and an article that was submitted" {
+  with_plan(6, (manager, ann) => {
+    _ = submit(ann, "faq", r, ["fr", "de"])
+    expect dismiss(ann, `{"article":"faq"}`).status() == 403
+    expect dismiss(manager, `{"article":"FAQ"}`).status() == 404
+    expect dismiss(manager, `{"article":"faq","languages":["de","x"]}`).status() == 400
+    expect dismiss(manager, `{"article":"faq","languages":null}`).status() == 400
+    expect dismiss(manager, `{"article":"faq","languages":[]}`).body == `{"waiting":1}`
+
+    _ = cancel(ann, 1)
+    expect dismiss(manager, `{"article":"faq"}`).body == `{"waiting":0}`
+  })
+}
+
 // This is the journal that the last release without a backlog wrote on 2027-01-07. It has "billing"
 // as P Q in French and German, with only French funded, and then a canceled order for P Q U.
 const journal_before_backlog: [u8] = embed "golden/before-backlog.journal"

@@ -719,10 +719,13 @@ fn set_up_writer(name: Str) -> Customer {
   _ = put_reserves(manager, [("fr", 10)], monthly_words: 30, priority: ["fr", "de"])
   _ = order(writer, "Call {name} now. Call {name} right now.", ["fr"])
   _ = writer.post("/quotes", order_body("Call {name} back now.", ["fr"]))
+  _ = submit(writer, "Ask {name}", sentence_of(31, name), ["de", "sv"])
+  dismissal = json.object().put("article", "Ask {name}").put("languages", ["sv"])
+  _ = manager.post("/backlog/dismiss", dismissal.finish())
   Customer {
     people: [writer],
     staff: [manager],
-    staff_only: ["PUT /plan", "/members/*", "/orders/:id/deliver"],
+    staff_only: ["PUT /plan", "/members/*", "/orders/:id/deliver", "/backlog/dismiss"],
   }
 }
 

@@ -100,8 +100,9 @@ pub data Refusal {
   fingerprint: Fingerprint,
 }
 
-// What an article's orders don't say about whether it's wanted in a language.
-pub type Mark = refused
+// What an article's orders don't say about whether it's wanted in a language: that a refused
+// submission asked for it, or that only the orders after `last_order` count.
+pub type Mark = refused | dismissed(last_order: Int)
 
 pub type Bills = store.Table<SentenceId, Line, store.OnDisk>
 
@@ -202,6 +203,7 @@ pub State is saved_state.Stored {
     check_charges(before, after, edit tx)
     check_memory(before, after, edit tx)
     check_refusals(before, after, edit tx)
+    check_dismissals(before, after, edit tx)
 
     // Only the tests that break a rule on purpose may skip proofs, as package.stet says.
     if not tx.skips_proof {
@@ -373,4 +375,16 @@ fn check_refusals(before: State, after: State, edit tx: Tx) {
   kept_are_latest =
     tx.keeps_rule("a refusal is kept until a writer's later one replaces it", are_latest)
   proved require kept_are_latest
+}
+
+fn check_dismissals(before: State, after: State, edit tx: Tx) {
+  by_manager = after.marks.all_changes(before.marks, (_, _, mark) => match mark {
+    none => false
+    some(:refused) => true
+    some(:dismissed(last_order)) => tx.role >= manager_role and last_order == before.orders.size()
+  })
+
+  kept_by_manager =
+    tx.keeps_rule("only the manager dismisses, and only what came before", by_manager)
+  proved require kept_by_manager
 }

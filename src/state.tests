@@ -291,3 +291,15 @@ test "a refusal is kept until a writer's later one replaces it" {
 
   expect moved_back == rule
 }
+
+test "only the manager dismisses, and only what came before" {
+  rule = "only the manager dismisses, and only what came before"
+  var before = with_paid_order()
+  before.marks.put(("a", "de"), :refused)
+  expect broken_rule(before, "manager", state => state.marks.put(("a", "de"), :dismissed(1)))
+    is none
+  expect broken_rule(before, "manager", state => state.marks.put(("a", "de"), :dismissed(2)))
+    == rule
+  expect broken_rule(before, "ann", state => state.marks.put(("a", "de"), :dismissed(1))) == rule
+  expect broken_rule(before, "ann", state => state.marks.remove(("a", "de"))) == rule
+}

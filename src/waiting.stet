@@ -1,5 +1,6 @@
 // Which articles are waiting in which languages. It's worked out from the submissions each time, so
 // there's no saved list that a cancel could leave out of date.
+import error
 import ./language { Language }
 import ./sentences { core, Fingerprint, Sentence }
 import ./state { Mark, Order, Position, Refusal, State }
@@ -40,7 +41,19 @@ fn History.current(self) -> Current? {
 
 fn History.wanted(self) -> List<Language> {
   ordered = @orders.flat_map(((_, order)) => order.shares.map(share => share.language))
-  Set.of(ordered + @marks.keys()).keys()
+  Set.of(ordered + @marks.keys()).keys().filter(language => @is_wanted(language))
+}
+
+fn History.is_wanted(self, language: Language) -> Bool {
+  since = match @marks.get(language) {
+    none => 0
+    some(:refused) => return true
+    some(:dismissed(last_order)) => last_order
+  }
+
+  @orders.any(((number, order)) => {
+    number > since and order.shares.any(share => share.language == language)
+  })
 }
 
 // The number of the latest order that funded the language.
@@ -89,6 +102,18 @@ pub fn entries(state: State) -> List<Entry> {
   articles = Set.of(ordered + state.refusals.all().keys()).keys()
   found = articles.flat_map(article => entries_of(state, article))
   found.sorted_by(entry => entry.place(state.plan.priority))
+}
+
+// Stops wanting the article in these languages, or else in all, until a submission asks again.
+pub fn dismiss(edit state: State, article: Str, languages: List<Language>?) {
+  if state.orders.count_by(it => it.article, article) == 0 and not state.refusals.has(article) {
+    fail error.not_found()
+  }
+
+  for language in history_of(state, article).wanted() {
+    if languages is some(named) and not named.has(language) { continue }
+    state.marks.put((article, language), :dismissed(state.orders.size()))
+  }
 }
 
 pub fn current_sentences(state: State, entry: Entry) -> List<Sentence> {
