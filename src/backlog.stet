@@ -5,10 +5,9 @@ import server/verbs { Verbs }
 import ./language { Language, LanguageTags }
 import ./orders { ArticleName }
 import ./reports { PageSize }
+import ./shelf { Shelf }
 import ./state { database }
 import ./waiting { Entry, Place }
-import ./pricing
-import ./memory
 
 pub fn add_routes(edit router: http.Router<Text>) {
   router.with(http.Options { cpu: 10s }, group => {
@@ -51,13 +50,10 @@ fn list_entries(_: SignedIn<Text>, request: Request, query: EntryQuery) -> Entry
     })
 
     page = rest.first_items(query.limit)
-    entries = page.map(entry => {
-      found = waiting.current_sentences(state, entry)
-      cost = found.sum(it => {
-        pricing.price(memory.matches(state.paid, it, [entry.language])[0], it.words.size)
-      })
-
-      view_of(entry, cost)
+    entries = waiting.by_language(page).flat_map(((language, group)) => {
+      texts = group.map(entry => waiting.current_sentences(state, entry))
+      shelf = Shelf(state.paid, language, texts)
+      List.filled_by(group.size, at => view_of(group[at], shelf.cost(texts[at])))
     })
 
     next = if rest.size > page.size { page.last().map(cursor_after) } else { none }

@@ -1,5 +1,6 @@
 import random
 import tasks
+import ./shelf { Shelf }
 import ./words
 
 // Few words, so that generated sentences are often near each other.
@@ -53,7 +54,19 @@ fn least_distance(memory: Memory, sentence: Sentence, language: Language) -> Int
   distances.min()
 }
 
-test "the search finds as close a match as a full scan does" (
+fn expect_closest(found: Match, memory: Memory, sentence: Sentence, language: Language) {
+  least = least_distance(memory, sentence, language)
+  match found {
+    :exact(_) => expect least == -1
+    :near(id, edits) => {
+      expect least == edits
+      expect memory.get(id) is some(paid) and distance.between(sentence.words, paid.words) == edits
+    }
+    :new => expect least is none
+  }
+}
+
+test "the search and a shelf find as close a match as a full scan does" (
   words: Words,
   earlier: List<Earlier>,
 ) {
@@ -66,16 +79,32 @@ test "the search finds as close a match as a full scan does" (
   sentence = sentence_of(words)
   languages: List<Language> = ["fr", "de"]
   for at, found in matches(memory, sentence, languages) {
-    least = least_distance(memory, sentence, languages[at])
-    match found {
-      :exact(_) => expect least == -1
-      :near(id, edits) => {
-        expect least == edits
-        expect memory.get(id) is some(paid)
-          and distance.between(sentence.words, paid.words) == edits
-      }
-      :new => expect least is none
+    expect_closest(found, memory, sentence, languages[at])
+    shelf = Shelf(memory, languages[at], [[sentence]])
+    expect_closest(shelf.closest(sentence), memory, sentence, languages[at])
+  }
+}
+
+// Its sentences have more words between them than a shelf has bits, and some are over 64 long.
+test "a shelf that's kept up to date finds as close a match as a full scan does" {
+  var memory = Memory(), rng = random.new(each(0..20))
+  (size, vocabulary) = (each(1, 3, 8, 70), each(3, 200))
+  first = List.filled_by(size, _ => "{rng.below(vocabulary)}")
+  drafts = List.filled_by(20, _ => {
+    var draft = copy first
+    for _ in 0..rng.below(size / 3 + 2) {
+      draft.insert(rng.below(draft.size + 1), "{rng.below(vocabulary)}")
+      if rng.below(2) == 0 { draft.remove(rng.below(draft.size)) }
     }
+
+    Sentence { text: draft.join(" "), words: draft }
+  })
+
+  var shelf = Shelf(memory, "fr", [drafts])
+  for draft in drafts {
+    expect_closest(shelf.closest(draft), memory, draft, "fr")
+    remember(edit memory, draft, if rng.below(3) == 0 { "de" } else { "fr" })
+    shelf.update(memory)
   }
 }
 

@@ -3,10 +3,10 @@
 // search uses it to choose a match, and `distance.between` to price that.
 
 // Each of a word's masks has a bit for each of 64 places, which is set where the sentence has it.
-pub type Ruler { size: Size, masks: Map<Text, List<u64>> }
+pub type Ruler<Word: Key + Copy + Owned> { size: Size, masks: Map<Word, List<u64>> }
 
-pub fn Ruler.new(words: [Text]) -> Ruler {
-  var masks = Map<Text, List<u64>>()
+pub fn Ruler.new(words: [Word]) -> Ruler<Word> {
+  var masks = Map<Word, List<u64>>()
   for at, word in words {
     edit places = masks.get_or_insert_by(word, () => List.filled(words.size.ceil_div(64), u64(0)))
     places[at / 64] |= u64(1) << (at % 64)
@@ -16,7 +16,7 @@ pub fn Ruler.new(words: [Text]) -> Ruler {
 }
 
 // The fewest words to add, remove or replace to turn the ruler's sentence into `other`.
-pub fn Ruler.edits_to(self, other: [Text]) -> Int {
+pub fn Ruler.edits_to(self, other: [Word]) -> Int {
   // A column of the table has the distance from each prefix of the sentence to what's been read of
   // `other`. At first they count up from 0.
   var column = List.filled(@size.ceil_div(64), Slope { rises: u64.max_value(), falls: 0 })

@@ -104,6 +104,10 @@ pub fn entries(state: State) -> List<Entry> {
   found.sorted_by(entry => entry.place(state.plan.priority))
 }
 
+pub fn by_language(in_order: [Entry]) -> List<(Language, List<Entry>)> {
+  in_order.group_by(entry => entry.language).map((language, group) => (language, group))
+}
+
 // Stops wanting the article in these languages, or else in all, until a submission asks again.
 pub fn dismiss(edit state: State, article: Str, languages: List<Language>?) {
   if state.orders.count_by(it => it.article, article) == 0 and not state.refusals.has(article) {
