@@ -60,6 +60,7 @@ Sentences come costliest first. A charge's `cost` is for each of its languages.
 | `GET /orders`, `GET /orders/:id` | Writers | Lists orders, newest first, or shows one's bill. `?article=` lists just one article's |
 | `POST /orders/:id/cancel` | Its writer | Refunds it. If other orders have discounts from it, a 409 lists them |
 | `GET /backlog` | Writers | Lists each waiting article and language, or just those in `?language=`, with what a quote would give |
+| `GET /backlog/summary` | Writers | Says what catching up on all of it would cost, in each language |
 | `GET /costly-edits` | Writers | Ranks the sentences that were paid for this month, or in `?month=2027-03` |
 | `GET /allowance`, `GET /plan` | Writers | Shows this month's words used, left and held for each reserve, or the plan |
 | `PUT /plan` | Manager | Sets `{monthly_words, priority, reserves}`. `reserves` is an optional list of `{language, words}` |

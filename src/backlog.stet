@@ -12,6 +12,7 @@ import ./waiting { Entry, Place }
 pub fn add_routes(edit router: http.Router<Text>) {
   router.with(http.Options { cpu: 10s }, group => {
     group.read("GET /backlog", list_entries)
+    group.read("GET /backlog/summary", show_summary)
     group.write("POST /backlog/dismiss", dismiss_article)
   })
 }
@@ -65,6 +66,22 @@ fn view_of(entry: Entry, cost: Int) -> EntryView {
   Entry { article, language, current } = entry
   (writer, submitted_at) = (current.writer_name, current.submitted_at)
   EntryView { article, language: "{language}", writer, submitted_at, cost }
+}
+
+data LanguageTotal is Json { language: Text, articles: Int, cost: Int }
+data Summary is Json { languages: List<LanguageTotal>, cost: Int }
+
+// Says what a catch-up with unlimited words would charge.
+fn show_summary(_: SignedIn<Text>, request: Request) -> Summary {
+  database.read(request, state => {
+    languages = waiting.by_language(waiting.entries(state)).map(((language, group)) => {
+      texts = group.map(entry => waiting.current_sentences(state, entry))
+      cost = Shelf(state.paid, language, texts).cost_in_turn(texts)
+      LanguageTotal { language: "{language}", articles: group.size, cost }
+    })
+
+    Summary { languages, cost: languages.sum(total => total.cost) }
+  })
 }
 
 data Dismissal { article: ArticleName, languages: LanguageTags? = none }

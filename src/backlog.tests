@@ -90,10 +90,16 @@ test "refused articles wait, even after a restart, but a quote or a bad order le
     expect backlog(ann)
       == ["login fr 20", "faq fr 6", "billing de 18", "login de 28", "tips de 8", "faq sv 6"]
 
+    summary = ann.get("/backlog/summary")
+    expect summary.int_at("cost") == 70 and summary.int_at("languages.size") == 3
+    expect summary.json_at("languages.0") == `{"language":"fr","articles":2,"cost":26}`
+    expect summary.json_at("languages.1") == `{"language":"de","articles":3,"cost":38}`
+    expect summary.json_at("languages.2") == `{"language":"sv","articles":1,"cost":6}`
+
     before = ann.get("/backlog").body
     kill()
     start([])
-    expect ann.get("/backlog").body == before
+    expect ann.get("/backlog").body == before and ann.get("/backlog/summary").body == summary.body
     expect submit(ann, "short", "Tap Go.", ["fr"]).int_at("id") == 2
   })
 }
@@ -127,6 +133,17 @@ test "a refusal's status and body are as they were, and its retry can be funded"
 
     _ = put_plan(manager, 6, [])
     expect submit(retrying, "faq", r, ["fr"]).status() == 201 and backlog(ann).is_empty()
+  })
+}
+
+test "the summary counts discounts between articles, and none within one" {
+  with_plan(0, (_, ann) => {
+    expect ann.get("/backlog/summary").body == `{"languages":[],"cost":0}`
+    _ = submit(ann, "a", "{p} {p.replace("p0", "new")}", ["fr"])
+    _ = submit(ann, "b", "{p.replace("p9", "new")} {u}", ["fr", "de"])
+    _ = submit(ann, "c", "{p.replace("p9", "new")}", ["fr"])
+    summary = ann.get("/backlog/summary")
+    expect [0, 1].map(at => summary.int_at("languages.{at}.cost")) == [20 + 9 + 0, 14]
   })
 }
 

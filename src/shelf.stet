@@ -123,3 +123,15 @@ fn Shelf.places_of(self, pair: (Word, Word)) -> [Size] {
 pub fn Shelf.cost(self, text: [Sentence]) -> Size {
   text.sum(sentence => pricing.price(@closest(sentence), sentence.words.size))
 }
+
+// What the texts would cost in all if each were ordered in turn, and so could discount the next.
+pub fn Shelf.cost_in_turn(take self, texts: [List<Sentence>]) -> Size {
+  var total = 0
+  for text in texts {
+    total += @cost(text)
+    for at, sentence in text { @add((@next_order, at + 1), sentence.text, sentence.words) }
+    @next_order += 1
+  }
+
+  total
+}
