@@ -64,6 +64,7 @@ Sentences come costliest first. A charge's `cost` is for each of its languages.
 | `GET /costly-edits` | Writers | Ranks the sentences that were paid for this month, or in `?month=2027-03` |
 | `GET /allowance`, `GET /plan` | Writers | Shows this month's words used, left and held for each reserve, or the plan |
 | `PUT /plan` | Manager | Sets `{monthly_words, priority, reserves}`. `reserves` is an optional list of `{language, words}` |
+| `POST /backlog/catch-up` | Manager | Orders the waiting entries that fit, for at most the optional `{max_words}` |
 | `POST /backlog/dismiss` | Manager | Stops wanting `{article, languages}`, or the article in all languages if they're left out |
 | `POST /orders/:id/deliver` | Manager | Marks it translated, so that it can't be canceled |
 | `POST /members`, `GET /members`, `DELETE /members/:id` | Manager | Adds a writer as `{name, password}`, lists members, or removes a writer |

@@ -64,7 +64,7 @@ fn list_entries(_: SignedIn<Text>, request: Request, query: EntryQuery) -> Entry
 
 fn view_of(entry: Entry, cost: Int) -> EntryView {
   Entry { article, language, current } = entry
-  (writer, submitted_at) = (current.writer_name, current.submitted_at)
+  (writer, submitted_at) = (current.writer.name, current.submitted_at)
   EntryView { article, language: "{language}", writer, submitted_at, cost }
 }
 

@@ -1,6 +1,8 @@
 // Scenes of the backlog, on the real server.
 import server/scenarios { Reply, TestClient, kill, move_clock, start, wait, day }
-import ./main { cancel, log_in, order_body, put_plan, sentence_of, submit, with_plan }
+import ./main {
+  cancel, log_in, order_body, order_ids, put_plan, put_reserves, sentence_of, submit, with_plan,
+}
 
 with scenarios
 
@@ -182,6 +184,87 @@ test "a dismissal needs the manager, real languages and an article that was subm
   })
 }
 
+fn post_catch_up(client: TestClient, body: Str = "\{}") -> Reply {
+  client.post("/backlog/catch-up", body)
+}
+
+// The reply's orders, their total and the number of entries left.
+fn outcome(reply: Reply) -> (List<Text>, Int, Int) {
+  (listed(reply, "orders"), reply.int_at("cost"), reply.int_at("waiting"))
+}
+
+test "a help center catches up as words come, from one step to the next" {
+  with_plan(20, (manager, ann) => {
+    submit_four_articles(ann)
+
+    // Tips in German would fit, but login is still waiting in French.
+    _ = put_plan(manager, 37, ["fr", "de"])
+    expect post_catch_up(ann).status() == 403
+    expect post_catch_up(manager).body
+      == `{"orders":[{"id":2,"article":"faq","language":"fr","cost":6}],"cost":6,"waiting":5}`
+    expect ann.get("/orders/2").text_at("writer") == "ann"
+
+    // Of the 18 words that this leaves, 16 are held for French.
+    _ = put_reserves(manager, [("fr", 60)], priority: ["fr", "de"])
+    caught = post_catch_up(manager)
+    expect outcome(caught) == (["login fr 20", "billing de 18", "login de 20", "tips de 0"], 58, 1)
+    expect order_ids(caught) == [3, 4, 5, 6]
+    expect ann.get("/orders/5").text_at("sentences.1.text") == q
+    expect ann.get("/orders/5").int_at("sentences.1.charges.0.earlier.order") == 4
+    expect post_catch_up(manager).body == `{"orders":[],"cost":0,"waiting":1}`
+    expect order_ids(ann.get("/orders?article=billing")) == [4, 1]
+
+    _ = put_plan(manager, 200, ["fr", "de"])
+    expect cancel(ann, 6).status() == 200 and backlog(ann) == ["tips de 0", "faq sv 6"]
+    expect post_catch_up(manager, `{"max_words":-1}`).status() == 400
+    capped = post_catch_up(manager, `{"max_words":5}`)
+    expect outcome(capped) == (["tips de 0"], 0, 1) and order_ids(capped) == [7]
+
+    longer = submit(ann, "billing", "{p} {q} {u}", ["fr"])
+    expect longer.int_at("id") == 8 and longer.int_at("cost") == 4
+    expect backlog(ann) == ["billing de 4", "faq sv 6"]
+    expect cancel(ann, 8).status() == 200 and backlog(ann) == ["faq sv 6"]
+    reordered = submit(ann, "login", "{t} {q} {t}", ["fr"])
+    expect reordered.int_at("id") == 9 and reordered.int_at("cost") == 0
+    expect backlog(ann) == ["faq sv 6"]
+
+    replaced = submit(ann, "faq", u, ["fr"])
+    expect replaced.int_at("id") == 10 and replaced.int_at("cost") == 4
+    expect backlog(ann) == ["faq sv 4"]
+    last = post_catch_up(manager)
+    expect outcome(last) == (["faq sv 4"], 4, 0) and order_ids(last) == [11]
+    expect ann.post("/quotes", order_body(r, ["sv"])).int_at("cost") == 6
+    expect ann.get("/backlog/summary").body == `{"languages":[],"cost":0}`
+
+    _ = put_plan(manager, 0, ["fr", "de"])
+    expect submit(ann, "old/page", r, ["sv", "nl", "de"]).status() == 402
+    expect backlog(ann) == ["old/page de 6", "old/page nl 6", "old/page sv 6"]
+    in_german = `{"article":"old/page","languages":["DE"]}`
+    expect dismiss(ann, in_german).status() == 403
+    expect dismiss(manager, in_german).body == `{"waiting":2}`
+    expect dismiss(manager, `{"article":"old/page"}`).body == `{"waiting":0}`
+    expect dismiss(manager, `{"article":"news"}`).status() == 404
+    expect submit(ann, "old/page", r, ["nl"]).status() == 402 and backlog(ann) == ["old/page nl 6"]
+  })
+}
+
+test "max_words caps the whole catch-up, and what it skips holds up later languages" {
+  with_plan(0, (manager, ann) => {
+    for (article, text) in [("a", r), ("b", p), ("c", u)] {
+      _ = submit(ann, article, text, ["fr", "de"])
+    }
+
+    _ = put_plan(manager, 100, ["fr", "de"])
+    for body in [`{"max_words":null}`, `{"max_words":1000000001}`] {
+      expect post_catch_up(manager, body).status() == 400
+    }
+
+    expect outcome(post_catch_up(manager, `{"max_words":0}`)) == ([], 0, 6)
+    expect outcome(post_catch_up(manager, `{"max_words":15}`)) == (["a fr 6", "c fr 4"], 10, 4)
+    expect outcome(post_catch_up(manager, `{"max_words":16}`)) == (["b fr 10", "a de 6"], 16, 2)
+  })
+}
+
 // This is the journal that the last release without a backlog wrote on 2027-01-07. It has "billing"
 // as P Q in French and German, with only French funded, and then a canceled order for P Q U.
 const journal_before_backlog: [u8] = embed "golden/before-backlog.journal"
@@ -209,7 +292,12 @@ test "orders that were saved before there was a backlog count as submissions" {
       _ = submit(manager, "billing", "{q} {p}", ["de"])
       expect backlog(manager).is_empty()
       _ = submit(manager, "billing", q, ["de"])
-      expect backlog(manager) == ["billing fr 0"]
+      expect outcome(post_catch_up(manager)) == (["billing fr 0"], 0, 0)
+
+      // Once those are canceled, the old order's text is current again.
+      for id in [5, 4, 3] { expect cancel(manager, id).status() == 200 }
+      expect outcome(post_catch_up(manager)) == (["billing de 18"], 18, 0)
+      expect manager.get("/orders/6").text_at("writer") == "maria"
     },
   )
 }

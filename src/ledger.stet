@@ -12,7 +12,8 @@ import ./pricing { Match, SentenceId }
 import ./promises { added_in }
 import ./quote { Line, Quote }
 import ./sentences { core, Sentence }
-import ./state { Bills, manager_role, month_of, Order, Refusal, State }
+import ./shelf { Shelf }
+import ./state { Bills, manager_role, month_of, Order, Refusal, State, Writer }
 
 // What a writer asks to have translated.
 pub type Submission {
@@ -25,6 +26,11 @@ pub type Submission {
 
 pub fn Submission.new(article: Str, text: Str, languages: [Language]) -> Submission {
   Submission { article, sentences: sentences.distinct(text), languages: Set.of(languages).keys() }
+}
+
+// For a text that has already been split.
+pub fn Submission.of(article: Str, text: [Sentence], language: Language) -> Submission {
+  Submission { article, sentences: sentences.without_repeats(text), languages: [language] }
 }
 
 // Each sentence's match in each language, in the memory as it was before `next_order`.
@@ -44,6 +50,13 @@ pub fn search(state: State, submission: Submission) -> Search {
   Submission { sentences, languages, .. } = submission
   matches = sentences.map(sentence => memory.matches(state.paid, sentence, languages))
   Search { submission, paid: copy state.paid, matches, next_order: state.next_order_number() }
+}
+
+// Does the same for a submission in just the shelf's language, whose sentences the shelf seeks.
+pub fn search_shelf(state: State, submission: Submission, shelf: Shelf) -> Search {
+  Submission { sentences, languages, .. } = submission
+  matches = sentences.map(it => memory.confirmed(state.paid, it, languages, shelf.closest(it)))
+  Search { submission, paid: copy state.paid, matches, next_order: shelf.next_order }
 }
 
 // Prices a submission as things are now, including any orders that came after the search.
@@ -107,7 +120,13 @@ spec fn is_paid_for(sentences: [Sentence], language: Language, paid: Memory) -> 
 }
 
 // Charges for the languages that fit, and returns the new order's number.
-pub fn place(edit state: State, tx: Tx, earlier: Search, writer_name: Str) -> Int {
+pub fn place(
+  edit state: State,
+  tx: Tx,
+  earlier: Search,
+  writer: Writer,
+  catch_up: Int? = none,
+) -> Int {
   // Sentences that have all been paid for are accepted for nothing, in any order and with no words
   // left.
   claim every language in earlier.submission.languages {
@@ -174,14 +193,15 @@ pub fn place(edit state: State, tx: Tx, earlier: Search, writer_name: Str) -> In
   state.words_used.put(month, state.used_in(month) + cost)
   state.orders.insert(number, Order {
     article: submission.article,
-    writer_id: tx.user_id,
-    writer_name,
+    writer_id: writer.id,
+    writer_name: writer.name,
     placed_at: tx.now,
     month,
     shares: priced.shares,
     cost,
     relies_on: quote.earlier_orders(lines),
     fingerprint: sentences.fingerprint(submission.sentences),
+    catch_up,
   })
 
   number
@@ -280,12 +300,11 @@ spec fn is_record_of(row: PaidSentence, line: Line, sentence: Sentence) -> Bool 
 }
 
 // Keeps a submission that no language had the words for, as its article's current text.
-pub fn keep_refused(edit state: State, tx: Tx, submission: Submission, writer_name: Str) {
+pub fn keep_refused(edit state: State, tx: Tx, submission: Submission, writer: Writer) {
   state.refusal_count += 1
   state.refusals.put(submission.article, Refusal {
     position: (state.orders.size(), state.refusal_count),
-    writer_id: tx.user_id,
-    writer_name,
+    writer,
     submitted_at: tx.now,
     fingerprint: sentences.fingerprint(submission.sentences),
   })

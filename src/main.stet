@@ -11,6 +11,7 @@ import server/saved_state
 import server/saved_state_disk
 import ./accounts
 import ./backlog
+import ./catch_up
 import ./orders
 import ./plan
 import ./reports
@@ -19,6 +20,7 @@ import ./state { database, manager_role }
 fn add_routes(edit router: http.Router<Text>) {
   accounts.add_routes(edit router)
   backlog.add_routes(edit router)
+  catch_up.add_routes(edit router)
   orders.add_routes(edit router)
   plan.add_routes(edit router)
   reports.add_routes(edit router)

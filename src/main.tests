@@ -33,7 +33,7 @@ pub fn put_plan(client: TestClient, monthly_words: Int, priority: List<Text>) ->
 data Reserved is Json { language: Text, words: Int }
 
 // Puts a plan that ranks French, German and Swedish, in that order, unless it's told another.
-fn put_reserves(
+pub fn put_reserves(
   client: TestClient,
   reserves: [(Text, Int)],
   monthly_words: Int = 100,
@@ -552,7 +552,7 @@ test "orders are listed newest first, and outlast their writer's account" with s
   })
 }
 
-fn order_ids(page: Reply) -> List<Int> {
+pub fn order_ids(page: Reply) -> List<Int> {
   List.filled_by(page.int_at("orders.size"), at => page.int_at("orders.{at}.id"))
 }
 
@@ -725,7 +725,9 @@ fn set_up_writer(name: Str) -> Customer {
   Customer {
     people: [writer],
     staff: [manager],
-    staff_only: ["PUT /plan", "/members/*", "/orders/:id/deliver", "/backlog/dismiss"],
+    staff_only: [
+      "PUT /plan", "/members/*", "/orders/:id/deliver", "/backlog/dismiss", "/backlog/catch-up",
+    ],
   }
 }
 

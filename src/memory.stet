@@ -161,6 +161,30 @@ pub fn improved(
   search(memory, sentence, languages, best, first_order)
 }
 
+// Takes a match that another search proposed, if it's true in all of the languages. It isn't if its
+// order has been canceled, and then this searches for itself.
+pub fn confirmed(
+  memory: Memory,
+  sentence: Sentence,
+  languages: [Language],
+  proposed: Match,
+) -> List<Match> {
+  claim are_true_matches(memory, sentence, languages, result)
+
+  id = proposed.earlier() else return List.filled(languages.size, Match.new)
+  if memory.get(id) is some(paid) and languages.all(language => paid.languages.has(language)) {
+    is_true = if proposed is :exact(_) {
+      core(paid.text) == core(sentence.text)
+    } else {
+      near_match(sentence.words, id, paid.words) == proposed
+    }
+
+    if is_true { return List.filled(languages.size, proposed) }
+  }
+
+  matches(memory, sentence, languages)
+}
+
 // Improves on `best` with any exact match, and with near matches from `first_order` on.
 fn search(
   memory: Memory,

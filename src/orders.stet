@@ -6,7 +6,7 @@ import server/saved_state { Tx }
 import server/verbs { Verbs }
 import ./language { LanguageTags }
 import ./ledger { ReliedOn, Submission }
-import ./state { database, State }
+import ./state { database, State, Writer }
 import ./views { OrderView, QuoteView }
 
 const max_text_bytes = 100_000
@@ -57,13 +57,13 @@ fn place_order(caller: SignedIn<Text>, request: Request, body: OrderBody) -> Res
   submission = read_submission(request, body)
   search = database.read(request, state => ledger.search(state, submission))
   database.write(request, caller, (state, tx) => {
-    number = ledger.place(edit state, tx, search, name_of_caller(tx))
+    number = ledger.place(edit state, tx, search, writer_of(tx))
     http.json_of(201, views.bill(state, number) else panic("the order was just saved"))
   }) catch refusal {
     // A write that refuses saves nothing, and leaves its idempotency key free for a retry.
     if refusal.status == 402 {
       database.change(caller, (state, tx) => {
-        ledger.keep_refused(edit state, tx, submission, name_of_caller(tx))
+        ledger.keep_refused(edit state, tx, submission, writer_of(tx))
       })
     }
 
@@ -71,8 +71,9 @@ fn place_order(caller: SignedIn<Text>, request: Request, body: OrderBody) -> Res
   }
 }
 
-fn name_of_caller(tx: Tx) -> Text {
-  tx.members.get(tx.user_id)?.name else panic("a change's caller is a member")
+fn writer_of(tx: Tx) -> Writer {
+  member = tx.members.get(tx.user_id) else panic("a change's caller is a member")
+  Writer { id: tx.user_id, name: member.name }
 }
 
 fn show_order(_: SignedIn<Text>, request: Request, id: Int) -> OrderView {

@@ -23,7 +23,7 @@ pub type Shelf {
   with_core: Map<Text, Match> = Map(),
   with_pair: Map<(Word, Word), List<Size>> = Map(),
   shelved: List<Shelved> = [],
-  next_order: Int = 1,
+  pub readonly next_order: Int = 1,
 }
 
 // A shelf that can find the matches of these texts' sentences, and no others.

@@ -28,8 +28,11 @@ pub data Plan {
 
 pub type Status = open | delivered | canceled
 
+pub data Writer { id: Text, name: Text }
+
 // `cost` is what was taken from the allowance of `month`, and `relies_on` lists the orders that
 // earned this one's discounts. An order from before there was a backlog has no `fingerprint`.
+// It's a submission unless a `catch_up` placed it.
 pub data Order {
   article: Text,
   writer_id: Text,
@@ -41,6 +44,7 @@ pub data Order {
   relies_on: List<Int>,
   status: Status = :open,
   fingerprint: Fingerprint? = none,
+  catch_up: Int? = none,
 }
 
 pub fn Order.funds(self, language: Language) -> Bool {
@@ -55,6 +59,7 @@ pub fn Order.words_used(self) -> Size {
 // start, so it also counts those that an earlier release saved.
 pub data OrderIndexes {
   article: store.Index<Text>,
+  catch_up: store.Index<Int>,
   relied_on: store.Index<Int>,
   charged: store.Index<(YearMonth, Language)>,
 }
@@ -76,6 +81,7 @@ pub OrderIndexes is store.Indexes<Int, Order> {
     }
 
     @article.add(order.article)
+    if order.catch_up is some(number) { @catch_up.add(number) }
     if order.status is :canceled { return }
     for earlier in order.relies_on { @relied_on.add(earlier) }
     for share in order.shares {
@@ -94,8 +100,7 @@ pub type Position = (Int, Int)
 // can ever be current again.
 pub data Refusal {
   position: Position,
-  writer_id: Text,
-  writer_name: Text,
+  writer: Writer,
   submitted_at: Moment,
   fingerprint: Fingerprint,
 }
@@ -103,6 +108,10 @@ pub data Refusal {
 // What an article's orders don't say about whether it's wanted in a language: that a refused
 // submission asked for it, or that only the orders after `last_order` count.
 pub type Mark = refused | dismissed(last_order: Int)
+
+// `spent` is what its orders cost, even if they've been canceled. `waiting` is set as it ends, to
+// the number of entries that were left.
+pub data CatchUp { max_words: Allowance?, spent: Size = 0, waiting: Int? = none }
 
 pub type Bills = store.Table<SentenceId, Line, store.OnDisk>
 
@@ -119,7 +128,9 @@ pub type State {
   pub refusals: store.Table<Text, Refusal> = store.Table(),
   pub refused_texts: store.Table<Text, List<Sentence>, store.OnDisk> = store.Table(),
   pub marks: store.Table<(Text, Language), Mark> = store.Table(),
+
   pub refusal_count: Int = 0,
+  pub catch_ups: store.Table<Int, CatchUp> = store.Table(),
 }
 
 pub State is store.Tables
@@ -190,6 +201,7 @@ pub State is saved_state.Stored {
       refused_texts: _,
       marks: _,
       refusal_count: _,
+      catch_ups: _,
     } = after
 
     is_manager = tx.role >= manager_role
@@ -366,7 +378,7 @@ fn check_memory(before: State, after: State, edit tx: Tx) {
 fn check_refusals(before: State, after: State, edit tx: Tx) {
   are_latest = after.refusals.all_changes(before.refusals, (article, _, added) => {
     refusal = added else return false
-    refusal.writer_id == tx.user_id
+    refusal.writer.id == tx.user_id
       and refusal.position.0 == before.orders.size()
       and refusal.position.1 > before.refusal_count
       and after.refused_texts.has(article)

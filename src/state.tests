@@ -275,11 +275,12 @@ test "a refusal is kept until a writer's later one replaces it" {
   rule = "a refusal is kept until a writer's later one replaces it"
   var before = with_paid_order()
   submission = ledger.Submission("a", "Tap Stop.", ["fr"])
+  ann = Writer { id: "ann", name: "ann" }
   by_ann = saved_state.fake_tx("ann", Moment.epoch(), 0)
-  ledger.keep_refused(edit before, by_ann, submission, "ann")
+  ledger.keep_refused(edit before, by_ann, submission, ann)
   for (user_id, broken) in [("ann", none), ("bo", some(rule))] {
     expect broken_rule(before, user_id, state => {
-      ledger.keep_refused(edit state, by_ann, submission, "ann")
+      ledger.keep_refused(edit state, by_ann, submission, ann)
     }) == broken
   }
 

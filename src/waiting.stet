@@ -3,11 +3,11 @@
 import error
 import ./language { Language }
 import ./sentences { core, Fingerprint, Sentence }
-import ./state { Mark, Order, Position, Refusal, State }
+import ./state { Mark, Order, Position, Refusal, State, Writer }
 import ./words
 
 // The submission that has an article's current text.
-pub data Current { position: Position, writer_name: Text, submitted_at: Moment }
+pub data Current { position: Position, writer: Writer, submitted_at: Moment }
 
 // The number of its order, or none if it was refused.
 fn Current.order(self) -> Int? {
@@ -29,14 +29,15 @@ fn history_of(state: State, article: Str) -> History {
 }
 
 fn History.current(self) -> Current? {
-  latest = @orders.last()
+  latest = @orders.last_where(((_, order)) => order.catch_up is none)
   if @refusal is some(refusal) and refusal.position.0 >= (latest?.0 else 0) {
-    Refusal { position, writer_name, submitted_at, .. } = refusal
-    return Current { position, writer_name, submitted_at }
+    Refusal { position, writer, submitted_at, .. } = refusal
+    return Current { position, writer, submitted_at }
   }
 
   (number, order) = try latest
-  Current { position: (number, 0), writer_name: order.writer_name, submitted_at: order.placed_at }
+  writer = Writer { id: order.writer_id, name: order.writer_name }
+  Current { position: (number, 0), writer, submitted_at: order.placed_at }
 }
 
 fn History.wanted(self) -> List<Language> {
@@ -52,7 +53,9 @@ fn History.is_wanted(self, language: Language) -> Bool {
   }
 
   @orders.any(((number, order)) => {
-    number > since and order.shares.any(share => share.language == language)
+    number > since
+      and order.catch_up is none
+      and order.shares.any(share => share.language == language)
   })
 }
 
@@ -61,7 +64,7 @@ fn History.last_funded(self, language: Language) -> Int? {
   @orders.last_where(((_, order)) => order.funds(language))?.0
 }
 
-pub fn entries_of(state: State, article: Str) -> List<Entry> {
+fn entries_of(state: State, article: Str) -> List<Entry> {
   history = history_of(state, article)
   current = history.current() else return []
   wanted = history.wanted()
@@ -70,6 +73,11 @@ pub fn entries_of(state: State, article: Str) -> List<Entry> {
   wanted
     .filter(language => not (history.last_funded(language) is some(at) and up_to_date.has(at)))
     .map(language => Entry { article, language, current })
+}
+
+// Returns none unless the article is waiting in the language.
+pub fn entry_for(state: State, article: Str, language: Language) -> Entry? {
+  entries_of(state, article).first_where(entry => entry.language == language)
 }
 
 // Those of the orders that have just the current text's sentences.
