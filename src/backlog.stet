@@ -1,5 +1,6 @@
 // The routes for the backlog of articles that are waiting to be translated.
 import json { Json }
+import system
 import server/http { Request, Response, SignedIn, Staff }
 import server/verbs { Verbs }
 import ./language { Language, LanguageTags }
@@ -9,8 +10,11 @@ import ./shelf { Shelf }
 import ./state { database }
 import ./waiting { Entry, Place }
 
+// Nothing limits the backlog's size, and pricing it holds one language's texts in memory.
+pub const backlog_limits = http.Options { cpu: 10s, time_limit: 1h, memory: system.no_limit }
+
 pub fn add_routes(edit router: http.Router<Text>) {
-  router.with(http.Options { cpu: 10s }, group => {
+  router.with(backlog_limits, group => {
     group.read("GET /backlog", list_entries)
     group.read("GET /backlog/summary", show_summary)
     group.write("POST /backlog/dismiss", dismiss_article)

@@ -5,6 +5,7 @@ import json { Json }
 import server/http { Request, Response, Staff }
 import server/saved_state { Tx }
 import server/verbs { Verbs }
+import ./backlog { backlog_limits }
 import ./language { Language }
 import ./ledger { Search, Submission }
 import ./shelf { Shelf }
@@ -12,9 +13,7 @@ import ./state { Allowance, CatchUp, database, State }
 import ./waiting { Entry }
 
 pub fn add_routes(edit router: http.Router<Text>) {
-  router.with(http.Options { cpu: 10s, time_limit: 1h }, group => {
-    group.write("POST /backlog/catch-up", run)
-  })
+  router.with(backlog_limits, group => { group.write("POST /backlog/catch-up", run) })
 }
 
 data CatchUpBody { max_words: Allowance? = none }

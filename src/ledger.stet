@@ -11,7 +11,7 @@ import ./memory { Memory, PaidSentence }
 import ./pricing { Match, SentenceId }
 import ./promises { added_in }
 import ./quote { Line, Quote }
-import ./sentences { core, Sentence }
+import ./sentences { core, Fingerprint, Sentence }
 import ./shelf { Shelf }
 import ./state { Bills, manager_role, month_of, Order, Refusal, State, Writer }
 
@@ -31,6 +31,10 @@ pub fn Submission.new(article: Str, text: Str, languages: [Language]) -> Submiss
 // For a text that has already been split.
 pub fn Submission.of(article: Str, text: [Sentence], language: Language) -> Submission {
   Submission { article, sentences: sentences.without_repeats(text), languages: [language] }
+}
+
+fn Submission.fingerprint(self) -> Fingerprint {
+  sentences.fingerprint(@sentences.map(sentence => sentence.text))
 }
 
 // Each sentence's match in each language, in the memory as it was before `next_order`.
@@ -200,7 +204,7 @@ pub fn place(
     shares: priced.shares,
     cost,
     relies_on: quote.earlier_orders(lines),
-    fingerprint: sentences.fingerprint(submission.sentences),
+    fingerprint: submission.fingerprint(),
     catch_up,
   })
 
@@ -306,7 +310,7 @@ pub fn keep_refused(edit state: State, tx: Tx, submission: Submission, writer: W
     position: (state.orders.size(), state.refusal_count),
     writer,
     submitted_at: tx.now,
-    fingerprint: sentences.fingerprint(submission.sentences),
+    fingerprint: submission.fingerprint(),
   })
 
   state.refused_texts.put(submission.article, submission.sentences)

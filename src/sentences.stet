@@ -54,11 +54,12 @@ pub fn without_repeats(sentences: [Sentence]) -> List<Sentence> {
   found.values()
 }
 
-// Two texts have the same fingerprint if they have the same sentences, in any order.
+// Two texts have the same fingerprint if they have the same sentences, in any order and however
+// often.
 pub type Fingerprint = [u8; 32]
 
-pub fn fingerprint(different: [Sentence]) -> Fingerprint {
-  sha256.sha256(different.map(sentence => core(sentence.text)).sorted().join("\n"))
+pub fn fingerprint(texts: [Text]) -> Fingerprint {
+  sha256.sha256(Set.of(texts.map(text => core(text))).keys().sorted().join("\n"))
 }
 
 // A sentence without the quotes, brackets and emphasis before its first word and after its stop.

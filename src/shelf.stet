@@ -98,10 +98,11 @@ pub fn Shelf.closest(self, sentence: Sentence) -> Match {
       if best.is_within(lacking) { return best }
       other = @shelved[at]
 
-      // Each word that only one of them has takes an edit, which rules out most candidates.
+      // Each word that only one of them has takes an edit, which rules out most candidates. One
+      // that has a rarer pair has already been seen.
       size = other.words.size
       unshared = max((bits & ~other.bits).count_ones(), (other.bits & ~bits).count_ones())
-      least = max(Int(unshared), (words.size - size).abs())
+      least = max(lacking, max(Int(unshared), (words.size - size).abs()))
       if not pricing.is_near(least, words.size, size) or best.is_within(least) { continue }
       if tried.has(at) { continue }
       tried.add(at)

@@ -2,6 +2,7 @@
 // there's no saved list that a cancel could leave out of date.
 import error
 import ./language { Language }
+import ./quote { Line }
 import ./sentences { core, Fingerprint, Sentence }
 import ./state { Mark, Order, Position, Refusal, State, Writer }
 import ./words
@@ -129,25 +130,28 @@ pub fn dismiss(edit state: State, article: Str, languages: List<Language>?) {
 }
 
 pub fn current_sentences(state: State, entry: Entry) -> List<Sentence> {
-  if entry.current.order() is some(number) { return billed_sentences(state, number) }
+  if entry.current.order() is some(number) {
+    return sentences.without_repeats(bill_of(state, number).map(line => {
+      Sentence { text: line.text, words: words.of(line.text), occurrences: line.occurrences }
+    }))
+  }
+
   state.refused_texts.get(entry.article) else panic("a refusal is saved with its text")
 }
 
 fn fingerprint_of(state: State, number: Int) -> Fingerprint {
   order = state.orders.get(number) else panic("an article's history has saved orders")
-  order.fingerprint else sentences.fingerprint(billed_sentences(state, number))
+  order.fingerprint else sentences.fingerprint(bill_of(state, number).map(line => line.text))
 }
 
 // An earlier release may have billed a sentence with its step number. This gives it as it's
 // remembered, without one, or a catch-up would pay for a sentence that no article could match.
-fn billed_sentences(state: State, number: Int) -> List<Sentence> {
-  billed = state.lines.all().under(number).map(row => {
-    line = row.value()
+fn bill_of(state: State, number: Int) -> List<Line> {
+  state.lines.all().under(number).map(row => {
+    var line = row.value()
     payer = if line.cost() > 0 { none } else { line.charges.first()?.found.earlier() }
     remembered = state.text_of(payer else row.key()) else panic("a bill names billed sentences")
-    text = if core(remembered) == core(line.text) { line.text } else { remembered }
-    Sentence { text, words: words.of(text), occurrences: line.occurrences }
+    if remembered != line.text and core(remembered) != core(line.text) { line.text = remembered }
+    line
   })
-
-  sentences.without_repeats(billed)
 }
