@@ -31,12 +31,11 @@ fn run(manager: Staff<Text>, request: Request, body: CatchUpBody) -> Response {
     if not all_fit { is_short = true }
   }
 
-  left = database.read(request, state => waiting.entries(state).size)
   database.change(manager, (state, _) => {
     row = row_of(state, number)
-    if row.waiting is none {
-      state.catch_ups.put(number, CatchUp { ..row, waiting: left })
-    }
+    if row.waiting is not none { return }
+    left = waiting.entries(state).size
+    state.catch_ups.put(number, CatchUp { ..row, waiting: left })
   })
 
   reply(request, number)

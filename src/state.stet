@@ -10,6 +10,7 @@ import ./pricing { SentenceId }
 import ./promises
 import ./quote { Line }
 import ./sentences { Fingerprint, Sentence }
+import ./waiting
 
 // The localization manager's role. Writers have role 0.
 pub const manager_role = 1
@@ -184,8 +185,8 @@ pub fn State.orders_relying_on(self, number: Int) -> List<Int> {
   @orders.all_with_key(it => it.relied_on, number).keys()
 }
 
-// Every rule is proved for every route, and those with a `keeps_rule` are also checked on every
-// change.
+// Every rule but the one with a `guard_rule` is proved for every route. That one, and those with a
+// `keeps_rule`, are checked on every change.
 pub State is saved_state.Stored {
   keeps_members = true
 
@@ -216,6 +217,7 @@ pub State is saved_state.Stored {
     check_memory(before, after, edit tx)
     check_refusals(before, after, edit tx)
     check_dismissals(before, after, edit tx)
+    check_catch_ups(before, after, edit tx)
 
     // Only the tests that break a rule on purpose may skip proofs, as package.stet says.
     if not tx.skips_proof {
@@ -399,4 +401,45 @@ fn check_dismissals(before: State, after: State, edit tx: Tx) {
   kept_by_manager =
     tx.keeps_rule("only the manager dismisses, and only what came before", by_manager)
   proved require kept_by_manager
+}
+
+fn check_catch_ups(before: State, after: State, edit tx: Tx) {
+  by_manager = tx.role >= manager_role
+    or (after.catch_ups.all_changes(before.catch_ups, (_, _, _) => false)
+      and after.orders.all_changes(before.orders, (_, old_order, new_order) => {
+        old_order is not none or new_order?.catch_up is none
+      }))
+
+  kept_by_manager = tx.keeps_rule("only the manager catches up", by_manager)
+  proved require kept_by_manager
+
+  within_limit = after.catch_ups.all_changes(before.catch_ups, (_, old_row, new_row) => {
+    row = new_row else return false
+    if row.max_words is some(most) and row.spent > most { return false }
+    earlier = old_row else return true
+    earlier.waiting is none and earlier.max_words == row.max_words
+  })
+
+  kept_within_limit =
+    tx.keeps_rule("a catch-up stays within max_words, and ends once", within_limit)
+  proved require kept_within_limit
+
+  adds_up = after.orders.totals_match(
+    before.orders,
+    key: order => order.catch_up else 0,
+    amount: order => if order.catch_up is none { 0 } else { order.cost },
+    totals: after.catch_ups,
+    totals_before: before.catch_ups,
+    total: row => row.spent,
+  )
+
+  kept_adds_up = tx.keeps_rule("a catch-up has spent what its orders cost", adds_up)
+  proved require kept_adds_up
+
+  are_due = after.orders.all_changes(before.orders, (_, old_order, new_order) => {
+    order = new_order else return true
+    old_order is not none or order.catch_up is none or waiting.is_due(before, order)
+  })
+
+  tx.guard_rule("a catch-up orders only current text that's waiting", are_due)
 }

@@ -304,3 +304,69 @@ test "only the manager dismisses, and only what came before" {
   expect broken_rule(before, "ann", state => state.marks.put(("a", "de"), :dismissed(1))) == rule
   expect broken_rule(before, "ann", state => state.marks.remove(("a", "de"))) == rule
 }
+
+// Ann's "Tap Go." is waiting in French, and a catch-up that may spend three words has begun.
+fn with_catch_up() -> State {
+  var state = State { plan: Plan { monthly_words: 100 } }
+  tx = saved_state.fake_tx("ann", Moment.epoch(), 0)
+  ann = Writer { id: "ann", name: "ann" }
+  ledger.keep_refused(edit state, tx, ledger.Submission("a", "Tap Go.", ["fr"]), ann)
+  state.catch_ups.insert(1, CatchUp { max_words: 3 })
+  state
+}
+
+fn add_caught_up(edit state: State, text: Str, language: Language) {
+  cost = words.of(text).size
+  add_line(edit state, text, language, :new, cost)
+  _ = state.catch_ups.update(1, row => row.spent += cost)
+  _ = state.orders.update(state.orders.size(), order => {
+    order.catch_up = 1
+    order.fingerprint = sentences.fingerprint([text])
+  })
+}
+
+test "only the manager catches up" {
+  (before, rule) = (with_catch_up(), "only the manager catches up")
+  expect broken_rule(before, "manager", state => add_caught_up(edit state, "Tap Go.", "fr")) is none
+  another = CatchUp { max_words: 0 }
+  expect broken_rule(before, "ann", state => state.catch_ups.insert(2, another)) == rule
+
+  marked = broken_rule(before, "ann", state => {
+    add_line(edit state, "Tap Go.", "fr", :new, 2)
+    _ = state.orders.update(1, order => order.catch_up = 1)
+  })
+
+  expect marked == rule
+}
+
+test "a catch-up stays within max_words, and has spent what its orders cost" {
+  rule = "a catch-up stays within max_words, and ends once"
+  var before = with_catch_up()
+  raised = CatchUp { max_words: 4 }
+  expect broken_rule(before, "manager", state => state.catch_ups.put(1, raised)) == rule
+  expect broken_rule(before, "manager", state => state.catch_ups.remove(1)) == rule
+
+  uncounted = broken_rule(before, "manager", state => {
+    add_caught_up(edit state, "Tap Go.", "fr")
+    _ = state.catch_ups.update(1, row => row.spent = 1)
+  })
+
+  expect uncounted == "a catch-up has spent what its orders cost"
+
+  row = each(CatchUp { max_words: 3, spent: 2 }, CatchUp { max_words: 3, waiting: 1 })
+  before.catch_ups.put(1, row)
+  expect broken_rule(before, "manager", state => add_caught_up(edit state, "Tap Go.", "fr")) == rule
+}
+
+test "a catch-up orders only current text that's waiting" {
+  (before, rule) = (with_catch_up(), "a catch-up orders only current text that's waiting")
+  expect broken_rule(before, "manager", state => add_caught_up(edit state, "Tap On.", "fr")) == rule
+  expect broken_rule(before, "manager", state => add_caught_up(edit state, "Tap Go.", "de")) == rule
+
+  for_another = broken_rule(before, "manager", state => {
+    add_caught_up(edit state, "Tap Go.", "fr")
+    _ = state.orders.update(1, order => order.writer_id = "bo")
+  })
+
+  expect for_another == rule
+}

@@ -81,16 +81,19 @@ pub fn entry_for(state: State, article: Str, language: Language) -> Entry? {
   entries_of(state, article).first_where(entry => entry.language == language)
 }
 
+// Whether a new order is for just one entry, and has its current text and its writer.
+pub fn is_due(state: State, order: Order) -> Bool {
+  [share] = order.shares else return false
+  entry = entry_for(state, order.article, share.language) else return false
+  order.writer_id == entry.current.writer.id
+    and order.fingerprint == current_fingerprint(state, order.article, entry.current)
+}
+
 // Those of the orders that have just the current text's sentences.
 fn with_current_text(state: State, article: Str, current: Current, orders: [Int]) -> List<Int> {
   // This is the usual case, and it saves reading an old order's bill from the disk.
   if orders.all(number => number == current.order()) { return copy orders }
-  text = if current.order() is some(number) {
-    fingerprint_of(state, number)
-  } else {
-    state.refusals.get(article)?.fingerprint else panic("a current text has an order or a refusal")
-  }
-
+  text = current_fingerprint(state, article, current)
   orders.filter(number => number == current.order() or fingerprint_of(state, number) == text)
 }
 
@@ -137,6 +140,11 @@ pub fn current_sentences(state: State, entry: Entry) -> List<Sentence> {
   }
 
   state.refused_texts.get(entry.article) else panic("a refusal is saved with its text")
+}
+
+fn current_fingerprint(state: State, article: Str, current: Current) -> Fingerprint {
+  if current.order() is some(number) { return fingerprint_of(state, number) }
+  state.refusals.get(article)?.fingerprint else panic("a current text has an order or a refusal")
 }
 
 fn fingerprint_of(state: State, number: Int) -> Fingerprint {
