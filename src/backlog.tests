@@ -1,7 +1,10 @@
 // Scenes of the backlog, on the real server.
+import json
+import tasks
 import server/scenarios { Reply, TestClient, kill, move_clock, start, wait, day }
 import ./main {
   cancel, log_in, order_body, order_ids, put_plan, put_reserves, sentence_of, submit, with_plan,
+  words_used,
 }
 
 with scenarios
@@ -262,6 +265,120 @@ test "max_words caps the whole catch-up, and what it skips holds up later langua
     expect outcome(post_catch_up(manager, `{"max_words":0}`)) == ([], 0, 6)
     expect outcome(post_catch_up(manager, `{"max_words":15}`)) == (["a fr 6", "c fr 4"], 10, 4)
     expect outcome(post_catch_up(manager, `{"max_words":16}`)) == (["b fr 10", "a de 6"], 16, 2)
+  })
+}
+
+// Runs a scene with words to spare, in which "a", "b" and "c" wait in French for 6, 10 and 4.
+fn with_three_waiting(scene: fn(TestClient, TestClient)) {
+  with_plan(0, (manager, ann) => {
+    for (article, text) in [("a", r), ("b", p), ("c", u)] { _ = submit(ann, article, text, ["fr"]) }
+    _ = put_plan(manager, 100, ["fr", "de"])
+    scene(manager, ann)
+  })
+}
+
+fn catch_up_with_key(manager: TestClient, max_words: Int) -> Reply {
+  body = json.object().put("max_words", max_words).finish()
+  post_catch_up(manager.with_header("idempotency-key", "key-1"), body)
+}
+
+test "a catch-up that's repeated after it ended orders nothing more" {
+  with_three_waiting((manager, ann) => {
+    first = catch_up_with_key(manager, 12)
+    expect outcome(first) == (["a fr 6", "c fr 4"], 10, 1)
+
+    // This makes a free entry, which a new catch-up would order.
+    _ = cancel(ann, 1)
+    _ = submit(ann, "a", u, ["de"])
+    kill()
+    start([])
+    expect catch_up_with_key(manager, 12).body == first.body
+    expect catch_up_with_key(manager, 50).text_at("error") == "key_reused"
+    expect backlog(ann) == ["b fr 10", "a fr 0"]
+  })
+}
+
+// This runs many times, with a crash, a power loss or a disk fault at each write in turn.
+test "whatever fails, a catch-up's tries leave whole orders, within max_words together" {
+  set_time_limit(5m)
+  with_three_waiting((manager, ann) => {
+    _ = simulate(() => catch_up_with_key(manager, 12))
+    retry = catch_up_with_key(manager, 12)
+    expect outcome(retry) == (["a fr 6", "c fr 4"], 10, 1) and order_ids(retry) == [1, 2]
+    expect [1, 2].map(id => ann.get("/orders/{id}").text_at("sentences.0.text")) == [r, u]
+    expect words_used(ann) == 10 and backlog(ann) == ["b fr 10"]
+  })
+}
+
+test "whatever fails, an article that got 402 is waiting" {
+  set_time_limit(5m)
+  with_plan(0, (_, ann) => {
+    reply = simulate(() => submit(ann, "a", r, ["fr", "de"]))
+    if reply.end is :status(402) or not backlog(ann).is_empty() {
+      expect backlog(ann) == ["a fr 6", "a de 6"]
+    }
+  })
+}
+
+test "tries that overlap share one max_words, and give one reply" {
+  with_three_waiting((manager, ann) => {
+    replies = simulate(only: [], () => tasks.map_index(2, _ => catch_up_with_key(manager, 12)))
+    expect replies.all(reply => outcome(reply) == (["a fr 6", "c fr 4"], 10, 1))
+    expect words_used(ann) == 10
+  })
+}
+
+test "catch-ups that overlap order each entry once" {
+  with_three_waiting((manager, ann) => {
+    replies = simulate(only: [], () => tasks.map_index(2, _ => post_catch_up(manager)))
+    expect replies.flat_map(reply => order_ids(reply)).sorted() == [1, 2, 3]
+    expect words_used(ann) == 20 and backlog(ann).is_empty()
+  })
+}
+
+test "a catch-up that races a submission never orders the text that was replaced" {
+  with_three_waiting((manager, ann) => {
+    replies = simulate(only: [], () => tasks.map_index(2, at => {
+      if at == 0 { post_catch_up(manager) } else { submit(ann, "b", q, ["de"]) }
+    }))
+
+    [later, earlier] = order_ids(ann.get("/orders?article=b")) else panic("b is ordered twice")
+    if earlier == replies[1].int_at("id") {
+      expect ann.get("/orders/{later}").text_at("sentences.0.text") == q
+      expect backlog(ann).is_empty()
+    } else {
+      expect ann.get("/orders/{earlier}").text_at("sentences.0.text") == p
+      expect backlog(ann) == ["b fr 8"]
+    }
+  })
+}
+
+test "a catch-up that races a cancel gets no discount from canceled work" {
+  with_three_waiting((manager, ann) => {
+    _ = submit(ann, "other", p.replace("p9", "new"), ["fr"])
+    replies = simulate(only: [], () => tasks.map_index(2, at => {
+      if at == 0 { post_catch_up(manager) } else { cancel(ann, 1) }
+    }))
+
+    ending = (replies[0].int_at("cost"), replies[1].status())
+    expect ending == (15, 409) or ending == (20, 200)
+  })
+}
+
+test "a catch-up that races a cancel or a dismissal orders an entry only before it leaves" {
+  is_dismissed = each(false, true)
+  with_plan(10, (manager, ann) => {
+    _ = submit(ann, "a", u, ["fr"])
+    _ = submit(ann, "a", r, ["fr", "de"])
+    _ = put_plan(manager, 100, ["fr", "de"])
+    replies = simulate(only: [], () => tasks.map_index(2, at => {
+      if at == 0 { return post_catch_up(manager) }
+      if is_dismissed { dismiss(manager, `{"article":"a"}`) } else { cancel(ann, 2) }
+    }))
+
+    // An order that came too late would break a rule in state.stet, and get 500.
+    expect replies.all(reply => reply.status() == 200) and backlog(ann).is_empty()
+    expect outcome(replies[0]).0.all(order => order == "a de 6")
   })
 }
 

@@ -58,7 +58,7 @@ pub fn submit(client: TestClient, article: Str, text: Str, languages: List<Text>
 
 pub fn cancel(client: TestClient, id: Int) -> Reply { client.post("/orders/{id}/cancel", "") }
 
-fn words_used(client: TestClient) -> Int { client.get("/allowance").int_at("used") }
+pub fn words_used(client: TestClient) -> Int { client.get("/allowance").int_at("used") }
 
 // The words that are held for each language with a reserve, in priority order.
 fn words_held(client: TestClient) -> List<Int> {
