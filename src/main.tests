@@ -645,6 +645,7 @@ test "whatever fails, an acknowledged order is kept and a retry isn't charged ag
 
 type Phrases = List<Phrase> where 1 <= it.size <= 4
 type Tongues = List<Tongue> where 1 <= it.size <= 3
+type Article = faq | tips | login
 type OrderNumber = Int where 1 <= it <= 5
 type FewWords = Int where 0 <= it <= 60
 
@@ -657,11 +658,13 @@ type Action =
   | deliver(OrderNumber)
   | plan(FewWords, Tongues)
   | rank(Ranking)
+  | catch_up(FewWords?)
+  | dismiss(Article, Tongues?)
   | next_month
   | crash
 
 // Every turn begins with an order, since the other actions do little without some.
-data Turn { phrases: Phrases, languages: Tongues, then: Action }
+data Turn { article: Article, phrases: Phrases, languages: Tongues, then: Action }
 type Turns = List<Turn> where it.size <= 12
 
 fn tags_of(languages: [Tongue]) -> List<Text> { languages.map(language => "{language.name}") }
@@ -682,7 +685,8 @@ test "the server agrees with a plain model" (turns: Turns, is_tight: Bool, first
     put_ranking(manager, edit plain, first)
     for turn in turns {
       text = turn.phrases.map(phrase => phrase.text()).join(" ")
-      plain.order(turn.phrases, turn.languages, order(manager, text, tags_of(turn.languages)))
+      reply = submit(manager, turn.article.name, text, tags_of(turn.languages))
+      plain.order(turn.article.name, turn.phrases, turn.languages, reply)
       match turn.then {
         :nothing => {}
         :cancel(id) => expect cancel(manager, id).status() == plain.end(id, "canceled")
@@ -696,6 +700,21 @@ test "the server agrees with a plain model" (turns: Turns, is_tight: Bool, first
           plain.reserves = Map()
         }
         :rank(ranking) => put_ranking(manager, edit plain, ranking)
+        :catch_up(max_words) => {
+          body = if max_words is some(most) {
+            json.object().put("max_words", most)
+          } else {
+            json.object()
+          }
+
+          plain.catch_up(max_words, manager.post("/backlog/catch-up", body.finish()), manager)
+        }
+        :dismiss(article, languages) => {
+          var body = json.object().put("article", article.name)
+          if languages is some(named) { body = body.put("languages", tags_of(named)) }
+          dismissed = manager.post("/backlog/dismiss", body.finish())
+          plain.dismiss(article.name, languages else Tongue.all, dismissed)
+        }
         :next_month => {
           move_clock(31 * day)
           plain.month += 1
@@ -708,7 +727,16 @@ test "the server agrees with a plain model" (turns: Turns, is_tight: Bool, first
       }
 
       expect words_used(manager) == plain.used() and words_held(manager) == plain.all_held()
+      plain.check_backlog(manager.get("/backlog"), manager.get("/backlog/summary"))
     }
+
+    // With enough words, a catch-up empties the backlog for just what the summary said.
+    plain.monthly_words = 1_000_000
+    put_ranking(manager, edit plain, first)
+    promised = manager.get("/backlog/summary").int_at("cost")
+    last = manager.post("/backlog/catch-up", "\{}")
+    plain.catch_up(none, last, manager)
+    expect last.int_at("cost") == promised and last.int_at("waiting") == 0
   })
 }
 

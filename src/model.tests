@@ -1,6 +1,6 @@
 // A slow, plain account of the rules, which main.tests compares with the server. It calls none of
 // the server's code.
-import server/scenarios { Reply }
+import server/scenarios { Reply, TestClient }
 
 pub table Short | text: Str {
   billing       | "Open the billing page."
@@ -46,7 +46,18 @@ fn edited(text: Str, changes: [Edit]) -> Text {
 pub type Tongue = fr | de | ja
 
 data Payment { order: Int, sentence: Int, text: Text, language: Tongue }
-data PlainOrder { month: Int, costs: Map<Tongue, Int>, sources: List<Int>, status: Text = "open" }
+
+data PlainOrder {
+  month: Int,
+  costs: Map<Tongue, Int>,
+  sources: List<Int>,
+  status: Text = "open",
+  article: Text = "",
+  texts: List<Text> = [],
+}
+
+// A submission, or a dismissal if it has no texts.
+data Event { article: Text, languages: List<Tongue>, texts: List<Text> = [], order: Int? = none }
 
 pub data Model {
   monthly_words: Int,
@@ -55,6 +66,7 @@ pub data Model {
   month: Int = 0,
   orders: List<PlainOrder> = [],
   payments: List<Payment> = [],
+  events: List<Event> = [],
 }
 
 fn Model.used_by(self, language: Tongue) -> Int {
@@ -129,15 +141,24 @@ fn Model.cost(self, text: Str, language: Tongue) -> Int {
 }
 
 // Takes the order that the server gave this reply to, and checks the reply.
-pub fn Model.order(edit self, phrases: [Phrase], languages: [Tongue], reply: Reply) {
+pub fn Model.order(edit self, article: Str, phrases: [Phrase], languages: [Tongue], reply: Reply) {
   texts = Set.of(phrases.map(phrase => phrase.text())).keys()
   asked = Set.of(languages).keys()
   ranked = @priority.filter(it => asked.has(it)) + asked.filter(it => not @priority.has(it))
 
   costs = @funded_costs(texts, ranked)
+  expect reply.status() == if costs.is_empty() { 402 } else { 201 }
+  @events.push(Event { article, languages: asked, texts })
+  if costs.is_empty() { return }
+  @place(article, texts, ranked, reply)
+  @events[@events.size - 1].order = @orders.size
+}
+
+// Checks a new order's bill, and charges for it.
+fn Model.place(edit self, article: Str, texts: [Text], ranked: [Tongue], reply: Reply) {
+  costs = @funded_costs(texts, ranked)
   (funded, total) = (costs.keys(), costs.values().sum())
-  expect reply.status() == if funded.is_empty() { 402 } else { 201 }
-  if funded.is_empty() { return }
+  expect reply.int_at("id") == @orders.size + 1 and reply.text_at("article") == article
   expect reply.int_at("cost") == total and reply.int_at("sentences.size") == texts.size
   for at, language in ranked {
     expect reply.text_at("languages.{at}.language") == language.name
@@ -150,7 +171,7 @@ pub fn Model.order(edit self, phrases: [Phrase], languages: [Tongue], reply: Rep
     sources += @checked_sources(reply, "sentences.{at}", texts, funded)
   }
 
-  @orders.push(PlainOrder { month: @month, costs, sources })
+  @orders.push(PlainOrder { month: @month, costs, sources, article, texts })
   for at, text in texts {
     charged = funded.filter(language => @cost(text, language) > 0)
     @payments += charged.map(language => Payment {
@@ -234,4 +255,99 @@ pub fn Model.end(edit self, number: Int, status: Str) -> Int {
 
   @orders[number - 1].status = status
   200
+}
+
+data PlainEntry { article: Text, language: Tongue, texts: List<Text> }
+
+// Replays what hasn't been withdrawn, and returns the articles that wait in one language.
+fn Model.waiting_in(self, language: Tongue) -> List<PlainEntry> {
+  var wanted = Set<Text>(), current = List<PlainEntry>()
+  for event in @events {
+    if event.order is some(number) and @orders[number - 1].status == "canceled" { continue }
+    if event.texts.is_empty() {
+      if event.languages.has(language) { wanted.retain(article => article != event.article) }
+      continue
+    }
+
+    if event.languages.has(language) { wanted.add(event.article) }
+    current.retain(entry => entry.article != event.article)
+    current.push(PlainEntry { article: event.article, language, texts: event.texts })
+  }
+
+  funded = @orders.filter(it => it.status != "canceled" and it.costs.has(language))
+  current.filter(entry => {
+    latest = funded.last_where(it => it.article == entry.article)
+    wanted.has(entry.article) and latest.map(it => Set.of(it.texts)) != Set.of(entry.texts)
+  })
+}
+
+fn Model.ranked(self) -> List<Tongue> {
+  @priority + Tongue.all.filter(it => not @priority.has(it)).sorted_by(it => it.name)
+}
+
+fn Model.backlog(self) -> List<PlainEntry> { @ranked().flat_map(it => @waiting_in(it)) }
+
+fn Model.cost_of(self, entry: PlainEntry) -> Int {
+  entry.texts.sum(text => @cost(text, entry.language))
+}
+
+fn expect_item(reply: Reply, item: Str, entry: PlainEntry, cost: Int) {
+  expect reply.text_at("{item}.article") == entry.article
+  expect reply.text_at("{item}.language") == entry.language.name
+  expect reply.int_at("{item}.cost") == cost
+}
+
+pub fn Model.check_backlog(self, page: Reply, summary: Reply) {
+  expect page.int_at("entries.size") == @backlog().size
+  for at, entry in @backlog() { expect_item(page, "entries.{at}", entry, @cost_of(entry)) }
+
+  languages = @ranked().filter(it => not @waiting_in(it).is_empty())
+  expect summary.int_at("languages.size") == languages.size
+  var trial = copy self, total = 0
+  for at, language in languages {
+    var cost = 0
+    for entry in @waiting_in(language) {
+      cost += trial.cost_of(entry)
+      trial.payments += entry.texts.map(text => Payment { order: 0, sentence: 0, text, language })
+    }
+
+    expect summary.text_at("languages.{at}.language") == language.name
+    expect summary.int_at("languages.{at}.articles") == @waiting_in(language).size
+    expect summary.int_at("languages.{at}.cost") == cost
+    total += cost
+  }
+
+  expect summary.int_at("cost") == total
+}
+
+pub fn Model.dismiss(edit self, article: Str, languages: [Tongue], reply: Reply) {
+  is_known = @events.any(event => event.article == article)
+  expect reply.status() == if is_known { 200 } else { 404 }
+  if not is_known { return }
+  @events.push(Event { article, languages })
+  expect reply.int_at("waiting") == @backlog().size
+}
+
+// Takes the catch-up that the server gave this reply to, and checks the reply and each new bill.
+pub fn Model.catch_up(edit self, max_words: Int?, reply: Reply, client: TestClient) {
+  var placed = 0, spent = 0, first_short: Tongue? = none
+  for entry in @backlog() {
+    cost = @cost_of(entry)
+    fits = @funded_costs(entry.texts, [entry.language]).has(entry.language)
+      and (max_words is none or spent + cost <= (max_words else 0))
+      and (first_short is none or first_short == entry.language)
+    if cost > 0 and not fits {
+      first_short = first_short else entry.language
+      continue
+    }
+
+    expect_item(reply, "orders.{placed}", entry, cost)
+    bill = client.get("/orders/{reply.int_at("orders.{placed}.id")}")
+    @place(entry.article, entry.texts, [entry.language], bill)
+    placed += 1
+    spent += cost
+  }
+
+  expect reply.int_at("orders.size") == placed and reply.int_at("cost") == spent
+  expect reply.int_at("waiting") == @backlog().size
 }
