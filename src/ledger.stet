@@ -13,7 +13,7 @@ import ./promises { added_in }
 import ./quote { Line, Quote }
 import ./sentences { core, Fingerprint, Sentence }
 import ./shelf { Shelf }
-import ./state { Bills, manager_role, month_of, Order, Refusal, State, Writer }
+import ./state { Bills, manager_role, month_of, Order, Refusal, set_marks, State, Writer }
 
 // What a writer asks to have translated.
 pub type Submission {
@@ -163,6 +163,9 @@ pub fn place(
           and line.words == sentence.words.size
       }
   }
+
+  // Proving this here saves each route that places an order from searching for it.
+  claim if succeeds and promises.is_valid(old state) { promises.is_valid(state) }
 
   (submission, priced) = (earlier.submission, quote_for(state, earlier, tx.now))
   spec budget = state.budget(month_of(tx.now))
@@ -314,7 +317,7 @@ pub fn keep_refused(edit state: State, tx: Tx, submission: Submission, writer: W
   })
 
   state.refused_texts.put(submission.article, submission.sentences)
-  for language in submission.languages { state.marks.put((submission.article, language), :refused) }
+  set_marks(edit state.marks, submission.article, submission.languages, :refused)
 }
 
 // An order can't be canceled while these have discounts from it.

@@ -110,6 +110,28 @@ pub data Refusal {
 // submission asked for it, or that only the orders after `last_order` count.
 pub type Mark = refused | dismissed(last_order: Int)
 
+pub type Marks = store.Table<(Text, Language), Mark>
+
+pub fn set_marks(edit marks: Marks, article: Text, languages: [Language], mark: Mark) {
+  claim every key: (Text, Language) {
+    marks.row(key)
+      == if key.0 == article and languages.has(key.1) { some(mark) } else { (old marks).row(key) }
+  }
+
+  for at, language in languages {
+    invariant every key: (Text, Language) {
+      marks.row(key)
+        == if key.0 == article and languages[..at].has(key.1) {
+          some(mark)
+        } else {
+          (old marks).row(key)
+        }
+    }
+
+    marks.put((article, language), mark)
+  }
+}
+
 // `spent` is what its orders cost, even if they've been canceled. `waiting` is set as it ends, to
 // the number of entries that were left.
 pub data CatchUp { max_words: Allowance?, spent: Size = 0, waiting: Int? = none }
@@ -128,7 +150,7 @@ pub type State {
   // These are all by the article's name.
   pub refusals: store.Table<Text, Refusal> = store.Table(),
   pub refused_texts: store.Table<Text, List<Sentence>, store.OnDisk> = store.Table(),
-  pub marks: store.Table<(Text, Language), Mark> = store.Table(),
+  pub marks: Marks = store.Table(),
 
   pub refusal_count: Int = 0,
   pub catch_ups: store.Table<Int, CatchUp> = store.Table(),
@@ -415,7 +437,7 @@ fn check_catch_ups(before: State, after: State, edit tx: Tx) {
 
   within_limit = after.catch_ups.all_changes(before.catch_ups, (_, old_row, new_row) => {
     row = new_row else return false
-    if row.max_words is some(most) and row.spent > most { return false }
+    if row.max_words is some(most) and row.spent > max(most, old_row?.spent else 0) { return false }
     earlier = old_row else return true
     earlier.waiting is none and earlier.max_words == row.max_words
   })

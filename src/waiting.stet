@@ -4,7 +4,7 @@ import error
 import ./language { Language }
 import ./quote { Line }
 import ./sentences { core, Fingerprint, Sentence }
-import ./state { Mark, Order, Position, Refusal, State, Writer }
+import ./state { Mark, Order, Position, Refusal, set_marks, State, Writer }
 import ./words
 
 // The submission that has an article's current text.
@@ -126,10 +126,8 @@ pub fn dismiss(edit state: State, article: Str, languages: List<Language>?) {
     fail error.not_found()
   }
 
-  for language in history_of(state, article).wanted() {
-    if languages is some(named) and not named.has(language) { continue }
-    state.marks.put((article, language), :dismissed(state.orders.size()))
-  }
+  dismissed = languages else history_of(state, article).wanted()
+  set_marks(edit state.marks, article, dismissed, :dismissed(state.orders.size()))
 }
 
 pub fn current_sentences(state: State, entry: Entry) -> List<Sentence> {
