@@ -268,6 +268,16 @@ test "max_words caps the whole catch-up, and what it skips holds up later langua
   })
 }
 
+test "a catch-up's order neither keeps a language wanted nor makes its text current" {
+  with_plan(10, (manager, ann) => {
+    _ = submit(ann, "a", u, ["fr"])
+    _ = submit(ann, "a", r, ["fr", "de"])
+    _ = put_plan(manager, 100, ["fr", "de"])
+    expect outcome(post_catch_up(manager)) == (["a de 6"], 6, 0)
+    expect cancel(ann, 2).status() == 200 and backlog(ann).is_empty()
+  })
+}
+
 // Runs a scene with words to spare, in which "a", "b" and "c" wait in French for 6, 10 and 4.
 fn with_three_waiting(scene: fn(TestClient, TestClient)) {
   with_plan(0, (manager, ann) => {
