@@ -1,9 +1,12 @@
 # Notes
 
 ## Open questions
-1. Should a dismissal with `"languages":[]` dismiss every language? It dismisses none, since only
+1. May a 402 have one more header? Its status and body are as they were, but the server library adds
+   `x-partly-done` to any refusal that saved something, and has no setting for that. Stet's own
+   `web.Client` then reports "may have been done", so read the status with its `send`.
+2. Should a dismissal with `"languages":[]` dismiss every language? It dismisses none, since only
    leaving the list out is said to mean all, and a dismissal can't be undone.
-2. Should a 402 that's retried with the same `Idempotency-Key` count as one submission? A refused
+3. Should a 402 that's retried with the same `Idempotency-Key` count as one submission? A refused
    order has always been tried again, and may then get 201. So each try is a submission, and a late
    retry makes its text current again.
 
@@ -67,7 +70,6 @@ The next four are good enough as they are, and aren't to be sharpened.
 ### The backlog
 - A submission is a `POST /orders` that gets 201 or 402. Canceling its order withdraws it, so one
   that got 402 can't be withdrawn. Orders from earlier releases count, and their refusals are lost.
-- A 402 has the header `x-partly-done`, which the server library adds since its text was saved.
 - Articles are told apart by their exact names. An article's current text is that of its latest
   submission that isn't withdrawn. It's wanted in each language that one of those has asked for since
   that language was last dismissed.
@@ -81,13 +83,16 @@ The next four are good enough as they are, and aren't to be sharpened.
   by a submission or a change of priority, may be on both or neither.
 - `waiting`, in the reply to a catch-up or a dismissal, counts the whole backlog's entries.
 - An article whose submissions were all withdrawn can still be dismissed, which changes nothing.
-- `"languages":null` in a dismissal and `"max_words":null` in a catch-up get 400.
+- `"languages":null` in a dismissal and `"max_words":null` in a catch-up get 400. So does a catch-up
+  with no body, and one with no limit is `{}`.
 
 ### Catching up
 - It tries each entry once, in the backlog's order as it was at the start. One that has been
   submitted again since is ordered in its new text, and one that no longer waits is passed over.
 - An entry that doesn't fit the allowance, the reserves or `max_words` is skipped, and its language's
   other entries are still tried. Later languages, even unranked ones, then get only their free entries.
+- Writers' orders go on while it runs, and may take words that it would have used. It's cut short
+  after an hour.
 - Its orders belong to the submission's writer, who may cancel them. They aren't submissions, so
   that undoes just the order. It doesn't give the catch-up more to spend.
 - A retry with the same `Idempotency-Key` goes on with a catch-up that was cut short, and lists the

@@ -15,6 +15,10 @@ give a ranked language a reserve for each month. What it hasn't spent of that is
 languages ranked after it can't spend those words. So an order can get 402 while words are left, and
 `GET /allowance` shows why.
 
+What isn't funded isn't lost. An article waits in the *backlog*, in each language that it's wanted in,
+until that language has its current text. The manager can see what that would cost, *catch up* on it
+when there are words, or dismiss it. Nothing is ordered automatically.
+
 NOTES.md has the finer rules.
 
 ## For writers
@@ -71,16 +75,20 @@ Sentences come costliest first. A charge's `cost` is for each of its languages.
 | `POST /password`, `POST /logout` | Writers | Takes `{old_password, new_password}`, or ends the session |
 | `POST /login`, `GET /healthz` | Anyone | Gives a token for `{name, password}`, or says that it's up |
 
-The manager may do all that a writer may, and cancel anyone's order. Orders and edits are listed in
-pages: pass `limit`, and the last page's `next` as `from`. A write that's retried with the same
-`Idempotency-Key` header is done once. If its bill was very large, the retry gets 409 `already_done`
-in place of it.
+The manager may do all that a writer may, and cancel anyone's order. Orders, edits and the backlog
+are listed in pages: pass `limit`, and the last page's `next` as `from`. A write that's retried with
+the same `Idempotency-Key` header is done once. If its bill was very large, the retry gets 409
+`already_done` in place of it. A catch-up that was cut short goes on from where it stopped.
 
 An order may have 100,000 bytes of text, 2,000 different sentences of up to 4,000 bytes each, and 50
 languages. With 100,000 paid sentences, the server took about 250 MB, and an article of 100
 sentences took 0.1 s. Thousands of nearly identical sentences can take seconds. Long sentences that
 draw on few words, as in Thai, are each compared with all of the others: after 2,000 paragraphs,
 an article of 20 took about 1 s.
+
+With 300 articles of 100 sentences waiting in eight languages, a page of 200 entries took 0.05 to
+0.6 s, the summary 1 to 13 s, and a catch-up 20 to 60 s, so give that call a long timeout. It pays
+for each language apart, which left 240,000 paid sentences in 350 to 500 MB.
 
 ## How far it's checked
 The proofs start from an article's sentences and their words, and end at what's saved. They take the
@@ -102,6 +110,13 @@ store's word for how it keeps rows, and say nothing of a request that panics or 
 - An order is canceled or delivered at most once, and its bill is never edited or added to.
 - An order isn't canceled while an uncanceled one has a discount from it. A cancel removes all of the
   order's sentences from those that can be matched, and nothing else removes any.
+- Only the manager catches up or dismisses, and a dismissal doesn't reach later orders.
+- The orders of one catch-up cost no more than its `max_words` together, and that limit never changes.
+  The rules above hold for them as for any order. That a retry finds the same catch-up is only tested.
+
+**Checked on every write, and not proved** (src/state.stet):
+- A catch-up's order is for one language that the article is waiting in, with its current text and
+  that text's writer. The check uses the same code as the backlog to say what's waiting.
 
 **Proved for every route, with no check at run time** (src/promises.stet):
 - A near match's distance is the fewest words to add, remove or replace to get the sentence that it
@@ -128,6 +143,9 @@ store's word for how it keeps rows, and say nothing of a request that panics or 
 - That the search finds a near match when there is one, and the closest, and how long it takes.
 - Working out the words that are held: that a language's count is just what it cost in the month's
   uncanceled orders, including those from an earlier release, and that it's taken from its reserve.
+- Which articles are waiting, the order of the backlog, and its costs. That includes that a catch-up
+  with enough words empties it for what the summary said.
+- That a catch-up tries every entry, and gives later languages only free ones after a skip.
 - Which month it is, and that languages which the manager didn't rank keep the order that they were
   asked for in.
 - Reading requests, signing in, and the replies, including quotes and the list of costly edits.
@@ -137,4 +155,5 @@ store's word for how it keeps rows, and say nothing of a request that panics or 
 
 The tests write articles from known sentences, and reorder and renumber them. They also compare the
 server with a plain model of the rules, on sentences that are near after several edits, and under
-reserves that change between orders.
+reserves that change between orders. The model checks the backlog and its summary after every step,
+and each catch-up's bills.
