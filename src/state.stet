@@ -118,18 +118,7 @@ pub fn set_marks(edit marks: Marks, article: Text, languages: [Language], mark: 
       == if key.0 == article and languages.has(key.1) { some(mark) } else { (old marks).row(key) }
   }
 
-  for at, language in languages {
-    invariant every key: (Text, Language) {
-      marks.row(key)
-        == if key.0 == article and languages[..at].has(key.1) {
-          some(mark)
-        } else {
-          (old marks).row(key)
-        }
-    }
-
-    marks.put((article, language), mark)
-  }
+  for language in languages { marks.put((article, language), mark) }
 }
 
 // `spent` is what its orders cost, even if they've been canceled. `waiting` is set as it ends, to
