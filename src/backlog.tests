@@ -346,12 +346,20 @@ test "catch-ups that overlap order each entry once" {
   })
 }
 
+// Returns the replies to a catch-up and to another request, which comes at its start, in its middle
+// or after it.
+fn race_catch_up(manager: TestClient, send: concurrent fn() -> Reply) -> List<Reply> {
+  delay = each(0ms, 2ms, 5ms, 1s)
+  simulate(only: [], () => tasks.map_index(2, at => {
+    if at == 0 { return post_catch_up(manager) }
+    wait(delay)
+    send()
+  }))
+}
+
 test "a catch-up that races a submission never orders the text that was replaced" {
   with_three_waiting((manager, ann) => {
-    replies = simulate(only: [], () => tasks.map_index(2, at => {
-      if at == 0 { post_catch_up(manager) } else { submit(ann, "b", q, ["de"]) }
-    }))
-
+    replies = race_catch_up(manager, () => submit(ann, "b", q, ["de"]))
     [later, earlier] = order_ids(ann.get("/orders?article=b")) else panic("b is ordered twice")
     if earlier == replies[1].int_at("id") {
       expect ann.get("/orders/{later}").text_at("sentences.0.text") == q
@@ -366,10 +374,7 @@ test "a catch-up that races a submission never orders the text that was replaced
 test "a catch-up that races a cancel gets no discount from canceled work" {
   with_three_waiting((manager, ann) => {
     _ = submit(ann, "other", p.replace("p9", "new"), ["fr"])
-    replies = simulate(only: [], () => tasks.map_index(2, at => {
-      if at == 0 { post_catch_up(manager) } else { cancel(ann, 1) }
-    }))
-
+    replies = race_catch_up(manager, () => cancel(ann, 1))
     ending = (replies[0].int_at("cost"), replies[1].status())
     expect ending == (15, 409) or ending == (20, 200)
   })
@@ -381,10 +386,9 @@ test "a catch-up that races a cancel or a dismissal orders an entry only before 
     _ = submit(ann, "a", u, ["fr"])
     _ = submit(ann, "a", r, ["fr", "de"])
     _ = put_plan(manager, 100, ["fr", "de"])
-    replies = simulate(only: [], () => tasks.map_index(2, at => {
-      if at == 0 { return post_catch_up(manager) }
+    replies = race_catch_up(manager, () => {
       if is_dismissed { dismiss(manager, `{"article":"a"}`) } else { cancel(ann, 2) }
-    }))
+    })
 
     // An order that came too late would break a rule in state.stet, and get 500.
     expect replies.all(reply => reply.status() == 200) and backlog(ann).is_empty()
