@@ -1,14 +1,10 @@
 # Notes
 
 ## Open questions
-1. May a 402 have one more header? Its status and body are as they were, but the server library adds
-   `x-partly-done` to any refusal that saved something, and has no setting for that. Stet's own
-   `web.Client` then reports "may have been done", so read the status with its `send`.
-2. Should a dismissal with `"languages":[]` dismiss every language? It dismisses none, since only
-   leaving the list out is said to mean all, and a dismissal can't be undone.
-3. Should a 402 that's retried with the same `Idempotency-Key` count as one submission? A refused
-   order has always been tried again, and may then get 201. So each try is a submission, and a late
-   retry makes its text current again.
+1. May a language be canceled while another order has a discount from it? The ticket lists no refusal
+   for that, but canceled work never earns a discount (rule 3), and no other order may change (rule
+   16). So it gets 409 `relied_on` with those `orders`, as a whole order does, after the ticket's own
+   refusals. Only discounts in that language count.
 
 ## Rules that must always hold
 1. Resubmitting text that was paid for, or reordering its sentences, costs nothing.
@@ -19,17 +15,21 @@
 5. No order takes the month over its allowance, and the words used are just what its uncanceled
    orders cost. An order costs what its bill adds up to.
 6. When words run short, no language takes words ahead of one that the manager put first.
-7. Only the manager changes the plan, and only an order's writer or the manager cancels it.
+7. Only the manager changes the plan, and only an order's writer or the manager cancels it, or one of
+   its languages.
 8. No order spends words that are held for a language ranked ahead of the one that it's paying for.
 9. A reserve never stops work that costs nothing, and never lets a month go over its allowance.
 10. The words counted against a language in a month are just what it cost in that month's uncanceled
-    orders.
+    orders that still fund it.
 11. An article is in the backlog in a language just when it's waiting in it.
 12. A catch-up orders only current text that's waiting, even while others submit or cancel. It stays
     within `max_words`, retries included, and keeps every rule of other orders.
 13. With enough words and no other change, a catch-up empties the backlog for just what the summary
     said.
 14. Only the manager catches up or dismisses, and nothing is ever ordered automatically.
+15. Canceling a language gives back just what it cost, and no word is refunded twice.
+16. When a language is canceled, the order's other languages keep their charges, and no other order
+    changes.
 
 ## Other rules
 ### Settled by the owner
@@ -40,6 +40,10 @@
 - A language that wasn't funded waits in the backlog, until someone orders it again or the manager
   catches up or dismisses it.
 - Work is paid when it's ordered, and can be canceled until the manager marks it delivered.
+- A 402 may have the header `x-partly-done`. Stet's own `web.Client` then reports "may have been
+  done", so read the status with its `send`.
+- A dismissal with `"languages":[]` dismisses none.
+- Each retry of a 402 is a new submission, even with the same `Idempotency-Key`.
 
 The next four are good enough as they are, and aren't to be sharpened.
 - The "1.2" that starts a sentence is an amount if a word in lower case, a common unit or the end of
@@ -53,6 +57,18 @@ The next four are good enough as they are, and aren't to be sharpened.
 - Moving a sentence costs words where nothing marks its start or its end: after a label such as
   "Note:" or a bare "3", after a sentence that ends in "Dr." or in Greek's ";", for ".NET" right after
   "。", and in Thai, where a whole line is one sentence.
+
+### Canceling a language
+- Any funded language of an open order can be canceled, even a free one, unless it's the only one.
+  Its words go back to the month that was charged and to its reserve, and fund no other language.
+- It keeps its place and its `cost` in the order's `languages`, with `"canceled":true`, but leaves the
+  order's cost, its bill and the costly edits. Canceling the whole order marks no more languages.
+- The refusals come in this order: 400, 404, 403, and then 409 `delivered` or `canceled`,
+  `not_funded`, `last_language` and `relied_on`.
+- Its sentences earn no more discounts in that language, and the discounts that it had no longer
+  stop an earlier order from being canceled.
+- For the backlog, the order never asked for it. The order is still a submission, so its text stays
+  current, and waits in that language if another submission wants it there.
 
 ### Reserves
 - A plan may give each language in its `priority` one reserve, with the limits of `monthly_words`.
