@@ -80,6 +80,10 @@ are listed in pages: pass `limit`, and the last page's `next` as `from`. A write
 the same `Idempotency-Key` header is done once. If its bill was very large, the retry gets 409
 `already_done` in place of it. A catch-up that was cut short goes on from where it stopped.
 
+**Take care when retrying an order that got 402.** Each retry is a new submission, even with the same
+key. So a late retry makes its text current again, in place of any that was submitted since, and
+that's the text that a catch-up will order.
+
 An order may have 100,000 bytes of text, 2,000 different sentences of up to 4,000 bytes each, and 50
 languages. With 100,000 paid sentences, the server took about 250 MB, and an article of 100
 sentences took 0.1 s. Thousands of nearly identical sentences can take seconds. Long sentences that
