@@ -24,7 +24,7 @@ fn listed(reply: Reply, list: Str) -> List<Text> {
   })
 }
 
-fn backlog(client: TestClient, query: Str = "") -> List<Text> {
+pub fn backlog(client: TestClient, query: Str = "") -> List<Text> {
   listed(client.get("/backlog{query}"), "entries")
 }
 
@@ -187,12 +187,12 @@ test "a dismissal needs the manager, real languages and an article that was subm
   })
 }
 
-fn post_catch_up(client: TestClient, body: Str = "\{}") -> Reply {
+pub fn post_catch_up(client: TestClient, body: Str = "\{}") -> Reply {
   client.post("/backlog/catch-up", body)
 }
 
 // The reply's orders, their total and the number of entries left.
-fn outcome(reply: Reply) -> (List<Text>, Int, Int) {
+pub fn outcome(reply: Reply) -> (List<Text>, Int, Int) {
   (listed(reply, "orders"), reply.int_at("cost"), reply.int_at("waiting"))
 }
 

@@ -3,8 +3,13 @@ import ./audit
 import ./language { Language }
 
 // What a whole order costs in one language. A language is funded in full or not at all, since half
-// of an article is no use to a reader.
-pub data Share { language: Language, cost: Size, is_funded: Bool = false }
+// of an article is no use to a reader. One that's canceled was funded once, and no longer is.
+pub data Share {
+  language: Language,
+  cost: Size,
+  is_funded: Bool = false,
+  is_canceled: Bool = false,
+}
 
 // The part of a language's reserve that it hasn't spent yet.
 pub data Hold { language: Language, words: Size }

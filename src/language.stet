@@ -18,14 +18,15 @@ fn is_subtag(text: Str) -> Bool {
   1 <= text.size <= 8 and text.bytes.all(byte => byte.is_letter() or byte.is_digit())
 }
 
+// Reads the tag in a request's `field`.
+pub fn read_one(field: Literal, tag: Str) -> Language {
+  error.check_field(field, Language.of(tag.lower_ascii()), "takes tags such as fr or pt-BR")
+}
+
 // Reads the tags in a request's `field`. A language that's named twice keeps its first place.
 pub fn read_all(field: Literal, tags: [Text]) -> List<Language> {
   var languages = List<Language>()
-  for tag in tags {
-    language = Language.of(tag.lower_ascii())
-    languages.push_unique(error.check_field(field, language, "takes tags such as fr or pt-BR"))
-  }
-
+  for tag in tags { languages.push_unique(read_one(field, tag)) }
   languages
 }
 

@@ -320,7 +320,7 @@ pub fn keep_refused(edit state: State, tx: Tx, submission: Submission, writer: W
   set_marks(edit state.marks, submission.article, submission.languages, :refused)
 }
 
-// An order can't be canceled while these have discounts from it.
+// An order or its language can't be canceled while these have discounts from it.
 pub data ReliedOn { orders: List<Int> }
 
 // Gives the order's words back to the month that was charged, and forgets its sentences.
@@ -332,18 +332,76 @@ pub fn cancel(edit state: State, tx: Tx, number: Int) {
       and (old state).orders_relying_on(number).is_empty())
   claim if succeeds { state.orders.row(number)?.status == :canceled }
 
-  order = error.found(state.orders.get(number))
-  if order.writer_id != tx.user_id and tx.role < manager_role {
-    fail error.forbidden("only its writer or the manager can cancel an order", code: "not_yours")
-  }
-
-  check_open(order)
+  order = order_to_cancel(state, tx, number)
   orders = state.orders_relying_on(number)
   if not orders.is_empty() { fail ReliedOn { orders } }
 
   _ = state.paid.remove_range(:under(number))
   state.words_used.put(order.month, state.used_in(order.month) - order.cost)
   state.orders.put(number, Order { ..order, status: :canceled })
+}
+
+// Does the same for just one language, which also leaves the order's bill.
+pub fn cancel_language(edit state: State, tx: Tx, number: Int, language: Language) {
+  order = order_to_cancel(state, tx, number)
+  if not order.funds(language) {
+    fail error.conflict("the order doesn't fund that language", code: "not_funded")
+  }
+
+  if not order.funds_other_than(language) {
+    fail error.conflict("it funds no other language, so cancel the order", code: "last_language")
+  }
+
+  orders = state.orders_relying_in(number, language)
+  if not orders.is_empty() { fail ReliedOn { orders } }
+
+  refund = order.charged_in(language)
+  lines = remove_charges(edit state.lines, number, language)
+  forget_language(edit state.paid, state.lines, number, language)
+  state.words_used.put(order.month, state.used_in(order.month) - refund)
+  shares = order.shares.map(share => {
+    if share.language == language {
+      Share { ..share, is_funded: false, is_canceled: true }
+    } else {
+      share
+    }
+  })
+
+  relies_on = quote.earlier_orders(lines)
+  state.orders.put(number, Order { ..order, shares, cost: order.cost - refund, relies_on })
+}
+
+// Returns the bill that's left.
+fn remove_charges(edit bills: Bills, number: Int, language: Language) -> List<Line> {
+  rows = bills.all().under(number).to_list()
+  lines = rows.map(((_, line)) => line.without(language))
+  for at, (id, _) in rows { bills.put(id, lines[at]) }
+  lines
+}
+
+// `bills` no longer has the language's charges.
+fn forget_language(edit paid: Memory, bills: Bills, number: Int, language: Language) {
+  rows = paid.all().under(number).to_list()
+  for (id, row) in rows {
+    if not row.languages.has(language) { continue }
+    languages = row.languages.filter(other => other != language)
+    if languages.is_empty() {
+      paid.remove(id)
+    } else {
+      line = bills.get(id) else panic("a paid sentence is on a bill")
+      paid.put(id, Frozen.of(PaidSentence { ..row, languages, cost: line.cost() }))
+    }
+  }
+}
+
+fn order_to_cancel(state: State, tx: Tx, number: Int) -> Order {
+  order = error.found(state.orders.get(number))
+  if order.writer_id != tx.user_id and tx.role < manager_role {
+    fail error.forbidden("only its writer or the manager can cancel an order", code: "not_yours")
+  }
+
+  check_open(order)
+  order
 }
 
 // Records that the translations came back, after which their words can't be refunded.

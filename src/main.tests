@@ -20,7 +20,7 @@ pub fn log_in(name: Str) -> TestClient {
   as_user(name).with_login(anonymous().post("/login", credentials(name)))
 }
 
-fn add_writer(manager: TestClient, name: Str) -> TestClient {
+pub fn add_writer(manager: TestClient, name: Str) -> TestClient {
   expect manager.post("/members", credentials(name)).status() == 201
   log_in(name)
 }
@@ -58,10 +58,15 @@ pub fn submit(client: TestClient, article: Str, text: Str, languages: List<Text>
 
 pub fn cancel(client: TestClient, id: Int) -> Reply { client.post("/orders/{id}/cancel", "") }
 
+// Cancels one language of an order.
+pub fn take_back(client: TestClient, id: Int, tag: Str) -> Reply {
+  client.post("/orders/{id}/cancel-language", json.object().put("language", tag).finish())
+}
+
 pub fn words_used(client: TestClient) -> Int { client.get("/allowance").int_at("used") }
 
 // The words that are held for each language with a reserve, in priority order.
-fn words_held(client: TestClient) -> List<Int> {
+pub fn words_held(client: TestClient) -> List<Int> {
   allowance = client.get("/allowance")
   List.filled_by(allowance.int_at("reserves.size"), at => allowance.int_at("reserves.{at}.held"))
 }
@@ -234,7 +239,7 @@ fn left_and_held(client: TestClient) -> (Int, List<Int>) {
   (client.get("/allowance").int_at("left"), words_held(client))
 }
 
-fn funded_in(reply: Reply) -> List<Text> {
+pub fn funded_in(reply: Reply) -> List<Text> {
   List
     .filled_by(reply.int_at("languages.size"), at => at)
     .filter(at => reply.json_at("languages.{at}.funded") == "true")
@@ -746,6 +751,7 @@ fn set_up_writer(name: Str) -> Customer {
   writer = add_writer(manager, name)
   _ = put_reserves(manager, [("fr", 10)], monthly_words: 30, priority: ["fr", "de"])
   _ = order(writer, "Call {name} now. Call {name} right now.", ["fr"])
+  _ = take_back(writer, order(writer, "{name}.", ["fr", "de", "sv"]).int_at("id"), "sv")
   _ = writer.post("/quotes", order_body("Call {name} back now.", ["fr"]))
   _ = submit(writer, "Ask {name}", sentence_of(31, name), ["de", "sv"])
   dismissal = json.object().put("article", "Ask {name}").put("languages", ["sv"])

@@ -22,6 +22,7 @@ pub fn add_routes(edit router: http.Router<Text>) {
     group.write("POST /orders", place_order)
     group.read("GET /orders/:id", show_order)
     group.write("POST /orders/:id/cancel", cancel_order)
+    group.write("POST /orders/:id/cancel-language", cancel_language)
     group.write("POST /orders/:id/deliver", deliver_order)
   })
 }
@@ -82,11 +83,33 @@ fn show_order(_: SignedIn<Text>, request: Request, id: Int) -> OrderView {
 
 data CancelRefusal is Json { error: Text, message: Text, orders: List<Int> }
 
+fn relied_on_response(orders: List<Int>) -> Response {
+  message = "these orders have discounts from this one, and have to be canceled first"
+  http.json(409, json.encode(CancelRefusal { error: "relied_on", message, orders }))
+}
+
 fn cancel_order(caller: SignedIn<Text>, request: Request, id: Int) -> Response {
   database.write(request, caller, (state, tx) => {
     ledger.cancel(edit state, tx, id) catch ReliedOn { orders } {
-      message = "these orders have discounts from this one, and have to be canceled first"
-      return http.json(409, json.encode(CancelRefusal { error: "relied_on", message, orders }))
+      return relied_on_response(orders)
+    }
+
+    summary_response(state, id)
+  })
+}
+
+data LanguageBody is Json { language: Text }
+
+fn cancel_language(
+  caller: SignedIn<Text>,
+  request: Request,
+  id: Int,
+  body: LanguageBody,
+) -> Response {
+  unwanted = language.read_one("language", body.language)
+  database.write(request, caller, (state, tx) => {
+    ledger.cancel_language(edit state, tx, id, unwanted) catch ReliedOn { orders } {
+      return relied_on_response(orders)
     }
 
     summary_response(state, id)

@@ -213,3 +213,11 @@ fn Line.only_in(self, languages: [Language]) -> Line {
 
   Line { ..self, charges: @charges.filter(it => languages.has(it.language)) }
 }
+
+pub fn Line.without(self, language: Language) -> Line {
+  Line { ..self, charges: @charges.filter(charge => charge.language != language) }
+}
+
+pub fn Line.relies_on(self, number: Int, language: Language) -> Bool {
+  @charges.any(charge => charge.language == language and charge.found.earlier()?.0 == number)
+}

@@ -52,6 +52,15 @@ pub fn Order.funds(self, language: Language) -> Bool {
   @shares.any(share => share.is_funded and share.language == language)
 }
 
+// Whether it funds any language but this one.
+pub fn Order.funds_other_than(self, language: Language) -> Bool {
+  @shares.any(share => share.is_funded and share.language != language)
+}
+
+pub fn Order.charged_in(self, language: Language) -> Size {
+  @shares.sum(share => if share.language == language { share.charged() } else { 0 })
+}
+
 pub fn Order.words_used(self) -> Size {
   if @status is :canceled { 0 } else { @cost }
 }
@@ -196,6 +205,25 @@ pub fn State.orders_relying_on(self, number: Int) -> List<Int> {
   @orders.all_with_key(it => it.relied_on, number).keys()
 }
 
+// Those whose discount is in this language. Only their bills say that, so it reads the disk.
+pub fn State.orders_relying_in(self, number: Int, language: Language) -> List<Int> {
+  var found = List<Int>()
+  for other in @orders_relying_on(number) {
+    order = @orders.get(other) else panic("the index names saved orders")
+    if order.funds(language) and has_discount(@lines, other, number, language) { found.push(other) }
+  }
+
+  found
+}
+
+fn has_discount(bills: Bills, number: Int, earlier: Int, language: Language) -> Bool {
+  for row in bills.all().under(number) {
+    if row.value().relies_on(earlier, language) { return true }
+  }
+
+  false
+}
+
 // Every rule but the one with a `guard_rule` is proved for every route. That one, and those with a
 // `keeps_rule`, are checked on every change.
 pub State is saved_state.Stored {
@@ -261,15 +289,43 @@ fn check_allowance(before: State, after: State, edit tx: Tx) {
   proved require kept_adds_up
 }
 
+// The language that a change canceled in this order, if any.
+fn canceled_language(before: State, after: State, number: Int) -> Language? {
+  (earlier, order) = (try before.orders.get(number), try after.orders.get(number))
+  order.shares.first_where(share => share.is_canceled and earlier.funds(share.language))?.language
+}
+
+// Whether the order is as it was, less one language and what that cost, and still funds another.
+fn lost_only(language: Language, earlier: Order, order: Order) -> Bool {
+  Order { shares, cost, relies_on, .. } = order
+  order == Order { ..earlier, shares, cost, relies_on }
+    and order.status is :open
+    and order.funds_other_than(language)
+    and cost == earlier.cost - earlier.charged_in(language)
+    and shares.size == earlier.shares.size
+    and every at, was in earlier.shares {
+      shares[at]
+        == if was.language == language {
+          Share { ..was, is_funded: false, is_canceled: true }
+        } else {
+          was
+        }
+    }
+}
+
 fn check_orders(before: State, after: State, edit tx: Tx) {
-  only_ends = after.orders.all_changes(before.orders, (_, old_order, new_order) => {
+  only_ends = after.orders.all_changes(before.orders, (number, old_order, new_order) => {
     order = new_order else return false
     earlier = old_order else return order.status is :open
+    if canceled_language(before, after, number) is some(language) {
+      return lost_only(language, earlier, order)
+    }
+
     earlier == Order { ..order, status: :open }
   })
 
   kept_only_ends =
-    tx.keeps_rule("an order only changes by being delivered or canceled, once", only_ends)
+    tx.keeps_rule("an order only changes by losing a language, or by ending once", only_ends)
   proved require kept_only_ends
 
   is_allowed = after.orders.all_changes(before.orders, (_, _, new_order) => {
@@ -281,6 +337,10 @@ fn check_orders(before: State, after: State, edit tx: Tx) {
   proved require kept_is_allowed
 
   earn_nothing = after.orders.all_changes(before.orders, (number, _, order) => {
+    if canceled_language(before, after, number) is some(language) {
+      return after.paid.all().under(number).values().all(paid => not paid.languages.has(language))
+    }
+
     order?.status != :canceled
       or (after.paid.count_under(number) == 0
         and after.orders.count_by(it => it.relied_on, number) == 0)
@@ -307,13 +367,20 @@ fn check_funding(before: State, after: State, edit tx: Tx) {
 }
 
 fn check_bills(before: State, after: State, edit tx: Tx) {
-  kept_bills =
-    tx.keeps_rule("a bill never changes", after.lines.all_old_rows(before.lines, _ => false))
+  are_kept = after.lines.all_changes(before.lines, ((number, _), old_line, new_line) => {
+    earlier = old_line else return true
+    language = canceled_language(before, after, number) else return false
+    new_line == Line { ..earlier, charges: earlier.charges.filter(it => it.language != language) }
+  })
+
+  kept_bills = tx.keeps_rule("a bill only changes by losing a canceled language", are_kept)
   proved require kept_bills
 
   // A change places at most one order, so all of its new lines are that order's bill.
   next = before.next_order_number()
-  are_together = after.lines.all_changes(before.lines, ((number, _), _, _) => number == next)
+  are_together = after.lines.all_changes(before.lines, ((number, _), old_line, _) => {
+    old_line is not none or number == next
+  })
     and after.orders.all_changes(before.orders, (number, old_order, _) => {
       old_order is not none or number == next
     })
@@ -321,14 +388,15 @@ fn check_bills(before: State, after: State, edit tx: Tx) {
   kept_are_together = tx.keeps_rule("an order and its whole bill are saved together", are_together)
   proved require kept_are_together
 
-  placed_cost = if before.orders.has(next) { 0 } else { after.orders.get(next)?.cost else 0 }
-  adds_up = after.lines.total_change(before.lines, audit.amount_of) == i128(placed_cost)
+  adds_up = after.lines.total_change(before.lines, audit.amount_of)
+    == after.orders.total_change(before.orders, order => order.cost)
   kept_adds_up = tx.keeps_rule("an order costs what its bill adds up to", adds_up)
   proved require kept_adds_up
 }
 
 fn check_charges(before: State, after: State, edit tx: Tx) {
-  are_earned = after.lines.all_changes(before.lines, ((number, _), _, added) => {
+  are_earned = after.lines.all_changes(before.lines, ((number, _), old_line, added) => {
+    if old_line is not none { return true }
     line = added else return true
     order = after.orders.get(number) else return false
     line.charges.all(charge => audit.is_earned(before.paid, order.relies_on, line, charge))
@@ -338,7 +406,8 @@ fn check_charges(before: State, after: State, edit tx: Tx) {
     tx.keeps_rule("a discount names an earlier sentence that was paid for", are_earned)
   proved require kept_are_earned
 
-  are_priced = after.lines.all_changes(before.lines, (_, _, added) => {
+  are_priced = after.lines.all_changes(before.lines, (_, old_line, added) => {
+    if old_line is not none { return true }
     line = added else return true
     line.charges.all(charge => audit.is_priced(before.paid, line, charge))
   })
@@ -346,7 +415,8 @@ fn check_charges(before: State, after: State, edit tx: Tx) {
   kept_are_priced = tx.keeps_rule("a charge is the price of its match", are_priced)
   proved require kept_are_priced
 
-  are_remembered = after.lines.all_changes(before.lines, (id, _, added) => {
+  are_remembered = after.lines.all_changes(before.lines, (id, old_line, added) => {
+    if old_line is not none { return true }
     line = added else return true
     line.cost() == 0 or (after.paid.has(id) and not before.paid.has(id))
   })
@@ -356,7 +426,8 @@ fn check_charges(before: State, after: State, edit tx: Tx) {
 }
 
 fn check_memory(before: State, after: State, edit tx: Tx) {
-  are_paid_once = after.paid.all_changes(before.paid, (id, _, added) => {
+  are_paid_once = after.paid.all_changes(before.paid, (id, old_row, added) => {
+    if old_row is not none { return true }
     sentence = added else return true
     audit.is_paid_once(after.paid, id, sentence)
   })
@@ -365,7 +436,8 @@ fn check_memory(before: State, after: State, edit tx: Tx) {
     tx.keeps_rule("nobody pays twice for a sentence in one language", are_paid_once)
   proved require kept_are_paid_once
 
-  are_billed = after.paid.all_changes(before.paid, (id, _, added) => {
+  are_billed = after.paid.all_changes(before.paid, (id, old_row, added) => {
+    if old_row is not none { return true }
     paid = added else return true
     line = after.lines.get(id) else return false
     not before.lines.has(id)
@@ -378,13 +450,23 @@ fn check_memory(before: State, after: State, edit tx: Tx) {
   kept_are_billed = tx.keeps_rule("only what's on a new bill is remembered", are_billed)
   proved require kept_are_billed
 
-  follows_orders = after.paid.all_changes(before.paid, ((number, _), old_row, new_row) => {
-    status = after.orders.get(number)?.status
-    if new_row is none { status == :canceled } else { old_row is none and status == :open }
+  follows_orders = after.paid.all_changes(before.paid, (id, old_row, new_row) => {
+    status = after.orders.get(id.0)?.status
+    earlier = old_row else return status == :open
+    if status == :canceled { return new_row is none }
+    language = canceled_language(before, after, id.0) else return false
+    languages = earlier.languages.filter(other => other != language)
+    paid = new_row else return languages.is_empty()
+    paid.text == earlier.text
+      and paid.words == earlier.words
+      and paid.month == earlier.month
+      and paid.languages == languages
+      and after.lines.get(id) is some(line)
+      and paid.cost == line.cost()
   })
 
   kept_follows_orders =
-    tx.keeps_rule("a paid sentence is remembered until its order is canceled", follows_orders)
+    tx.keeps_rule("a paid sentence is remembered until its work is canceled", follows_orders)
   proved require kept_follows_orders
 }
 

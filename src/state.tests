@@ -179,9 +179,10 @@ test "two old payments that lost their step numbers don't block another language
   expect broken_rule(before, "ann", state => add_line(edit state, "Tap Go.", "de", :new, 2)) is none
 }
 
-test "a bill never changes, and what it paid for is remembered" {
+test "a bill keeps its lines, and what it paid for is remembered" {
   before = with_paid_order()
-  expect broken_rule(before, "ann", state => state.lines.remove((1, 1))) == "a bill never changes"
+  expect broken_rule(before, "ann", state => state.lines.remove((1, 1)))
+    == "a bill only changes by losing a canceled language"
 
   refusal = broken_rule(before, "ann", state => {
     add_line(edit state, "Tap Stop.", "fr", :new, 2)
@@ -252,13 +253,13 @@ test "a delivered order isn't canceled" {
   var before = with_paid_order()
   set_status(edit before, :delivered)
   expect broken_rule(before, "manager", state => cancel_first(edit state))
-    == "an order only changes by being delivered or canceled, once"
+    == "an order only changes by losing a language, or by ending once"
 }
 
 test "canceled work earns no discount, and only canceled work is forgotten" {
   var before = with_paid_order()
   expect broken_rule(before, "ann", state => state.paid.remove((1, 1)))
-    == "a paid sentence is remembered until its order is canceled"
+    == "a paid sentence is remembered until its work is canceled"
 
   still_remembered = broken_rule(before, "ann", state => {
     set_status(edit state, :canceled)

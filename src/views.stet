@@ -7,7 +7,7 @@ import ./pricing { Match, SentenceId }
 import ./quote { Line, Quote }
 import ./state { Order, State }
 
-data LanguageView is Json { language: Text, cost: Int, funded: Bool }
+data LanguageView is Json { language: Text, cost: Int, funded: Bool, canceled: Bool? }
 
 // The sentence that earned a discount. `distance` is how many words were added, removed or
 // replaced.
@@ -83,7 +83,8 @@ pub fn costly_edit(state: State, id: SentenceId) -> EditView {
 }
 
 fn language_view(share: Share) -> LanguageView {
-  LanguageView { language: "{share.language}", cost: share.cost, funded: share.is_funded }
+  canceled = if share.is_canceled { some(true) } else { none }
+  LanguageView { language: "{share.language}", cost: share.cost, funded: share.is_funded, canceled }
 }
 
 fn costliest_first(state: State, lines: [Line]) -> List<SentenceView> {

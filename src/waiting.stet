@@ -56,7 +56,7 @@ fn History.is_wanted(self, language: Language) -> Bool {
   @orders.any(((number, order)) => {
     number > since
       and order.catch_up is none
-      and order.shares.any(share => share.language == language)
+      and order.shares.any(share => share.language == language and not share.is_canceled)
   })
 }
 

@@ -1,0 +1,175 @@
+// Scenes in which one language of an order is canceled, on the real server.
+import server/scenarios { Reply, TestClient, day, kill, move_clock, start }
+import ./backlog { backlog, outcome, post_catch_up }
+import ./main {
+  add_writer, cancel, funded_in, log_in, order_ids, put_reserves, sentence_of, submit, take_back,
+  with_plan, words_held, words_used,
+}
+
+with scenarios
+
+const p = sentence_of(10, "p")
+const q = sentence_of(8, "q")
+const near_p = p.replace("p9", "new")
+
+// The code of a 409.
+fn conflict(reply: Reply) -> Text {
+  expect reply.status() == 409
+  reply.text_at("error")
+}
+
+// Each sentence of a reply's list, as its text, its cost and the languages of its one charge.
+fn charged(reply: Reply, list: Str) -> List<(Text, Int, Text)> {
+  List.filled_by(reply.int_at("{list}.size"), at => {
+    item = "{list}.{at}"
+    expect reply.int_at("{item}.charges.size") == 1
+    languages = reply.json_at("{item}.charges.0.languages")
+    (reply.text_at("{item}.text"), reply.int_at("{item}.cost"), languages)
+  })
+}
+
+fn bill(client: TestClient, id: Int) -> List<(Text, Int, Text)> {
+  charged(client.get("/orders/{id}"), "sentences")
+}
+
+fn costly_edits(client: TestClient) -> List<(Text, Int, Text)> {
+  charged(client.get("/costly-edits"), "edits")
+}
+
+test "an order's languages are canceled one by one, and then the rest of it" {
+  with_plan(100, (manager, ann) => {
+    _ = put_reserves(manager, [("de", 30)], priority: ["fr", "de"])
+    expect submit(ann, "billing", "{p} {q}", ["fr", "de", "sv"]).int_at("cost") == 54
+    expect words_held(ann) == [12]
+
+    reply = take_back(ann, 1, "DE")
+    expect reply.status() == 200
+      and reply.text_at("status") == "open"
+      and reply.int_at("cost") == 36
+    expect reply.json_at("languages")
+      == `[{"language":"fr","cost":18,"funded":true},`
+        + `{"language":"de","cost":18,"funded":false,"canceled":true},`
+        + `{"language":"sv","cost":18,"funded":true}]`
+    if each(false, true) {
+      kill()
+      start([])
+    }
+
+    expect ann.get("/orders").json_at("orders.0") == reply.body
+    expect words_used(ann) == 36 and words_held(ann) == [30] and backlog(ann).is_empty()
+    expect bill(ann, 1) == [(p, 20, `["fr","sv"]`), (q, 16, `["fr","sv"]`)]
+    expect costly_edits(ann) == bill(ann, 1)
+
+    for tag in ["de", "ja"] { expect conflict(take_back(ann, 1, tag)) == "not_funded" }
+    expect take_back(add_writer(manager, "bo"), 1, "sv").status() == 403
+    expect take_back(ann, 99, "sv").status() == 404
+    for body in [`{}`, `{"language":"x y"}`, `{"language":null}`, `{"language":["sv"]}`] {
+      expect ann.post("/orders/1/cancel-language", body).status() == 400
+    }
+
+    expect words_used(ann) == 36
+
+    expect take_back(manager, 1, "sv").int_at("cost") == 18
+    expect conflict(take_back(ann, 1, "fr")) == "last_language"
+    expect cancel(ann, 1).status() == 200 and words_used(ann) == 0
+    expect conflict(take_back(ann, 1, "fr")) == "canceled"
+  })
+}
+
+test "of the reasons not to cancel a language, the first is given" {
+  with_plan(100, (manager, ann) => {
+    bo = add_writer(manager, "bo")
+    for _ in 0..2 { _ = submit(ann, "faq", p, ["fr"]) }
+    expect conflict(take_back(ann, 1, "fr")) == "last_language"
+    expect conflict(take_back(ann, 1, "de")) == "not_funded"
+    _ = manager.post("/orders/1/deliver", "")
+    expect conflict(take_back(ann, 1, "de")) == "delivered"
+    expect take_back(bo, 1, "de").status() == 403
+    for id in [1, 99] { expect take_back(bo, id, "x y").status() == 400 }
+  })
+}
+
+test "a canceled language's words fund no other, until a catch-up" {
+  with_plan(40, (manager, ann) => {
+    expect submit(ann, "billing", "{p} {q}", ["fr", "de", "sv"]).int_at("cost") == 36
+    expect conflict(take_back(ann, 1, "sv")) == "not_funded"
+    expect funded_in(take_back(ann, 1, "de")) == ["fr"] and words_used(ann) == 18
+    expect backlog(ann) == ["billing sv 18"]
+
+    caught = post_catch_up(manager)
+    expect outcome(caught) == (["billing sv 18"], 18, 0) and order_ids(caught) == [2]
+    expect conflict(take_back(ann, 1, "fr")) == "last_language"
+    expect conflict(take_back(ann, 2, "sv")) == "last_language"
+  })
+}
+
+test "a language is refunded to the month that was charged" {
+  with_plan(100, (manager, ann) => {
+    _ = put_reserves(manager, [("de", 30)])
+    _ = submit(ann, "faq", p, ["fr", "de"])
+    move_clock(31 * day)
+    later = log_in("ann")
+    _ = submit(later, "tips", q, ["de"])
+    expect take_back(later, 1, "de").status() == 200
+    expect words_used(later) == 8 and words_held(later) == [22]
+
+    move_clock(-31 * day)
+    earlier = log_in("ann")
+    expect words_used(earlier) == 10 and words_held(earlier) == [30]
+    expect costly_edits(earlier) == [(p, 10, `["fr"]`)]
+  })
+}
+
+test "a canceled language earns no discount, and the order's others still do" {
+  (text, french) = each((p, 0), (near_p, 5))
+  with_plan(100, (_, ann) => {
+    _ = submit(ann, "faq", p, ["fr", "de"])
+    _ = take_back(ann, 1, "de")
+    again = submit(ann, "faq", text, ["fr", "de"])
+    expect [0, 1].map(at => again.int_at("languages.{at}.cost")) == [french, 10]
+  })
+}
+
+test "a language can't be canceled while another order has a discount from it" {
+  with_plan(100, (manager, ann) => {
+    _ = submit(ann, "faq", p, ["fr", "de", "sv"])
+    _ = submit(ann, "tips", "{q} {each(p, near_p)}", ["fr", "de"])
+    third = submit(ann, "news", p, ["fr"]).body
+    refused = take_back(manager, 1, "de")
+    expect conflict(refused) == "relied_on" and refused.json_at("orders") == "[2]"
+
+    for (id, tag) in [(1, "sv"), (2, "de"), (1, "de")] {
+      expect take_back(ann, id, tag).status() == 200
+    }
+
+    expect cancel(ann, 1).json_at("orders") == "[2,3]" and ann.get("/orders/3").body == third
+  })
+}
+
+test "only a discount in that language, from that order, stops a language's cancel" {
+  with_plan(100, (_, ann) => {
+    _ = submit(ann, "a", p, ["de"])
+    _ = submit(ann, "b", "{p} {q}", ["fr", "de"])
+    _ = submit(ann, "c", p, ["fr", "de"])  // French is from order 2, and German from order 1.
+    expect take_back(ann, 2, "de").int_at("cost") == 18 and words_used(ann) == 28
+  })
+}
+
+test "a canceled language's discounts no longer hold up the order that earned them" {
+  with_plan(100, (_, ann) => {
+    _ = submit(ann, "a", p, ["de"])
+    _ = submit(ann, "b", p, ["fr", "de"])
+    expect conflict(cancel(ann, 1)) == "relied_on"
+    expect funded_in(take_back(ann, 2, "de")) == ["fr"] and words_used(ann) == 20
+    expect cancel(ann, 1).status() == 200 and words_used(ann) == 10
+  })
+}
+
+test "a sentence that cost words in just the canceled language leaves the costly edits" {
+  with_plan(100, (_, ann) => {
+    _ = submit(ann, "a", p, ["fr"])
+    _ = submit(ann, "b", p, ["fr", "de"])
+    expect take_back(ann, 2, "de").int_at("cost") == 0
+    expect bill(ann, 2) == [(p, 0, `["fr"]`)] and costly_edits(ann) == [(p, 10, `["fr"]`)]
+  })
+}
