@@ -10,6 +10,7 @@ with scenarios
 
 const p = sentence_of(10, "p")
 const q = sentence_of(8, "q")
+const u = sentence_of(4, "u")
 const near_p = p.replace("p9", "new")
 
 // The code of a 409.
@@ -171,5 +172,48 @@ test "a sentence that cost words in just the canceled language leaves the costly
     _ = submit(ann, "b", p, ["fr", "de"])
     expect take_back(ann, 2, "de").int_at("cost") == 0
     expect bill(ann, 2) == [(p, 0, `["fr"]`)] and costly_edits(ann) == [(p, 10, `["fr"]`)]
+  })
+}
+
+test "a canceled language waits if an earlier order still asks for it" {
+  with_plan(100, (manager, ann) => {
+    expect submit(ann, "faq", p, ["fr", "de"]).int_at("cost") == 20
+    expect submit(ann, "faq", "{p} {u}", ["fr", "de"]).int_at("cost") == 8
+    expect take_back(ann, 2, "de").int_at("cost") == 4 and words_used(ann) == 24
+    expect backlog(ann) == ["faq de 4"]
+
+    expect manager.post("/orders/2/deliver", "").status() == 200
+    expect conflict(take_back(ann, 2, "fr")) == "delivered"
+    expect outcome(post_catch_up(manager)) == (["faq de 4"], 4, 0)
+  })
+}
+
+test "a canceled language waits if a refusal asked for it, unless that was dismissed" {
+  is_dismissed = each(false, true)
+  with_plan(8, (manager, ann) => {
+    expect submit(ann, "faq", p, ["de"]).status() == 402
+    if is_dismissed { _ = manager.post("/backlog/dismiss", `{"article":"faq"}`) }
+    _ = submit(ann, "faq", u, ["fr", "de"])
+    expect take_back(ann, 1, "de").status() == 200
+    expect backlog(ann).join(", ") == if is_dismissed { "" } else { "faq de 4" }
+  })
+}
+
+// This is the journal that the last release before languages could be canceled wrote on 2027-01-07.
+// It has "tips" as Q in French and German, and then "faq" as P in French.
+const old_journal: [u8] = embed "golden/before-canceled-languages.journal"
+
+test "a language is canceled in an order that the last release saved" {
+  scenarios.run(main.main, autostart: false, files: [("data/state.1", old_journal)], () => {
+    move_clock(-52 * day)
+    start(["MANAGER_NAME=mo", "MANAGER_PASSWORD=mo password"])
+    manager = log_in("mo")
+    expect manager.get("/orders/1").json_at("languages")
+      == `[{"language":"fr","cost":8,"funded":true},{"language":"de","cost":8,"funded":true}]`
+    expect bill(manager, 1) == [(q, 16, `["fr","de"]`)] and bill(manager, 2) == [(p, 10, `["fr"]`)]
+    expect costly_edits(manager) == bill(manager, 1) + bill(manager, 2)
+
+    expect take_back(manager, 1, "de").status() == 200 and words_used(manager) == 18
+    expect costly_edits(manager) == [(p, 10, `["fr"]`), (q, 8, `["fr"]`)]
   })
 }
