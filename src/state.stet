@@ -8,7 +8,7 @@ import ./language { Language }
 import ./memory { Memory }
 import ./pricing { SentenceId }
 import ./promises
-import ./quote { Line }
+import ./quote { Charge, Line }
 import ./sentences { Fingerprint, Sentence }
 import ./waiting
 
@@ -59,6 +59,11 @@ pub fn Order.funds_other_than(self, language: Language) -> Bool {
 
 pub fn Order.charged_in(self, language: Language) -> Size {
   @shares.sum(share => if share.language == language { share.charged() } else { 0 })
+}
+
+fn Order.lists_source_of(self, charge: Charge) -> Bool {
+  (number, _) = charge.found.earlier() else return true
+  @relies_on.has(number)
 }
 
 pub fn Order.words_used(self) -> Size {
@@ -375,6 +380,18 @@ fn check_bills(before: State, after: State, edit tx: Tx) {
 
   kept_bills = tx.keeps_rule("a bill only changes by losing a canceled language", are_kept)
   proved require kept_bills
+
+  are_trimmed = after.orders.all_changes(before.orders, (number, _, new_order) => {
+    order = new_order else return true
+    language = canceled_language(before, after, number) else return true
+    after.lines.all().under(number).values().all(line => {
+      line.charges.all(charge => charge.language != language and order.lists_source_of(charge))
+    })
+  })
+
+  kept_are_trimmed =
+    tx.keeps_rule("a canceled language leaves the bill, whose discounts stay listed", are_trimmed)
+  proved require kept_are_trimmed
 
   // A change places at most one order, so all of its new lines are that order's bill.
   next = before.next_order_number()

@@ -3,7 +3,6 @@
 
 import ./memory { PaidSentence }
 import ./pricing { Match }
-import ./quote { Charge }
 import ./words
 import ./ledger
 
@@ -270,6 +269,94 @@ test "canceled work earns no discount, and only canceled work is forgotten" {
   still_relied_on = broken_rule(before, "ann", state => cancel_first(edit state))
   expect still_remembered == "canceled work earns no discount"
     and still_relied_on == still_remembered
+}
+
+fn place_for_ann(edit state: State, languages: [Language]) {
+  tx = saved_state.fake_tx("ann", Moment.epoch(), 0)
+  search = ledger.search(state, ledger.Submission("a", "Tap Go.", languages))
+  _ = ledger.place(edit state, tx, search, Writer { id: "ann", name: "ann" })
+}
+
+// Order 2 has French for free from order 1, and pays for German and Swedish.
+fn with_three_languages() -> State {
+  var state = with_paid_order()
+  place_for_ann(edit state, ["fr", "de", "sv"])
+  state
+}
+
+// Returns the rule that refuses Ann's cancel of a language in order 2, if it makes this slip too.
+fn refusal_of_cancel(language: Language, slip: fn(edit State), user_id: Str = "ann") -> Text? {
+  var after = with_three_languages()
+  ledger.cancel_language(edit after, saved_state.fake_tx("ann", Moment.epoch(), 0), 2, language)
+  slip(edit after)
+  broken_rule(with_three_languages(), user_id, state => state = copy after)
+}
+
+fn refusal_of_order(language: Language, slip: fn(edit Order)) -> Text? {
+  refusal_of_cancel(language, state => _ = state.orders.update(2, slip))
+}
+
+test "only an order's writer or the manager cancels its language" {
+  expect refusal_of_cancel("de", _ => {}, each("ann", "manager")) is none
+  expect refusal_of_cancel("de", _ => {}, "bo")
+    == "a writer can only place and cancel their own orders"
+}
+
+test "a language's cancel refunds just its cost, and changes nothing else in the order" {
+  rule = "an order only changes by losing a language, or by ending once"
+  expect refusal_of_order("de", order => order.shares[1].cost = 0) == rule
+  expect refusal_of_order("de", order => order.shares[1].is_funded = true) == rule
+  expect refusal_of_order("de", order => order.shares[2].is_funded = false) == rule
+  expect refusal_of_order("de", order => order.article = "b") == rule
+
+  cost = each(1, 3)
+  wrong_refund = refusal_of_cancel("de", state => {
+    _ = state.orders.update(2, order => order.cost = cost)
+    state.words_used.put(this_month, 2 + cost)
+  })
+
+  expect wrong_refund == rule
+
+  last = broken_rule(with_paid_order(), "ann", state => {
+    shares: List<Share> = [Share { language: "fr", cost: 2, is_canceled: true }]
+    state.orders.put(1, Order { ..order_costing(0), shares })
+    state.words_used.put(this_month, 0)
+  })
+
+  expect last == rule
+}
+
+test "a bill loses all of a canceled language, and no other charge or source" {
+  expect refusal_of_cancel(
+    "de",
+    state => _ = state.lines.update((2, 1), line => line = line.without("fr")),
+  ) == "a bill only changes by losing a canceled language"
+
+  rule = "a canceled language leaves the bill, whose discounts stay listed"
+  line = with_three_languages().lines.get((2, 1)) else panic("it was billed")
+  expect refusal_of_cancel("fr", state => state.lines.put((2, 1), line)) == rule
+  expect refusal_of_order("de", order => order.relies_on.clear()) == rule
+}
+
+test "a canceled language is forgotten, and no other is" {
+  paid = with_three_languages().paid.get((2, 1)) else panic("it was paid for")
+  expect refusal_of_cancel("de", state => state.paid.put((2, 1), paid))
+    == "canceled work earns no discount"
+
+  rule = "a paid sentence is remembered until its work is canceled"
+  number = each(1, 2)
+  expect refusal_of_cancel("de", state => state.paid.remove((number, 1))) == rule
+  at_old_cost = Frozen.of(PaidSentence { ..paid, languages: ["sv"] })
+  expect refusal_of_cancel("de", state => state.paid.put((2, 1), at_old_cost)) == rule
+}
+
+test "a sentence that was billed with its step number stays remembered without it" {
+  var before = with_three_languages()
+  _ = before.lines.update((2, 1), line => line.text = "Step 1: Tap Go.")
+  var after = copy before
+  ledger.cancel_language(edit after, saved_state.fake_tx("ann", Moment.epoch(), 0), 2, "de")
+  expect after.text_of((2, 1)) == "Tap Go."
+  expect broken_rule(before, "ann", state => state = copy after) is none
 }
 
 test "a refusal is kept until a writer's later one replaces it" {
