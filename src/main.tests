@@ -668,8 +668,16 @@ type Action =
   | next_month
   | crash
 
-// Every turn begins with an order, since the other actions do little without some.
-data Turn { article: Article, phrases: Phrases, languages: Tongues, then: Action }
+// Every turn begins with an order, since the other actions do little without some. It may end by
+// canceling an order's language.
+data Turn {
+  article: Article,
+  phrases: Phrases,
+  languages: Tongues,
+  then: Action,
+  taken_back: (OrderNumber, Tongue)?,
+}
+
 type Turns = List<Turn> where it.size <= 12
 
 fn tags_of(languages: [Tongue]) -> List<Text> { languages.map(language => "{language.name}") }
@@ -731,9 +739,15 @@ test "the server agrees with a plain model" (turns: Turns, is_tight: Bool, first
         }
       }
 
+      if turn.taken_back is some((id, language)) {
+        plain.cancel_language(id, language, take_back(manager, id, language.name))
+      }
+
       expect words_used(manager) == plain.used() and words_held(manager) == plain.all_held()
       plain.check_backlog(manager.get("/backlog"), manager.get("/backlog/summary"))
     }
+
+    plain.check_bills(manager)
 
     // With enough words, a catch-up empties the backlog for just what the summary said.
     plain.monthly_words = 1_000_000

@@ -47,10 +47,13 @@ pub type Tongue = fr | de | ja
 
 data Payment { order: Int, sentence: Int, text: Text, language: Tongue }
 
+// `sources` are the orders and languages that earned its discounts, and `bill` has what each
+// sentence costs in each funded language.
 data PlainOrder {
   month: Int,
   costs: Map<Tongue, Int>,
-  sources: List<Int>,
+  sources: List<(Int, Tongue)>,
+  bill: List<Map<Tongue, Int>> = [],
   status: Text = "open",
   article: Text = "",
   texts: List<Text> = [],
@@ -166,12 +169,13 @@ fn Model.place(edit self, article: Str, texts: [Text], ranked: [Tongue], reply: 
     expect reply.int_at("languages.{at}.cost") == texts.sum(text => @cost(text, language))
   }
 
-  var sources = List<Int>()
+  var sources = List<(Int, Tongue)>()
   for at in 0..texts.size {
     sources += @checked_sources(reply, "sentences.{at}", texts, funded)
   }
 
-  @orders.push(PlainOrder { month: @month, costs, sources, article, texts })
+  bill = texts.map(text => Map.of(funded, language => (language, @cost(text, language))))
+  @orders.push(PlainOrder { month: @month, costs, sources, bill, article, texts })
   for at, text in texts {
     charged = funded.filter(language => @cost(text, language) > 0)
     @payments += charged.map(language => Payment {
@@ -183,20 +187,20 @@ fn Model.place(edit self, article: Str, texts: [Text], ranked: [Tongue], reply: 
   }
 }
 
-// Checks one sentence of a bill, and returns the orders that its discounts name.
+// Checks one sentence of a bill, and returns the order and the language of each discount.
 fn Model.checked_sources(
   self,
   reply: Reply,
   sentence: Str,
   texts: [Text],
   funded: [Tongue],
-) -> List<Int> {
+) -> List<(Int, Tongue)> {
   text = texts[reply.int_at("{sentence}.sentence") - 1]
   expect reply.text_at("{sentence}.text") == text
     and reply.int_at("{sentence}.words") == words(text).size
   expect reply.int_at("{sentence}.cost") == funded.sum(language => @cost(text, language))
 
-  var sources = List<Int>(), billed = List<Tongue>()
+  var sources = List<(Int, Tongue)>(), billed = List<Tongue>()
   for at in 0..reply.int_at("{sentence}.charges.size") {
     charge = "{sentence}.charges.{at}"
     for language in Tongue.all.filter(it => reply.json_at("{charge}.languages").contains(it.name)) {
@@ -205,7 +209,7 @@ fn Model.checked_sources(
       if @cost(text, language) == words(text).size {
         expect reply.text_at("{charge}.match") == "new"
       } else {
-        sources.push(@checked_source(reply, charge, text, language))
+        sources.push((@checked_source(reply, charge, text, language), language))
       }
     }
   }
@@ -249,12 +253,64 @@ pub fn Model.end(edit self, number: Int, status: Str) -> Int {
   if number > @orders.size { return 404 }
   if @orders[number - 1].status != "open" { return 409 }
   if status == "canceled" {
-    if @orders.any(it => it.status != "canceled" and it.sources.has(number)) { return 409 }
+    if @orders.any(it => it.status != "canceled" and it.sources.any(source => source.0 == number)) {
+      return 409
+    }
+
     @payments.retain(payment => payment.order != number)
   }
 
   @orders[number - 1].status = status
   200
+}
+
+fn Model.refusal_to_cancel(self, number: Int, language: Tongue) -> Text? {
+  order = @orders.get(number - 1) else return "not_found"
+  if order.status != "open" { return order.status }
+  if not order.costs.has(language) { return "not_funded" }
+  if order.costs.size == 1 { return "last_language" }
+  if @orders.any(it => it.status != "canceled" and it.sources.has((number, language))) {
+    return "relied_on"
+  }
+
+  none
+}
+
+// Takes the cancel of one language that the server gave this reply to, and checks the reply.
+pub fn Model.cancel_language(edit self, number: Int, language: Tongue, reply: Reply) {
+  if @refusal_to_cancel(number, language) is some(code) {
+    // This is apart so that `stet test` reports it if no run is stopped by a discount.
+    if code == "relied_on" { expect reply.int_at("orders.size") > 0 }
+    expect reply.text_at("error") == code
+    return
+  }
+
+  @payments.retain(it => it.order != number or it.language != language)
+  for edit event in @events {
+    if event.order == number { event.languages.retain(it => it != language) }
+  }
+
+  edit order = @orders[number - 1]
+  order.costs.retain((funded, _) => funded != language)
+  order.sources.retain(source => source.1 != language)
+  for edit costs in order.bill { costs.retain((funded, _) => funded != language) }
+  expect reply.status() == 200 and reply.int_at("cost") == order.costs.values().sum()
+}
+
+// Checks the cost of each sentence on every bill, and in this month's costly edits.
+pub fn Model.check_bills(self, client: TestClient) {
+  var costly = List<Int>()
+  for at, order in @orders {
+    costs = order.bill.map(line => line.values().sum())
+    expect costs_in(client.get("/orders/{at + 1}"), "sentences") == costs.sorted().reversed()
+    if order.month == @month and order.status != "canceled" { costly += costs.filter(it => it > 0) }
+  }
+
+  expect costs_in(client.get("/costly-edits?limit=200"), "edits") == costly.sorted().reversed()
+}
+
+fn costs_in(reply: Reply, list: Str) -> List<Int> {
+  List.filled_by(reply.int_at("{list}.size"), at => reply.int_at("{list}.{at}.cost"))
 }
 
 data PlainEntry { article: Text, language: Tongue, texts: List<Text> }
