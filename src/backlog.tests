@@ -348,7 +348,7 @@ test "catch-ups that overlap order each entry once" {
 
 // Returns the replies to a catch-up and to another request, which comes at its start, in its middle
 // or after it.
-fn race_catch_up(manager: TestClient, send: concurrent fn() -> Reply) -> List<Reply> {
+pub fn race_catch_up(manager: TestClient, send: concurrent fn() -> Reply) -> List<Reply> {
   delay = each(0ms, 2ms, 5ms, 1s)
   simulate(only: [], () => tasks.map_index(2, at => {
     if at == 0 { return post_catch_up(manager) }

@@ -1,9 +1,10 @@
 // Scenes in which one language of an order is canceled, on the real server.
+import tasks
 import server/scenarios { Reply, TestClient, day, kill, move_clock, start }
-import ./backlog { backlog, outcome, post_catch_up }
+import ./backlog { backlog, outcome, post_catch_up, race_catch_up }
 import ./main {
-  add_writer, cancel, funded_in, log_in, order_ids, put_reserves, sentence_of, submit, take_back,
-  with_plan, words_held, words_used,
+  add_writer, cancel, funded_in, log_in, order_ids, put_plan, put_reserves, sentence_of, submit,
+  take_back, with_plan, words_held, words_used,
 }
 
 with scenarios
@@ -196,6 +197,62 @@ test "a canceled language waits if a refusal asked for it, unless that was dismi
     _ = submit(ann, "faq", u, ["fr", "de"])
     expect take_back(ann, 1, "de").status() == 200
     expect backlog(ann).join(", ") == if is_dismissed { "" } else { "faq de 4" }
+  })
+}
+
+test "cancels that race refund each language once, and leave one funded" {
+  tags = each(["de", "de"], ["fr", "de"])
+  with_plan(100, (_, ann) => {
+    _ = submit(ann, "faq", p, ["fr", "de"])
+    replies = simulate(only: [], () => tasks.map(tags, tag => take_back(ann, 1, tag)))
+    expect replies.map(reply => reply.status()).sorted() == [200, 409] and words_used(ann) == 10
+  })
+}
+
+test "a language's cancel that races the whole order's refunds no word twice" {
+  with_plan(100, (manager, ann) => {
+    for text in [p, q] { _ = submit(ann, "faq", text, ["fr", "de"]) }
+    _ = simulate(only: [], () => tasks.map_index(2, at => {
+      if at == 0 { take_back(ann, 1, "de") } else { cancel(manager, 1) }
+    }))
+
+    expect words_used(ann) == 16
+  })
+}
+
+test "an order that races a language's cancel either blocks it or pays in full there" {
+  with_plan(100, (manager, ann) => {
+    _ = submit(ann, "faq", p, ["fr", "de"])
+    replies = simulate(only: [], () => tasks.map_index(2, at => {
+      if at == 0 { submit(ann, "faq", near_p, ["fr", "de"]) } else { take_back(manager, 1, "de") }
+    }))
+
+    ending = (replies[0].int_at("cost"), replies[1].status())
+    expect ending == (10, 409) or ending == (15, 200)
+  })
+}
+
+test "a catch-up that races a language's cancel gets no discount from it" {
+  with_plan(20, (manager, ann) => {
+    _ = submit(ann, "faq", p, ["fr", "de"])
+    for (article, text) in [("a", q), ("b", near_p)] { _ = submit(ann, article, text, ["de"]) }
+    _ = put_plan(manager, 100, ["fr", "de"])
+    replies = race_catch_up(manager, () => take_back(ann, 1, "de"))
+    ending = (replies[0].int_at("cost"), replies[1].status())
+    expect ending == (13, 409) or ending == (18, 200)
+  })
+}
+
+// This runs many times, with a crash, a power loss or a disk fault at each write in turn.
+test "whatever fails, a language is canceled whole or not at all, and a retry refunds it once" {
+  set_time_limit(5m)
+  with_plan(100, (_, ann) => {
+    _ = submit(ann, "faq", p, ["fr", "de"])
+    retrying = ann.with_header("idempotency-key", "key-1")
+    reply = simulate(() => take_back(retrying, 1, "de"))
+    if reply.end is :status(200) { expect words_used(ann) == 10 }
+    expect bill(ann, 1)[0].1 == words_used(ann) and costly_edits(ann) == bill(ann, 1)
+    expect take_back(retrying, 1, "de").status() == 200 and words_used(ann) == 10
   })
 }
 
