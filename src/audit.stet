@@ -1,5 +1,5 @@
-// What the rules in state.stet ask of a new order and its bill. These don't call the code that
-// prices or funds an order, so that one slip can't change both.
+// What the rules in state.stet ask of an order and its bill. These don't call the code that
+// prices, funds or cancels one, so that one slip can't change both.
 part proofs/audit
 
 import ./funding { Budget, Hold, Share }
@@ -8,6 +8,7 @@ import ./memory { Memory, PaidSentence }
 import ./pricing { SentenceId }
 import ./quote { Charge, Line }
 import ./sentences { core }
+import ./state { Bills }
 
 // Whether a discount names a paid sentence in its language, from one of the orders in `relies_on`.
 pub fn is_earned(paid: Memory, relies_on: [Int], line: Line, charge: Charge) -> Bool {
@@ -59,6 +60,42 @@ pub spec fn paid_once(paid: Memory, id: SentenceId, sentence: PaidSentence) -> B
       every language in other.languages { not sentence.languages.has(language) }
     }
   }
+}
+
+// Whether none of the order's sentences is remembered in the language.
+pub fn is_forgotten(paid: Memory, number: Int, language: Language) -> Bool {
+  claim result == forgotten(paid, number, language)
+
+  paid.all().under(number).to_list().all(((_, row)) => not row.languages.has(language))
+}
+
+pub spec fn forgotten(paid: Memory, number: Int, language: Language) -> Bool {
+  every id: SentenceId {
+    if id.0 == number and paid.row(id) is some(row) { not row.languages.has(language) }
+  }
+}
+
+// Whether the order's bill has no charge in the language, and no discount from outside `relies_on`.
+pub fn is_trimmed(bills: Bills, number: Int, language: Language, relies_on: [Int]) -> Bool {
+  claim result == trimmed(bills, number, language, relies_on)
+
+  bills.all().under(number).to_list().all(((_, line)) => {
+    line.charges.all(charge => may_stay(charge, language, relies_on))
+  })
+}
+
+pub spec fn trimmed(bills: Bills, number: Int, language: Language, relies_on: [Int]) -> Bool {
+  every id: SentenceId {
+    if id.0 == number and bills.row(id) is some(line) {
+      every charge in line.charges { may_stay(charge, language, relies_on) }
+    }
+  }
+}
+
+fn may_stay(charge: Charge, canceled: Language, relies_on: [Int]) -> Bool {
+  if charge.language == canceled { return false }
+  (number, _) = charge.found.earlier() else return true
+  relies_on.has(number)
 }
 
 pub fn is_in_priority_order(shares: [Share], priority: [Language]) -> Bool {

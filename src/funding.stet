@@ -41,6 +41,7 @@ pub fn fund(shares: [Share], budget: Budget) -> List<Share> {
     result[i].language == shares[i].language and result[i].cost == shares[i].cost
   }
 
+  claim every share in result { not share.is_canceled }
   claim audit.funded_in_turn(result, budget)
   claim if budget.holds.is_empty() {
     every i in 0..shares.size { result[i] == decided(shares, i, budget.words_left) }
@@ -59,7 +60,7 @@ pub fn fund(shares: [Share], budget: Budget) -> List<Share> {
     asked += share.cost
     fits = funded.all(earlier => earlier.is_funded)
       and asked + held_from(share.language, budget, funded) <= budget.words_left
-    funded.push(Share { ..share, is_funded: share.cost == 0 or fits })
+    funded.push(Share { ..share, is_funded: share.cost == 0 or fits, is_canceled: false })
   }
 
   funded
@@ -84,7 +85,7 @@ spec fn decided(shares: [Share], at: Int, words_left: Int) -> Share {
   require 0 <= at < shares.size
 
   fits = shares[..at + 1].sum(share => share.cost) <= words_left
-  Share { ..shares[at], is_funded: shares[at].cost == 0 or fits }
+  Share { ..shares[at], is_funded: shares[at].cost == 0 or fits, is_canceled: false }
 }
 
 pub fn Share.charged(self) -> Size {

@@ -165,7 +165,8 @@ pub fn place(
   }
 
   // Proving this here saves each route that places an order from searching for it.
-  claim if succeeds and promises.is_valid(old state) { promises.is_valid(state) }
+  claim if succeeds and promises.is_all_backed(old state) { promises.is_all_backed(state) }
+  claim if succeeds and promises.is_all_funded(old state) { promises.is_all_funded(state) }
 
   (submission, priced) = (earlier.submission, quote_for(state, earlier, tx.now))
   spec budget = state.budget(month_of(tx.now))
@@ -195,6 +196,12 @@ pub fn place(
     }
   }
 
+  prove every line in lines {
+    every charge in line.charges {
+      priced.shares.any(share => share.is_funded and share.language == charge.language)
+    }
+  }
+
   cost = save_bill(edit state.lines, number, lines)
   remember(edit state.paid, number, lines, submission.sentences, month)
   state.words_used.put(month, state.used_in(month) + cost)
@@ -211,6 +218,7 @@ pub fn place(
     catch_up,
   })
 
+  proof is_placed_funded(old state, state, number)
   number
 }
 
@@ -343,6 +351,31 @@ pub fn cancel(edit state: State, tx: Tx, number: Int) {
 
 // Does the same for just one language, which also leaves the order's bill.
 pub fn cancel_language(edit state: State, tx: Tx, number: Int, language: Language) {
+  claim succeeds
+    == ((old state).orders.row(number) is some(was)
+      and was.status is :open
+      and (was.writer_id == tx.user_id or tx.role >= manager_role)
+      and was.shares.any(share => share.is_funded and share.language == language)
+      and was.shares.any(share => share.is_funded and share.language != language)
+      and every other: Int { not (old state).relies_in(other, number, language) })
+
+  // The month gets back what the language cost, and it's no longer funded, so it can't again.
+  claim if succeeds and (old state).orders.row(number) is some(was) {
+    (old state).used_in(was.month) - state.used_in(was.month)
+        == was.shares.sum(it => if it.language == language and it.is_funded { it.cost } else { 0 })
+      and state.orders.row(number) is some(now)
+      and not now.funds(language)
+  }
+
+  claim every other: Int {
+    other == number or identical(state.orders.row(other), (old state).orders.row(other))
+  }
+
+  // The bill and the memory lose just this language, and no discount is left without its source.
+  claim if succeeds { has_left(old state, state, number, language) }
+  claim if succeeds and promises.is_valid(old state) { promises.is_all_backed(state) }
+  claim if succeeds and promises.is_all_funded(old state) { promises.is_all_funded(state) }
+
   order = order_to_cancel(state, tx, number)
   if not order.funds(language) {
     fail error.conflict("the order doesn't fund that language", code: "not_funded")
@@ -355,8 +388,9 @@ pub fn cancel_language(edit state: State, tx: Tx, number: Int, language: Languag
   orders = state.orders_relying_in(number, language)
   if not orders.is_empty() { fail ReliedOn { orders } }
 
-  refund = order.charged_in(language)
-  lines = remove_charges(edit state.lines, number, language)
+  if order.catch_up is not none { panic("a catch-up's order has one language") }
+  refund = remove_charges(edit state.lines, number, language)
+  if refund != order.charged_in(language) { panic("a language's charges add up to its cost") }
   forget_language(edit state.paid, state.lines, number, language)
   state.words_used.put(order.month, state.used_in(order.month) - refund)
   shares = order.shares.map(share => {
@@ -367,22 +401,53 @@ pub fn cancel_language(edit state: State, tx: Tx, number: Int, language: Languag
     }
   })
 
-  relies_on = quote.earlier_orders(lines)
+  relies_on = quote.earlier_orders(state.lines.all().under(number).values())
   state.orders.put(number, Order { ..order, shares, cost: order.cost - refund, relies_on })
+  proof stays_funded(old state, state, number, language)
+  proof stays_backed(old state, state, number, language)
 }
 
-// Returns the bill that's left.
-fn remove_charges(edit bills: Bills, number: Int, language: Language) -> List<Line> {
-  rows = bills.all().under(number).to_list()
-  lines = rows.map(((_, line)) => line.without(language))
-  for at, (id, _) in rows { bills.put(id, lines[at]) }
-  lines
+// Returns what they added up to.
+fn remove_charges(edit bills: Bills, number: Int, language: Language) -> Int {
+  claim bills.sum_change(old bills, audit.amount_of) == -result
+  claim bill_lost(old bills, bills, number, language)
+
+  var removed = 0
+  ids = bills.keys_in(:under(number))
+  for done, id in ids {
+    invariant bills.sum_change(old bills, audit.amount_of) == -removed
+    invariant every each: SentenceId {
+      if ids[..done].has(each) {
+        lost_charges((old bills).row(each), bills.row(each), language)
+      } else {
+        identical(bills.row(each), (old bills).row(each))
+      }
+    }
+
+    line = bills.get(id) else panic("the bill has this line")
+    rest = line.without(language)
+    removed += line.cost() - rest.cost()
+    bills.put(id, rest)
+  }
+
+  removed
 }
 
 // `bills` no longer has the language's charges.
 fn forget_language(edit paid: Memory, bills: Bills, number: Int, language: Language) {
-  rows = paid.all().under(number).to_list()
-  for (id, row) in rows {
+  claim memory_lost(old paid, paid, bills, number, language)
+
+  ids = paid.keys_in(:under(number))
+  for done, id in ids {
+    invariant every each: SentenceId {
+      if ids[..done].has(each) {
+        lost_language((old paid).row(each), paid.row(each), bills.row(each), language)
+      } else {
+        identical(paid.row(each), (old paid).row(each))
+      }
+    }
+
+    row = paid.get(id) else panic("the memory has this sentence")
     if not row.languages.has(language) { continue }
     languages = row.languages.filter(other => other != language)
     if languages.is_empty() {

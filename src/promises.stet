@@ -50,7 +50,28 @@ pub spec fn added_in(language: Language, before: Bills, after: Bills) -> Int? {
 }
 
 // What's true of all the rows at once. A new server starts out this way, and every change keeps it.
-pub spec fn is_valid(state: State) -> Bool {
+pub spec fn is_valid(state: State) -> Bool { is_all_backed(state) and is_all_funded(state) }
+
+// Whether what's billed or remembered is all in languages that its order still funds.
+pub spec fn is_all_funded(state: State) -> Bool {
+  (every id: SentenceId {
+    if state.lines.row(id) is some(line) {
+      every charge in line.charges { funds(state, id.0, charge.language) }
+    }
+  })
+    and every id: SentenceId {
+      if state.paid.row(id) is some(row) {
+        every language in row.languages { funds(state, id.0, language) }
+      }
+    }
+}
+
+pub spec fn funds(state: State, number: Int, language: Language) -> Bool {
+  state.orders.row(number) is some(order) and order.funds(language)
+}
+
+// Whether only uncanceled orders' sentences are remembered, and all that their bills rest on is.
+pub spec fn is_all_backed(state: State) -> Bool {
   (every id: SentenceId {
     if state.paid.row(id) is not none { is_standing(state, id.0) }
   })
@@ -92,13 +113,14 @@ spec fn is_paid_in(paid: Memory, id: SentenceId, language: Language) -> Bool {
   paid.row(id) is some(sentence) and sentence.languages.has(language)
 }
 
-// An uncanceled order never has a discount from a canceled one, whichever came first.
+// An uncanceled order never has a discount from a canceled order or language, whichever came first.
 pub proof fn canceled_work_earns_nothing(state: State, id: SentenceId, line: Line, charge: Charge) {
   require is_valid(state),
     is_standing(state, id.0),
     state.lines.row(id) == line,
     line.charges.has(charge)
   claim if charge.found.earlier() is some(source) { is_standing(state, source.0) }
+  claim if charge.found.earlier() is some(source) { funds(state, source.0, charge.language) }
 }
 
 // Whatever is on an uncanceled order's bill counts as paid for, even if it was free there.

@@ -15,6 +15,7 @@ pub data Line { text: Text, words: Size, occurrences: Int, charges: List<Charge>
 // Every line has one charge for each share, and each share is the total of its charges.
 pub type Quote { pub readonly lines: List<Line>, pub readonly shares: List<Share> }
   claim @shares.all_distinct(share => share.language)
+  claim every share in @shares { not share.is_canceled }
   claim every line in @lines { line.is_charged_in(@shares.map(share => share.language)) }
   claim every share in @shares {
     share.cost == @lines.sum(line => line.cost_in(share.language))
@@ -215,7 +216,17 @@ fn Line.only_in(self, languages: [Language]) -> Line {
 }
 
 pub fn Line.without(self, language: Language) -> Line {
+  claim result.is_without(self, language)
+
   Line { ..self, charges: @charges.filter(charge => charge.language != language) }
+}
+
+// Whether it's the earlier line with all of its charges but those in the language.
+pub spec fn Line.is_without(self, earlier: Line, language: Language) -> Bool {
+  @text == earlier.text
+    and @words == earlier.words
+    and @occurrences == earlier.occurrences
+    and @charges == earlier.charges.filter(charge => charge.language != language)
 }
 
 pub fn Line.relies_on(self, number: Int, language: Language) -> Bool {

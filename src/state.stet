@@ -8,7 +8,7 @@ import ./language { Language }
 import ./memory { Memory }
 import ./pricing { SentenceId }
 import ./promises
-import ./quote { Charge, Line }
+import ./quote { Line }
 import ./sentences { Fingerprint, Sentence }
 import ./waiting
 
@@ -59,11 +59,6 @@ pub fn Order.funds_other_than(self, language: Language) -> Bool {
 
 pub fn Order.charged_in(self, language: Language) -> Size {
   @shares.sum(share => if share.language == language { share.charged() } else { 0 })
-}
-
-fn Order.lists_source_of(self, charge: Charge) -> Bool {
-  (number, _) = charge.found.earlier() else return true
-  @relies_on.has(number)
 }
 
 pub fn Order.words_used(self) -> Size {
@@ -212,8 +207,15 @@ pub fn State.orders_relying_on(self, number: Int) -> List<Int> {
 
 // Those whose discount is in this language. Only their bills say that, so it reads the disk.
 pub fn State.orders_relying_in(self, number: Int, language: Language) -> List<Int> {
+  claim every other: Int { result.has(other) == @relies_in(other, number, language) }
+
   var found = List<Int>()
-  for other in @orders_relying_on(number) {
+  others = @orders_relying_on(number)
+  for done, other in others {
+    invariant every each: Int {
+      found.has(each) == (others[..done].has(each) and @relies_in(each, number, language))
+    }
+
     order = @orders.get(other) else panic("the index names saved orders")
     if order.funds(language) and has_discount(@lines, other, number, language) { found.push(other) }
   }
@@ -221,7 +223,24 @@ pub fn State.orders_relying_in(self, number: Int, language: Language) -> List<In
   found
 }
 
+// Whether an order still has a discount from an earlier one, in this language.
+pub spec fn State.relies_in(self, number: Int, earlier: Int, language: Language) -> Bool {
+  @orders.row(number) is some(order)
+    and order.status is not :canceled
+    and order.relies_on.has(earlier)
+    and order.funds(language)
+    and bills_discount(@lines, number, earlier, language)
+}
+
+spec fn bills_discount(bills: Bills, number: Int, earlier: Int, language: Language) -> Bool {
+  any id: SentenceId {
+    id.0 == number and bills.row(id) is some(line) and line.relies_on(earlier, language)
+  }
+}
+
 fn has_discount(bills: Bills, number: Int, earlier: Int, language: Language) -> Bool {
+  claim result == bills_discount(bills, number, earlier, language)
+
   for row in bills.all().under(number) {
     if row.value().relies_on(earlier, language) { return true }
   }
@@ -297,7 +316,9 @@ fn check_allowance(before: State, after: State, edit tx: Tx) {
 // The language that a change canceled in this order, if any.
 fn canceled_language(before: State, after: State, number: Int) -> Language? {
   (earlier, order) = (try before.orders.get(number), try after.orders.get(number))
-  order.shares.first_where(share => share.is_canceled and earlier.funds(share.language))?.language
+  order.shares.first_where(share => {
+    share.is_canceled and earlier.funds(share.language) and not order.funds(share.language)
+  })?.language
 }
 
 // Whether the order is as it was, less one language and what that cost, and still funds another.
@@ -343,7 +364,7 @@ fn check_orders(before: State, after: State, edit tx: Tx) {
 
   earn_nothing = after.orders.all_changes(before.orders, (number, _, order) => {
     if canceled_language(before, after, number) is some(language) {
-      return after.paid.all().under(number).values().all(paid => not paid.languages.has(language))
+      return audit.is_forgotten(after.paid, number, language)
     }
 
     order?.status != :canceled
@@ -364,6 +385,7 @@ fn check_funding(before: State, after: State, edit tx: Tx) {
       and audit.is_in_priority_order(order.shares, before.plan.priority)
       and audit.is_funded_in_turn(order.shares, before.budget(month))
       and order.cost == order.shares.sum(share => share.charged())
+      and order.shares.all(share => not share.is_canceled)
   })
 
   kept_follows_plan =
@@ -384,9 +406,7 @@ fn check_bills(before: State, after: State, edit tx: Tx) {
   are_trimmed = after.orders.all_changes(before.orders, (number, _, new_order) => {
     order = new_order else return true
     language = canceled_language(before, after, number) else return true
-    after.lines.all().under(number).values().all(line => {
-      line.charges.all(charge => charge.language != language and order.lists_source_of(charge))
-    })
+    audit.is_trimmed(after.lines, number, language, order.relies_on)
   })
 
   kept_are_trimmed =

@@ -3,6 +3,7 @@
 
 import ./memory { PaidSentence }
 import ./pricing { Match }
+import ./quote { Charge }
 import ./words
 import ./ledger
 
@@ -104,6 +105,13 @@ test "this month's words go to languages in the manager's order" {
   })
 
   expect in_another_month == rule
+
+  already_canceled = broken_rule(State { plan: Plan { monthly_words: 3 } }, "ann", state => {
+    add_line(edit state, "Tap Go.", "fr", :new, 2)
+    _ = state.orders.update(1, order => order.shares[0].is_canceled = true)
+  })
+
+  expect already_canceled == rule
 }
 
 // Returns the rule that refuses an order for `cost` French words, with five in the allowance.
