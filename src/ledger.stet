@@ -9,7 +9,7 @@ import ./funding { Share }
 import ./language { Language }
 import ./memory { Memory, PaidSentence }
 import ./pricing { Match, SentenceId }
-import ./promises { added_in }
+import ./promises { added_in, bill_lost, has_left, lost_charges, lost_language, memory_lost }
 import ./quote { Line, Quote }
 import ./sentences { core, Fingerprint, Sentence }
 import ./shelf { Shelf }
@@ -164,7 +164,8 @@ pub fn place(
       }
   }
 
-  // Proving this here saves each route that places an order from searching for it.
+  // Proving these here saves each route that places an order from searching for them.
+  claim if succeeds { promises.has_true_distances(old state, state) }
   claim if succeeds and promises.is_all_backed(old state) { promises.is_all_backed(state) }
   claim if succeeds and promises.is_all_funded(old state) { promises.is_all_funded(state) }
 

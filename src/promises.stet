@@ -143,3 +143,67 @@ pub proof fn held_words_are_not_spent(shares: [Share], budget: Budget, at: Int) 
 
   audit.leaves_what_is_held(shares, budget, at, shares.size)
 }
+
+// Whether the language has left the order, its bill and the memory, and no other language has.
+pub spec fn has_left(before: State, after: State, number: Int, language: Language) -> Bool {
+  after.orders.differs_only_at(before.orders, number)
+    and before.orders.row(number) is some(was)
+    and after.orders.row(number) is some(order)
+    and order.status == was.status
+    and (every other: Language { other == language or order.funds(other) == was.funds(other) })
+    and bill_lost(before.lines, after.lines, number, language)
+    and memory_lost(before.paid, after.paid, after.lines, number, language)
+    and audit.forgotten(after.paid, number, language)
+    and audit.trimmed(after.lines, number, language, order.relies_on)
+}
+
+// Whether one order's bill has lost its charges in the language, and that's all that has changed.
+pub spec fn bill_lost(before: Bills, after: Bills, number: Int, language: Language) -> Bool {
+  every id: SentenceId {
+    if id.0 == number {
+      lost_charges(before.row(id), after.row(id), language)
+    } else {
+      identical(after.row(id), before.row(id))
+    }
+  }
+}
+
+pub spec fn lost_charges(before: Line?, after: Line?, language: Language) -> Bool {
+  earlier = before else return after is none
+  after is some(line) and line.is_without(earlier, language)
+}
+
+// The same for the sentences that the order paid for.
+pub spec fn memory_lost(
+  before: Memory,
+  after: Memory,
+  bills: Bills,
+  number: Int,
+  language: Language,
+) -> Bool {
+  every id: SentenceId {
+    if id.0 == number {
+      lost_language(before.row(id), after.row(id), bills.row(id), language)
+    } else {
+      identical(after.row(id), before.row(id))
+    }
+  }
+}
+
+pub spec fn lost_language(
+  before: Frozen<PaidSentence>?,
+  after: Frozen<PaidSentence>?,
+  billed: Line?,
+  language: Language,
+) -> Bool {
+  earlier = before else return after is none
+  if not earlier.languages.has(language) { return identical(after, before) }
+  languages = earlier.languages.filter(other => other != language)
+  row = after else return languages.is_empty()
+  row.text == earlier.text
+    and row.words == earlier.words
+    and row.month == earlier.month
+    and row.languages == languages
+    and billed is some(line)
+    and row.cost == line.total()
+}
