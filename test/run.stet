@@ -63,7 +63,7 @@ fn order_longest_sentences(api: web.Client, edit rng: random.Rng) {
 
 fn main() {
   url = settings.url("URL") else panic("URL isn't set")
-  var api = web.Client { site: web.site(url) }, server = start()
+  var api = web.Client { site: web.site(url), timeout: 2m }, server = start()
   login = Login { name: manager_name, password: manager_password }
   token = api.post_json<Session>("/login", json.encode(login)).token
   api.auth = web.bearer_from_secret(copy token, url)
@@ -85,6 +85,16 @@ fn main() {
   if held != expected { panic("the words held are {held}") }
   expect_cost(api, "failed", 0)
   expect_cost(api, "paused", full_price / 2)
+
+  // Once a language is canceled in all three orders, it alone costs words again. That takes seconds
+  // to find, since each sentence is near thousands that are paid for only in other languages.
+  for id in [4, 3, 1] {
+    _ = api.post_json<Bill>("/orders/{id}/cancel-language", `{"language":"xx-49"}`)
+  }
+
+  _ = exec.stop(server, :kill, 0s)
+  server = start()
+  expect_cost(api, "failed", full_price / most_languages)
 
   var rng = random.new(1)
   for _ in 0..4 { order_longest_sentences(api, edit rng) }
