@@ -30,6 +30,8 @@ pub proof fn leaves_what_is_held(shares: [Share], budget: Budget, at: Int, count
     <= budget.words_left
 
   last = count - 1
+
+  // Charging one more share never adds to what's held.
   prove held_ahead_of(shares[at].language, budget, shares[..count])
     <= held_ahead_of(shares[at].language, budget, shares[..last])
   if shares[last].charged() == 0 {
