@@ -19,6 +19,11 @@ What isn't funded isn't lost. An article waits in the *backlog*, in each languag
 until that language has its current text. The manager can see what that would cost, *catch up* on it
 when there are words, or dismiss it. Nothing is ordered automatically.
 
+A writer can cancel one language of an open order, as long as it funds another. That language stays in
+the order's `languages`, with its `cost`, `"funded":false` and `"canceled":true`. Its words go back to
+the month that was charged, and its charges leave the bill and the costly edits and earn no discounts.
+For the backlog, the order never asked for it.
+
 NOTES.md has the finer rules.
 
 ## For writers
@@ -63,6 +68,7 @@ Sentences come costliest first. A charge's `cost` is for each of its languages.
 | `POST /quotes` | Writers | Prices the same body, and saves nothing |
 | `GET /orders`, `GET /orders/:id` | Writers | Lists orders, newest first, or shows one's bill. `?article=` lists just one article's |
 | `POST /orders/:id/cancel` | Its writer | Refunds it. If other orders have discounts from it, a 409 lists them |
+| `POST /orders/:id/cancel-language` | Its writer | Refunds just `{language}`. A 409 says `delivered`, `canceled`, `not_funded` or `last_language`, or `relied_on` with the orders that have discounts from it in that language |
 | `GET /backlog` | Writers | Lists each waiting article and language, or just those in `?language=`, with what a quote would give |
 | `GET /backlog/summary` | Writers | Says what catching up on all of it would cost, in each language |
 | `GET /costly-edits` | Writers | Ranks the sentences that were paid for this month, or in `?month=2027-03` |
@@ -75,10 +81,11 @@ Sentences come costliest first. A charge's `cost` is for each of its languages.
 | `POST /password`, `POST /logout` | Writers | Takes `{old_password, new_password}`, or ends the session |
 | `POST /login`, `GET /healthz` | Anyone | Gives a token for `{name, password}`, or says that it's up |
 
-The manager may do all that a writer may, and cancel anyone's order. Orders, edits and the backlog
-are listed in pages: pass `limit`, and the last page's `next` as `from`. A write that's retried with
-the same `Idempotency-Key` header is done once. If its bill was very large, the retry gets 409
-`already_done` in place of it. A catch-up that was cut short goes on from where it stopped.
+The manager may do all that a writer may, and cancel anyone's order or one of its languages.
+Orders, edits and the backlog are listed in pages: pass `limit`, and the last page's `next` as `from`.
+A write that's retried with the same `Idempotency-Key` header is done once. If its bill was very large,
+the retry gets 409 `already_done` in place of it. A catch-up that was cut short goes on from where
+it stopped.
 
 **Take care when retrying an order that got 402.** Each retry is a new submission, even with the same
 key. So a late retry makes its text current again, in place of any that was submitted since, and
@@ -94,6 +101,9 @@ With 300 articles of 100 sentences waiting in eight languages, a page of 200 ent
 0.6 s, the summary 1 to 13 s, and a catch-up 20 to 60 s, so give that call a long timeout. It pays
 for each language apart, which left 240,000 paid sentences in 350 to 500 MB.
 
+Canceling a language of the largest order took 0.15 s. It also reads the bills of the orders that have
+discounts from it, while other writes wait: 0.04 s for 300 articles of 100 sentences, and 3 s for 25,000.
+
 ## How far it's checked
 The proofs start from an article's sentences and their words, and end at what's saved. They take the
 store's word for how it keeps rows, and say nothing of a request that panics or runs out of time.
@@ -107,13 +117,18 @@ store's word for how it keeps rows, and say nothing of a request that panics or 
   same text, apart from the marks around it.
 - Nobody pays twice for a sentence in one language, even if an order repeats it. Only a cancel makes
   it cost words again.
-- A saved order's languages are in the manager's order, and are funded for as long as they fit in
+- A new order's languages are in the manager's order, and are funded for as long as they fit in
   what's left of the month, less the words held ahead of them. None takes words while one before it
   goes without, and a free one always goes ahead, whatever is held.
 - Only the manager changes the plan or marks an order delivered, and a writer cancels only their own.
-- An order is canceled or delivered at most once, and its bill is never edited or added to.
+- An order is canceled or delivered at most once. Its bill is never added to, and only ever loses the
+  charges of a language that's canceled.
+- A language is canceled only while it's funded, in an open order that funds another, and is never
+  funded there again. The order's cost and its month's words fall by just what that language cost.
+  All of its charges leave the bill, and the other languages keep theirs.
 - An order isn't canceled while an uncanceled one has a discount from it. A cancel removes all of the
-  order's sentences from those that can be matched, and nothing else removes any.
+  order's sentences from those that can be matched, and a language's cancel does so in just that
+  language. Nothing else removes any.
 - Only the manager catches up or dismisses, and a dismissal doesn't reach later orders.
 - The orders of one catch-up cost no more than its `max_words` together, and that limit never changes.
   The rules above hold for them as for any order. That a retry finds the same catch-up is only tested.
@@ -125,13 +140,13 @@ store's word for how it keeps rows, and say nothing of a request that panics or 
 **Proved for every route, with no check at run time** (src/promises.stet):
 - A near match's distance is the fewest words to add, remove or replace to get the sentence that it
   names.
-- A bill has one charge for each sentence in each funded language, and none in any other. Those in a
-  language add up to that language's cost.
+- A new bill has one charge for each sentence in each funded language, and none in any other. Those in
+  a language add up to that language's cost.
 - After an order, the words left cover all that's still held ahead of each language that it paid for.
   This and the rule on funding take the words held before the order as given.
-- No uncanceled order has a discount from a canceled one, and every sentence on its bill still counts
-  as paid for. This one is proved for a store that started empty on this release. For older data,
-  it rests on the checks that were made as that was written.
+- No uncanceled order has a discount from a canceled order or language, and every sentence on its bill
+  still counts as paid for. This one is proved for a store that started empty on this release. For
+  older data, it rests on the checks that were made as that was written.
 
 **Proved, of placing and canceling an order** (src/ledger.stet):
 - A language in which all of the sentences have been paid for is accepted and costs nothing, in
@@ -139,6 +154,9 @@ store's word for how it keeps rows, and say nothing of a request that panics or 
 - An order isn't refused for lack of words if one language would fit at full price, beside the words
   held ahead of it. It has just the languages that were asked for, and its bill has every sentence.
 - An open order that no uncanceled one relies on can be canceled by its writer or the manager.
+- So can any of its funded languages but the last, unless another order still has a discount from it
+  in that language. That changes no other order. That the language's charges add up to its cost is
+  checked on every call.
 
 **Only tested:**
 - Splitting text into sentences and words. So resubmitting or reordering is proved free once the
@@ -147,6 +165,7 @@ store's word for how it keeps rows, and say nothing of a request that panics or 
 - That the search finds a near match when there is one, and the closest, and how long it takes.
 - Working out the words that are held: that a language's count is just what it cost in the month's
   uncanceled orders, including those from an earlier release, and that it's taken from its reserve.
+- That a canceled language's discounts no longer stop an earlier order from being canceled.
 - Which articles are waiting, the order of the backlog, and its costs. That includes that a catch-up
   with enough words empties it for what the summary said.
 - That a catch-up tries every entry, and gives later languages only free ones after a skip.
@@ -160,4 +179,5 @@ store's word for how it keeps rows, and say nothing of a request that panics or 
 The tests write articles from known sentences, and reorder and renumber them. They also compare the
 server with a plain model of the rules, on sentences that are near after several edits, and under
 reserves that change between orders. The model checks the backlog and its summary after every step,
-and each catch-up's bills.
+and each catch-up's bills. It cancels languages too, and ends by checking what each sentence costs on
+every bill and in the costly edits.
