@@ -125,7 +125,7 @@ store's word for how it keeps rows, and say nothing of a request that panics or 
   charges of a language that's canceled.
 - A language is canceled only while it's funded, in an open order that funds another, and is never
   funded there again. The order's cost and its month's words fall by just what that language cost.
-  All of its charges leave the bill, and the other languages keep theirs.
+  All of its charges leave the bill, the other languages keep theirs, and no other order changes.
 - An order isn't canceled while an uncanceled one has a discount from it. A cancel removes all of the
   order's sentences from those that can be matched, and a language's cancel does so in just that
   language. Nothing else removes any.
@@ -155,8 +155,7 @@ store's word for how it keeps rows, and say nothing of a request that panics or 
   held ahead of it. It has just the languages that were asked for, and its bill has every sentence.
 - An open order that no uncanceled one relies on can be canceled by its writer or the manager.
 - So can any of its funded languages but the last, unless another order still has a discount from it
-  in that language. That changes no other order. That the language's charges add up to its cost is
-  checked on every call.
+  in that language. That the language's charges add up to its cost is checked on every call.
 
 **Only tested:**
 - Splitting text into sentences and words. So resubmitting or reordering is proved free once the

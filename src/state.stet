@@ -354,6 +354,14 @@ fn check_orders(before: State, after: State, edit tx: Tx) {
     tx.keeps_rule("an order only changes by losing a language, or by ending once", only_ends)
   proved require kept_only_ends
 
+  is_alone = after.orders.all_changes(before.orders, (number, _, _) => {
+    canceled_language(before, after, number) is none
+      or after.orders.all_changes(before.orders, (other, _, _) => other == number)
+  })
+
+  kept_is_alone = tx.keeps_rule("canceling a language changes no other order", is_alone)
+  proved require kept_is_alone
+
   is_allowed = after.orders.all_changes(before.orders, (_, _, new_order) => {
     order = new_order else return true
     tx.role >= manager_role or (order.writer_id == tx.user_id and order.status is not :delivered)

@@ -334,6 +334,11 @@ test "a language's cancel refunds just its cost, and changes nothing else in the
   expect last == rule
 }
 
+test "canceling a language changes no other order" {
+  expect refusal_of_cancel("de", state => set_status(edit state, :delivered), "manager")
+    == "canceling a language changes no other order"
+}
+
 test "a bill loses all of a canceled language, and no other charge or source" {
   expect refusal_of_cancel(
     "de",
