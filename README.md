@@ -105,21 +105,23 @@ Canceling a language of the largest order took 0.15 s. It also reads the bills o
 discounts from it, while other writes wait: 0.04 s for 300 articles of 100 sentences, and 3 s for 25,000.
 
 ## How far it's checked
-The proofs start from an article's sentences and their words, and end at what's saved. They take the
-store's word for how it keeps rows, and say nothing of a request that panics or runs out of time.
+The proofs start once an article has been split into sentences and words, and end at what's saved.
+The splitting is only tested. Where it goes wrong, a moved sentence can be charged again, or a changed
+figure can pass as an exact match. NOTES.md and REVIEWS.md have the known cases. The proofs also trust
+the store to keep its rows, and say nothing of a request that panics or runs out of time.
 
 **Proved for every route, and also checked on every write** (src/state.stet):
 - No order takes a month over its allowance, and a month's words used are the total cost of its
   uncanceled orders.
-- An order costs what its bill adds up to, and each charge is what the table above says for its
-  match. A near match is never free or full price.
+- An order costs what its bill adds up to, and each charge is the price of its match: exact, near or
+  new. A near match is never free or full price.
 - Every discount names a sentence that's been paid for in that language, and an exact match has the
   same text, apart from the marks around it.
 - Nobody pays twice for a sentence in one language, even if an order repeats it. Only a cancel makes
   it cost words again.
-- A new order's languages are in the manager's order, and are funded for as long as they fit in
-  what's left of the month, less the words held ahead of them. None takes words while one before it
-  goes without, and a free one always goes ahead, whatever is held.
+- Within one order, languages are taken in the manager's order. Each is funded if it fits in the
+  month's words left, less those held for languages ranked ahead of it. Once one doesn't fit, no later
+  one takes words, but a free one always goes ahead.
 - Only the manager changes the plan or marks an order delivered, and a writer cancels only their own.
 - An order is canceled or delivered at most once. Its bill is never added to, and only ever loses the
   charges of a language that's canceled.
@@ -129,9 +131,10 @@ store's word for how it keeps rows, and say nothing of a request that panics or 
 - An order isn't canceled while an uncanceled one has a discount from it. A cancel removes all of the
   order's sentences from those that can be matched, and a language's cancel does so in just that
   language. Nothing else removes any.
-- Only the manager catches up or dismisses, and a dismissal doesn't reach later orders.
+- Only the manager catches up or dismisses. That a dismissal doesn't reach later orders is only tested.
 - The orders of one catch-up cost no more than its `max_words` together, and that limit never changes.
-  The rules above hold for them as for any order. That a retry finds the same catch-up is only tested.
+  Each keeps the rules above. It's only tested that a catch-up takes its languages in the manager's
+  order, and that a retry finds the same catch-up.
 
 **Checked on every write, and not proved** (src/state.stet):
 - A catch-up's order is for one language that the article is waiting in, with its current text and
@@ -143,27 +146,28 @@ store's word for how it keeps rows, and say nothing of a request that panics or 
 - A new bill has one charge for each sentence in each funded language, and none in any other. Those in
   a language add up to that language's cost.
 - After an order, the words left cover all that's still held ahead of each language that it paid for.
-  This and the rule on funding take the words held before the order as given.
 - No uncanceled order has a discount from a canceled order or language, and every sentence on its bill
-  still counts as paid for. This one is proved for a store that started empty on this release. For
-  older data, it rests on the checks that were made as that was written.
+  still counts as paid for. This is proved only for a server that started with no data on this
+  release. Older data rests on the checks of the release that saved it.
 
 **Proved, of placing and canceling an order** (src/ledger.stet):
 - A language in which all of the sentences have been paid for is accepted and costs nothing, in
   whatever order they come, and even with no words left.
 - An order isn't refused for lack of words if one language would fit at full price, beside the words
   held ahead of it. It has just the languages that were asked for, and its bill has every sentence.
-- An open order that no uncanceled one relies on can be canceled by its writer or the manager.
-- So can any of its funded languages but the last, unless another order still has a discount from it
-  in that language. That the language's charges add up to its cost is checked on every call.
+- An open order can be canceled by its writer or the manager, unless an uncanceled order is recorded
+  as having a discount from it. That only real discounts are recorded is only tested.
+- They can also cancel one of its funded languages, unless it's the only one, or another order has a
+  discount from it in that language. That the language's charges add up to its cost is checked on
+  every call.
 
 **Only tested:**
-- Splitting text into sentences and words. So resubmitting or reordering is proved free once the
-  same sentences are found, and finding them is only tested. NOTES.md says where that can fail.
+- Splitting text into sentences and words, and so finding the same sentences after a reordering.
 - Which quotes, brackets and emphasis around a sentence are ignored when two are compared.
-- That the search finds a near match when there is one, and the closest, and how long it takes.
-- Working out the words that are held: that a language's count is just what it cost in the month's
-  uncanceled orders, including those from an earlier release, and that it's taken from its reserve.
+- That a sentence billed as new had no near match, that a near match is the closest, and how long the
+  search takes.
+- Working out the words left and the words held, which the rules on funding take as given. A language's
+  held words are its reserve less what it cost in the month's uncanceled orders, from any release.
 - That a canceled language's discounts no longer stop an earlier order from being canceled.
 - Which articles are waiting, the order of the backlog, and its costs. That includes that a catch-up
   with enough words empties it for what the summary said.
