@@ -49,6 +49,45 @@ test "an article waits in a language until its latest order there has just its s
   })
 }
 
+const faq = "Is it free? No.\nIs it safe? Yes.\nCan I get a refund? Yes."
+
+test "a changed answer waits in the other languages, though it costs nothing" {
+  edited = faq.replace("refund? Yes.", "refund? No.")
+  with_plan(100, (manager, ann) => {
+    expect submit(ann, "faq", faq, ["fr", "de"]).int_at("cost") == 26
+    expect submit(ann, "faq", edited, ["fr"]).int_at("cost") == 0
+    if each(false, true) {
+      kill()
+      start([])
+    }
+
+    expect backlog(ann) == ["faq de 0"]
+    expect ann.get("/backlog/summary").body
+      == `{"languages":[{"language":"de","articles":1,"cost":0}],"cost":0}`
+    expect cancel(ann, 2).status() == 200 and backlog(ann).is_empty()
+
+    _ = submit(ann, "faq", edited, ["fr"])
+    caught = post_catch_up(manager)
+    expect outcome(caught) == (["faq de 0"], 0, 0) and order_ids(caught) == [4]
+    respaced = edited.replace(" ", "  ").replace("\n", "\r\n") + "\r\n\r\n"
+    expect submit(ann, "faq", respaced, ["fr"]).status() == 201 and backlog(ann).is_empty()
+  })
+}
+
+test "so do steps that change places, and a changed figure or symbol that isn't billed" {
+  (text, edited) = each(
+    ("1. Back up your data.\n2. Erase the phone.", "1. Erase the phone.\n2. Back up your data."),
+    ("The fee is Rs. 99.50 (tax included).", "The fee is Rs. 49.50 (tax included)."),
+    ("| ✅ | Export to PDF |", "| ❌ | Export to PDF |"),
+    ("⌘ + C copies the text.", "⌥ + C copies the text."),
+  )
+
+  with_plan(100, (_, ann) => {
+    _ = submit(ann, "faq", text, ["fr", "de"])
+    expect submit(ann, "faq", edited, ["fr"]).int_at("cost") == 0 and backlog(ann) == ["faq de 0"]
+  })
+}
+
 test "canceling an order withdraws its text and its languages" {
   with_plan(14, (_, ann) => {
     _ = submit(ann, "faq", r, ["fr", "de", "sv"])
