@@ -88,6 +88,67 @@ test "so do steps that change places, and a changed figure or symbol that isn't 
   })
 }
 
+// A line of an article. Its bullet, its emphasis, its place and its repeats all change no price.
+type Bullet = plain | dash | tick | cross | first | second
+type Answer = yes | no | cafe
+data Said { bullet: Bullet, answer: Answer, is_bold: Bool }
+type Article = List<Said> where 1 <= it.size <= 3
+
+// How it's typed, which a reader can't see.
+table Typing | space: Str | line_end: Str | accented: Str {
+  plain      | " "        | "\n"          | "é"
+  windows    | "  "       | "\r\n"        | "é"
+  loose      | "\t"       | " \n\n"       | "e\u{301}"
+  unbroken   | "\u{a0}"   | "\u{2028}"    | "e\u{301}"
+}
+
+fn typed(article: [Said], typing: Typing) -> Text {
+  lines = article.map(said => {
+    bullet = ["", "-", "✅", "❌", "1.", "2."][Int(said.bullet)]
+    answer = ["Yes.", "No.", "Caf{typing.accented}{typing.space}only."][Int(said.answer)]
+    emphasis = if said.is_bold { "**" } else { "" }
+    "{bullet}{typing.space}{emphasis}{answer}{emphasis}{typing.line_end}"
+  })
+
+  lines.join("")
+}
+
+type Revision = retyped | reversed | repeated | bulleted(Bullet) | emphasized | rewritten(Article)
+
+fn Revision.of(self, take article: List<Said>) -> List<Said> {
+  match self {
+    :retyped => {}
+    :reversed => article.reverse()
+    :repeated => article.push(article[0])
+    :bulleted(bullet) => article[0].bullet = bullet
+    :emphasized => article[0].is_bold = not article[0].is_bold
+    :rewritten(other) => return copy other
+  }
+
+  article
+}
+
+test "a language is up to date just if it has the current text, however that's typed" (
+  first: Article,
+  revision: Revision,
+  typings: (Typing, Typing),
+  are_refused: (Bool, Bool),
+) {
+  set_time_limit(2m)
+  second = revision.of(first)
+  with_plan(if are_refused.0 { 0 } else { 100 }, (manager, ann) => {
+    _ = submit(ann, "faq", typed(first, typings.0), ["de"])
+    _ = put_plan(manager, 100, [])
+    expect post_catch_up(manager).int_at("waiting") == 0
+
+    _ = put_plan(manager, if are_refused.1 { 0 } else { 100 }, [])
+    _ = submit(ann, "faq", typed(second, typings.1), ["fr"])
+    expect backlog(ann, "?language=de").is_empty() == (second == first)
+    _ = put_plan(manager, 100, [])
+    expect post_catch_up(manager).int_at("waiting") == 0
+  })
+}
+
 test "canceling an order withdraws its text and its languages" {
   with_plan(14, (_, ann) => {
     _ = submit(ann, "faq", r, ["fr", "de", "sv"])

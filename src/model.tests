@@ -48,7 +48,8 @@ pub type Tongue = fr | de | ja
 data Payment { order: Int, sentence: Int, text: Text, language: Tongue }
 
 // `sources` are the orders and languages that earned its discounts, and `bill` has what each
-// sentence costs in each funded language.
+// sentence costs in each funded language. Here and below, `texts` are an article's sentences as
+// they were written, with any repeats.
 data PlainOrder {
   month: Int,
   costs: Map<Tongue, Int>,
@@ -91,7 +92,7 @@ pub fn Model.all_held(self) -> List<Int> {
 fn Model.funded_costs(self, texts: [Text], ranked: [Tongue]) -> Map<Tongue, Int> {
   var trial = copy self, costs = Map<Tongue, Int>(), is_short = false
   for language in ranked {
-    cost = texts.sum(text => @cost(text, language))
+    cost = once_each(texts).sum(text => @cost(text, language))
     left = max(@monthly_words - trial.used(), 0)
     ahead = @priority[..@priority.find(language) else @priority.size]
     if cost > 0 and (is_short or cost > left - ahead.sum(other => trial.held(other))) {
@@ -107,6 +108,8 @@ fn Model.funded_costs(self, texts: [Text], ranked: [Tongue]) -> Map<Tongue, Int>
 
   costs
 }
+
+fn once_each(texts: [Text]) -> List<Text> { Set.of(texts).keys() }
 
 fn words(text: Str) -> List<Text> {
   text.lower_ascii().replace(".", "").replace("!", "").words().map(word => "{word}")
@@ -145,7 +148,7 @@ fn Model.cost(self, text: Str, language: Tongue) -> Int {
 
 // Takes the order that the server gave this reply to, and checks the reply.
 pub fn Model.order(edit self, article: Str, phrases: [Phrase], languages: [Tongue], reply: Reply) {
-  texts = Set.of(phrases.map(phrase => phrase.text())).keys()
+  texts = phrases.map(phrase => phrase.text())
   asked = Set.of(languages).keys()
   ranked = @priority.filter(it => asked.has(it)) + asked.filter(it => not @priority.has(it))
 
@@ -158,7 +161,8 @@ pub fn Model.order(edit self, article: Str, phrases: [Phrase], languages: [Tongu
 }
 
 // Checks a new order's bill, and charges for it.
-fn Model.place(edit self, article: Str, texts: [Text], ranked: [Tongue], reply: Reply) {
+fn Model.place(edit self, article: Str, written: [Text], ranked: [Tongue], reply: Reply) {
+  texts = once_each(written)
   costs = @funded_costs(texts, ranked)
   (funded, total) = (costs.keys(), costs.values().sum())
   expect reply.int_at("id") == @orders.size + 1 and reply.text_at("article") == article
@@ -175,7 +179,7 @@ fn Model.place(edit self, article: Str, texts: [Text], ranked: [Tongue], reply: 
   }
 
   bill = texts.map(text => Map.of(funded, language => (language, @cost(text, language))))
-  @orders.push(PlainOrder { month: @month, costs, sources, bill, article, texts })
+  @orders.push(PlainOrder { month: @month, costs, sources, bill, article, texts: written })
   for at, text in texts {
     charged = funded.filter(language => @cost(text, language) > 0)
     @payments += charged.map(language => Payment {
@@ -333,7 +337,7 @@ fn Model.waiting_in(self, language: Tongue) -> List<PlainEntry> {
   funded = @orders.filter(it => it.status != "canceled" and it.costs.has(language))
   current.filter(entry => {
     latest = funded.last_where(it => it.article == entry.article)
-    wanted.has(entry.article) and latest.map(it => Set.of(it.texts)) != Set.of(entry.texts)
+    wanted.has(entry.article) and latest?.texts != entry.texts
   })
 }
 
@@ -344,7 +348,7 @@ fn Model.ranked(self) -> List<Tongue> {
 fn Model.backlog(self) -> List<PlainEntry> { @ranked().flat_map(it => @waiting_in(it)) }
 
 fn Model.cost_of(self, entry: PlainEntry) -> Int {
-  entry.texts.sum(text => @cost(text, entry.language))
+  once_each(entry.texts).sum(text => @cost(text, entry.language))
 }
 
 fn expect_item(reply: Reply, item: Str, entry: PlainEntry, cost: Int) {
