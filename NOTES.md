@@ -30,6 +30,10 @@
 15. Canceling a language gives back just what it cost, and no word is refunded twice.
 16. When a language is canceled, the order's other languages keep their charges, and no other order
     changes.
+17. No language counts as up to date on a text that differs from the current one in more than white
+    space or how accents are encoded, unless an earlier release took one of the two.
+18. A new release changes no saved bill, and paid sentences keep earning their discounts. Only those
+    that were wrongly joined may be charged once more.
 
 ## Other rules
 ### Settled by the owner
@@ -90,8 +94,12 @@ The next four are good enough as they are, and aren't to be sharpened.
   submission that isn't withdrawn. It's wanted in each language that one of those has asked for since
   that language was last dismissed.
 - It's waiting in a wanted language unless its latest uncanceled order that funded the language has
-  just the current text's sentences, as exact matches, in any order and however often. So removing a
-  sentence, or going back to an older text, makes it wait, at a cost of 0.
+  the current text, apart from white space and how accents are encoded. So removing, moving or
+  repeating a sentence, or changing a bullet or a step number, makes it wait, at a cost of 0.
+- White space counts where it changes the sentences, as when a paragraph is rewrapped. `<br>` and
+  `&nbsp;` are text here, and not white space.
+- If an earlier release took either text, just their sentences are compared, as exact matches, in any
+  order and however often. That goes for a catch-up's order of such a text too.
 - A sentence that an earlier release billed with its step number is compared and ordered without it.
 - Entries go by the manager's language order, then by the alphabet, and within a language by the
   oldest current submission. Resubmitting an article sends it to the back, even if it's unchanged.

@@ -19,6 +19,11 @@ What isn't funded isn't lost. An article waits in the *backlog*, in each languag
 until that language has its current text. The manager can see what that would cost, *catch up* on it
 when there are words, or dismiss it. Nothing is ordered automatically.
 
+Any edit makes it wait, even a free one, unless it's just to white space or to how accents are encoded.
+But earlier releases kept only a text's sentences. So if one of them took the current text, or the one
+that a language has, a change of just order, repeats, bullets or step numbers isn't noticed there. To
+be sure of such an edit, order it in all of the article's languages, which costs nothing more.
+
 A writer can cancel one language of an open order, as long as it funds another. That language stays in
 the order's `languages`, with its `cost`, `"funded":false` and `"canceled":true`. Its words go back to
 the month that was charged, and its charges leave the bill and the costly edits and earn no discounts.
@@ -33,9 +38,9 @@ Moving a sentence is free, but these can still cost words:
   or one within a line of Thai. Give it a line of its own, with no label.
 - Renumbering a step whose number reads as an amount, as in "1.2 open it".
 
-A change to what looks like a bullet or a step number at a sentence's start goes unnoticed. It's free,
-and isn't on the bill. That includes "✅" to "❌", the "J." of "J. Smith", the day in "3. März" and the
-"1.5" of "1.5 - 2 hours". If it matters, put a word before it.
+A change to what looks like a bullet or a step number at a sentence's start is free, and isn't on the
+bill, though the other languages wait for it in the backlog. That includes "✅" to "❌", the "J." of
+"J. Smith", the day in "3. März" and the "1.5" of "1.5 - 2 hours".
 
 ## Running it
 Build it with `stet build`, and name the localization manager at the first start:

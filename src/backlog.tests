@@ -28,10 +28,12 @@ pub fn backlog(client: TestClient, query: Str = "") -> List<Text> {
   listed(client.get("/backlog{query}"), "entries")
 }
 
-test "an article waits in a language until its latest order there has just its sentences" {
+test "an article waits in a language until its latest order there has its text" {
   with_plan(100, (manager, ann) => {
     _ = submit(ann, "faq", "{p} {q}", ["fr", "de"])
     _ = submit(ann, "faq", "1. **{q}**\n2. {p} {q}", ["fr"])
+    expect backlog(ann) == ["faq de 0"]
+    _ = submit(ann, "faq", "{p}\n{q}", ["fr"])
     expect ann.get("/backlog").body == `{"entries":[]}`
 
     wait(1h)
@@ -146,6 +148,14 @@ test "a language is up to date just if it has the current text, however that's t
     expect backlog(ann, "?language=de").is_empty() == (second == first)
     _ = put_plan(manager, 100, [])
     expect post_catch_up(manager).int_at("waiting") == 0
+  })
+}
+
+test "white space that changes an article's sentences makes it wait" {
+  with_plan(100, (_, ann) => {
+    _ = submit(ann, "faq", "Open the app.", ["fr", "de"])
+    _ = submit(ann, "faq", "Open the\napp.", ["fr"])
+    expect backlog(ann) == ["faq de 3"]
   })
 }
 
@@ -329,13 +339,13 @@ test "a help center catches up as words come, from one step to the next" {
     expect cancel(ann, 8).status() == 200 and backlog(ann) == ["faq sv 6"]
     reordered = submit(ann, "login", "{t} {q} {t}", ["fr"])
     expect reordered.int_at("id") == 9 and reordered.int_at("cost") == 0
-    expect backlog(ann) == ["faq sv 6"]
+    expect backlog(ann) == ["login de 0", "faq sv 6"]
 
     replaced = submit(ann, "faq", u, ["fr"])
     expect replaced.int_at("id") == 10 and replaced.int_at("cost") == 4
-    expect backlog(ann) == ["faq sv 4"]
+    expect backlog(ann) == ["login de 0", "faq sv 4"]
     last = post_catch_up(manager)
-    expect outcome(last) == (["faq sv 4"], 4, 0) and order_ids(last) == [11]
+    expect outcome(last) == (["login de 0", "faq sv 4"], 4, 0) and order_ids(last) == [11, 12]
     expect ann.post("/quotes", order_body(r, ["sv"])).int_at("cost") == 6
     expect ann.get("/backlog/summary").body == `{"languages":[],"cost":0}`
 
@@ -531,4 +541,35 @@ test "orders that were saved before there was a backlog count as submissions" {
       expect manager.get("/orders/6").text_at("writer") == "maria"
     },
   )
+}
+
+// Runs a scene as a manager, on a journal that an earlier release wrote on 2027-01-08.
+fn with_journal(journal: [u8], scene: fn(TestClient)) {
+  scenarios.run(main.main, autostart: false, files: [("data/state.1", journal)], () => {
+    move_clock(-52 * day)
+    start(["MANAGER_NAME=mo", "MANAGER_PASSWORD=mo password"])
+    scene(log_in("mo"))
+  })
+}
+
+// This is the journal that the last release without wordings wrote. It has these three articles, as
+// "faq", "quote" and "login", each in French and German.
+const journal_before_wordings: [u8] = embed "golden/before-wordings.journal"
+const quoted = ">Refunds take five business days. Contact support for more help."
+const curly = "If you can’t sign in, don’t retry."
+
+test "a text that an earlier release took is compared by just its sentences" {
+  with_journal(journal_before_wordings, manager => {
+    expect [1, 2, 3].map(id => manager.get("/orders/{id}").int_at("cost")) == [26, 20, 14]
+    expect backlog(manager).is_empty()
+    for (article, text) in [("faq", faq), ("quote", quoted), ("login", curly)] {
+      expect submit(manager, article, text, ["fr"]).int_at("cost") == 0
+    }
+
+    expect backlog(manager).is_empty()
+    _ = submit(manager, "faq", faq.replace("refund? Yes.", "refund? No."), ["sv"])
+    expect backlog(manager) == ["faq fr 0"]
+    _ = submit(manager, "faq", "Is it free? No.", ["sv"])
+    expect backlog(manager) == ["faq fr 0", "faq de 0"]
+  })
 }

@@ -74,7 +74,7 @@ fn order_language(
   var all_fit = true
   for at, entry in entries {
     shelf.update(database.state().paid)
-    submission = Submission.of(entry.article, texts[at], language)
+    submission = Submission.of(entry.article, texts[at], entry.current.wording, language)
     search = database.read(request, state => ledger.search_shelf(state, submission, shelf))
     database.change(manager, (state, tx) => {
       order_entry(edit state, tx, number, entry, search, only_free)
@@ -104,7 +104,7 @@ fn order_entry(
     earlier
   } else {
     text = waiting.current_sentences(state, entry)
-    ledger.search(state, Submission.of(entry.article, text, entry.language))
+    ledger.search(state, Submission.of(entry.article, text, entry.current.wording, entry.language))
   }
 
   placed = ledger.place(edit state, tx, search, entry.current.writer, catch_up: number)

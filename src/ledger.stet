@@ -11,7 +11,7 @@ import ./memory { Memory, PaidSentence }
 import ./pricing { Match, SentenceId }
 import ./promises { added_in, bill_lost, has_left, lost_charges, lost_language, memory_lost }
 import ./quote { Line, Quote }
-import ./sentences { core, Fingerprint, Sentence }
+import ./sentences { core, Fingerprint, Sentence, Wording }
 import ./shelf { Shelf }
 import ./state { Bills, manager_role, month_of, Order, Refusal, set_marks, State, Writer }
 
@@ -19,18 +19,29 @@ import ./state { Bills, manager_role, month_of, Order, Refusal, set_marks, State
 pub type Submission {
   article: Text,
   pub readonly sentences: List<Sentence>,
+  wording: Wording?,
   languages: List<Language>,
 }
   claim @sentences.all_distinct(sentence => core(sentence.text))
   claim @languages.all_distinct(language => language)
 
 pub fn Submission.new(article: Str, text: Str, languages: [Language]) -> Submission {
-  Submission { article, sentences: sentences.distinct(text), languages: Set.of(languages).keys() }
+  Submission {
+    article,
+    sentences: sentences.distinct(text),
+    wording: sentences.wording(text),
+    languages: Set.of(languages).keys(),
+  }
 }
 
 // For a text that has already been split.
-pub fn Submission.of(article: Str, text: [Sentence], language: Language) -> Submission {
-  Submission { article, sentences: sentences.without_repeats(text), languages: [language] }
+pub fn Submission.of(
+  article: Str,
+  text: [Sentence],
+  wording: Wording?,
+  language: Language,
+) -> Submission {
+  Submission { article, sentences: sentences.without_repeats(text), wording, languages: [language] }
 }
 
 fn Submission.fingerprint(self) -> Fingerprint {
@@ -217,6 +228,7 @@ pub fn place(
     relies_on: quote.earlier_orders(lines),
     fingerprint: submission.fingerprint(),
     catch_up,
+    wording: submission.wording,
   })
 
   proof is_placed_funded(old state, state, number)
@@ -323,6 +335,7 @@ pub fn keep_refused(edit state: State, tx: Tx, submission: Submission, writer: W
     writer,
     submitted_at: tx.now,
     fingerprint: submission.fingerprint(),
+    wording: submission.wording,
   })
 
   state.refused_texts.put(submission.article, submission.sentences)

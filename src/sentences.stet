@@ -62,6 +62,13 @@ pub fn fingerprint(texts: [Text]) -> Fingerprint {
   sha256.sha256(Set.of(texts.map(text => core(text))).keys().sorted().join("\n"))
 }
 
+// Two texts have the same wording if they differ only in white space or in how accents are encoded.
+pub type Wording = distinct [u8; 32]
+
+pub fn wording(article: Str) -> Wording {
+  Wording(sha256.sha256(unicode.nfc(unicode.words(article).join(""))))
+}
+
 // A sentence without the quotes, brackets and emphasis before its first word and after its stop.
 // Those may belong to its neighbor or to a whole passage, and so change when it's moved.
 pub fn core(text: Str) -> Text {

@@ -9,7 +9,7 @@ import ./memory { Memory }
 import ./pricing { SentenceId }
 import ./promises
 import ./quote { Line }
-import ./sentences { Fingerprint, Sentence }
+import ./sentences { Fingerprint, Sentence, Wording }
 import ./waiting
 
 // The localization manager's role. Writers have role 0.
@@ -32,8 +32,9 @@ pub type Status = open | delivered | canceled
 pub data Writer { id: Text, name: Text }
 
 // `cost` is what was taken from the allowance of `month`, and `relies_on` lists the orders that
-// earned this one's discounts. An order from before there was a backlog has no `fingerprint`.
-// It's a submission unless a `catch_up` placed it.
+// earned this one's discounts. An order from before there was a backlog has no `fingerprint`, and
+// one whose text an earlier release took has no `wording`. It's a submission unless a `catch_up`
+// placed it.
 pub data Order {
   article: Text,
   writer_id: Text,
@@ -46,6 +47,7 @@ pub data Order {
   status: Status = :open,
   fingerprint: Fingerprint? = none,
   catch_up: Int? = none,
+  wording: Wording? = none,
 }
 
 pub fn Order.funds(self, language: Language) -> Bool {
@@ -113,6 +115,7 @@ pub data Refusal {
   writer: Writer,
   submitted_at: Moment,
   fingerprint: Fingerprint,
+  wording: Wording? = none,
 }
 
 // What an article's orders don't say about whether it's wanted in a language: that a refused

@@ -423,6 +423,7 @@ fn add_caught_up(edit state: State, text: Str, language: Language) {
   _ = state.orders.update(state.orders.size(), order => {
     order.catch_up = 1
     order.fingerprint = sentences.fingerprint([text])
+    order.wording = sentences.wording(text)
   })
 }
 
@@ -462,6 +463,8 @@ test "a catch-up stays within max_words, and has spent what its orders cost" {
 test "a catch-up orders only current text that's waiting" {
   (before, rule) = (with_catch_up(), "a catch-up orders only current text that's waiting")
   expect broken_rule(before, "manager", state => add_caught_up(edit state, "Tap On.", "fr")) == rule
+  expect broken_rule(before, "manager", state => add_caught_up(edit state, "*Tap Go.*", "fr"))
+    == rule
   expect broken_rule(before, "manager", state => add_caught_up(edit state, "Tap Go.", "de")) == rule
 
   for_another = broken_rule(before, "manager", state => {

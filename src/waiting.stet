@@ -3,12 +3,12 @@
 import error
 import ./language { Language }
 import ./quote { Line }
-import ./sentences { core, Fingerprint, Sentence }
+import ./sentences { core, Fingerprint, Sentence, Wording }
 import ./state { Mark, Order, Position, Refusal, set_marks, State, Writer }
 import ./words
 
 // The submission that has an article's current text.
-pub data Current { position: Position, writer: Writer, submitted_at: Moment }
+pub data Current { position: Position, writer: Writer, submitted_at: Moment, wording: Wording? }
 
 // The number of its order, or none if it was refused.
 fn Current.order(self) -> Int? {
@@ -32,13 +32,13 @@ fn history_of(state: State, article: Str) -> History {
 fn History.current(self) -> Current? {
   latest = @orders.last_where(((_, order)) => order.catch_up is none)
   if @refusal is some(refusal) and refusal.position.0 >= (latest?.0 else 0) {
-    Refusal { position, writer, submitted_at, .. } = refusal
-    return Current { position, writer, submitted_at }
+    Refusal { position, writer, submitted_at, wording, .. } = refusal
+    return Current { position, writer, submitted_at, wording }
   }
 
   (number, order) = try latest
   writer = Writer { id: order.writer_id, name: order.writer_name }
-  Current { position: (number, 0), writer, submitted_at: order.placed_at }
+  Current { position: (number, 0), writer, submitted_at: order.placed_at, wording: order.wording }
 }
 
 fn History.wanted(self) -> List<Language> {
@@ -86,15 +86,24 @@ pub fn is_due(state: State, order: Order) -> Bool {
   [share] = order.shares else return false
   entry = entry_for(state, order.article, share.language) else return false
   order.writer_id == entry.current.writer.id
+    and order.wording == entry.current.wording
     and order.fingerprint == current_fingerprint(state, order.article, entry.current)
 }
 
-// Those of the orders that have just the current text's sentences.
+// Those of the orders that have the current text's wording, and just its sentences.
 fn with_current_text(state: State, article: Str, current: Current, orders: [Int]) -> List<Int> {
   // This is the usual case, and it saves reading an old order's bill from the disk.
   if orders.all(number => number == current.order()) { return copy orders }
   text = current_fingerprint(state, article, current)
-  orders.filter(number => number == current.order() or fingerprint_of(state, number) == text)
+  orders.filter(number => {
+    number == current.order()
+      or (not is_reworded(state, number, current) and fingerprint_of(state, number) == text)
+  })
+}
+
+// Nothing can tell if an earlier release took either text.
+fn is_reworded(state: State, number: Int, current: Current) -> Bool {
+  state.orders.get(number)?.wording is some(was) and current.wording is some(now) and was != now
 }
 
 // Entries go by the rank of their language, its tag, and then their submission.
