@@ -388,6 +388,42 @@ test "moving a sentence is free, if it ends in a link or in another script's sto
   })
 }
 
+pub const refunds = "Refunds take five business days."
+pub const contact = "Contact support for more help."
+
+test "moving a sentence is free, after any link or footnote" with scenarios {
+  first = each(
+    `[Read the guide.](/billing "Billing")`,
+    "[Read the guide.][billing]",
+    "[Read the guide.](/find?tag[]=pay)",
+    "Fees may apply.†",
+    `Fees may apply.\*`,
+    "Fees may apply.[a]",
+    "Fees may apply.[1,2]",
+    "Fees may apply.<sup>1</sup>",
+  )
+
+  with_plan(100, (_, ann) => {
+    expect order(ann, "{first} {refunds}", ["fr", "de"]).int_at("sentences.size") == 2
+    expect order(ann, "{refunds} {first}").int_at("cost") == 0
+  })
+}
+
+test "moving a sentence is free, where HTML's spaces or nothing parts it from the next"
+    with scenarios {
+  (text, moved, cost) = each(
+    ("| {refunds}<br>{contact} |", "| {contact}<br>{refunds} |", 10),
+    ("{refunds}&nbsp; {contact}", "{contact}&nbsp; {refunds}", 10),
+    ("もう一度試してください。エラー!", "エラー!もう一度試してください。", 14),
+  )
+
+  with_plan(100, (_, ann) => {
+    first = order(ann, text, ["fr", "de"])
+    expect first.int_at("sentences.size") == 2 and first.int_at("cost") == 2 * cost
+    expect order(ann, moved).int_at("cost") == 0
+  })
+}
+
 test "a changed date, price or phone number isn't an exact match" with scenarios {
   (text, changed, cost) = each(
     ("The offer ends Jan. 15.", "The offer ends Jan. 31.", 1),
