@@ -286,6 +286,91 @@ test "in Chinese and Japanese, no space need follow a stop or its trailers" (tra
   }
 }
 
+// The rest of what may close a sentence, from the parts that Markdown and HTML allow.
+table Address | text: Str {
+  path        | "/billing"
+  query       | "/find?tag[]=pay&at[0]=1"
+  nested      | "https://example.com/a_(b)"
+  angled      | "</my guide>"
+}
+
+table Title | text: Str {
+  untitled  | ""
+  double    | ` "Billing (EU) [new]"`
+  unpaired  | ` "Step 1) Pay"`
+  single    | " 'Our guide'"
+  round     | " (Billing)"
+}
+
+table Label | text: Str {
+  letter    | "a"
+  numbers   | "1,2"
+  range     | "1–3, 5"
+  phrase    | "citation needed"
+}
+
+type Note =
+  | link(Address, Title)
+  | reference(Label)
+  | footnote(Label)
+  | linked(Label)
+  | raised(Label)
+  | dagger
+  | escaped
+  | trailer(Trailer)
+
+fn Note.text(self) -> Text {
+  match self {
+    :link(address, title) => "]({address.text}{title.text})"
+    :reference(label) => "][{label.text}]"
+    :footnote(label) => "[{label.text}]"
+    :linked(label) => "[[{label.text}]](#notes)"
+    :raised(label) => `<sup class="note">` + "{label.text}</sup>"
+    :dagger => "†"
+    :escaped => `\*`
+    :trailer(trailer) => trailer.text
+  }
+}
+
+type Notes = List<Note> where it.size <= 3
+
+table Gap    | text: Str {
+  space      | " "
+  html_break | "<br>"
+  closed     | "<BR />"
+  entity     | "&nbsp; "
+  numbered   | "&#160;<br/>"
+  padded     | " <br> "
+  cell       | "|"
+}
+
+test "a sentence ends at its stop, whatever closes it and however it's spaced from the next" (
+  notes: Notes,
+  gap: Gap,
+) {
+  closing = notes.map(note => note.text()).join("")
+  for stop in [".", "?", "…", "।"] {
+    (first, second) = ("Open it{stop}{closing}", "Tap it.")
+    expect split("{first}{gap.text}{second}").map(text => words.of(text))
+      == [words.of(first), words.of(second)]
+    expect distinct("{first}{gap.text}{second}\n{second}{gap.text}{first}").size == 2
+  }
+}
+
+test "in Chinese and Japanese, a link or a footnote isn't part of the next sentence" (
+  address: Address,
+  title: Title,
+) {
+  link = Note.link(address, title).text()
+  for closing in ["", link, "][guide]", "[1,2]", "<sup>1</sup>"] {
+    for gap in ["", "<br>", "&nbsp;"] {
+      for first in ["開く。", "エラー!", "ｴﾗｰ?", "どうぞ〜!", "「保存」?"] {
+        expect split("{first}{closing}{gap}保存する。").last() == "保存する。"
+      }
+    }
+  }
+}
+
 test "an emoji right after a stop doesn't hide it" {
   emoji = each("🎉", "👍🏽", "❤️", "👩‍💻", "🇫🇷")
   expect split("**Done!{emoji}** Tap it") == ["**Done!{emoji}**", "Tap it"]
