@@ -100,7 +100,7 @@ The next four are good enough as they are, and aren't to be sharpened.
   `&nbsp;` are text here, and not white space.
 - If an earlier release took either text, just their sentences are compared, as exact matches, in any
   order and however often. That goes for a catch-up's order of such a text too.
-- A sentence that an earlier release billed with its step number is compared and ordered without it.
+- A text that an earlier release billed or refused is compared and ordered as it would be split today.
 - Entries go by the manager's language order, then by the alphabet, and within a language by the
   oldest current submission. Resubmitting an article sends it to the back, even if it's unchanged.
 - A `from` that the backlog didn't give gets the first page. An entry that moves between two pages,
@@ -137,7 +137,11 @@ The next four are good enough as they are, and aren't to be sharpened.
   stop. So rewrapping a paragraph changes its sentences, and a heading needs a line of its own. A few
   abbreviations, such as "e.g." and "Dr.", don't end one.
 - The stops are "…" and those that Unicode lists for any script. Closing quotes, brackets, emphasis
-  and tags, a link's address, a footnote or an emoji may come between a stop and its space.
+  and tags, a link's address, title or reference, a footnote or an emoji may come between a stop and
+  its space. A footnote is a sign such as "†" or "\*", a `<sup>`, or anything in square brackets.
+- `<br>`, `&nbsp;` and their other spellings count as a space after a stop or before a sentence.
+- After a Chinese or Japanese stop, a `<sup>`, a footnote such as "[1,2]", or a link's title or
+  reference is billed as a sentence of its own, as it always was at a line's end.
 - A lone carriage return, a form feed and Unicode's other line breaks all count as line breaks.
 - A straight quote or a `*` right after a Chinese or Japanese stop is shown with the sentence before
   it, even if it opens the next.
@@ -152,7 +156,9 @@ The next four are good enough as they are, and aren't to be sharpened.
 - A sentence that an earlier release saved with its step number is matched and shown as a
   discount's source without it. Its own bill stays as it was. Sentences that such a release joined,
   as at a lone carriage return, a link or an Urdu stop, can't be parted, and are charged once more.
-  So are those from which it dropped a figure.
+  So are those from which it dropped a figure, and those that it cut short at a "Dr." right after
+  `<br>`. One that it saved with a `<br>` or `&nbsp;` that's now a space is matched without that, and
+  shown with it.
 - An exact match ignores spacing, how accents are encoded, and any quotes, brackets or emphasis
   before a sentence's first word or after its stop. So does the count of a sentence's repeats. Any
   other change of just case or punctuation is a near match at distance 0. A sentence of one word is

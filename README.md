@@ -37,6 +37,12 @@ Moving a sentence is free, but these can still cost words:
 - Moving a sentence that follows a label such as "Note:", a bare "3" or a sentence that ends in "Dr.",
   or one within a line of Thai. Give it a line of its own, with no label.
 - Renumbering a step whose number reads as an amount, as in "1.2 open it".
+- Moving a Chinese or Japanese sentence that follows a footnote in letters, as in "。[a]", which can't be
+  told from a button's name. Or one that follows a narrow "!" or "?" after a Latin letter or a digit,
+  as in "OK!", which can't be told from "Yahoo!". Put a space after either.
+
+Anything in square brackets between a stop and a space is taken for a footnote, so "a?.[b] c" is two
+sentences. "![a]" is a picture unless it directly follows a word and has no address.
 
 A change to what looks like a bullet or a step number at a sentence's start is free, and isn't on the
 bill, though the other languages wait for it in the backlog. That includes "✅" to "❌", the "J." of

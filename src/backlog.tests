@@ -3,8 +3,8 @@ import json
 import tasks
 import server/scenarios { Reply, TestClient, kill, move_clock, start, wait, day }
 import ./main {
-  cancel, log_in, order_body, order_ids, put_plan, put_reserves, sentence_of, submit, with_plan,
-  words_used,
+  cancel, contact, refunds, log_in, order_body, order_ids, put_plan, put_reserves, sentence_of,
+  submit, with_plan, words_used,
 }
 
 with scenarios
@@ -555,7 +555,7 @@ fn with_journal(journal: [u8], scene: fn(TestClient)) {
 // This is the journal that the last release without wordings wrote. It has these three articles, as
 // "faq", "quote" and "login", each in French and German.
 const journal_before_wordings: [u8] = embed "golden/before-wordings.journal"
-const quoted = ">Refunds take five business days. Contact support for more help."
+const quoted = ">{refunds} {contact}"
 const curly = "If you can’t sign in, don’t retry."
 
 test "a text that an earlier release took is compared by just its sentences" {
@@ -571,5 +571,27 @@ test "a text that an earlier release took is compared by just its sentences" {
     expect backlog(manager) == ["faq fr 0"]
     _ = submit(manager, "faq", "Is it free? No.", ["sv"])
     expect backlog(manager) == ["faq fr 0", "faq de 0"]
+  })
+}
+
+// The same release wrote this one. In French and German, it has "breaks" as below, "copy" as its
+// first line, and "joined". Then "refused" got 402 in French, with `refused_text`.
+const journal_before_html_spaces: [u8] = embed "golden/before-html-spaces.journal"
+const breaks = "{refunds}<br>\n開く。<br>保存する。<sup>1</sup>"
+const joined = "Fees may apply.† {contact}"
+const refused_text = ">You can’t undo this.[a] Größe ändern"
+
+test "text that an earlier release split otherwise is charged again only where it was joined" {
+  with_journal(journal_before_html_spaces, manager => {
+    bill = manager.get("/orders/2")
+    expect bill.text_at("sentences.0.text") == "{refunds}<br>"
+    expect bill.text_at("sentences.0.charges.0.earlier.text") == "{refunds}<br>"
+
+    _ = put_plan(manager, 1_000, ["fr", "de"])
+    expect submit(manager, "breaks", breaks, ["fr"]).int_at("cost") == 0
+    expect submit(manager, "joined", joined, ["fr"]).int_at("cost") == 8
+    expect outcome(post_catch_up(manager)) == (["refused fr 7"], 7, 0)
+    expect submit(manager, "refused", refused_text, ["fr"]).int_at("cost") == 0
+    expect backlog(manager).is_empty()
   })
 }

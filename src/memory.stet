@@ -8,17 +8,19 @@ import ./ruler { Ruler }
 import ./sentences { core, Sentence }
 
 // `languages` are those that this order paid for, and `cost` is for all of them. Other orders may
-// have paid for the same text in other languages.
+// have paid for the same text in other languages. If an upgrade changed `text`, bills still name it
+// as `shown`.
 pub data PaidSentence {
   text: Text,
   words: List<Text>,
   languages: List<Language>,
   month: YearMonth,
   cost: Size,
+  shown: Text? = none,
 }
 
 // Earlier versions kept step numbers in a sentence, which no new one would match. The first kept
-// those such as "a)", and the second those such as "Step 1:".
+// those such as "a)", and the second those such as "Step 1:". The third kept "<br>" and "&nbsp;".
 data PaidSentenceV1 {
   text: Text,
   words: List<Text>,
@@ -28,6 +30,14 @@ data PaidSentenceV1 {
 }
 
 data PaidSentenceV2 {
+  text: Text,
+  words: List<Text>,
+  languages: List<Language>,
+  month: YearMonth,
+  cost: Size,
+}
+
+data PaidSentenceV3 {
   text: Text,
   words: List<Text>,
   languages: List<Language>,
@@ -48,14 +58,26 @@ pub PaidSentenceV2 is store.Row {
   }
 }
 
-pub PaidSentence is store.Row {
+pub PaidSentenceV3 is store.Row {
   version = 3
 
-  fn upgrade(take old: PaidSentenceV2) -> PaidSentence {
+  fn upgrade(take old: PaidSentenceV2) -> PaidSentenceV3 {
     PaidSentenceV2 { text, words, languages, month, cost } = take old
+    paid = PaidSentenceV3 { text, words, languages, month, cost }
+    [sentence] = sentences.distinct(paid.text) else return paid
+    PaidSentenceV3 { ..paid, text: sentence.text, words: sentence.words }
+  }
+}
+
+pub PaidSentence is store.Row {
+  version = 4
+
+  fn upgrade(take old: PaidSentenceV3) -> PaidSentence {
+    PaidSentenceV3 { text, words, languages, month, cost } = take old
     paid = PaidSentence { text, words, languages, month, cost }
     [sentence] = sentences.distinct(paid.text) else return paid
-    PaidSentence { ..paid, text: sentence.text, words: sentence.words }
+    shown = if sentence.text == paid.text { none } else { some(paid.text) }
+    PaidSentence { ..paid, text: sentence.text, words: sentence.words, shown }
   }
 }
 

@@ -171,13 +171,13 @@ test "a search's time depends only on how many words were paid for" {
 
 fn upgraded(text: Str) -> PaidSentence {
   month = YearMonth { year: 2027, month: 3 }
-  PaidSentence.upgrade(PaidSentenceV2.upgrade(PaidSentenceV1 {
+  PaidSentence.upgrade(PaidSentenceV3.upgrade(PaidSentenceV2.upgrade(PaidSentenceV1 {
     text,
     words: words.of(text),
     languages: ["fr"],
     month,
     cost: 4,
-  }))
+  })))
 }
 
 test "a sentence that was saved with its step number matches without it" {

@@ -12,6 +12,10 @@ import ./words
 // match compares. `occurrences` is how often the article has it.
 pub data Sentence { text: Text, words: List<Text>, occurrences: Int = 1 }
 
+pub fn Sentence.of(text: Str, occurrences: Int) -> Sentence {
+  Sentence { text, words: words.of(text), occurrences }
+}
+
 const line_breaks = "\n\r\u{b}\u{c}\u{85}\u{2028}\u{2029}"
 
 // Returns each different sentence once, in the order that they first appear.
@@ -82,10 +86,18 @@ pub fn core(text: Str) -> Text {
 }
 
 // Returns the sentences in one Unicode form, with single spaces between their words.
-fn split(article: Str) -> List<Text> {
+pub fn split(article: Str) -> List<Text> {
+  // None starts with "<br>" or "&nbsp;", which it would lose if it were moved after a stop.
+  pieces_of(unicode.nfc(article.replace("\u{feff}", ""))).flat_map(piece => {
+    bare = stops.after_html_spaces(piece)
+    if bare.size == piece.size { [piece] } else { pieces_of(bare) }
+  })
+}
+
+fn pieces_of(plain: Str) -> List<Text> {
   var found = List<Text>()
-  plain = stops.with_breaks_after_unspaced(unicode.nfc(article.replace("\u{feff}", "")))
-  for text in unicode.split_where(plain, char => line_breaks.chars.has(char)) {
+  broken = stops.with_breaks_after_notes(stops.with_breaks_after_unspaced(plain))
+  for text in unicode.split_where(broken, char => line_breaks.chars.has(char)) {
     line = markers.Line(text)
     var tokens = List<Text>()
     for at, whole in line.tokens {

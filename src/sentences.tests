@@ -1,4 +1,5 @@
 import random
+import tasks
 
 test "a sentence ends at a stop or a line break" {
   expect split("Sign in\r\n\nOpen the app. Stuck? Call us!")
@@ -19,6 +20,9 @@ test "a picture, or a stop in an address or a number, doesn't end a sentence" {
     "まず![印](icon.png)を押す。",
     "See [this](https://example.com/?q=a.b) or example.com/a?b=1 now.",
     "Use [e.g.](#list) one.",
+    `Use [e.g.](#list "The list") one.`,
+    "Tap![icon](a.png) or ![icon] or ![icon][save] to save.",
+    "Yahoo!ショッピングで「?」を押す。",
     "約１．５倍です。",
   )
 
@@ -341,7 +345,6 @@ table Gap    | text: Str {
   entity     | "&nbsp; "
   numbered   | "&#160;<br/>"
   padded     | " <br> "
-  cell       | "|"
 }
 
 test "a sentence ends at its stop, whatever closes it and however it's spaced from the next" (
@@ -369,6 +372,22 @@ test "in Chinese and Japanese, a link or a footnote isn't part of the next sente
       }
     }
   }
+}
+
+test "in Chinese and Japanese, a word in square brackets starts the next sentence" {
+  second = each("[保存]を押す。", "[OK] を押す。", "[2段階認証]を押す。")
+  expect split("開く。{second}") == ["開く。", second]
+}
+
+test "HTML's spaces count as spaces after a stop or before a sentence, and nowhere else" {
+  expect split("<br>Ask Dr.&nbsp;Lee.<br>- Sign<br>in") == ["Ask Dr. Lee.", "Sign<br>in"]
+}
+
+test "the largest text is soon split, though it's full of notes that don't end" {
+  piece =
+    each(".[", ".[.]", ".[[]", ".](", `.](a "`, ".](a[", ".<sup", "。[", "![", ".<br>", "<br>1) ")
+  text = "a{piece.repeat(100_000 / piece.size)}a"
+  _ = tasks.isolated(limits: tasks.Limits { cpu: :total(1s) }, () => split(text).size)
 }
 
 test "an emoji right after a stop doesn't hide it" {

@@ -193,7 +193,8 @@ pub fn State.next_order_number(self) -> Int { @orders.size() + 1 }
 
 // Only a canceled order's sentences have to be read from the disk.
 pub fn State.text_of(self, id: SentenceId) -> Text? {
-  @paid.get(id)?.text else @lines.get(id)?.text
+  paid = @paid.get(id) else return @lines.get(id)?.text
+  paid.shown else paid.text
 }
 
 // The uncanceled orders that have a discount from this one.

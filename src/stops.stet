@@ -1,5 +1,6 @@
 // Where a sentence ends: at a stop, along with whatever trails that, such as a quote or a footnote.
 import unicode
+import ./notes
 import ./words
 
 // The first and last code point of each range, in ascending order.
@@ -33,28 +34,91 @@ pub fn ends_sentence(token: Str) -> Bool {
   false
 }
 
+// A note may have spaces, which `ends_sentence` can't see past, so this ends the line after one. It
+// also puts a plain space in place of any of HTML's that follow a stop.
+pub fn with_breaks_after_notes(text: Str) -> Text {
+  var broken = "", rest = text
+  while not rest.is_empty() {
+    (before, from_stop) = unicode.split_prefix_where(rest, char => not is_stop(char))
+    (stop, trailing) = unicode.split_prefix_where(from_stop, is_stop)
+    broken.add(before)
+    broken.add(stop)
+
+    plain = after_trailers(trailing, is_decoration)
+    after = if opens_picture(before, stop, trailing) {
+      plain
+    } else {
+      after_trailers(trailing, is_decoration, :any_notes)
+    }
+
+    rest = after_html_spaces(after)
+    is_spaced =
+      rest.size < after.size or (rest.decode_char(0) is some((next, _)) and next.is_space())
+    is_end = after.size < plain.size
+      and is_spaced
+      and ends_sentence(unicode.split_suffix_where(broken, char => not char.is_space()).1)
+    broken.add(trailing.first_bytes(trailing.size - after.size))
+    if is_spaced {
+      broken.push(if is_end { '\n' } else { ' ' })
+    }
+  }
+
+  broken
+}
+
+// "![a]" is a stop and a footnote only if it follows a word, and no address follows it.
+fn opens_picture(before: Str, stop: Str, after: Str) -> Bool {
+  if not (stop.ends_with("!") and after.starts_with("[")) { return false }
+  unicode.split_suffix_where(before, words.is_in_word).1.is_empty()
+    or not is_unlinked(notes.after_any(after))
+}
+
+fn is_unlinked(after_note: Str?) -> Bool { after_note is some(rest) and not rest.starts_with("](") }
+
+const html_spaces: List<Text> = [" ", "<br>", "<br/>", "<br />", "&nbsp;", "&#160;", "&#xa0;"]
+
+pub fn after_html_spaces(text: Str) -> Str {
+  var rest = text
+  loop {
+    space = html_spaces.first_where(it => rest.first_bytes(it.size).equals_no_case_ascii(it))
+      else return rest
+    rest = rest.last_bytes(rest.size - space.size)
+  }
+}
+
 // Chinese and Japanese put no space after a sentence, so this gives each a line of its own.
 pub fn with_breaks_after_unspaced(text: Str) -> Text {
   var broken = "", rest = text
   while not rest.is_empty() {
     (before, from_stop) =
       unicode.split_prefix_where(rest, char => not (is_wide_stop(char) or is_shared_stop(char)))
-    after = after_trailers(from_stop, char => is_stop(char) or is_closer(char))
-    ending = from_stop.first_bytes(from_stop.size - after.size)
+    rest = after_trailers(from_stop, is_stop_or_closer)
+    ending = from_stop.first_bytes(from_stop.size - rest.size)
     broken.add(before)
     broken.add(ending)
 
-    (_, unspaced) = unicode.split_suffix_where(before, words.is_unspaced)
-    is_picture = ending == "!" and after.starts_with("[")
-    if ending.chars.any(is_wide_stop) or (not unspaced.is_empty() and not is_picture) {
-      broken.push('\n')
+    is_picture = ending == "!" and rest.starts_with("[") and not is_unlinked(notes.after_sure(rest))
+    if ending.chars.any(is_wide_stop) or (ends_unspaced(before) and not is_picture) {
+      // A note gets a line too. Adding it to the sentence would make one that's paid for differ.
+      after = after_trailers(from_stop, is_stop_or_closer, :sure_notes)
+      broken.add("\n{rest.first_bytes(rest.size - after.size)}\n")
+      rest = after_html_spaces(after)
     }
-
-    rest = after
   }
 
   broken
 }
+
+// Unicode gives no script to brackets, or to the marks that lengthen or voice a Japanese syllable.
+fn ends_unspaced(text: Str) -> Bool {
+  (bare, _) = unicode.split_suffix_where(text, char => {
+    char is 'ー' | 'ｰ' | 'ﾞ' | 'ﾟ' | '〜' | '～' or unicode.category(char) is :close_punctuation
+  })
+
+  not unicode.split_suffix_where(bare, words.is_unspaced).1.is_empty()
+}
+
+fn is_stop_or_closer(char: Char) -> Bool { is_stop(char) or is_closer(char) }
 
 fn is_wide_stop(char: Char) -> Bool { char is '。' | '｡' | '！' | '？' }
 
@@ -62,11 +126,20 @@ fn is_wide_stop(char: Char) -> Bool { char is '。' | '｡' | '！' | '？' }
 // that has none.
 fn is_shared_stop(char: Char) -> Bool { char is '!' | '?' | '．' }
 
-// Skips any mix of markup and the characters that `is_mark` accepts.
-fn after_trailers(text: Str, is_mark: fn(Char) -> Bool) -> Str {
+// Which notes count as trailers.
+type Notes = no_notes | sure_notes | any_notes
+
+// Skips any mix of markup, notes and the characters that `is_mark` accepts.
+fn after_trailers(text: Str, is_mark: fn(Char) -> Bool, with_notes: Notes = :no_notes) -> Str {
   var rest = text
   loop {
-    if after_markup(rest) is some(after) {
+    after_note = match with_notes {
+      :no_notes => none
+      :sure_notes => notes.after_sure(rest)
+      :any_notes => notes.after_any(rest)
+    }
+
+    if (after_note else after_markup(rest)) is some(after) {
       rest = after
     } else if rest.decode_char(0) is some((char, size)) and is_mark(char) {
       rest = rest.last_bytes(rest.size - size)
@@ -121,9 +194,10 @@ fn is_closer(char: Char) -> Bool {
     or unicode.category(char) is :close_punctuation | :final_punctuation | :format
 }
 
-// Before a space, so do emoji and their parts, and German's closing quotes.
+// Before a space, so do a footnote's signs, emoji and their parts, and German's closing quotes.
 fn is_decoration(char: Char) -> Bool {
   is_closer(char)
+    or char is '†' | '‡' | '§' | '¶' | '※' | '\\'
     or unicode.category(char) is :other_symbol | :modifier_symbol | :nonspacing_mark
       | :initial_punctuation
 }

@@ -2,13 +2,17 @@
 // there's no saved list that a cancel could leave out of date.
 import error
 import ./language { Language }
-import ./quote { Line }
-import ./sentences { core, Fingerprint, Sentence, Wording }
+import ./sentences { Fingerprint, Sentence, Wording }
 import ./state { Mark, Order, Position, Refusal, set_marks, State, Writer }
-import ./words
 
 // The submission that has an article's current text.
-pub data Current { position: Position, writer: Writer, submitted_at: Moment, wording: Wording? }
+pub data Current {
+  position: Position,
+  writer: Writer,
+  submitted_at: Moment,
+  fingerprint: Fingerprint?,
+  wording: Wording?,
+}
 
 // The number of its order, or none if it was refused.
 fn Current.order(self) -> Int? {
@@ -32,13 +36,19 @@ fn history_of(state: State, article: Str) -> History {
 fn History.current(self) -> Current? {
   latest = @orders.last_where(((_, order)) => order.catch_up is none)
   if @refusal is some(refusal) and refusal.position.0 >= (latest?.0 else 0) {
-    Refusal { position, writer, submitted_at, wording, .. } = refusal
-    return Current { position, writer, submitted_at, wording }
+    Refusal { position, writer, submitted_at, fingerprint, wording } = refusal
+    return Current { position, writer, submitted_at, fingerprint, wording }
   }
 
   (number, order) = try latest
   writer = Writer { id: order.writer_id, name: order.writer_name }
-  Current { position: (number, 0), writer, submitted_at: order.placed_at, wording: order.wording }
+  Current {
+    position: (number, 0),
+    writer,
+    submitted_at: order.placed_at,
+    fingerprint: order.fingerprint,
+    wording: order.wording,
+  }
 }
 
 fn History.wanted(self) -> List<Language> {
@@ -92,18 +102,33 @@ pub fn is_due(state: State, order: Order) -> Bool {
 
 // Those of the orders that have the current text's wording, and just its sentences.
 fn with_current_text(state: State, article: Str, current: Current, orders: [Int]) -> List<Int> {
-  // This is the usual case, and it saves reading an old order's bill from the disk.
-  if orders.all(number => number == current.order()) { return copy orders }
-  text = current_fingerprint(state, article, current)
-  orders.filter(number => {
-    number == current.order()
-      or (not is_reworded(state, number, current) and fingerprint_of(state, number) == text)
+  // A catch-up leaves an order of the same text in each language, and one will do for them all.
+  alike = orders.group_by(number => {
+    Order { fingerprint, wording, .. } = order_of(state, number)
+    (fingerprint, wording, if fingerprint is none { number } else { 0 })
   })
+
+  alike.values().filter(group => has_current_text(state, article, current, group[0])).join([])
 }
 
-// Nothing can tell if an earlier release took either text.
-fn is_reworded(state: State, number: Int, current: Current) -> Bool {
-  state.orders.get(number)?.wording is some(was) and current.wording is some(now) and was != now
+fn has_current_text(state: State, article: Str, current: Current, number: Int) -> Bool {
+  if number == current.order() { return true }
+  Order { fingerprint, wording, .. } = order_of(state, number)
+  looks_same = fingerprint is not none and fingerprint == current.fingerprint
+  if wording is not none and current.wording is not none {
+    return looks_same and wording == current.wording
+  }
+
+  if looks_same { return true }
+
+  // An earlier release took one of the texts, and may have found other sentences in it than this
+  // one would. Only reading it from the disk can tell.
+  today = current_fingerprint(state, article, current)
+  fingerprint == today or (wording is none and fingerprint_today(billed(state, number)) == today)
+}
+
+fn order_of(state: State, number: Int) -> Order {
+  state.orders.get(number) else panic("an article's history has saved orders")
 }
 
 // Entries go by the rank of their language, its tag, and then their submission.
@@ -139,34 +164,43 @@ pub fn dismiss(edit state: State, article: Str, languages: List<Language>?) {
   set_marks(edit state.marks, article, dismissed, :dismissed(state.orders.size()))
 }
 
+// A text that an earlier release took is split again, or a catch-up could pay for a sentence that
+// no article would match.
 pub fn current_sentences(state: State, entry: Entry) -> List<Sentence> {
-  if entry.current.order() is some(number) {
-    return sentences.without_repeats(bill_of(state, number).map(line => {
-      Sentence { text: line.text, words: words.of(line.text), occurrences: line.occurrences }
-    }))
+  Entry { article, current, .. } = entry
+  if current.wording is none {
+    again = saved(state, article, current).flat_map(((text, occurrences)) => {
+      sentences.split(text).map(part => Sentence.of(part, occurrences))
+    })
+
+    return sentences.without_repeats(again)
   }
 
-  state.refused_texts.get(entry.article) else panic("a refusal is saved with its text")
+  number = current.order() else return refused_text(state, article)
+  billed(state, number).map(((text, occurrences)) => Sentence.of(text, occurrences))
 }
 
 fn current_fingerprint(state: State, article: Str, current: Current) -> Fingerprint {
-  if current.order() is some(number) { return fingerprint_of(state, number) }
-  state.refusals.get(article)?.fingerprint else panic("a current text has an order or a refusal")
+  if current.wording is not none and current.fingerprint is some(known) { return known }
+  fingerprint_today(saved(state, article, current))
 }
 
-fn fingerprint_of(state: State, number: Int) -> Fingerprint {
-  order = state.orders.get(number) else panic("an article's history has saved orders")
-  order.fingerprint else sentences.fingerprint(bill_of(state, number).map(line => line.text))
+// Each sentence as it was saved, and how often its article has it.
+type Saved = List<(Text, Int)>
+
+fn saved(state: State, article: Str, current: Current) -> Saved {
+  if current.order() is some(number) { return billed(state, number) }
+  refused_text(state, article).map(sentence => (sentence.text, sentence.occurrences))
 }
 
-// An earlier release may have billed a sentence with its step number. This gives it as it's
-// remembered, without one, or a catch-up would pay for a sentence that no article could match.
-fn bill_of(state: State, number: Int) -> List<Line> {
-  state.lines.all().under(number).map(row => {
-    var line = row.value()
-    payer = if line.cost() > 0 { none } else { line.charges.first()?.found.earlier() }
-    remembered = state.text_of(payer else row.key()) else panic("a bill names billed sentences")
-    if remembered != line.text and core(remembered) != core(line.text) { line.text = remembered }
-    line
-  })
+fn billed(state: State, number: Int) -> Saved {
+  state.lines.all().under(number).values().map(line => (line.text, line.occurrences))
+}
+
+fn refused_text(state: State, article: Str) -> List<Sentence> {
+  state.refused_texts.get(article) else panic("a refusal is saved with its text")
+}
+
+fn fingerprint_today(earlier: Saved) -> Fingerprint {
+  sentences.fingerprint(earlier.flat_map(((text, _)) => sentences.split(text)))
 }

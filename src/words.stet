@@ -37,9 +37,13 @@ const unspaced_scripts: List<unicode.Script> = [
 
 pub fn is_unspaced(char: Char) -> Bool { unspaced_scripts.has(unicode.script(char)) }
 
+pub fn is_in_word(char: Char) -> Bool { is_digit(char) or unicode.is_letter(char) }
+
+fn is_digit(char: Char) -> Bool { unicode.category(char).label.starts_with("N") }
+
 fn kind_of(grapheme: Str) -> Kind {
   (base, _) = grapheme.decode_char(0) else return :other
-  if unicode.category(base).label.starts_with("N") { return :digit }
+  if is_digit(base) { return :digit }
   if not unicode.is_letter(base) { return :other }
   if is_unspaced(base) { :whole_word } else { :letter }
 }
