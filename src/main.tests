@@ -424,6 +424,32 @@ test "moving a sentence is free, where HTML's spaces or nothing parts it from th
   })
 }
 
+test "moving a sentence is free, though a mark that touches it stays where it was" with scenarios {
+  (open, close) = each((">", ""), ("|", "|"), ("✅", ""), ("-", ""), ("", `\`), ("\u{200f}", ""))
+  with_plan(100, (_, ann) => {
+    _ = order(ann, "{open}{refunds} {contact}{close}", ["fr", "de"])
+    expect order(ann, "{open}{contact} {refunds}{close}").int_at("cost") == 0
+  })
+}
+
+// The match, the distance and the cost of a sentence that's ordered after another.
+fn charge_after(earlier: Str, text: Str) -> (Text, Int, Int) {
+  var charge: (Text, Int, Int) = ("", 0, 0)
+  with_plan(100, (_, ann) => {
+    _ = order(ann, earlier, ["fr", "de"])
+    bill = order(ann, text)
+    kind = bill.text_at("sentences.0.charges.0.match")
+    edits = if kind == "new" { 0 } else { bill.int_at("sentences.0.charges.0.earlier.distance") }
+    charge = (kind, edits, bill.int_at("cost"))
+  })
+
+  charge
+}
+
+test "a sign before a digit is part of its sentence" with scenarios {
+  expect charge_after(">50 users fit.", "<50 users fit.") == ("near", 0, 2)
+}
+
 test "a changed date, price or phone number isn't an exact match" with scenarios {
   (text, changed, cost) = each(
     ("The offer ends Jan. 15.", "The offer ends Jan. 31.", 1),
