@@ -255,6 +255,50 @@ test "a reordered passage has no new sentence, whatever marks are in it or aroun
   expect distinct(before).size == texts.size and distinct("{before}\n{after}").size == texts.size
 }
 
+// These are a sentence's own, as in "¿Qué?", ".NET", "$HOME", "@ann" or "/bin".
+fn is_own_punctuation(char: Char) -> Bool {
+  "¿¡@/,;:".chars.has(char) or stops.is_stop(char) or unicode.category(char) is :currency_symbol
+}
+
+fn every_mark() -> List<Text> {
+  var marks = List<Text>()
+  for category in ["P", "S", "Cf"] {
+    ranges = unicode.category_ranges(category) else panic("Unicode has this category")
+    for range in ranges.chunks(2) {
+      for code in range[0]..=range[1] {
+        char = Char.of(u32(code)) else panic("a mark is a character")
+        if not is_own_punctuation(char) { marks.push("{char}") }
+      }
+    }
+  }
+
+  marks
+}
+
+test "a reordered line has no new sentence, whichever of Unicode's marks touches its ends" {
+  (first, second) = each(("Open it.", "Tap it?"), ("開く。", "保存する。"))
+  for mark in every_mark() + [">>", ">-", "❤️", "👍🏽", "|\u{200f}**"] {
+    expect distinct("{mark}{first} {second}{mark}\n{mark}{second} {first}{mark}").size == 2
+  }
+}
+
+test "nor has a table's row, or lines that end in hard breaks, even with figures or no stops" {
+  (first, second) = each(("Open it.", "5 tries remain."), ("-5 is cold", "Tap it"))
+  for (open, close) in [("|", "|"), ("| ", " |"), ("", `\`), ("\u{200f}", "\u{200f}")] {
+    expect distinct("{open}{first}{close}\n{second}\n{open}{second}{close}\n{first}").size == 2
+  }
+}
+
+test "a sign before a digit, and a sentence's own punctuation, are part of its core" {
+  for sign in ["<", ">", "<=", "≥", "±", "-", "−", "+", "#", "$", "-$", "€ ", ".", "▼", "№"] {
+    expect core("|**{sign}5 is it.**|") == "{sign}5 is it."
+  }
+
+  for text in ["¿Qué pasa?", ".NET is old.", "$HOME is set.", "@ann knows.", "/bin has it."] {
+    expect core(">{text}") == text
+  }
+}
+
 // What may come right after a stop, and still be part of its sentence.
 table Trailer   | text: Str {
   nothing       | ""
@@ -345,6 +389,7 @@ table Gap    | text: Str {
   entity     | "&nbsp; "
   numbered   | "&#160;<br/>"
   padded     | " <br> "
+  cell       | "|"
 }
 
 test "a sentence ends at its stop, whatever closes it and however it's spaced from the next" (
