@@ -139,7 +139,8 @@ The next four are good enough as they are, and aren't to be sharpened.
 - The stops are "…" and those that Unicode lists for any script. Closing quotes, brackets, emphasis
   and tags, a link's address, title or reference, a footnote or an emoji may come between a stop and
   its space. A footnote is a sign such as "†" or "\*", a `<sup>`, or anything in square brackets.
-- `<br>`, `&nbsp;` and their other spellings count as a space after a stop or before a sentence.
+- `<br>`, `&nbsp;` and their other spellings count as a space after a stop or before a sentence. A
+  stop needs no space before a table's "|".
 - After a Chinese or Japanese stop, a `<sup>`, a footnote such as "[1,2]", or a link's title or
   reference is billed as a sentence of its own, as it always was at a line's end.
 - A lone carriage return, a form feed and Unicode's other line breaks all count as line breaks.
@@ -159,10 +160,12 @@ The next four are good enough as they are, and aren't to be sharpened.
   So are those from which it dropped a figure, and those that it cut short at a "Dr." right after
   `<br>`. One that it saved with a `<br>` or `&nbsp;` that's now a space is matched without that, and
   shown with it.
-- An exact match ignores spacing, how accents are encoded, and any quotes, brackets or emphasis
-  before a sentence's first word or after its stop. So does the count of a sentence's repeats. Any
-  other change of just case or punctuation is a near match at distance 0. A sentence of one word is
-  never a near match.
+- An exact match ignores spacing, how accents are encoded, and any marks before a sentence's first
+  word or after its stop, such as quotes, emphasis, ">" or "✅". So does the count of a sentence's
+  repeats. README.md says which aren't marks. A sentence with no stop may also differ in a "|", a "\"
+  or an invisible mark at its end.
+- Any other change of just case or punctuation is a near match at distance 0. A sentence of one word
+  is never a near match.
 - A word is a run of letters and digits. "Can't", "3.50" and "example.com" are one each, and "e-mail"
   is two. In Chinese, Thai and other scripts that have no spaces, each character counts as a word.
 - Sentences that are only near each other in one order earn no discount, as neither is earlier.

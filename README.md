@@ -6,7 +6,7 @@ the same language.
 
 | Match | When | Cost in each language |
 |-|-|-|
-| `exact` | The same text was paid for, apart from quotes, brackets or emphasis around it | Nothing |
+| `exact` | The same text was paid for, apart from marks before its first word or after its stop | Nothing |
 | `near` | The word-level edit distance is at most a quarter of the longer sentence | Half its words, rounded up |
 | `new` | Otherwise | Its words |
 
@@ -34,8 +34,10 @@ NOTES.md has the finer rules.
 ## For writers
 Moving a sentence is free, but these can still cost words:
 - Rewrapping a paragraph, since a line break ends a sentence. Keep each paragraph on one line.
-- Moving a sentence that follows a label such as "Note:", a bare "3" or a sentence that ends in "Dr.",
-  or one within a line of Thai. Give it a line of its own, with no label.
+- Moving a sentence that follows a label such as "Note:" or `<p>`, a bare "3" or a sentence that ends
+  in "Dr.", or one within a line of Thai. Give it a line of its own, with no label.
+- Moving a sentence to or from a mark that then touches a digit, a step's letter or an abbreviation, as
+  in ">5 tries", ">a) Open" or ">Dr. Lee". Put a space after the mark.
 - Renumbering a step whose number reads as an amount, as in "1.2 open it".
 - Moving a Chinese or Japanese sentence that follows a footnote in letters, as in "。[a]", which can't be
   told from a button's name. Or one that follows a narrow "!" or "?" after a Latin letter or a digit,
@@ -43,6 +45,11 @@ Moving a sentence is free, but these can still cost words:
 
 Anything in square brackets between a stop and a space is taken for a footnote, so "a?.[b] c" is two
 sentences. "![a]" is a picture unless it directly follows a word and has no address.
+
+Any punctuation or symbol that touches a sentence's first word, or follows its stop, is taken for a mark.
+So changing "⌘C" to "⌥C" or "-v" to "+v" there is free. The exceptions are stops, currency signs and
+`¿ ¡ @ / , ; :`, which are part of the sentence. So is whatever comes before a digit, as in ">50" or
+"✅5", apart from quotes, brackets, emphasis, "•", "|", "\" and invisible marks.
 
 A change to what looks like a bullet or a step number at a sentence's start is free, and isn't on the
 bill, though the other languages wait for it in the backlog. That includes "✅" to "❌", the "J." of
@@ -174,7 +181,7 @@ the store to keep its rows, and say nothing of a request that panics or runs out
 
 **Only tested:**
 - Splitting text into sentences and words, and so finding the same sentences after a reordering.
-- Which quotes, brackets and emphasis around a sentence are ignored when two are compared.
+- Which marks around a sentence are ignored when two are compared.
 - That a sentence billed as new had no near match, that a near match is the closest, and how long the
   search takes.
 - Working out the words left and the words held, which the rules on funding take as given. A language's

@@ -562,6 +562,7 @@ test "a text that an earlier release took is compared by just its sentences" {
   with_journal(journal_before_wordings, manager => {
     expect [1, 2, 3].map(id => manager.get("/orders/{id}").int_at("cost")) == [26, 20, 14]
     expect backlog(manager).is_empty()
+    expect manager.post("/quotes", order_body(">{contact} {refunds}", ["fr"])).int_at("cost") == 0
     for (article, text) in [("faq", faq), ("quote", quoted), ("login", curly)] {
       expect submit(manager, article, text, ["fr"]).int_at("cost") == 0
     }

@@ -73,16 +73,35 @@ pub fn wording(article: Str) -> Wording {
   Wording(sha256.sha256(unicode.nfc(unicode.words(article).join(""))))
 }
 
-// A sentence without the quotes, brackets and emphasis before its first word and after its stop.
-// Those may belong to its neighbor or to a whole passage, and so change when it's moved.
+// A sentence without the marks before its first word and after its stop, such as quotes, emphasis
+// or a bullet. Those may belong to its neighbor, its line or a whole passage, and so change when
+// it's moved. Before a digit, most marks may be a sign, so they stay.
 pub fn core(text: Str) -> Text {
   claim never panics
   claim terminates
 
-  (_, opened) = unicode.split_prefix_where(text, stops.is_wrapper)
-  (closed, _) = unicode.split_suffix_where(opened, stops.is_wrapper)
+  (_, from_word) = unicode.split_prefix_where(text, char => not words.is_in_word(char))
+  is_figure = not unicode.split_prefix_where(from_word, words.is_digit).0.is_empty()
+  (_, opened) = unicode.split_prefix_where(text, char => {
+    if is_figure { stops.is_wrapper(char) or is_layout(char) } else { is_mark(char) }
+  })
+
+  (closed, _) = unicode.split_suffix_where(opened, is_mark)
   (_, stop) = unicode.split_suffix_where(closed, stops.is_stop)
-  if stop.is_empty() { opened } else { closed }
+  if stop.is_empty() { unicode.split_suffix_where(opened, is_layout).0 } else { closed }
+}
+
+// The others are a sentence's own, as in ".NET", "$HOME", "¿Qué?", "@ann", "/bin" or "the U.S.,".
+fn is_mark(char: Char) -> Bool {
+  not (words.is_in_word(char)
+    or stops.is_stop(char)
+    or unicode.category(char) is :currency_symbol
+    or char is '¿' | '¡' | '@' | '/' | ',' | ';' | ':')
+}
+
+// A table's edge, a hard line break, or what can't be seen.
+fn is_layout(char: Char) -> Bool {
+  char is '|' | '\\' | ' ' or unicode.category(char) is :format
 }
 
 // Returns the sentences in one Unicode form, with single spaces between their words.

@@ -255,9 +255,12 @@ test "a reordered passage has no new sentence, whatever marks are in it or aroun
   expect distinct(before).size == texts.size and distinct("{before}\n{after}").size == texts.size
 }
 
-// These are a sentence's own, as in "¿Qué?", ".NET", "$HOME", "@ann" or "/bin".
+// These are a sentence's own, as in "¿Qué?", ".NET", "$HOME", "@ann" or "/bin". Greek's question
+// mark is another encoding of ";".
 fn is_own_punctuation(char: Char) -> Bool {
-  "¿¡@/,;:".chars.has(char) or stops.is_stop(char) or unicode.category(char) is :currency_symbol
+  "¿¡@/,;:\u{37e}".chars.has(char)
+    or stops.is_stop(char)
+    or unicode.category(char) is :currency_symbol
 }
 
 fn every_mark() -> List<Text> {

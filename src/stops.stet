@@ -35,7 +35,7 @@ pub fn ends_sentence(token: Str) -> Bool {
 }
 
 // A note may have spaces, which `ends_sentence` can't see past, so this ends the line after one. It
-// also puts a plain space in place of any of HTML's that follow a stop.
+// also puts a plain space after a stop in place of any of HTML's, or before a table's edge.
 pub fn with_breaks_after_notes(text: Str) -> Text {
   var broken = "", rest = text
   while not rest.is_empty() {
@@ -52,8 +52,8 @@ pub fn with_breaks_after_notes(text: Str) -> Text {
     }
 
     rest = after_html_spaces(after)
-    is_spaced =
-      rest.size < after.size or (rest.decode_char(0) is some((next, _)) and next.is_space())
+    is_spaced = rest.size < after.size
+      or (rest.decode_char(0) is some((next, _)) and (next.is_space() or next == '|'))
     is_end = after.size < plain.size
       and is_spaced
       and ends_sentence(unicode.split_suffix_where(broken, char => not char.is_space()).1)

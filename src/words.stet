@@ -39,7 +39,7 @@ pub fn is_unspaced(char: Char) -> Bool { unspaced_scripts.has(unicode.script(cha
 
 pub fn is_in_word(char: Char) -> Bool { is_digit(char) or unicode.is_letter(char) }
 
-fn is_digit(char: Char) -> Bool { unicode.category(char).label.starts_with("N") }
+pub fn is_digit(char: Char) -> Bool { unicode.category(char).label.starts_with("N") }
 
 fn kind_of(grapheme: Str) -> Kind {
   (base, _) = grapheme.decode_char(0) else return :other
