@@ -149,6 +149,34 @@ test "a Thai paragraph is soon priced after a thousand others" {
   expect match_within(150ms, memory, thai_paragraph(edit rng)) == :new
 }
 
+const many_languages: List<Language> =
+  List.filled_by(24, at => Language.of("xx-{at}") else panic("it's a tag"))
+
+fn matches_within(
+  limit: Duration,
+  memory: Memory,
+  sentence: Sentence,
+  languages: [Language],
+) -> List<Match> {
+  tasks.isolated(limits: tasks.Limits { cpu: :total(limit) }, () => {
+    matches(memory, sentence, languages)
+  })
+}
+
+test "so is one after a catch-up, which pays for each language apart" {
+  var memory = Memory(), rng = random.new(1)
+  (paragraphs, languages) =
+    (List.filled_by(200, _ => thai_paragraph(edit rng)), many_languages[..8])
+  for language in languages {
+    for paragraph in paragraphs { remember(edit memory, paragraph, language) }
+  }
+
+  sentence = thai_paragraph(edit rng)
+  for asked in [languages, languages[..1]] {
+    expect matches_within(30ms, memory, sentence, asked).all(found => found is :new)
+  }
+}
+
 // However long the sentences are, however few words they draw on, and whether or not they're drafts
 // of one another, the same amount of paid text is searched in the same time.
 test "a search's time depends only on how many words were paid for" {
