@@ -15,10 +15,14 @@ fn sentence_of(words: [Word]) -> Sentence {
 }
 
 fn remember(edit memory: Memory, sentence: Sentence, language: Language) {
+  remember_in(edit memory, sentence, [language])
+}
+
+fn remember_in(edit memory: Memory, sentence: Sentence, languages: [Language]) {
   paid = PaidSentence {
     text: sentence.text,
     words: sentence.words,
-    languages: [language],
+    languages,
     month: YearMonth { year: 2027, month: 3 },
     cost: 1,
   }
@@ -195,6 +199,48 @@ test "a search's time depends only on how many words were paid for" {
   // This goes back to the first draft, so each older one is closer than the last.
   found = match_within(50ms, memory, Sentence { text: "{first.join(" ")}.", words: first })
   expect found is :near(_, _) or not are_drafts
+}
+
+// Work is paid for in one order, or a language at a time by a catch-up or by its writer.
+type Payment = outright | caught_up | one_by_one
+
+fn paid_by(payment: Payment, texts: [Sentence], languages: [Language]) -> Memory {
+  var memory = Memory()
+  match payment {
+    :outright => for text in texts { remember_in(edit memory, text, languages) }
+    :caught_up => for language in languages {
+      for text in texts { remember(edit memory, text, language) }
+    }
+    :one_by_one => for text in texts {
+      for language in languages { remember(edit memory, text, language) }
+    }
+  }
+
+  memory
+}
+
+// One sentence that draws on this many words, or a draft of `first` with a word or two changed.
+fn drawn(edit rng: random.Rng, first: [Text], vocabulary: Int, is_draft: Bool) -> Sentence {
+  drawn_words = first.map(word => {
+    if is_draft and rng.below(first.size) >= 2 { word } else { "{rng.below(vocabulary)}" }
+  })
+
+  Sentence { text: drawn_words.join(" "), words: drawn_words }
+}
+
+test "a search finds the closest match in about the same time, however the work was paid for" {
+  set_time_limit(2m)
+  (size, vocabulary, are_drafts) = (each(20, 300), each(2, 30, 5_000), each(false, true))
+  var rng = random.new(1)
+  first = List.filled_by(size, _ => "{rng.below(vocabulary)}")
+  texts = List.filled_by(10_000 / size, _ => drawn(edit rng, first, vocabulary, are_drafts))
+  sentence = drawn(edit rng, first, vocabulary, are_drafts)
+  memory = paid_by(each(Payment.all), texts, many_languages)
+  for asked in [many_languages[..], many_languages[..1], many_languages[23..]] {
+    found = matches_within(15ms, memory, sentence, asked)
+    expect_closest(found[0], memory, sentence, asked[0])
+    expect found.all(it => not it.is_closer_than(found[0]) and not found[0].is_closer_than(it))
+  }
 }
 
 fn upgraded(text: Str) -> PaidSentence {
