@@ -1,4 +1,5 @@
 // The translation memory: the sentences that have been paid for, and the search for a match.
+import sha256
 import time { YearMonth }
 import server/store
 import ./distance
@@ -81,9 +82,14 @@ pub PaidSentence is store.Row {
   }
 }
 
+// A sentence's number of words, and their hash. Rows that share one are copies, which there are
+// many of if each language was paid for apart, as in a catch-up.
+pub type WordsKey = (Int, [u8; 32])
+
 pub data Indexes {
   core: store.Index<Text>,
   pair: store.Index<Text>,
+  words: store.Index<WordsKey>,
   cost: store.Index<(YearMonth, Int)>,
 }
 
@@ -94,6 +100,7 @@ pub Indexes is store.Indexes<SentenceId, Frozen<PaidSentence>> {
     }
 
     @core.add(core(paid.text))
+    @words.add((paid.words.size, sha256.sha256(paid.words.join("\n"))))
     @cost.add((paid.month, paid.cost))
     for gap in 0..=paid.words.size { @pair.add(pair_at(paid.words, gap)) }
   }
@@ -220,10 +227,22 @@ fn search(
   claim miss_no_exact(memory, sentence.text, languages, result)
 
   add_exact(edit best, memory, sentence, languages)
+
+  // Each language may name its own copy of the same words.
+  var distances = Map<List<Text>, Int>()
   for id in closer_sentences(memory, sentence.words, languages, best, first_order) {
+    invariant every earlier, edits in distances {
+      edits == distance.fewest_edits(sentence.words, earlier, sentence.words.size, earlier.size)
+    }
+
     paid = memory.get(id) else panic("the search names paid sentences")
-    found = near_match(sentence.words, id, paid.words) else panic("the search names near matches")
-    keep_if_closer(edit best, languages, paid, found)
+    edits = distances.get(paid.words) else distance.between(sentence.words, paid.words)
+    distances[paid.words] = edits
+    if not pricing.is_near(edits, sentence.words.size, paid.words.size) {
+      panic("the search names near matches")
+    }
+
+    keep_if_closer(edit best, languages, paid, :near(id, edits))
   }
 
   best
@@ -242,34 +261,108 @@ fn closer_sentences(
   // An edit breaks at most one of these pairs, as they don't overlap, so a sentence that lacks n of
   // them is at least n edits away. The rarest lead to the fewest candidates.
   pairs = List.filled_by(words.size / 2 + 1, at => pair_at(words, 2 * at))
-  rarest = pairs.map(pair => (memory.count_by(it => it.pair, pair), pair[..])).sorted()
-  ruler = Ruler(words)
-  var best = copy known, tried = Set<SentenceId>()
-  for lacking, (_, pair) in rarest[..pricing.max_near_distance(words.size) + 1] {
-    var wanted = languages_beyond(lacking, best, languages)
+  counted = pairs.map(pair => (memory.count_by(it => it.pair, pair), pair[..])).sorted()
+  rarest = counted[..pricing.max_near_distance(words.size) + 1]
+  var closest = Closest { size: words.size, ruler: Ruler(words), languages, best: known }
+  var tried = Set<SentenceId>(), walked = 0
+  for lacking, (count, pair) in rarest {
+    if closest.is_settled(lacking) { break }
+
+    // An edited sentence is found by its first few pairs. If the rest are common, as in Thai, they
+    // lead to the same rows over and over. It's then quicker to try each sentence once, though a
+    // row takes about twice as long to reach that way.
+    walked += count
+    if first_order == 1 and walked > few_rows {
+      rows = of_near_length(memory, words.size).count()
+      needed = rarest[lacking..].first_items(closest.furthest() - lacking)
+      if walked > rows / 16 and needed.sum(it => it.0) >= 2 * rows {
+        closest.try_each_once(memory, lacking)
+        break
+      }
+    }
+
     for row in memory.all_with_key(it => it.pair, pair).from(first_order).reversed() {
-      if wanted.is_empty() { break }
       id = row.key()
       if tried.has(id) { continue }
       paid = row.value()
-      if not wanted.any(language => paid.languages.has(language)) { continue }
+      if not closest.wants(paid, lacking) { continue }
       tried.add(id)
-
-      // The lengths alone rule out most candidates.
-      size = paid.words.size
-      if not pricing.is_near((words.size - size).abs(), words.size, size) { continue }
-      edits = ruler.edits_to(paid.words)
-      if not pricing.is_near(edits, words.size, size) { continue }
-      keep_if_closer(edit best, languages, paid, :near(id, edits))
-      wanted = languages_beyond(lacking, best, languages)
+      if closest.try_one(id, paid) and closest.is_settled(lacking) { break }
     }
-
-    if wanted.is_empty() { break }
   }
 
+  best = closest.best
   changed =
     List.filled_by(best.size, at => if best[at] == known[at] { Match.new } else { best[at] })
   Set.of(changed.filter_map(found => found.earlier())).keys()
+}
+
+// So few are read in no time, whichever way.
+const few_rows = 100
+
+fn of_near_length(
+  memory: Memory,
+  size: Size,
+) -> store.Iter<SentenceId, Frozen<PaidSentence>, store.InMemory, store.ByIndex<WordsKey>> {
+  reach = pricing.max_near_distance(size)
+  memory.all_by(it => it.words).from(size - reach).through(size + reach)
+}
+
+// The closest match so far in each language, for a sentence of `size` words. `edits` has how far
+// each text that's been measured is, so that its copies needn't be.
+type Closest {
+  size: Size,
+  ruler: Ruler<Text>,
+  languages: [Language],
+  best: List<Match>,
+  edits: Map<Text, Int> = Map(),
+}
+
+// Whether no language could get a closer match, if the rest are at least `least` edits away.
+fn Closest.is_settled(self, least: Int) -> Bool { @best.all(found => found.is_within(least)) }
+
+// The distance from which on no match would be closer in any language.
+fn Closest.furthest(self) -> Int {
+  distances = @best.map(found => match found {
+    :exact(_) => 0
+    :near(_, edits) => edits
+    :new => @size
+  })
+
+  distances.max() else 0
+}
+
+fn Closest.wants(self, paid: PaidSentence, least: Int) -> Bool {
+  paid.languages.any(language => {
+    @languages.find(language) is some(at) and not @best[at].is_within(least)
+  })
+}
+
+// Returns false if neither it nor a copy of it can be closer in any language.
+fn Closest.try_one(edit self, id: SentenceId, paid: PaidSentence) -> Bool {
+  // The lengths alone rule out most candidates.
+  size = paid.words.size
+  if not pricing.is_near((@size - size).abs(), @size, size) { return false }
+  edits = @edits.get_or_insert_by(paid.text, () => @ruler.edits_to(paid.words))
+  if not pricing.is_near(edits, @size, size) or @is_settled(edits) { return false }
+  keep_if_closer(edit @best, @languages, paid, :near(id, edits))
+  true
+}
+
+// Tries every sentence of a near length, and passes over the copies of one that's no closer.
+fn Closest.try_each_once(edit self, memory: Memory, least: Int) {
+  var rows = of_near_length(memory, @size), last: WordsKey? = none
+  while rows.next() is some(row) {
+    (key, paid) = (row.walk_key(), row.value())
+    is_copy = key == last
+    last = key
+    if not (is_copy or @wants(paid, least)) { continue }
+    if @try_one(row.key(), paid) {
+      if @is_settled(least) { return }
+    } else if is_copy {
+      rows = of_near_length(memory, @size).after(key)
+    }
+  }
 }
 
 fn add_exact(edit best: List<Match>, memory: Memory, sentence: Sentence, languages: [Language]) {
@@ -288,16 +381,6 @@ fn add_exact(edit best: List<Match>, memory: Memory, sentence: Sentence, languag
 
     keep_if_closer(edit best, languages, paid, :exact(id))
   }
-}
-
-// The languages that could still get a closer match, if the rest are at least `edits` away.
-fn languages_beyond(edits: Int, best: [Match], languages: [Language]) -> List<Language> {
-  var wanted = List<Language>()
-  for at, language in languages {
-    if not best[at].is_within(edits) { wanted.push(language) }
-  }
-
-  wanted
 }
 
 fn near_match(words: [Text], id: SentenceId, earlier: [Text]) -> Match? {
