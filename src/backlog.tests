@@ -596,3 +596,10 @@ test "text that an earlier release split otherwise is charged again only where i
     expect backlog(manager).is_empty()
   })
 }
+
+test "a sentence that an earlier release paid for is near one with other apostrophes" {
+  with_journal(journal_before_wordings, manager => {
+    quote = manager.post("/quotes", order_body(curly.replace("’", "'"), ["fr"]))
+    expect quote.int_at("cost") == 4 and quote.int_at("sentences.0.charges.0.earlier.distance") == 0
+  })
+}

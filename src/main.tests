@@ -450,6 +450,18 @@ test "a sign before a digit is part of its sentence" with scenarios {
   expect charge_after(">50 users fit.", "<50 users fit.") == ("near", 0, 2)
 }
 
+test "a change of just apostrophes, case or soft hyphens is near at distance 0" with scenarios {
+  (earlier, text, cost) = each(
+    ("If you can't sign in, don't retry.", "If you can’t sign in, don’t retry.", 4),
+    ("You can't undo this.", "You can’t undo this.", 2),
+    ("Fatura iptal işlemi", "Fatura İptal İşlemi", 2),
+    ("Größe ändern", "GRÖSSE ÄNDERN", 1),
+    ("Refunds take five days.", "Re\u{ad}funds take five days.", 2),
+  )
+
+  expect charge_after(earlier, text) == ("near", 0, cost)
+}
+
 test "a changed date, price or phone number isn't an exact match" with scenarios {
   (text, changed, cost) = each(
     ("The offer ends Jan. 15.", "The offer ends Jan. 31.", 1),
