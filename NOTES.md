@@ -164,10 +164,15 @@ The next four are good enough as they are, and aren't to be sharpened.
   word or after its stop, such as quotes, emphasis, ">" or "✅". So does the count of a sentence's
   repeats. README.md says which aren't marks. A sentence with no stop may also differ in a "|", a "\"
   or an invisible mark at its end.
-- Any other change of just case or punctuation is a near match at distance 0. A sentence of one word
-  is never a near match.
+- Any other change of just case or punctuation is a near match at distance 0, unless it joins or parts
+  words, as from "e-mail" to "email", or moves a figure's point. A sentence of one word is never a
+  near match.
 - A word is a run of letters and digits. "Can't", "3.50" and "example.com" are one each, and "e-mail"
-  is two. In Chinese, Thai and other scripts that have no spaces, each character counts as a word.
+  is two. A soft hyphen doesn't split one. In Chinese, Thai and other scripts that have no spaces, each
+  character counts as a word.
+- Words are compared without their case or the punctuation inside them. "ß" is "ss", and i, ı, I and İ
+  are one letter. A figure keeps the place of its point, so "1,5" is "1.5" and "1,000" is "1000", but
+  "1.5" isn't "15".
 - Sentences that are only near each other in one order earn no discount, as neither is earlier.
 - A discount names the closest earlier sentence, in the order that paid for it. If several are as
   close, it may name any.

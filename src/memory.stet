@@ -21,7 +21,8 @@ pub data PaidSentence {
 }
 
 // Earlier versions kept step numbers in a sentence, which no new one would match. The first kept
-// those such as "a)", and the second those such as "Step 1:". The third kept "<br>" and "&nbsp;".
+// those such as "a)", and the second those such as "Step 1:". The third kept "<br>" and "&nbsp;",
+// and its words kept their punctuation.
 data PaidSentenceV1 {
   text: Text,
   words: List<Text>,
@@ -74,11 +75,11 @@ pub PaidSentence is store.Row {
   version = 4
 
   fn upgrade(take old: PaidSentenceV3) -> PaidSentence {
-    PaidSentenceV3 { text, words, languages, month, cost } = take old
-    paid = PaidSentence { text, words, languages, month, cost }
-    [sentence] = sentences.distinct(paid.text) else return paid
-    shown = if sentence.text == paid.text { none } else { some(paid.text) }
-    PaidSentence { ..paid, text: sentence.text, words: sentence.words, shown }
+    PaidSentenceV3 { text, words: _, languages, month, cost } = take old
+    found = sentences.distinct(text)
+    sentence = if found is [only] { only } else { Sentence.of(text, 1) }
+    shown = if sentence.text == text { none } else { some(text) }
+    PaidSentence { text: sentence.text, words: sentence.words, languages, month, cost, shown }
   }
 }
 

@@ -260,3 +260,16 @@ test "a sentence that was saved with its step number matches without it" {
   expect paid.languages == ["fr"] and paid.cost == 4
   expect upgraded("a.").text == "a."
 }
+
+test "a sentence that was saved joined to another has its words as they're found today" {
+  text = "You can’t.† Größe"
+  paid = PaidSentence.upgrade(PaidSentenceV3 {
+    text,
+    words: ["you", "can’t", "größe"],
+    languages: ["fr"],
+    month: YearMonth { year: 2027, month: 3 },
+    cost: 3,
+  })
+
+  expect paid.text == text and paid.words == words.of(text)
+}
