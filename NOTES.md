@@ -1,10 +1,11 @@
 # Notes
 
 ## Open questions
-1. May a language be canceled while another order has a discount from it? The ticket lists no refusal
-   for that, but canceled work never earns a discount (rule 3), and no other order may change (rule
-   16). So it gets 409 `relied_on` with those `orders`, as a whole order does, after the ticket's own
-   refusals. Only discounts in that language count.
+1. Should ">Dr. Lee is in." be one sentence? A mark that touches an abbreviation hides it, so that's
+   two, and moving it away from the mark costs words. Joining them would charge once more for paid
+   text that wasn't wrongly joined (rule 18), so it stays as it was.
+2. Should a `<sup>`, a "[1,2]" or a link's title after a Chinese or Japanese stop be part of the
+   sentence before it? For the same reason, it's billed as a sentence of its own. Moving it is free.
 
 ## Rules that must always hold
 1. Resubmitting text that was paid for, or reordering its sentences, costs nothing.
@@ -47,6 +48,8 @@
 - A 402 may have the header `x-partly-done`. Stet's own `web.Client` then reports "may have been
   done", so read the status with its `send`.
 - A dismissal with `"languages":[]` dismisses none.
+- A language that another order has a discount from gets 409 `relied_on`, after the other refusals.
+  Canceling just that language in those orders is enough, unless it's their only one.
 - Each retry of a 402 is a new submission, even with the same `Idempotency-Key`.
 
 The next four are good enough as they are, and aren't to be sharpened.

@@ -83,15 +83,15 @@ fn show_order(_: SignedIn<Text>, request: Request, id: Int) -> OrderView {
 
 data CancelRefusal is Json { error: Text, message: Text, orders: List<Int> }
 
-fn relied_on_response(orders: List<Int>) -> Response {
-  message = "these orders have discounts from this one, and have to be canceled first"
+fn relied_on_response(orders: List<Int>, message: Text) -> Response {
   http.json(409, json.encode(CancelRefusal { error: "relied_on", message, orders }))
 }
 
 fn cancel_order(caller: SignedIn<Text>, request: Request, id: Int) -> Response {
   database.write(request, caller, (state, tx) => {
     ledger.cancel(edit state, tx, id) catch ReliedOn { orders } {
-      return relied_on_response(orders)
+      message = "these orders have discounts from this one, and have to be canceled first"
+      return relied_on_response(orders, message)
     }
 
     summary_response(state, id)
@@ -109,7 +109,9 @@ fn cancel_language(
   unwanted = language.read_one("language", body.language)
   database.write(request, caller, (state, tx) => {
     ledger.cancel_language(edit state, tx, id, unwanted) catch ReliedOn { orders } {
-      return relied_on_response(orders)
+      message = "these orders have discounts from this one in that language; canceling just that "
+        + "language in them is enough, unless it's their only one, and then cancel the order"
+      return relied_on_response(orders, message)
     }
 
     summary_response(state, id)

@@ -148,6 +148,17 @@ test "a language can't be canceled while another order has a discount from it" {
   })
 }
 
+test "the refusal says that canceling just that language in the other orders is enough" {
+  with_plan(100, (_, ann) => {
+    for text in [p, "{p} {q}"] { _ = submit(ann, "faq", text, ["fr", "de", "sv"]) }
+    refused = take_back(ann, 1, "sv")
+    expect conflict(refused) == "relied_on" and refused.json_at("orders") == "[2]"
+    expect refused.text_at("message").contains("canceling just that language in them is enough")
+    expect cancel(ann, 1).text_at("message").ends_with("have to be canceled first")
+    for id in [2, 1] { expect take_back(ann, id, "sv").status() == 200 }
+  })
+}
+
 test "only a discount in that language, from that order, stops a language's cancel" {
   with_plan(100, (_, ann) => {
     _ = submit(ann, "a", p, ["de"])
