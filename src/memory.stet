@@ -267,7 +267,8 @@ fn closer_sentences(
   var closest = Closest { size: words.size, ruler: Ruler(words), languages, best: known }
   var tried = Set<SentenceId>(), walked = 0
   for lacking, (count, pair) in rarest {
-    if closest.is_settled(lacking) { break }
+    closest.rule_out_below(lacking)
+    if closest.wanted.is_empty() { break }
 
     // An edited sentence is found by its first few pairs. If the rest are common, as in Thai, they
     // lead to the same rows over and over. It's then quicker to try each sentence once, though a
@@ -275,9 +276,9 @@ fn closer_sentences(
     walked += count
     if first_order == 1 and walked > few_rows {
       rows = of_near_length(memory, words.size).count()
-      needed = rarest[lacking..].first_items(closest.furthest() - lacking)
+      needed = rarest[lacking..closest.furthest()]
       if walked > rows / 16 and needed.sum(it => it.0) >= 2 * rows {
-        closest.try_each_once(memory, lacking)
+        closest.try_each_once(memory)
         break
       }
     }
@@ -286,9 +287,9 @@ fn closer_sentences(
       id = row.key()
       if tried.has(id) { continue }
       paid = row.value()
-      if not closest.wants(paid, lacking) { continue }
+      if not closest.wants(paid) { continue }
       tried.add(id)
-      if closest.try_one(id, paid) and closest.is_settled(lacking) { break }
+      if closest.try_one(id, paid) and closest.wanted.is_empty() { break }
     }
   }
 
@@ -309,34 +310,41 @@ fn of_near_length(
   memory.all_by(it => it.words).from(size - reach).through(size + reach)
 }
 
-// The closest match so far in each language, for a sentence of `size` words. `edits` has how far
-// each text that's been measured is, so that its copies needn't be.
+// The closest match so far in each language, for a sentence of `size` words. Those that are left to
+// try are at least `least` edits away, so only the `wanted` languages could get a closer one.
+// `edits` has how far each text that's been measured is, so that its copies needn't be.
 type Closest {
   size: Size,
   ruler: Ruler<Text>,
   languages: [Language],
   best: List<Match>,
+  least: Int = 0,
+  wanted: List<Language> = [],
   edits: Map<Text, Int> = Map(),
 }
+  claim @best.size == @languages.size
 
-// Whether no language could get a closer match, if the rest are at least `least` edits away.
-fn Closest.is_settled(self, least: Int) -> Bool { @best.all(found => found.is_within(least)) }
+fn Closest.rule_out_below(edit self, least: Int) {
+  @least = least
+  @wanted.clear()
+  for at, language in @languages {
+    if not @best[at].is_within(least) { @wanted.push(language) }
+  }
+}
 
 // The distance from which on no match would be closer in any language.
 fn Closest.furthest(self) -> Int {
   distances = @best.map(found => match found {
     :exact(_) => 0
     :near(_, edits) => edits
-    :new => @size
+    :new => pricing.max_near_distance(@size) + 1
   })
 
   distances.max() else 0
 }
 
-fn Closest.wants(self, paid: PaidSentence, least: Int) -> Bool {
-  paid.languages.any(language => {
-    @languages.find(language) is some(at) and not @best[at].is_within(least)
-  })
+fn Closest.wants(self, paid: PaidSentence) -> Bool {
+  @wanted.any(language => paid.languages.has(language))
 }
 
 // Returns false if neither it nor a copy of it can be closer in any language.
@@ -345,21 +353,22 @@ fn Closest.try_one(edit self, id: SentenceId, paid: PaidSentence) -> Bool {
   size = paid.words.size
   if not pricing.is_near((@size - size).abs(), @size, size) { return false }
   edits = @edits.get_or_insert_by(paid.text, () => @ruler.edits_to(paid.words))
-  if not pricing.is_near(edits, @size, size) or @is_settled(edits) { return false }
+  if not pricing.is_near(edits, @size, size) or edits >= @furthest() { return false }
   keep_if_closer(edit @best, @languages, paid, :near(id, edits))
+  @rule_out_below(@least)
   true
 }
 
 // Tries every sentence of a near length, and passes over the copies of one that's no closer.
-fn Closest.try_each_once(edit self, memory: Memory, least: Int) {
+fn Closest.try_each_once(edit self, memory: Memory) {
   var rows = of_near_length(memory, @size), last: WordsKey? = none
   while rows.next() is some(row) {
     (key, paid) = (row.walk_key(), row.value())
     is_copy = key == last
     last = key
-    if not (is_copy or @wants(paid, least)) { continue }
+    if not (is_copy or @wants(paid)) { continue }
     if @try_one(row.key(), paid) {
-      if @is_settled(least) { return }
+      if @wanted.is_empty() { return }
     } else if is_copy {
       rows = of_near_length(memory, @size).after(key)
     }

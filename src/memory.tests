@@ -243,6 +243,28 @@ test "a search finds the closest match in about the same time, however the work 
   }
 }
 
+test "among sentences that share all their pairs, the longest and shortest near ones are found" {
+  var rng = random.new(each(0..5))
+  first: List<Text> = List.filled(60, "")
+  sentence = drawn(edit rng, first, 3, is_draft: false)
+  var memory = Memory(), resized = copy sentence.words
+  for _ in 0..150 {
+    remember(edit memory, drawn(edit rng, first, 3, is_draft: false), "fr")
+  }
+
+  size = each(44, 45, 80, 81)
+  resized.truncate(size)
+  resized.grow_to(size, "0")
+  languages: List<Language> = ["de", "sv", "fr", "nl"]
+  for language in languages[..3] {
+    remember(edit memory, Sentence { text: resized.join(" "), words: resized }, language)
+  }
+
+  found = matches(memory, sentence, languages)
+  for at, language in languages { expect_closest(found[at], memory, sentence, language) }
+  expect (found[0] is :new) == (size == 44 or size == 81)
+}
+
 fn upgraded(text: Str) -> PaidSentence {
   month = YearMonth { year: 2027, month: 3 }
   PaidSentence.upgrade(PaidSentenceV3.upgrade(PaidSentenceV2.upgrade(PaidSentenceV1 {
