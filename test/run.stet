@@ -63,7 +63,7 @@ fn order_longest_sentences(api: web.Client, edit rng: random.Rng) {
 
 fn main() {
   url = settings.url("URL") else panic("URL isn't set")
-  var api = web.Client { site: web.site(url), timeout: 2m }, server = start()
+  var api = web.Client { site: web.site(url), timeout: 10s }, server = start()
   login = Login { name: manager_name, password: manager_password }
   token = api.post_json<Session>("/login", json.encode(login)).token
   api.auth = web.bearer_from_secret(copy token, url)
@@ -94,7 +94,9 @@ fn main() {
 
   _ = exec.stop(server, :kill, 0s)
   server = start()
+  api.timeout = 2m
   expect_cost(api, "failed", full_price / most_languages)
+  api.timeout = 10s
 
   var rng = random.new(1)
   for _ in 0..4 { order_longest_sentences(api, edit rng) }
