@@ -135,7 +135,7 @@ The next four are good enough as they are, and aren't to be sharpened.
   follow. One that isn't funded costs nothing and earns nothing.
 - Languages that the manager didn't rank go last, in the order that they were asked for. Tags ignore
   case, and are otherwise compared as they are, so "pt" and "pt-BR" share nothing.
-- Text is plain text or Markdown. HTML's tags count as words.
+- Text is plain text or Markdown. HTML's tags count as words, but for a `<br>` that counts as a space.
 - A sentence ends at a line break, at a stop that's followed by a space, or at a Chinese or Japanese
   stop. So rewrapping a paragraph changes its sentences, and a heading needs a line of its own. A few
   abbreviations, such as "e.g." and "Dr.", don't end one.
@@ -161,8 +161,8 @@ The next four are good enough as they are, and aren't to be sharpened.
   discount's source without it. Its own bill stays as it was. Sentences that such a release joined,
   as at a lone carriage return, a link or an Urdu stop, can't be parted, and are charged once more.
   So are those from which it dropped a figure, and those that it cut short at a "Dr." right after
-  `<br>`. One that it saved with a `<br>` or `&nbsp;` that's now a space is matched without that, and
-  shown with it.
+  `<br>`, or a step number that has only `<br>` after it. One that it saved with a `<br>` or `&nbsp;`
+  that's now a space is matched without that, and shown with it.
 - An exact match ignores spacing, how accents are encoded, and any marks before a sentence's first
   word or after its stop, such as quotes, emphasis, ">" or "✅". So does the count of a sentence's
   repeats. README.md says which aren't marks. A sentence with no stop may also differ in a "|", a "\"

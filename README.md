@@ -120,6 +120,9 @@ With 300 articles of 100 sentences waiting in eight languages, a page of 200 ent
 0.6 s, the summary 1 to 13 s, and a catch-up 20 to 60 s, so give that call a long timeout. It pays
 for each language apart, which left 240,000 paid sentences in 350 to 500 MB.
 
+What an earlier release saved is split again as it's read. With those 240,000, a start took 8 s and not
+4 s. A page of the backlog took 0.3 s more while all 300 articles waited for an edit to such a text.
+
 Canceling a language of the largest order took 0.15 s. It also reads the bills of the orders that have
 discounts from it, while other writes wait: 0.04 s for 300 articles of 100 sentences, and 3 s for 25,000.
 
@@ -181,25 +184,28 @@ the store to keep its rows, and say nothing of a request that panics or runs out
   every call.
 
 **Only tested:**
-- Splitting text into sentences and words, and so finding the same sentences after a reordering.
+- Splitting text into sentences and words, and so finding the same sentences after a reordering. That
+  includes which words count as the same, whatever their case or punctuation.
 - Which marks around a sentence are ignored when two are compared.
 - That a sentence billed as new had no near match, that a near match is the closest, and how long the
   search takes.
 - Working out the words left and the words held, which the rules on funding take as given. A language's
   held words are its reserve less what it cost in the month's uncanceled orders, from any release.
 - That a canceled language's discounts no longer stop an earlier order from being canceled.
-- Which articles are waiting, the order of the backlog, and its costs. That includes that a catch-up
-  with enough words empties it for what the summary said.
+- Which articles are waiting, the order of the backlog, and its costs. That includes that no language
+  counts as up to date on a different text, and that a catch-up with enough words empties the backlog
+  for what the summary said.
 - That a catch-up tries every entry, and gives later languages only free ones after a skip.
 - Which month it is, and that languages which the manager didn't rank keep the order that they were
   asked for in.
 - Reading requests, signing in, and the replies, including quotes and the list of costly edits.
-- Upgrading sentences that an earlier release saved with their step numbers. The proof that paid
-  work stays free doesn't cover a release that splits text differently.
+- Upgrading sentences that an earlier release split differently, and that its bills read as they did.
+  The proof that paid work stays free doesn't cover such a change of release.
 - Races, crashes and disk faults.
 
 The tests write articles from known sentences, and reorder and renumber them. They also compare the
 server with a plain model of the rules, on sentences that are near after several edits, and under
 reserves that change between orders. The model checks the backlog and its summary after every step,
 and each catch-up's bills. It cancels languages too, and ends by checking what each sentence costs on
-every bill and in the costly edits.
+every bill and in the costly edits. slow/thai.stet times a long Thai order after a large catch-up, and
+is run by hand.

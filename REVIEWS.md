@@ -1,4 +1,6 @@
 # Reviews
+Bugs 1 to 4 below have since been mended, and the backlog now notices the edits that it missed. Bugs 5
+and 6 haven't been taken up.
 
 ## 2027-01-08, at 270a185
 Three bugs, all seen in the built server. None is in canceling a language, and no data was lost.
