@@ -114,7 +114,7 @@ languages. With 100,000 paid sentences, the server took about 250 MB, and an art
 sentences took 0.1 s. Thousands of nearly identical sentences can take seconds. Long sentences that
 draw on few words, as in Thai, are each compared with all of the others: after 2,000 paragraphs,
 an article of 20 took about 1 s. After 3,000, one of 75 took 5 s, or 6 s if a catch-up had paid for
-them in eight languages. That catch-up took about 7 minutes.
+them in eight languages. That catch-up took over 10 minutes.
 
 With 300 articles of 100 sentences waiting in eight languages, a page of 200 entries took 0.05 to
 0.6 s, the summary 1 to 13 s, and a catch-up 20 to 60 s, so give that call a long timeout. It pays
