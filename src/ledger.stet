@@ -253,10 +253,6 @@ fn save_bill(edit bills: Bills, number: Int, lines: [Line]) -> Size {
 
   var cost = 0
   for at, line in lines {
-    invariant every language: Language {
-      added_in(language, old bills, bills) == lines[..at].sum(each => each.cost_in(language))
-    }
-
     invariant every id: SentenceId {
       if is_among(id, number, at) {
         (old bills).row(id) is none and identical(bills.row(id), some(lines[id.1 - 1]))

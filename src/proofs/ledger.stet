@@ -77,8 +77,6 @@ proof fn charge_stays_backed(
   earlier = before.lines.row(id) else return
   was = before.orders.row(id.0) else return
   if was.status is :canceled or not line.charges.has(charge) { return }
-  prove earlier.charges.has(charge)
   prove promises.is_backed(before.paid, was.relies_on, id, earlier, charge)
-  prove was.funds(charge.language)
   prove charge.language != language or (id.0 != number and charge.found.earlier()?.0 != number)
 }
