@@ -1,12 +1,5 @@
 # Notes
 
-## Open questions
-1. Should ">Dr. Lee is in." be one sentence? A mark that touches an abbreviation hides it, so that's
-   two, and moving it away from the mark costs words. Joining them would charge once more for paid
-   text that wasn't wrongly joined (rule 18), so it stays as it was.
-2. Should a `<sup>`, a "[1,2]" or a link's title after a Chinese or Japanese stop be part of the
-   sentence before it? For the same reason, it's billed as a sentence of its own. Moving it is free.
-
 ## Rules that must always hold
 1. Resubmitting text that was paid for, or reordering its sentences, costs nothing.
 2. Nobody pays twice for a sentence in one language, even if an order repeats it.
@@ -51,19 +44,6 @@
 - A language that another order has a discount from gets 409 `relied_on`, after the other refusals.
   Canceling just that language in those orders is enough, unless it's their only one.
 - Each retry of a 402 is a new submission, even with the same `Idempotency-Key`.
-
-The next four are good enough as they are, and aren't to be sharpened.
-- The "1.2" that starts a sentence is an amount if a word in lower case, a common unit or the end of
-  its line or table cell follows, as in "1.2 hours" or "1.2 GB", and otherwise a step number. A wrong
-  guess either charges for moving the step, as in "| 1.2 | Open it |", or makes a change to the
-  amount free, as in "1.5 - 2 hours" or "1.5 倍".
-- Whatever looks just like a bullet or a step number is left out, so a change to it is free and isn't
-  shown: "✅" to "❌", the "J." of "J. Smith", the day in "3. März" or "15.01.27 Maintenance", and the
-  day in "1. Pay by Jan. 2. Then wait."
-- Rewrapping a paragraph costs words, since a line break ends a sentence.
-- Moving a sentence costs words where nothing marks its start or its end: after a label such as
-  "Note:" or a bare "3", after a sentence that ends in "Dr." or in Greek's ";", for ".NET" right after
-  "。", and in Thai, where a whole line is one sentence.
 
 ### Canceling a language
 - Any funded language of an open order can be canceled, even a free one, unless it's the only one.
@@ -144,8 +124,6 @@ The next four are good enough as they are, and aren't to be sharpened.
   its space. A footnote is a sign such as "†" or "\*", a `<sup>`, or anything in square brackets.
 - `<br>`, `&nbsp;` and their other spellings count as a space after a stop or before a sentence. A
   stop needs no space before a table's "|".
-- After a Chinese or Japanese stop, a `<sup>`, a footnote such as "[1,2]", or a link's title or
-  reference is billed as a sentence of its own, as it always was at a line's end.
 - A lone carriage return, a form feed and Unicode's other line breaks all count as line breaks.
 - A straight quote or a `*` right after a Chinese or Japanese stop is shown with the sentence before
   it, even if it opens the next.
@@ -157,16 +135,22 @@ The next four are good enough as they are, and aren't to be sharpened.
   or its table cell, and a currency sign or one such as "<" before a digit. In the middle of a line,
   "15." is a step number only if it's in a run of numbers with the one that starts the line.
   Otherwise it's a sentence of one word, as in "It ends Jan. 15."
+- The "1.2" that starts a sentence is an amount if a word in lower case, a common unit or the end of
+  its line or table cell follows, as in "1.2 hours" or "1.2 GB", and otherwise a step number.
+- "![a]" is a picture unless it directly follows a word and has no address.
 - A sentence that an earlier release saved with its step number is matched and shown as a
   discount's source without it. Its own bill stays as it was. Sentences that such a release joined,
   as at a lone carriage return, a link or an Urdu stop, can't be parted, and are charged once more.
   So are those from which it dropped a figure, and those that it cut short at a "Dr." right after
   `<br>`, or a step number that has only `<br>` after it. One that it saved with a `<br>` or `&nbsp;`
   that's now a space is matched without that, and shown with it.
-- An exact match ignores spacing, how accents are encoded, and any marks before a sentence's first
-  word or after its stop, such as quotes, emphasis, ">" or "✅". So does the count of a sentence's
-  repeats. README.md says which aren't marks. A sentence with no stop may also differ in a "|", a "\"
-  or an invisible mark at its end.
+- An exact match ignores how much white space is between two words, how accents are encoded, and any
+  marks before a sentence's first word or after its stop, such as quotes, emphasis, ">" or "✅". So does
+  the count of a sentence's repeats. A sentence with no stop may also differ in a "|", a "\" or an
+  invisible mark at its end.
+- Stops, currency signs and `¿ ¡ @ / , ; :` aren't marks, but part of the sentence. So is whatever comes
+  before a digit, as in ">50" or "✅5", apart from quotes, brackets, emphasis, "•", "|", "\" and
+  invisible marks.
 - Any other change of just case or punctuation is a near match at distance 0, unless it joins or parts
   words, as from "e-mail" to "email", or moves a figure's point. A sentence of one word is never a
   near match.

@@ -20,9 +20,6 @@ until that language has its current text. The manager can see what that would co
 when there are words, or dismiss it. Nothing is ordered automatically.
 
 Any edit makes it wait, even a free one, unless it's just to white space or to how accents are encoded.
-But earlier releases kept only a text's sentences. So if one of them took the current text, or the one
-that a language has, a change of just order, repeats, bullets or step numbers isn't noticed there. To
-be sure of such an edit, order it in all of the article's languages, which costs nothing more.
 
 A writer can cancel one language of an open order, as long as it funds another. That language stays in
 the order's `languages`, with its `cost`, `"funded":false` and `"canceled":true`. Its words go back to
@@ -30,30 +27,6 @@ the month that was charged, and its charges leave the bill and the costly edits 
 For the backlog, the order never asked for it.
 
 NOTES.md has the finer rules.
-
-## For writers
-Moving a sentence is free, but these can still cost words:
-- Rewrapping a paragraph, since a line break ends a sentence. Keep each paragraph on one line.
-- Moving a sentence that follows a label such as "Note:" or `<p>`, a bare "3" or a sentence that ends
-  in "Dr.", or one within a line of Thai. Give it a line of its own, with no label.
-- Moving a sentence to or from a mark that then touches a digit, a step's letter or an abbreviation, as
-  in ">5 tries", ">a) Open" or ">Dr. Lee". Put a space after the mark.
-- Renumbering a step whose number reads as an amount, as in "1.2 open it".
-- Moving a Chinese or Japanese sentence that follows a footnote in letters, as in "。[a]", which can't be
-  told from a button's name. Or one that follows a narrow "!" or "?" after a Latin letter or a digit,
-  as in "OK!", which can't be told from "Yahoo!". Put a space after either.
-
-Anything in square brackets between a stop and a space is taken for a footnote, so "a?.[b] c" is two
-sentences. "![a]" is a picture unless it directly follows a word and has no address.
-
-Any punctuation or symbol that touches a sentence's first word, or follows its stop, is taken for a mark.
-So changing "⌘C" to "⌥C" or "-v" to "+v" there is free. The exceptions are stops, currency signs and
-`¿ ¡ @ / , ; :`, which are part of the sentence. So is whatever comes before a digit, as in ">50" or
-"✅5", apart from quotes, brackets, emphasis, "•", "|", "\" and invisible marks.
-
-A change to what looks like a bullet or a step number at a sentence's start is free, and isn't on the
-bill, though the other languages wait for it in the backlog. That includes "✅" to "❌", the "J." of
-"J. Smith", the day in "3. März" and the "1.5" of "1.5 - 2 hours".
 
 ## Running it
 Build it with `stet build`, and name the localization manager at the first start:
@@ -105,31 +78,10 @@ A write that's retried with the same `Idempotency-Key` header is done once. If i
 the retry gets 409 `already_done` in place of it. A catch-up that was cut short goes on from where
 it stopped.
 
-**Take care when retrying an order that got 402.** Each retry is a new submission, even with the same
-key. So a late retry makes its text current again, in place of any that was submitted since, and
-that's the text that a catch-up will order.
-
-An order may have 100,000 bytes of text, 2,000 different sentences of up to 4,000 bytes each, and 50
-languages. With 100,000 paid sentences, the server took about 250 MB, and an article of 100
-sentences took 0.1 s. Thousands of nearly identical sentences can take seconds. Long sentences that
-draw on few words, as in Thai, are each compared with all of the others: after 2,000 paragraphs,
-an article of 20 took about 1 s. After 3,000, one of 75 took 5 s, or 6 s if a catch-up had paid for
-them in eight languages. That catch-up took over 10 minutes.
-
-With 300 articles of 100 sentences waiting in eight languages, a page of 200 entries took 0.05 to
-0.6 s, the summary 1 to 13 s, and a catch-up 20 to 60 s, so give that call a long timeout. It pays
-for each language apart, which left 240,000 paid sentences in 350 to 500 MB.
-
-What an earlier release saved is split again as it's read. With those 240,000, a start took 8 s and not
-4 s. A page of the backlog took 0.3 s more while all 300 articles waited for an edit to such a text.
-
-Canceling a language of the largest order took 0.15 s. It also reads the bills of the orders that have
-discounts from it, while other writes wait: 0.04 s for 300 articles of 100 sentences, and 3 s for 25,000.
-
 ## How far it's checked
 The proofs start once an article has been split into sentences and words, and end at what's saved.
 The splitting is only tested. Where it goes wrong, a moved sentence can be charged again, or a changed
-figure can pass as an exact match. NOTES.md and REVIEWS.md have the known cases. The proofs also trust
+figure can pass as an exact match. The known cases are under Limits. The proofs also trust
 the store to keep its rows, and say nothing of a request that panics or runs out of time.
 
 **Proved for every route, and also checked on every write** (src/state.stet):
@@ -209,3 +161,61 @@ reserves that change between orders. The model checks the backlog and its summar
 and each catch-up's bills. It cancels languages too, and ends by checking what each sentence costs on
 every bill and in the costly edits. slow/thai.stet times a long Thai order after a large catch-up, and
 is run by hand.
+
+## Limits
+### Edits that can cost words, though no word changed
+- Adding or removing a space can, as in "continuer ?" or a table's padding. So can putting emphasis
+  around a heading.
+- Rewrapping a paragraph does, since a line break ends a sentence. Keep each paragraph on one line.
+- Moving a sentence does if nothing marks where it starts. That's so after a label such as "Note:" or
+  `<p>`, after a bare "3", after a sentence that ends in "Dr." or in Greek's ";", for ".NET" right
+  after "。", and in Thai, where a whole line is one sentence. Give it a line of its own, with no label.
+- So does moving a Chinese or Japanese sentence that follows a footnote in letters, as in "。[a]", which
+  can't be told from a button's name. It's the same after a narrow "!" or "?" that follows a Latin
+  letter or a digit, as in "OK!", which can't be told from "Yahoo!". Put a space after either.
+- So does moving a sentence to or from a mark that then touches a digit, a step's letter or an
+  abbreviation, as in ">5 tries" or ">a) Open". The mark hides an abbreviation, so ">Dr. Lee is in." is
+  billed as two sentences. Put a space after the mark.
+- So does renumbering a step whose number reads as an amount, as in "1.2 open it" or "| 1.2 | Open it |".
+
+### Markup on the bill
+- HTML tags and link addresses are charged as words.
+- After a Chinese or Japanese stop, a `<sup>`, a footnote such as "[1,2]", or a link's title or reference
+  is billed as a sentence of its own. Moving it is free.
+- Anything in square brackets between a stop and a space is taken for a footnote, so "a?.[b] c" is two
+  sentences.
+
+### Changes that are free, though they may matter
+The backlog notices all of these, so the article's other languages still wait for them.
+- Whatever looks like a bullet or a step number at a sentence's start is left off the bill. That
+  includes a "✅" that becomes "❌", the "J." of "J. Smith", the day in "3. März" or "15.01.27
+  Maintenance", the "1.5" of "1.5 - 2 hours" or "1.5 倍", and the day in "1. Pay by Jan. 2. Then wait."
+- A figure after an unlisted abbreviation, as in "Rs. 99.50 (tax included)", can be left off the bill too.
+- Most symbols that touch a sentence's first word, or follow its stop, aren't compared. So changing
+  "⌘C" to "⌥C" or "-v" to "+v" there is an exact match.
+
+### The backlog
+- Each retry of an order that got 402 is a new submission, even with the same `Idempotency-Key`. So a
+  late retry makes its text current again, in place of any that was submitted since, and that's the
+  text that a catch-up will order.
+- A canceled language waits again if an earlier try of the order got 402.
+- An article that's larger than the whole allowance holds up later languages in every catch-up, until
+  it's dismissed.
+- Earlier releases kept only a text's sentences. If one of them took the current text, or the one that a
+  language has, a change of just order, repeats, bullets or step numbers isn't noticed there. To be
+  sure of such an edit, order it in all of the article's languages, which costs nothing more.
+
+### Size, time and memory
+An order may have 100,000 bytes of text, 2,000 different sentences of up to 4,000 bytes each, and 50
+languages.
+- Allow about 250 MB for 100,000 paid sentences, and 500 MB for 240,000. A catch-up pays for each
+  language apart, so it adds a paid sentence for each. With 240,000, a start takes 4 to 8 seconds.
+- An article of 100 sentences is priced in about 0.1 seconds. It can take several seconds if thousands
+  of paid sentences are nearly identical, or if they're long and in a script such as Thai.
+- Give a catch-up a long timeout. For 300 articles of 100 sentences in eight languages it takes up to a
+  minute, and the backlog's summary takes up to 13 seconds. For 150 Thai articles it can take over 10
+  minutes.
+- Resubmitting a long Thai article during a large catch-up can hold up other writers. A wait of 5 seconds
+  has been measured.
+- Canceling a language holds up other writes while it reads the bills that have discounts from its
+  order. That takes 3 seconds for 25,000 of them.
