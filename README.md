@@ -1,48 +1,34 @@
 # Translation Word Allowance
 
-An HTTP service that charges a help center's articles against a shared monthly allowance of
-translated words. It splits an article into sentences, and compares each with earlier paid work in
-the same language.
+This is an HTTP service for a help center whose writers share a monthly allowance of translated words.
+Writers edit the same articles all the time, so the service charges only for what has changed. A writer
+submits an article's text and its target languages. The service splits the text into sentences, and
+compares each with the work that has already been paid for in each language.
 
 | Match | When | Cost in each language |
 |-|-|-|
-| `exact` | The same text was paid for, apart from marks before its first word or after its stop | Nothing |
+| `exact` | The same sentence was paid for, apart from marks around it such as quotes or a bullet | Nothing |
 | `near` | The word-level edit distance is at most a quarter of the longer sentence | Half its words, rounded up |
 | `new` | Otherwise | Its words |
 
-When words run short, an order's languages are funded in the manager's order. The manager can also
-give a ranked language a reserve for each month. What it hasn't spent of that is *held*, and the
-languages ranked after it can't spend those words. So an order can get 402 while words are left, and
-`GET /allowance` shows why.
-
-What isn't funded isn't lost. An article waits in the *backlog*, in each language that it's wanted in,
-until that language has its current text. The manager can see what that would cost, *catch up* on it
-when there are words, or dismiss it. Nothing is ordered automatically.
-
-Any edit makes it wait, even a free one, unless it's just to white space or to how accents are encoded.
-
-A writer can cancel one language of an open order, as long as it funds another. That language stays in
-the order's `languages`, with its `cost`, `"funded":false` and `"canceled":true`. Its words go back to
-the month that was charged, and its charges leave the bill and the costly edits and earn no discounts.
-For the backlog, the order never asked for it.
-
-NOTES.md has the finer rules.
+A localization manager sets the allowance, and says which languages go first when words run short.
 
 ## Running it
-Build it with `stet build`, and name the localization manager at the first start:
+Build the server, and name the manager the first time that you start it:
 
+    stet build
     MANAGER_NAME=maria MANAGER_PASSWORD='a long password' tmp/main
 
-It listens on 127.0.0.1:8080 and keeps its data in data/. HOST, PORT and DATA change those. Then log
-in, set the plan, order an article and price an edit to it:
+It listens on 127.0.0.1:8080 and keeps its data in data/. HOST, PORT and DATA change those. In another
+terminal, log in, set the plan, order an article and ask what an edit to it would cost:
 
     token=$(curl -s 127.0.0.1:8080/login --json '{"name":"maria","password":"a long password"}' | sed 's/.*"token":"\([^"]*\)".*/\1/')
-    api() { curl -s -H "Authorization: Bearer $token" "127.0.0.1:8080$@"; }
-    api /plan -X PUT --json '{"monthly_words":10000,"priority":["fr","de"],"reserves":[{"language":"fr","words":2000}]}'
+    api() { curl -s -H "Authorization: Bearer $token" "127.0.0.1:8080$@"; echo; }
+    api /plan -X PUT --json '{"monthly_words":10000,"priority":["fr","de"]}'
     api /orders --json '{"article":"billing","text":"Open the billing page.","languages":["fr","de"]}'
     api /quotes --json '{"article":"billing","text":"Open the new billing page.","languages":["fr","de"]}'
 
-The last one answers:
+The order costs 8, which is four words in each of two languages. The quote answers this, on one line:
 
     {"cost":6,
      "languages":[{"language":"fr","cost":3,"funded":true},{"language":"de","cost":3,"funded":true}],
@@ -50,7 +36,24 @@ The last one answers:
        "charges":[{"languages":["fr","de"],"match":"near","cost":3,
          "earlier":{"order":1,"sentence":1,"text":"Open the billing page.","distance":1}}]}]}
 
-Sentences come costliest first. A charge's `cost` is for each of its languages.
+The edit adds one word, so it's a near match, and the charge names the sentence that earned the discount.
+A charge's `cost` is for each of its languages. If there are several sentences, the costliest comes first.
+
+## Orders, reserves and the backlog
+Work is paid for when it's ordered. Until the manager marks an order delivered, its writer can cancel it,
+or just one of its languages, and get the words back.
+
+When words run short, an order's languages are funded in the manager's order. The manager can also
+give a ranked language a *reserve* for each month. What it hasn't spent of that is *held*, and the
+languages ranked after it can't spend those words. So an order can get 402 while words are left, and
+`GET /allowance` shows why.
+
+What isn't funded isn't lost. An article waits in the *backlog*, in each language that it's wanted in,
+until that language has its current text. So an edit that's ordered in one language makes the article
+wait in its others, even if the edit is free. The manager can see what the backlog would cost, *catch up*
+on it when there are words, or dismiss an article from it. Nothing is ordered automatically.
+
+NOTES.md has the finer rules.
 
 ## Routes
 | Route | Who | What it does |
@@ -75,10 +78,10 @@ Sentences come costliest first. A charge's `cost` is for each of its languages.
 The manager may do all that a writer may, and cancel anyone's order or one of its languages.
 Orders, edits and the backlog are listed in pages: pass `limit`, and the last page's `next` as `from`.
 A write that's retried with the same `Idempotency-Key` header is done once. If its bill was very large,
-the retry gets 409 `already_done` in place of it. A catch-up that was cut short goes on from where
-it stopped.
+the retry gets 409 `already_done` in place of it. A retry of a catch-up that was cut short goes on from
+where it stopped.
 
-## How far it's checked
+## What's proved, and what's only tested
 The proofs start once an article has been split into sentences and words, and end at what's saved.
 The splitting is only tested. Where it goes wrong, a moved sentence can be charged again, or a changed
 figure can pass as an exact match. The known cases are under Limits. The proofs also trust
