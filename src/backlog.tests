@@ -1,32 +1,15 @@
 // Scenes of the backlog, on the real server.
 import json
 import tasks
-import server/scenarios { Reply, TestClient, kill, move_clock, start, wait, day }
-import ./main {
-  cancel, contact, refunds, log_in, order_body, order_ids, put_plan, put_reserves, sentence_of,
-  submit, with_plan, words_used,
+import server/scenarios { Reply, TestClient, day, kill, move_clock, start, wait }
+import ./helpers {
+  backlog, cancel, contact, dismiss, listed, log_in, near_p, order_body, order_ids, outcome, p,
+  post_catch_up, put_plan, put_reserves, q, r, race_catch_up, refunds, submit, t, u, with_plan,
+  words_used,
 }
+import ./main
 
 with scenarios
-
-const p = sentence_of(10, "p")
-const q = sentence_of(8, "q")
-const r = sentence_of(6, "r")
-const t = sentence_of(20, "t")
-const u = sentence_of(4, "u")
-
-// Each item of a reply's list, as its article, language and cost.
-fn listed(reply: Reply, list: Str) -> List<Text> {
-  List.filled_by(reply.int_at("{list}.size"), at => {
-    (article, language) =
-      (reply.text_at("{list}.{at}.article"), reply.text_at("{list}.{at}.language"))
-    "{article} {language} {reply.int_at("{list}.{at}.cost")}"
-  })
-}
-
-pub fn backlog(client: TestClient, query: Str = "") -> List<Text> {
-  listed(client.get("/backlog{query}"), "entries")
-}
 
 test "an article waits in a language until its latest order there has its text" {
   with_plan(100, (manager, ann) => {
@@ -44,7 +27,7 @@ test "an article waits in a language until its latest order there has its text" 
     expect entry.text_at("entries.0.submitted_at") == shorter.text_at("placed_at")
 
     // German had this text once, but its latest order has another.
-    _ = submit(ann, "faq", p.replace("p9", "new"), ["de"])
+    _ = submit(ann, "faq", near_p, ["de"])
     expect backlog(ann) == ["faq fr 5"]
     _ = submit(ann, "faq", "{p} {q}", ["fr"])
     expect backlog(ann) == ["faq de 0"]
@@ -255,14 +238,12 @@ test "the summary counts discounts between articles, and none within one" {
   with_plan(0, (_, ann) => {
     expect ann.get("/backlog/summary").body == `{"languages":[],"cost":0}`
     _ = submit(ann, "a", "{p} {p.replace("p0", "new")}", ["fr"])
-    _ = submit(ann, "b", "{p.replace("p9", "new")} {u}", ["fr", "de"])
-    _ = submit(ann, "c", "{p.replace("p9", "new")}", ["fr"])
+    _ = submit(ann, "b", "{near_p} {u}", ["fr", "de"])
+    _ = submit(ann, "c", near_p, ["fr"])
     summary = ann.get("/backlog/summary")
     expect [0, 1].map(at => summary.int_at("languages.{at}.cost")) == [20 + 9 + 0, 14]
   })
 }
-
-fn dismiss(client: TestClient, body: Str) -> Reply { client.post("/backlog/dismiss", body) }
 
 test "a dismissed language stays out until a submission that isn't withdrawn asks again" {
   with_plan(12, (manager, ann) => {
@@ -295,15 +276,6 @@ test "a dismissal needs the manager, real languages and an article that was subm
     _ = cancel(ann, 1)
     expect dismiss(manager, `{"article":"faq"}`).body == `{"waiting":0}`
   })
-}
-
-pub fn post_catch_up(client: TestClient, body: Str = "\{}") -> Reply {
-  client.post("/backlog/catch-up", body)
-}
-
-// The reply's orders, their total and the number of entries left.
-pub fn outcome(reply: Reply) -> (List<Text>, Int, Int) {
-  (listed(reply, "orders"), reply.int_at("cost"), reply.int_at("waiting"))
 }
 
 test "a help center catches up as words come, from one step to the next" {
@@ -456,17 +428,6 @@ test "catch-ups that overlap order each entry once" {
   })
 }
 
-// Returns the replies to a catch-up and to another request, which comes at its start, in its middle
-// or after it.
-pub fn race_catch_up(manager: TestClient, send: concurrent fn() -> Reply) -> List<Reply> {
-  delay = each(0ms, 2ms, 5ms, 1s)
-  simulate(only: [], () => tasks.map_index(2, at => {
-    if at == 0 { return post_catch_up(manager) }
-    wait(delay)
-    send()
-  }))
-}
-
 test "a catch-up that races a submission never orders the text that was replaced" {
   with_three_waiting((manager, ann) => {
     replies = race_catch_up(manager, () => submit(ann, "b", q, ["de"]))
@@ -483,7 +444,7 @@ test "a catch-up that races a submission never orders the text that was replaced
 
 test "a catch-up that races a cancel gets no discount from canceled work" {
   with_three_waiting((manager, ann) => {
-    _ = submit(ann, "other", p.replace("p9", "new"), ["fr"])
+    _ = submit(ann, "other", near_p, ["fr"])
     replies = race_catch_up(manager, () => cancel(ann, 1))
     ending = (replies[0].int_at("cost"), replies[1].status())
     expect ending == (15, 409) or ending == (20, 200)

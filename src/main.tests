@@ -1,89 +1,17 @@
 // These tests run the real server on a simulated network, disk and clock.
-import json { Json }
+import json
 import tasks
 import server/access_test { Customer }
 import server/request_search
 import server/scenarios {
   Reply, TestClient, anonymous, as_user, day, kill, move_clock, start, wait,
 }
+import ./helpers {
+  add_writer, cancel, cancel_language, contact, credentials, dismiss, funded_in, log_in, order,
+  order_body, order_ids, put_plan, put_reserves, refunds, sentence_of, submit, t, with_plan,
+  with_server, words_held, words_used,
+}
 import ./model { Model, Phrase, Tongue }
-
-fn with_server(scene: fn()) {
-  scenarios.run(main, settings: ["MANAGER_NAME=maria", "MANAGER_PASSWORD=maria password"], scene)
-}
-
-fn credentials(name: Str) -> Text {
-  json.object().put("name", name).put("password", "{name} password").finish()
-}
-
-pub fn log_in(name: Str) -> TestClient {
-  as_user(name).with_login(anonymous().post("/login", credentials(name)))
-}
-
-pub fn add_writer(manager: TestClient, name: Str) -> TestClient {
-  expect manager.post("/members", credentials(name)).status() == 201
-  log_in(name)
-}
-
-pub fn put_plan(client: TestClient, monthly_words: Int, priority: List<Text>) -> Reply {
-  body = json.object().put("monthly_words", monthly_words).put("priority", priority)
-  client.put("/plan", body.finish())
-}
-
-data Reserved is Json { language: Text, words: Int }
-
-// Puts a plan that ranks French, German and Swedish, in that order, unless it's told another.
-pub fn put_reserves(
-  client: TestClient,
-  reserves: [(Text, Int)],
-  monthly_words: Int = 100,
-  priority: List<Text> = ["fr", "de", "sv"],
-) -> Reply {
-  body = json.object().put("monthly_words", monthly_words).put("priority", priority)
-  listed = reserves.map(((language, words)) => Reserved { language, words })
-  client.put("/plan", body.put("reserves", listed).finish())
-}
-
-pub fn order_body(text: Str, languages: List<Text>, article: Str = "help") -> Text {
-  json.object().put("article", article).put("text", text).put("languages", languages).finish()
-}
-
-fn order(client: TestClient, text: Str, languages: List<Text> = ["fr"]) -> Reply {
-  client.post("/orders", order_body(text, languages))
-}
-
-pub fn submit(client: TestClient, article: Str, text: Str, languages: List<Text>) -> Reply {
-  client.post("/orders", order_body(text, languages, article))
-}
-
-pub fn cancel(client: TestClient, id: Int) -> Reply { client.post("/orders/{id}/cancel", "") }
-
-// Cancels one language of an order.
-pub fn take_back(client: TestClient, id: Int, tag: Str) -> Reply {
-  client.post("/orders/{id}/cancel-language", json.object().put("language", tag).finish())
-}
-
-pub fn words_used(client: TestClient) -> Int { client.get("/allowance").int_at("used") }
-
-// The words that are held for each language with a reserve, in priority order.
-pub fn words_held(client: TestClient) -> List<Int> {
-  allowance = client.get("/allowance")
-  List.filled_by(allowance.int_at("reserves.size"), at => allowance.int_at("reserves.{at}.held"))
-}
-
-// A sentence of `count` words, which shares none with a sentence that has another `letter`.
-pub fn sentence_of(count: Size, letter: Str) -> Text {
-  List.filled_by(count, at => "{letter}{at}").join(" ") + "."
-}
-
-// Runs a scene with the manager and a writer, under a plan that puts French before German.
-pub fn with_plan(monthly_words: Int, scene: fn(TestClient, TestClient)) {
-  with_server(() => {
-    manager = log_in("maria")
-    expect put_plan(manager, monthly_words, ["fr", "de"]).status() == 200
-    scene(manager, add_writer(manager, "ann"))
-  })
-}
 
 test "the manager's plan survives a crash" with scenarios {
   with_server(() => {
@@ -239,13 +167,6 @@ fn left_and_held(client: TestClient) -> (Int, List<Int>) {
   (client.get("/allowance").int_at("left"), words_held(client))
 }
 
-pub fn funded_in(reply: Reply) -> List<Text> {
-  List
-    .filled_by(reply.int_at("languages.size"), at => at)
-    .filter(at => reply.json_at("languages.{at}.funded") == "true")
-    .map(at => reply.text_at("languages.{at}.language"))
-}
-
 test "reserves hold words back for the first languages, from one order to the next" with scenarios {
   with_plan(100, (manager, ann) => {
     reserves: List<(Text, Int)> = [("de", 20), ("FR", 50)]
@@ -387,9 +308,6 @@ test "moving a sentence is free, if it ends in a link or in another script's sto
     expect order(ann, "{second} {first}").int_at("cost") == 0
   })
 }
-
-pub const refunds = "Refunds take five business days."
-pub const contact = "Contact support for more help."
 
 test "moving a sentence is free, after any link or footnote" with scenarios {
   first = each(
@@ -631,10 +549,6 @@ test "orders are listed newest first, and outlast their writer's account" with s
   })
 }
 
-pub fn order_ids(page: Reply) -> List<Int> {
-  List.filled_by(page.int_at("orders.size"), at => page.int_at("orders.{at}.id"))
-}
-
 test "an article's orders are listed by its exact name, even if they're canceled" with scenarios {
   with_plan(100, (_, ann) => {
     names = ["faq", "FAQ", "faq/old", " faq", "faq\u{0}", "faq", "faq"]
@@ -749,7 +663,7 @@ data Turn {
   phrases: Phrases,
   languages: Tongues,
   then: Action,
-  taken_back: (OrderNumber, Tongue)?,
+  canceled: (OrderNumber, Tongue)?,
 }
 
 type Turns = List<Turn> where it.size <= 12
@@ -813,8 +727,8 @@ test "the server agrees with a plain model" (turns: Turns, is_tight: Bool, first
         }
       }
 
-      if turn.taken_back is some((id, language)) {
-        plain.cancel_language(id, language, take_back(manager, id, language.name))
+      if turn.canceled is some((id, language)) {
+        plain.cancel_language(id, language, cancel_language(manager, id, language.name))
       }
 
       expect words_used(manager) == plain.used() and words_held(manager) == plain.all_held()
@@ -839,7 +753,7 @@ fn set_up_writer(name: Str) -> Customer {
   writer = add_writer(manager, name)
   _ = put_reserves(manager, [("fr", 10)], monthly_words: 30, priority: ["fr", "de"])
   _ = order(writer, "Call {name} now. Call {name} right now.", ["fr"])
-  _ = take_back(writer, order(writer, "{name}.", ["fr", "de", "sv"]).int_at("id"), "sv")
+  _ = cancel_language(writer, order(writer, "{name}.", ["fr", "de", "sv"]).int_at("id"), "sv")
   _ = writer.post("/quotes", order_body("Call {name} back now.", ["fr"]))
   _ = submit(writer, "Ask {name}", sentence_of(31, name), ["de", "sv"])
   dismissal = json.object().put("article", "Ask {name}").put("languages", ["sv"])

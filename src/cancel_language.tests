@@ -1,41 +1,19 @@
 // Scenes in which one language of an order is canceled, on the real server.
 import tasks
-import server/scenarios { Reply, TestClient, day, kill, move_clock, start }
-import ./backlog { backlog, outcome, post_catch_up, race_catch_up }
-import ./main {
-  add_writer, cancel, funded_in, log_in, order_ids, put_plan, put_reserves, sentence_of, submit,
-  take_back, with_plan, words_held, words_used,
+import server/scenarios { Reply, day, kill, move_clock, start }
+import ./helpers {
+  add_writer, backlog, bill, cancel, cancel_language, costly_edits, funded_in, log_in, near_p,
+  order_ids, outcome, p, post_catch_up, put_plan, put_reserves, q, race_catch_up, refunds, submit,
+  t, u, with_plan, words_held, words_used,
 }
+import ./main
 
 with scenarios
-
-const p = sentence_of(10, "p")
-const q = sentence_of(8, "q")
-const u = sentence_of(4, "u")
-const near_p = p.replace("p9", "new")
 
 // The code of a 409.
 fn conflict(reply: Reply) -> Text {
   expect reply.status() == 409
   reply.text_at("error")
-}
-
-// Each sentence of a reply's list, as its text, its cost and the languages of its one charge.
-fn charged(reply: Reply, list: Str) -> List<(Text, Int, Text)> {
-  List.filled_by(reply.int_at("{list}.size"), at => {
-    item = "{list}.{at}"
-    expect reply.int_at("{item}.charges.size") == 1
-    languages = reply.json_at("{item}.charges.0.languages")
-    (reply.text_at("{item}.text"), reply.int_at("{item}.cost"), languages)
-  })
-}
-
-fn bill(client: TestClient, id: Int) -> List<(Text, Int, Text)> {
-  charged(client.get("/orders/{id}"), "sentences")
-}
-
-fn costly_edits(client: TestClient) -> List<(Text, Int, Text)> {
-  charged(client.get("/costly-edits"), "edits")
 }
 
 test "an order's languages are canceled one by one, and then the rest of it" {
@@ -44,7 +22,7 @@ test "an order's languages are canceled one by one, and then the rest of it" {
     expect submit(ann, "billing", "{p} {q}", ["fr", "de", "sv"]).int_at("cost") == 54
     expect words_held(ann) == [12]
 
-    reply = take_back(ann, 1, "DE")
+    reply = cancel_language(ann, 1, "DE")
     expect reply.status() == 200
       and reply.text_at("status") == "open"
       and reply.int_at("cost") == 36
@@ -62,19 +40,22 @@ test "an order's languages are canceled one by one, and then the rest of it" {
     expect bill(ann, 1) == [(p, 20, `["fr","sv"]`), (q, 16, `["fr","sv"]`)]
     expect costly_edits(ann) == bill(ann, 1)
 
-    for tag in ["de", "ja"] { expect conflict(take_back(ann, 1, tag)) == "not_funded" }
-    expect take_back(add_writer(manager, "bo"), 1, "sv").status() == 403
-    expect take_back(ann, 99, "sv").status() == 404
+    for tag in ["de", "ja"] {
+      expect conflict(cancel_language(ann, 1, tag)) == "not_funded"
+    }
+
+    expect cancel_language(add_writer(manager, "bo"), 1, "sv").status() == 403
+    expect cancel_language(ann, 99, "sv").status() == 404
     for body in [`{}`, `{"language":"x y"}`, `{"language":null}`, `{"language":["sv"]}`] {
       expect ann.post("/orders/1/cancel-language", body).status() == 400
     }
 
     expect words_used(ann) == 36
 
-    expect take_back(manager, 1, "sv").int_at("cost") == 18
-    expect conflict(take_back(ann, 1, "fr")) == "last_language"
+    expect cancel_language(manager, 1, "sv").int_at("cost") == 18
+    expect conflict(cancel_language(ann, 1, "fr")) == "last_language"
     expect cancel(ann, 1).status() == 200 and words_used(ann) == 0
-    expect conflict(take_back(ann, 1, "fr")) == "canceled"
+    expect conflict(cancel_language(ann, 1, "fr")) == "canceled"
   })
 }
 
@@ -82,26 +63,26 @@ test "of the reasons not to cancel a language, the first is given" {
   with_plan(100, (manager, ann) => {
     bo = add_writer(manager, "bo")
     for _ in 0..2 { _ = submit(ann, "faq", p, ["fr"]) }
-    expect conflict(take_back(ann, 1, "fr")) == "last_language"
-    expect conflict(take_back(ann, 1, "de")) == "not_funded"
+    expect conflict(cancel_language(ann, 1, "fr")) == "last_language"
+    expect conflict(cancel_language(ann, 1, "de")) == "not_funded"
     _ = manager.post("/orders/1/deliver", "")
-    expect conflict(take_back(ann, 1, "de")) == "delivered"
-    expect take_back(bo, 1, "de").status() == 403
-    for id in [1, 99] { expect take_back(bo, id, "x y").status() == 400 }
+    expect conflict(cancel_language(ann, 1, "de")) == "delivered"
+    expect cancel_language(bo, 1, "de").status() == 403
+    for id in [1, 99] { expect cancel_language(bo, id, "x y").status() == 400 }
   })
 }
 
 test "a canceled language's words fund no other, until a catch-up" {
   with_plan(40, (manager, ann) => {
     expect submit(ann, "billing", "{p} {q}", ["fr", "de", "sv"]).int_at("cost") == 36
-    expect conflict(take_back(ann, 1, "sv")) == "not_funded"
-    expect funded_in(take_back(ann, 1, "de")) == ["fr"] and words_used(ann) == 18
+    expect conflict(cancel_language(ann, 1, "sv")) == "not_funded"
+    expect funded_in(cancel_language(ann, 1, "de")) == ["fr"] and words_used(ann) == 18
     expect backlog(ann) == ["billing sv 18"]
 
     caught = post_catch_up(manager)
     expect outcome(caught) == (["billing sv 18"], 18, 0) and order_ids(caught) == [2]
-    expect conflict(take_back(ann, 1, "fr")) == "last_language"
-    expect conflict(take_back(ann, 2, "sv")) == "last_language"
+    expect conflict(cancel_language(ann, 1, "fr")) == "last_language"
+    expect conflict(cancel_language(ann, 2, "sv")) == "last_language"
   })
 }
 
@@ -112,7 +93,7 @@ test "a language is refunded to the month that was charged" {
     move_clock(31 * day)
     later = log_in("ann")
     _ = submit(later, "tips", q, ["de"])
-    expect take_back(later, 1, "de").status() == 200
+    expect cancel_language(later, 1, "de").status() == 200
     expect words_used(later) == 8 and words_held(later) == [22]
 
     move_clock(-31 * day)
@@ -126,7 +107,7 @@ test "a canceled language earns no discount, and the order's others still do" {
   (text, french) = each((p, 0), (near_p, 5))
   with_plan(100, (_, ann) => {
     _ = submit(ann, "faq", p, ["fr", "de"])
-    _ = take_back(ann, 1, "de")
+    _ = cancel_language(ann, 1, "de")
     again = submit(ann, "faq", text, ["fr", "de"])
     expect [0, 1].map(at => again.int_at("languages.{at}.cost")) == [french, 10]
   })
@@ -137,11 +118,11 @@ test "a language can't be canceled while another order has a discount from it" {
     _ = submit(ann, "faq", p, ["fr", "de", "sv"])
     _ = submit(ann, "tips", "{q} {each(p, near_p)}", ["fr", "de"])
     third = submit(ann, "news", p, ["fr"]).body
-    refused = take_back(manager, 1, "de")
+    refused = cancel_language(manager, 1, "de")
     expect conflict(refused) == "relied_on" and refused.json_at("orders") == "[2]"
 
     for (id, tag) in [(1, "sv"), (2, "de"), (1, "de")] {
-      expect take_back(ann, id, tag).status() == 200
+      expect cancel_language(ann, id, tag).status() == 200
     }
 
     expect cancel(ann, 1).json_at("orders") == "[2,3]" and ann.get("/orders/3").body == third
@@ -151,11 +132,11 @@ test "a language can't be canceled while another order has a discount from it" {
 test "the refusal says that canceling just that language in the other orders is enough" {
   with_plan(100, (_, ann) => {
     for text in [p, "{p} {q}"] { _ = submit(ann, "faq", text, ["fr", "de", "sv"]) }
-    refused = take_back(ann, 1, "sv")
+    refused = cancel_language(ann, 1, "sv")
     expect conflict(refused) == "relied_on" and refused.json_at("orders") == "[2]"
     expect refused.text_at("message").contains("canceling just that language in them is enough")
     expect cancel(ann, 1).text_at("message").ends_with("have to be canceled first")
-    for id in [2, 1] { expect take_back(ann, id, "sv").status() == 200 }
+    for id in [2, 1] { expect cancel_language(ann, id, "sv").status() == 200 }
   })
 }
 
@@ -164,7 +145,7 @@ test "only a discount in that language, from that order, stops a language's canc
     _ = submit(ann, "a", p, ["de"])
     _ = submit(ann, "b", "{p} {q}", ["fr", "de"])
     _ = submit(ann, "c", p, ["fr", "de"])  // French is from order 2, and German from order 1.
-    expect take_back(ann, 2, "de").int_at("cost") == 18 and words_used(ann) == 28
+    expect cancel_language(ann, 2, "de").int_at("cost") == 18 and words_used(ann) == 28
   })
 }
 
@@ -173,7 +154,7 @@ test "a canceled language's discounts no longer hold up the order that earned th
     _ = submit(ann, "a", p, ["de"])
     _ = submit(ann, "b", p, ["fr", "de"])
     expect conflict(cancel(ann, 1)) == "relied_on"
-    expect funded_in(take_back(ann, 2, "de")) == ["fr"] and words_used(ann) == 20
+    expect funded_in(cancel_language(ann, 2, "de")) == ["fr"] and words_used(ann) == 20
     expect cancel(ann, 1).status() == 200 and words_used(ann) == 10
   })
 }
@@ -182,7 +163,7 @@ test "a sentence that cost words in just the canceled language leaves the costly
   with_plan(100, (_, ann) => {
     _ = submit(ann, "a", p, ["fr"])
     _ = submit(ann, "b", p, ["fr", "de"])
-    expect take_back(ann, 2, "de").int_at("cost") == 0
+    expect cancel_language(ann, 2, "de").int_at("cost") == 0
     expect bill(ann, 2) == [(p, 0, `["fr"]`)] and costly_edits(ann) == [(p, 10, `["fr"]`)]
   })
 }
@@ -191,11 +172,11 @@ test "a canceled language waits if an earlier order still asks for it" {
   with_plan(100, (manager, ann) => {
     expect submit(ann, "faq", p, ["fr", "de"]).int_at("cost") == 20
     expect submit(ann, "faq", "{p} {u}", ["fr", "de"]).int_at("cost") == 8
-    expect take_back(ann, 2, "de").int_at("cost") == 4 and words_used(ann) == 24
+    expect cancel_language(ann, 2, "de").int_at("cost") == 4 and words_used(ann) == 24
     expect backlog(ann) == ["faq de 4"]
 
     expect manager.post("/orders/2/deliver", "").status() == 200
-    expect conflict(take_back(ann, 2, "fr")) == "delivered"
+    expect conflict(cancel_language(ann, 2, "fr")) == "delivered"
     expect outcome(post_catch_up(manager)) == (["faq de 4"], 4, 0)
   })
 }
@@ -206,7 +187,7 @@ test "a canceled language waits if a refusal asked for it, unless that was dismi
     expect submit(ann, "faq", p, ["de"]).status() == 402
     if is_dismissed { _ = manager.post("/backlog/dismiss", `{"article":"faq"}`) }
     _ = submit(ann, "faq", u, ["fr", "de"])
-    expect take_back(ann, 1, "de").status() == 200
+    expect cancel_language(ann, 1, "de").status() == 200
     expect backlog(ann).join(", ") == if is_dismissed { "" } else { "faq de 4" }
   })
 }
@@ -215,7 +196,7 @@ test "cancels that race refund each language once, and leave one funded" {
   tags = each(["de", "de"], ["fr", "de"])
   with_plan(100, (_, ann) => {
     _ = submit(ann, "faq", p, ["fr", "de"])
-    replies = simulate(only: [], () => tasks.map(tags, tag => take_back(ann, 1, tag)))
+    replies = simulate(only: [], () => tasks.map(tags, tag => cancel_language(ann, 1, tag)))
     expect replies.map(reply => reply.status()).sorted() == [200, 409] and words_used(ann) == 10
   })
 }
@@ -224,7 +205,7 @@ test "a language's cancel that races the whole order's refunds no word twice" {
   with_plan(100, (manager, ann) => {
     for text in [p, q] { _ = submit(ann, "faq", text, ["fr", "de"]) }
     _ = simulate(only: [], () => tasks.map_index(2, at => {
-      if at == 0 { take_back(ann, 1, "de") } else { cancel(manager, 1) }
+      if at == 0 { cancel_language(ann, 1, "de") } else { cancel(manager, 1) }
     }))
 
     expect words_used(ann) == 16
@@ -235,7 +216,11 @@ test "an order that races a language's cancel either blocks it or pays in full t
   with_plan(100, (manager, ann) => {
     _ = submit(ann, "faq", p, ["fr", "de"])
     replies = simulate(only: [], () => tasks.map_index(2, at => {
-      if at == 0 { submit(ann, "faq", near_p, ["fr", "de"]) } else { take_back(manager, 1, "de") }
+      if at == 0 {
+        submit(ann, "faq", near_p, ["fr", "de"])
+      } else {
+        cancel_language(manager, 1, "de")
+      }
     }))
 
     ending = (replies[0].int_at("cost"), replies[1].status())
@@ -248,7 +233,7 @@ test "a catch-up that races a language's cancel gets no discount from it" {
     _ = submit(ann, "faq", p, ["fr", "de"])
     for (article, text) in [("a", q), ("b", near_p)] { _ = submit(ann, article, text, ["de"]) }
     _ = put_plan(manager, 100, ["fr", "de"])
-    replies = race_catch_up(manager, () => take_back(ann, 1, "de"))
+    replies = race_catch_up(manager, () => cancel_language(ann, 1, "de"))
     ending = (replies[0].int_at("cost"), replies[1].status())
     expect ending == (13, 409) or ending == (18, 200)
   })
@@ -260,10 +245,10 @@ test "whatever fails, a language is canceled whole or not at all, and a retry re
   with_plan(100, (_, ann) => {
     _ = submit(ann, "faq", p, ["fr", "de"])
     retrying = ann.with_header("idempotency-key", "key-1")
-    reply = simulate(() => take_back(retrying, 1, "de"))
+    reply = simulate(() => cancel_language(retrying, 1, "de"))
     if reply.end is :status(200) { expect words_used(ann) == 10 }
     expect bill(ann, 1)[0].1 == words_used(ann) and costly_edits(ann) == bill(ann, 1)
-    expect take_back(retrying, 1, "de").status() == 200 and words_used(ann) == 10
+    expect cancel_language(retrying, 1, "de").status() == 200 and words_used(ann) == 10
   })
 }
 
@@ -281,7 +266,7 @@ test "a language is canceled in an order that the last release saved" {
     expect bill(manager, 1) == [(q, 16, `["fr","de"]`)] and bill(manager, 2) == [(p, 10, `["fr"]`)]
     expect costly_edits(manager) == bill(manager, 1) + bill(manager, 2)
 
-    expect take_back(manager, 1, "de").status() == 200 and words_used(manager) == 18
+    expect cancel_language(manager, 1, "de").status() == 200 and words_used(manager) == 18
     expect costly_edits(manager) == [(p, 10, `["fr"]`), (q, 8, `["fr"]`)]
   })
 }
