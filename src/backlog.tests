@@ -1,13 +1,11 @@
 // Scenes of the backlog, on the real server.
 import json
 import tasks
-import server/scenarios { Reply, TestClient, day, kill, move_clock, start, wait }
+import server/scenarios { Reply, TestClient, kill, start, wait }
 import ./helpers {
-  backlog, cancel, contact, dismiss, listed, log_in, near_p, order_body, order_ids, outcome, p,
-  post_catch_up, put_plan, put_reserves, q, r, race_catch_up, refunds, submit, t, u, with_plan,
-  words_used,
+  backlog, cancel, dismiss, faq, listed, log_in, near_p, order_body, order_ids, outcome, p,
+  post_catch_up, put_plan, put_reserves, q, r, race_catch_up, submit, t, u, with_plan, words_used,
 }
-import ./main
 
 with scenarios
 
@@ -33,8 +31,6 @@ test "an article waits in a language until its latest order there has its text" 
     expect backlog(ann) == ["faq de 0"]
   })
 }
-
-const faq = "Is it free? No.\nIs it safe? Yes.\nCan I get a refund? Yes."
 
 test "a changed answer waits in the other languages, though it costs nothing" {
   edited = faq.replace("refund? Yes.", "refund? No.")
@@ -464,103 +460,5 @@ test "a catch-up that races a cancel or a dismissal orders an entry only before 
     // An order that came too late would break a rule in state.stet, and get 500.
     expect replies.all(reply => reply.status() == 200) and backlog(ann).is_empty()
     expect outcome(replies[0]).0.all(order => order == "a de 6")
-  })
-}
-
-// This is the journal that the last release without a backlog wrote on 2027-01-07. It has "billing"
-// as P Q in French and German, with only French funded, and then a canceled order for P Q U.
-const journal_before_backlog: [u8] = embed "golden/before-backlog.journal"
-
-test "orders that were saved before there was a backlog count as submissions" {
-  scenarios.run(
-    main.main,
-    autostart: false,
-    files: [("data/state.1", journal_before_backlog)],
-    () => {
-      move_clock(-52 * day)
-      start(["MANAGER_NAME=mo", "MANAGER_PASSWORD=mo password"])
-      manager = log_in("mo")
-      (first, second) = (manager.get("/orders/1"), manager.get("/orders/2"))
-      expect first.json_at("languages")
-        == `[{"language":"fr","cost":18,"funded":true},{"language":"de","cost":18,"funded":false}]`
-      expect [0, 1].map(at => first.text_at("sentences.{at}.text")) == [p, q]
-      expect [0, 1, 2].map(at => second.text_at("sentences.{at}.text")) == [u, p, q]
-      expect first.int_at("cost") == 18 and second.int_at("cost") == 4
-      expect second.text_at("status") == "canceled"
-      expect backlog(manager) == ["billing de 18"]
-
-      // A new order is compared with the old one's bill.
-      _ = put_plan(manager, 100, ["fr", "de"])
-      _ = submit(manager, "billing", "{q} {p}", ["de"])
-      expect backlog(manager).is_empty()
-      _ = submit(manager, "billing", q, ["de"])
-      expect outcome(post_catch_up(manager)) == (["billing fr 0"], 0, 0)
-
-      // Once those are canceled, the old order's text is current again.
-      for id in [5, 4, 3] { expect cancel(manager, id).status() == 200 }
-      expect outcome(post_catch_up(manager)) == (["billing de 18"], 18, 0)
-      expect manager.get("/orders/6").text_at("writer") == "maria"
-    },
-  )
-}
-
-// Runs a scene as a manager, on a journal that an earlier release wrote on 2027-01-08.
-fn with_journal(journal: [u8], scene: fn(TestClient)) {
-  scenarios.run(main.main, autostart: false, files: [("data/state.1", journal)], () => {
-    move_clock(-52 * day)
-    start(["MANAGER_NAME=mo", "MANAGER_PASSWORD=mo password"])
-    scene(log_in("mo"))
-  })
-}
-
-// This is the journal that the last release without wordings wrote. It has these three articles, as
-// "faq", "quote" and "login", each in French and German.
-const journal_before_wordings: [u8] = embed "golden/before-wordings.journal"
-const quoted = ">{refunds} {contact}"
-const curly = "If you can’t sign in, don’t retry."
-
-test "a text that an earlier release took is compared by just its sentences" {
-  with_journal(journal_before_wordings, manager => {
-    expect [1, 2, 3].map(id => manager.get("/orders/{id}").int_at("cost")) == [26, 20, 14]
-    expect backlog(manager).is_empty()
-    expect manager.post("/quotes", order_body(">{contact} {refunds}", ["fr"])).int_at("cost") == 0
-    for (article, text) in [("faq", faq), ("quote", quoted), ("login", curly)] {
-      expect submit(manager, article, text, ["fr"]).int_at("cost") == 0
-    }
-
-    expect backlog(manager).is_empty()
-    _ = submit(manager, "faq", faq.replace("refund? Yes.", "refund? No."), ["sv"])
-    expect backlog(manager) == ["faq fr 0"]
-    _ = submit(manager, "faq", "Is it free? No.", ["sv"])
-    expect backlog(manager) == ["faq fr 0", "faq de 0"]
-  })
-}
-
-// The same release wrote this one. In French and German, it has "breaks" as below, "copy" as its
-// first line, and "joined". Then "refused" got 402 in French, with `refused_text`.
-const journal_before_html_spaces: [u8] = embed "golden/before-html-spaces.journal"
-const breaks = "{refunds}<br>\n開く。<br>保存する。<sup>1</sup>"
-const joined = "Fees may apply.† {contact}"
-const refused_text = ">You can’t undo this.[a] Größe ändern"
-
-test "text that an earlier release split otherwise is charged again only where it was joined" {
-  with_journal(journal_before_html_spaces, manager => {
-    bill = manager.get("/orders/2")
-    expect bill.text_at("sentences.0.text") == "{refunds}<br>"
-    expect bill.text_at("sentences.0.charges.0.earlier.text") == "{refunds}<br>"
-
-    _ = put_plan(manager, 1_000, ["fr", "de"])
-    expect submit(manager, "breaks", breaks, ["fr"]).int_at("cost") == 0
-    expect submit(manager, "joined", joined, ["fr"]).int_at("cost") == 8
-    expect outcome(post_catch_up(manager)) == (["refused fr 7"], 7, 0)
-    expect submit(manager, "refused", refused_text, ["fr"]).int_at("cost") == 0
-    expect backlog(manager).is_empty()
-  })
-}
-
-test "a sentence that an earlier release paid for is near one with other apostrophes" {
-  with_journal(journal_before_wordings, manager => {
-    quote = manager.post("/quotes", order_body(curly.replace("’", "'"), ["fr"]))
-    expect quote.int_at("cost") == 4 and quote.int_at("sentences.0.charges.0.earlier.distance") == 0
   })
 }

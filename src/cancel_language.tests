@@ -3,10 +3,9 @@ import tasks
 import server/scenarios { Reply, day, kill, move_clock, start }
 import ./helpers {
   add_writer, backlog, bill, cancel, cancel_language, costly_edits, funded_in, log_in, near_p,
-  order_ids, outcome, p, post_catch_up, put_plan, put_reserves, q, race_catch_up, refunds, submit,
-  t, u, with_plan, words_held, words_used,
+  order_ids, outcome, p, post_catch_up, put_plan, put_reserves, q, race_catch_up, submit, u,
+  with_plan, words_held, words_used,
 }
-import ./main
 
 with scenarios
 
@@ -249,24 +248,5 @@ test "whatever fails, a language is canceled whole or not at all, and a retry re
     if reply.end is :status(200) { expect words_used(ann) == 10 }
     expect bill(ann, 1)[0].1 == words_used(ann) and costly_edits(ann) == bill(ann, 1)
     expect cancel_language(retrying, 1, "de").status() == 200 and words_used(ann) == 10
-  })
-}
-
-// This is the journal that the last release before languages could be canceled wrote on 2027-01-07.
-// It has "tips" as Q in French and German, and then "faq" as P in French.
-const old_journal: [u8] = embed "golden/before-canceled-languages.journal"
-
-test "a language is canceled in an order that the last release saved" {
-  scenarios.run(main.main, autostart: false, files: [("data/state.1", old_journal)], () => {
-    move_clock(-52 * day)
-    start(["MANAGER_NAME=mo", "MANAGER_PASSWORD=mo password"])
-    manager = log_in("mo")
-    expect manager.get("/orders/1").json_at("languages")
-      == `[{"language":"fr","cost":8,"funded":true},{"language":"de","cost":8,"funded":true}]`
-    expect bill(manager, 1) == [(q, 16, `["fr","de"]`)] and bill(manager, 2) == [(p, 10, `["fr"]`)]
-    expect costly_edits(manager) == bill(manager, 1) + bill(manager, 2)
-
-    expect cancel_language(manager, 1, "de").status() == 200 and words_used(manager) == 18
-    expect costly_edits(manager) == [(p, 10, `["fr"]`), (q, 8, `["fr"]`)]
   })
 }

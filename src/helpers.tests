@@ -37,6 +37,7 @@ pub const near_p = p.replace("p9", "new")
 
 pub const refunds = "Refunds take five business days."
 pub const contact = "Contact support for more help."
+pub const faq = "Is it free? No.\nIs it safe? Yes.\nCan I get a refund? Yes."
 
 pub fn credentials(name: Str) -> Text {
   json.object().put("name", name).put("password", "{name} password").finish()

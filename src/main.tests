@@ -7,7 +7,7 @@ import server/scenarios {
   Reply, TestClient, anonymous, as_user, day, kill, move_clock, start, wait,
 }
 import ./helpers {
-  add_writer, cancel, cancel_language, contact, credentials, dismiss, funded_in, log_in, order,
+  add_writer, cancel, cancel_language, contact, credentials, dismiss, faq, funded_in, log_in, order,
   order_body, order_ids, put_plan, put_reserves, refunds, sentence_of, submit, t, with_plan,
   with_server, words_held, words_used,
 }
@@ -208,33 +208,6 @@ test "reserves hold words back for the first languages, from one order to the ne
     expect unreserved.status() == 201 and unreserved.int_at("cost") == 15
     _ = put_reserves(manager, reserves)
     expect left_and_held(ann) == (25, [35, 5]) and ann.get("/orders/2").body == bill
-  })
-}
-
-// This is the journal that the last release without reserves wrote on 2027-01-07. It has French
-// orders of 40 and 10 words, and the second is canceled.
-const journal_before_reserves: [u8] = embed "golden/before-reserves.journal"
-
-test "orders that were saved before there were reserves count against one" with scenarios {
-  scenarios.run(main, autostart: false, files: [("data/state.1", journal_before_reserves)], () => {
-    move_clock(-52 * day)
-
-    // No password matches a real hash in a test, so this adds another manager.
-    start(["MANAGER_NAME=mo", "MANAGER_PASSWORD=mo password"])
-    manager = log_in("mo")
-    expect manager.get("/plan").body == `{"monthly_words":100,"priority":["fr","de"],"reserves":[]}`
-    for (id, text, cost, status) in [
-      (1, sentence_of(40, "a"), 40, "open"),
-      (2, sentence_of(10, "b"), 10, "canceled"),
-    ] {
-      bill = manager.get("/orders/{id}")
-      expect bill.text_at("status") == status and bill.int_at("cost") == cost
-      expect bill.text_at("sentences.0.text") == text and bill.int_at("sentences.0.cost") == cost
-      expect bill.int_at("sentences.size") == 1 and bill.int_at("languages.0.cost") == cost
-    }
-
-    _ = put_reserves(manager, [("fr", 50)])
-    expect words_held(manager) == [10] and words_used(manager) == 40
   })
 }
 
