@@ -1,5 +1,5 @@
-// A slow, plain account of the rules, which main.tests compares with the server. It calls none of
-// the server's code.
+// A slow, plain account of the rules, which against_model.tests compares with the server. It calls
+// none of the server's code.
 import server/scenarios { Reply, TestClient }
 
 pub table Short | text: Str {
