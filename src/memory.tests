@@ -134,9 +134,14 @@ test "an earlier search is corrected for orders that were placed or canceled sin
 }
 
 // A test's CPU time is counted in steps, so the limit doesn't depend on the machine.
-fn match_within(limit: Duration, memory: Memory, sentence: Sentence) -> Match {
+fn matches_within(
+  limit: Duration,
+  memory: Memory,
+  sentence: Sentence,
+  languages: [Language] = ["fr"],
+) -> List<Match> {
   tasks.isolated(limits: tasks.Limits { cpu: :total(limit) }, () => {
-    matches(memory, sentence, ["fr"])[0]
+    matches(memory, sentence, languages)
   })
 }
 
@@ -150,22 +155,11 @@ fn thai_paragraph(edit rng: random.Rng) -> Sentence {
 test "a Thai paragraph is soon priced after a thousand others" {
   var memory = Memory(), rng = random.new(1)
   for _ in 0..1_000 { remember(edit memory, thai_paragraph(edit rng), "fr") }
-  expect match_within(150ms, memory, thai_paragraph(edit rng)) == :new
+  expect matches_within(150ms, memory, thai_paragraph(edit rng)) == [:new]
 }
 
 const many_languages: List<Language> =
   List.filled_by(24, at => Language.of("xx-{at}") else panic("it's a tag"))
-
-fn matches_within(
-  limit: Duration,
-  memory: Memory,
-  sentence: Sentence,
-  languages: [Language],
-) -> List<Match> {
-  tasks.isolated(limits: tasks.Limits { cpu: :total(limit) }, () => {
-    matches(memory, sentence, languages)
-  })
-}
 
 test "so is one after a catch-up, which pays for each language apart" {
   var memory = Memory(), rng = random.new(1)
@@ -197,7 +191,7 @@ test "a search's time depends only on how many words were paid for" {
   }
 
   // This goes back to the first draft, so each older one is closer than the last.
-  found = match_within(50ms, memory, Sentence { text: "{first.join(" ")}.", words: first })
+  found = matches_within(50ms, memory, Sentence { text: "{first.join(" ")}.", words: first })[0]
   expect found is :near(_, _) or not are_drafts
 }
 
