@@ -19,89 +19,89 @@ test "resubmitting or reordering is free, even with no words left" {
   })
 }
 
-test "moving a step is free, however the steps are numbered" {
-  with_plan(6, (_, ann) => {
-    expect order(ann, "a) Open the door\nb) Press the bell").int_at("cost") == 6
-    for (first, second) in [("a) ", "\nb) "), ("1.2 ", "\n1.3 "), ("(3) ", "\n(4) "), ("", "\r")] {
-      expect order(ann, "{first}Press the bell{second}Open the door").int_at("cost") == 0
-    }
+// Orders a text of two sentences, and then each of its rearrangements for nothing, whether or not
+// there are words left.
+fn expect_free_moves(text: Str, words: Int, rearranged: [Text]) {
+  languages: List<Text> = each(["fr"], ["fr", "de"])
+  cost = words * languages.size
+  with_plan(each(cost, 100), (_, ann) => {
+    first = order(ann, text, languages)
+    expect first.int_at("sentences.size") == 2 and first.int_at("cost") == cost
+    for moved in rearranged { expect order(ann, moved).int_at("cost") == 0 }
   })
 }
 
-test "moving a step is free after 'Step 1:', or a number with no space" {
-  (one, two, first, second) = each(
-    ("Step 1: ", "Step 2: ", "Open the door.", "Press the bell."),
-    ("1.", "2.", "設定を開く。", "保存を押す。"),
-  )
-
-  with_plan(100, (_, ann) => {
-    _ = order(ann, "{one}{first}\n{two}{second}")
-    expect order(ann, "{one}{second}\n{two}{first}").int_at("cost") == 0
-  })
+// Two sentences that change places, and what stays before, between and after them.
+data Swap {
+  first: Text,
+  second: Text,
+  words: Int,
+  open: Text = "",
+  gap: Text = " ",
+  close: Text = "",
 }
 
-test "moving a sentence is free, though a quote or emphasis stays where it was" {
-  (text, moved) = each(
-    ("**Open the app. Tap the button.**", "**Tap the button. Open the app.**"),
-    ("設定を開きます。**保存**を押します。", "**保存**を押します。設定を開きます。"),
-  )
+const plain = Swap { first: refunds, second: contact, words: 10 }
 
-  with_plan(100, (_, ann) => {
-    _ = order(ann, text)
-    expect order(ann, moved).int_at("cost") == 0
-  })
+fn before_refunds(first: Text, words: Int) -> Swap { Swap { first, second: refunds, words } }
+
+const swaps: List<Swap> = [
+  // Step numbers.
+  Swap {
+    first: "Open the door.",
+    second: "Press the bell.",
+    words: 6,
+    open: "Step 1: ",
+    gap: "\nStep 2: ",
+  },
+  Swap { first: "設定を開く。", second: "保存を押す。", words: 10, open: "1.", gap: "\n2." },
+
+  // Emphasis.
+  Swap { first: "Open the app.", second: "Tap the button.", words: 6, open: "**", close: "**" },
+  Swap { first: "設定を開きます。", second: "**保存**を押します。", words: 14, gap: "" },
+
+  // Other scripts' stops.
+  Swap { first: "ایپ کھولیں۔", second: "بٹن دبائیں۔", words: 4 },
+  Swap { first: "もう一度試してください。", second: "エラー!", words: 14, gap: "" },
+
+  // Links and footnotes after a stop.
+  Swap {
+    first: "[Read the guide.](https://example.com/guide)",
+    second: "Then open the app.",
+    words: 10,
+  },
+  before_refunds(`[Read the guide.](/billing "Billing")`, words: 10),
+  before_refunds("[Read the guide.][billing]", words: 9),
+  before_refunds("[Read the guide.](/find?tag[]=pay)", words: 11),
+  before_refunds("Fees may apply.†", words: 8),
+  before_refunds(`Fees may apply.\*`, words: 8),
+  before_refunds("Fees may apply.[a]", words: 9),
+  before_refunds("Fees may apply.[1,2]", words: 9),
+  before_refunds("Fees may apply.<sup>1</sup>", words: 11),
+
+  // HTML's spaces.
+  Swap { ..plain, open: "| ", gap: "<br>", close: " |" },
+  Swap { ..plain, gap: "&nbsp; " },
+
+  // Marks that touch a sentence.
+  Swap { ..plain, open: ">" },
+  Swap { ..plain, open: "|", close: "|" },
+  Swap { ..plain, open: "✅" },
+  Swap { ..plain, open: "-" },
+  Swap { ..plain, close: `\` },
+  Swap { ..plain, open: "\u{200f}" },
+]
+
+test "moving a sentence is free, whatever ends it or stays around it" {
+  Swap { first, second, words, open, gap, close } = each(swaps)
+  moved = "{open}{second}{gap}{first}{close}"
+  expect_free_moves("{open}{first}{gap}{second}{close}", words, [moved])
 }
 
-test "moving a sentence is free, if it ends in a link or in another script's stop" {
-  (first, second) = each(
-    ("[Read the guide.](https://example.com/guide)", "Then open the app."),
-    ("ایپ کھولیں۔", "بٹن دبائیں۔"),
-  )
-
-  with_plan(100, (_, ann) => {
-    _ = order(ann, "{first} {second}")
-    expect order(ann, "{second} {first}").int_at("cost") == 0
-  })
-}
-
-test "moving a sentence is free, after any link or footnote" {
-  first = each(
-    `[Read the guide.](/billing "Billing")`,
-    "[Read the guide.][billing]",
-    "[Read the guide.](/find?tag[]=pay)",
-    "Fees may apply.†",
-    `Fees may apply.\*`,
-    "Fees may apply.[a]",
-    "Fees may apply.[1,2]",
-    "Fees may apply.<sup>1</sup>",
-  )
-
-  with_plan(100, (_, ann) => {
-    expect order(ann, "{first} {refunds}", ["fr", "de"]).int_at("sentences.size") == 2
-    expect order(ann, "{refunds} {first}").int_at("cost") == 0
-  })
-}
-
-test "moving a sentence is free, where HTML's spaces or nothing parts it from the next" {
-  (text, moved, cost) = each(
-    ("| {refunds}<br>{contact} |", "| {contact}<br>{refunds} |", 10),
-    ("{refunds}&nbsp; {contact}", "{contact}&nbsp; {refunds}", 10),
-    ("もう一度試してください。エラー!", "エラー!もう一度試してください。", 14),
-  )
-
-  with_plan(100, (_, ann) => {
-    first = order(ann, text, ["fr", "de"])
-    expect first.int_at("sentences.size") == 2 and first.int_at("cost") == 2 * cost
-    expect order(ann, moved).int_at("cost") == 0
-  })
-}
-
-test "moving a sentence is free, though a mark that touches it stays where it was" {
-  (open, close) = each((">", ""), ("|", "|"), ("✅", ""), ("-", ""), ("", `\`), ("\u{200f}", ""))
-  with_plan(100, (_, ann) => {
-    _ = order(ann, "{open}{refunds} {contact}{close}", ["fr", "de"])
-    expect order(ann, "{open}{contact} {refunds}{close}").int_at("cost") == 0
-  })
+test "moving a step is free, even if the steps are then numbered in another way" {
+  numberings = [("a) ", "\nb) "), ("1.2 ", "\n1.3 "), ("(3) ", "\n(4) "), ("", "\r")]
+  moved = numberings.map(((one, two)) => "{one}Press the bell{two}Open the door")
+  expect_free_moves("a) Open the door\nb) Press the bell", 6, moved)
 }
 
 // The match, the distance and the cost of a sentence that's ordered after another.
