@@ -3,8 +3,9 @@ import json
 import tasks
 import server/scenarios { Reply, TestClient, kill, start, wait }
 import ./helpers {
-  backlog, cancel, dismiss, faq, listed, log_in, near_p, order_body, order_ids, outcome, p,
-  post_catch_up, put_plan, put_reserves, q, r, race_catch_up, submit, t, u, with_plan, words_used,
+  backlog, cancel, contact, dismiss, faq, listed, log_in, near_p, order_body, order_ids, outcome, p,
+  post_catch_up, put_plan, put_reserves, q, r, race_catch_up, refunds, submit, t, u, with_plan,
+  words_used,
 }
 
 with scenarios
@@ -230,6 +231,15 @@ test "a refusal's status and body are as they were, and its retry can be funded"
   })
 }
 
+test "a late retry of a refused order makes its text current again" {
+  with_plan(0, (_, ann) => {
+    retrying = ann.with_header("idempotency-key", "key-1")
+    expect submit(retrying, "faq", refunds, ["fr"]).status() == 402
+    expect submit(ann, "faq", "Tap Go.", ["fr"]).status() == 402 and backlog(ann) == ["faq fr 2"]
+    expect submit(retrying, "faq", refunds, ["fr"]).status() == 402 and backlog(ann) == ["faq fr 5"]
+  })
+}
+
 test "the summary counts discounts between articles, and none within one" {
   with_plan(0, (_, ann) => {
     expect ann.get("/backlog/summary").body == `{"languages":[],"cost":0}`
@@ -343,6 +353,22 @@ test "max_words caps the whole catch-up, and what it skips holds up later langua
     expect outcome(post_catch_up(manager, `{"max_words":0}`)) == ([], 0, 6)
     expect outcome(post_catch_up(manager, `{"max_words":15}`)) == (["a fr 6", "c fr 4"], 10, 4)
     expect outcome(post_catch_up(manager, `{"max_words":16}`)) == (["b fr 10", "a de 6"], 16, 2)
+  })
+}
+
+test "a catch-up needs a body" {
+  with_plan(100, (manager, _) => expect post_catch_up(manager, "").status() == 400)
+}
+
+test "an article that's larger than the allowance holds up later languages until it's dismissed" {
+  with_plan(0, (manager, ann) => {
+    expect submit(ann, "big", "{refunds} {contact}", ["fr"]).status() == 402
+    expect submit(ann, "small", "Tap Go.", ["de"]).status() == 402
+    _ = put_plan(manager, 8, ["fr", "de"])
+    expect outcome(post_catch_up(manager)) == ([], 0, 2)
+
+    _ = dismiss(manager, `{"article":"big"}`)
+    expect outcome(post_catch_up(manager)) == (["small de 2"], 2, 0)
   })
 }
 

@@ -3,8 +3,8 @@ import tasks
 import server/scenarios { Reply, day, kill, move_clock, start }
 import ./helpers {
   add_writer, backlog, bill, cancel, cancel_language, costly_edits, funded_in, log_in, near_p,
-  order_ids, outcome, p, post_catch_up, put_plan, put_reserves, q, race_catch_up, submit, u,
-  with_plan, words_held, words_used,
+  order_ids, outcome, p, post_catch_up, put_plan, put_reserves, q, race_catch_up, refunds, submit,
+  u, with_plan, words_held, words_used,
 }
 
 with scenarios
@@ -188,6 +188,16 @@ test "a canceled language waits if a refusal asked for it, unless that was dismi
     _ = submit(ann, "faq", u, ["fr", "de"])
     expect cancel_language(ann, 1, "de").status() == 200
     expect backlog(ann).join(", ") == if is_dismissed { "" } else { "faq de 4" }
+  })
+}
+
+test "a canceled language waits again if an earlier try of the order got 402" {
+  with_plan(0, (manager, ann) => {
+    expect submit(ann, "faq", refunds, ["fr", "de"]).status() == 402
+    _ = put_plan(manager, 100, ["fr", "de"])
+    placed = submit(ann, "faq", refunds, ["fr", "de"])
+    expect placed.int_at("id") == 1 and placed.int_at("cost") == 10
+    expect cancel_language(ann, 1, "de").status() == 200 and backlog(ann) == ["faq de 5"]
   })
 }
 

@@ -1,6 +1,6 @@
 // Scenes of what an edit costs, on the real server.
 import server/scenarios
-import ./helpers { contact, order, order_body, refunds, with_plan, words_used }
+import ./helpers { backlog, contact, order, order_body, refunds, with_plan, words_used }
 
 with scenarios
 
@@ -104,7 +104,8 @@ test "moving a step is free, even if the steps are then numbered in another way"
   expect_free_moves("a) Open the door\nb) Press the bell", 6, moved)
 }
 
-// The match, the distance and the cost of a sentence that's ordered after another.
+// The match, the distance and the cost of a sentence that's ordered in French, after another was
+// in French and German. German then waits for the same cost.
 fn charge_after(earlier: Str, text: Str) -> (Text, Int, Int) {
   var charge: (Text, Int, Int) = ("", 0, 0)
   with_plan(100, (_, ann) => {
@@ -113,6 +114,7 @@ fn charge_after(earlier: Str, text: Str) -> (Text, Int, Int) {
     kind = bill.text_at("sentences.0.charges.0.match")
     edits = if kind == "new" { 0 } else { bill.int_at("sentences.0.charges.0.earlier.distance") }
     charge = (kind, edits, bill.int_at("cost"))
+    expect backlog(ann) == ["help de {bill.int_at("cost")}"]
   })
 
   charge
@@ -132,6 +134,49 @@ test "a change of just apostrophes, case or soft hyphens is near at distance 0" 
   )
 
   expect charge_after(earlier, text) == ("near", 0, cost)
+}
+
+test "adding a space, or emphasis around a heading, costs words" {
+  (earlier, text) = each(
+    ("Voulez-vous continuer?", "Voulez-vous continuer ?"),
+    ("|Plan|Monthly price|", "| Plan | Monthly price |"),
+    ("Change your billing address", "**Change your billing address**"),
+  )
+
+  expect charge_after(earlier, text) == ("near", 0, 2)
+}
+
+test "a heading of one word is new with emphasis around it" {
+  expect charge_after("Billing", "**Billing**") == ("new", 0, 1)
+}
+
+test "a mark that touches an abbreviation makes it end a sentence" {
+  with_plan(100, (_, ann) => {
+    expect order(ann, ">Dr. Lee is in.", ["fr", "de"]).int_at("sentences.size") == 2
+  })
+
+  expect charge_after(">Dr. Lee is in.", "Dr. Lee is in.") == ("near", 1, 2)
+}
+
+test "a footnote after a Japanese stop is billed as a sentence, and is free to move" {
+  with_plan(100, (_, ann) => {
+    first = order(ann, "開く。<sup>1</sup>保存する。", ["fr", "de"])
+    expect first.int_at("sentences.size") == 3
+    expect [0, 1].map(at => first.int_at("languages.{at}.cost")) == [9, 9]
+    expect order(ann, "保存する。開く。<sup>1</sup>").int_at("cost") == 0
+    expect backlog(ann) == ["help de 0"]
+  })
+}
+
+test "a hyphen parts words, a figure keeps its point, and a symbol before a word is a mark" {
+  (earlier, text, kind, edits, cost) = each(
+    ("Send an e-mail to support.", "Send an email to support.", "new", 0, 5),
+    ("The fee is 1.5 percent.", "The fee is 1,5 percent.", "near", 0, 3),
+    ("The fee is 1.5 percent.", "The fee is 15 percent.", "near", 1, 3),
+    ("⌘C copies the text.", "⌥C copies the text.", "exact", 0, 0),
+  )
+
+  expect charge_after(earlier, text) == (kind, edits, cost)
 }
 
 test "a changed date, price or phone number isn't an exact match" {
@@ -187,5 +232,14 @@ test "a long sentence is near after several edits, up to a quarter of its words"
 test "sentences in one order don't discount each other" {
   with_plan(100, (_, ann) => {
     expect order(ann, "Open the billing page. Open the account page.").int_at("cost") == 8
+  })
+}
+
+test "a language's tag is matched in any case, and only whole" {
+  with_plan(100, (_, ann) => {
+    _ = order(ann, refunds, ["pt-BR"])
+    for (tag, cost) in [("PT-br", 0), ("pt", 5)] {
+      expect ann.post("/quotes", order_body(refunds, [tag])).int_at("cost") == cost
+    }
   })
 }

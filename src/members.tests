@@ -27,3 +27,12 @@ test "a writer can replace the password that the manager chose" {
     expect anonymous().post("/login", credentials("ann")).status() == 401
   })
 }
+
+test "logging out ends the session, and the health check needs none" {
+  with_server(() => {
+    manager = log_in("maria")
+    expect manager.post("/logout", "").status() == 204
+    expect manager.get("/plan").status() == 401
+    expect anonymous().get("/healthz").status() == 200
+  })
+}
