@@ -1,10 +1,8 @@
-// Splits an article into sentences.
-//
-// Where a sentence ends depends only on its own text, so it's the same sentence wherever it's
-// moved. Unicode's rules look at what follows, and would join "Tap Go." to "iPhones restart."
+// An article's different sentences, and what's compared to tell whether two sentences, or two
+// texts, are the same.
 import sha256
 import unicode
-import ./markers
+import ./splitter
 import ./stops
 import ./words
 
@@ -16,46 +14,36 @@ pub fn Sentence.of(text: Str, occurrences: Int) -> Sentence {
   Sentence { text, words: words.of(text), occurrences }
 }
 
-const line_breaks = "\n\r\u{b}\u{c}\u{85}\u{2028}\u{2029}"
-
 // Returns each different sentence once, in the order that they first appear.
 pub fn distinct(article: Str) -> List<Sentence> {
   claim result.all_distinct(sentence => core(sentence.text))
 
-  var found = Map<Text, Sentence>()
-  for done, text in split(article) {
-    invariant every key, sentence in found {
-      core(sentence.text) == key and sentence.occurrences <= done
-    }
-
-    key = core(text)
-    if edit found.get(key) is some(first) {
-      first.occurrences += 1
-    } else {
-      found[key] = Sentence { text, words: words.of(text) }
-    }
-  }
-
-  found.values()
+  var tally = Tally {}
+  for text in splitter.split(article) { tally.add(text, 1, () => words.of(text)) }
+  tally.by_core.values()
 }
 
-// Keeps the first of any sentences that match exactly, and counts the others as its repeats.
+// Does the same for sentences that have already been split.
 pub fn without_repeats(sentences: [Sentence]) -> List<Sentence> {
   claim result.all_distinct(sentence => core(sentence.text))
 
-  var found = Map<Text, Sentence>()
-  for sentence in sentences {
-    invariant every key, kept in found { core(kept.text) == key }
+  var tally = Tally {}
+  for it in sentences { tally.add(it.text, it.occurrences, () => it.words) }
+  tally.by_core.values()
+}
 
-    key = core(sentence.text)
-    if edit found.get(key) is some(first) {
-      first.occurrences += sentence.occurrences
-    } else {
-      found[key] = sentence
-    }
+// Keeps the first of any sentences that match exactly, and counts the others as its repeats.
+type Tally { by_core: Map<Text, Sentence> = Map() }
+  claim every key, sentence in @by_core { core(sentence.text) == key }
+
+// Finding words is slow, so that isn't done for a repeat.
+fn Tally.add(edit self, text: Str, occurrences: Int, find_words: fn() -> List<Text>) {
+  key = core(text)
+  if edit @by_core.get(key) is some(first) {
+    first.occurrences += occurrences
+  } else {
+    @by_core[key] = Sentence { text, words: find_words(), occurrences }
   }
-
-  found.values()
 }
 
 // Two texts have the same fingerprint if they have the same sentences, in any order and however
@@ -102,35 +90,4 @@ fn is_mark(char: Char) -> Bool {
 // A table's edge, a hard line break, or what can't be seen.
 fn is_layout(char: Char) -> Bool {
   char is '|' | '\\' | ' ' or unicode.category(char) is :format
-}
-
-// Returns the sentences in one Unicode form, with single spaces between their words.
-pub fn split(article: Str) -> List<Text> {
-  // None starts with "<br>" or "&nbsp;", which it would lose if it were moved after a stop.
-  pieces_of(unicode.nfc(article.replace("\u{feff}", ""))).flat_map(piece => {
-    bare = stops.after_html_spaces(piece)
-    if bare.size == piece.size { [piece] } else { pieces_of(bare) }
-  })
-}
-
-fn pieces_of(plain: Str) -> List<Text> {
-  var found = List<Text>()
-  broken = stops.with_breaks_after_notes(stops.with_breaks_after_unspaced(plain))
-  for text in unicode.split_where(broken, char => line_breaks.chars.has(char)) {
-    line = markers.Line(text)
-    var tokens = List<Text>()
-    for at, whole in line.tokens {
-      token: Text = if tokens.is_empty() { line.unmarked(at) } else { whole }
-      if token.is_empty() { continue }
-      tokens.push(token)
-      if stops.ends_sentence(token) {
-        found.push(tokens.join(" "))
-        tokens.clear()
-      }
-    }
-
-    if not tokens.is_empty() { found.push(tokens.join(" ")) }
-  }
-
-  found
 }

@@ -3,6 +3,7 @@
 import error
 import ./language { Language }
 import ./sentences { Fingerprint, Sentence, Wording }
+import ./splitter
 import ./state { Mark, Order, Position, Refusal, set_marks, State, Writer }
 
 // The submission that has an article's current text.
@@ -170,7 +171,7 @@ pub fn current_sentences(state: State, entry: Entry) -> List<Sentence> {
   Entry { article, current, .. } = entry
   if current.wording is none {
     again = saved(state, article, current).flat_map(((text, occurrences)) => {
-      sentences.split(text).map(part => Sentence.of(part, occurrences))
+      splitter.split(text).map(part => Sentence.of(part, occurrences))
     })
 
     return sentences.without_repeats(again)
@@ -202,5 +203,5 @@ fn refused_text(state: State, article: Str) -> List<Sentence> {
 }
 
 fn fingerprint_today(earlier: Saved) -> Fingerprint {
-  sentences.fingerprint(earlier.flat_map(((text, _)) => sentences.split(text)))
+  sentences.fingerprint(earlier.flat_map(((text, _)) => splitter.split(text)))
 }
