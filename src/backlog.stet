@@ -56,7 +56,7 @@ fn list_entries(_: SignedIn<Text>, request: Request, query: EntryQuery) -> Entry
 
     page = rest.first_items(query.limit)
     entries = waiting.by_language(page).flat_map(((language, group)) => {
-      texts = group.map(entry => waiting.current_sentences(state, entry))
+      texts = group.map(entry => entry.sentences(state))
       shelf = Shelf(state.paid, language, texts)
       List.filled_by(group.size, at => view_of(group[at], shelf.cost(texts[at])))
     })
@@ -79,7 +79,7 @@ data Summary is Json { languages: List<LanguageTotal>, cost: Int }
 fn show_summary(_: SignedIn<Text>, request: Request) -> Summary {
   database.read(request, state => {
     languages = waiting.by_language(waiting.entries(state)).map(((language, group)) => {
-      texts = group.map(entry => waiting.current_sentences(state, entry))
+      texts = group.map(entry => entry.sentences(state))
       cost = Shelf(state.paid, language, texts).cost_in_turn(texts)
       LanguageTotal { language: "{language}", articles: group.size, cost }
     })

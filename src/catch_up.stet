@@ -8,6 +8,7 @@ import server/verbs { Verbs }
 import ./backlog { backlog_limits }
 import ./language { Language }
 import ./ledger { Search, Submission }
+import ./sentences { Sentence }
 import ./shelf { Shelf }
 import ./state { Allowance, CatchUp, database, State }
 import ./waiting { Entry }
@@ -67,14 +68,14 @@ fn order_language(
   only_free: Bool,
 ) -> Bool {
   var (texts, shelf) = database.read(request, state => {
-    read = entries.map(entry => waiting.current_sentences(state, entry))
+    read = entries.map(entry => entry.sentences(state))
     (read, Shelf(state.paid, language, read))
   })
 
   var all_fit = true
   for at, entry in entries {
     shelf.update(database.state().paid)
-    submission = Submission.of(entry.article, texts[at], entry.current.wording, language)
+    submission = submission_of(entry, texts[at])
     search = database.read(request, state => ledger.search_shelf(state, submission, shelf))
     database.change(manager, (state, tx) => {
       order_entry(edit state, tx, number, entry, search, only_free)
@@ -84,6 +85,10 @@ fn order_language(
   }
 
   all_fit
+}
+
+fn submission_of(entry: Entry, sentences: [Sentence]) -> Submission {
+  Submission.of(entry.article, sentences, entry.current.text.wording(), entry.language)
 }
 
 // Orders the entry's article as it is now, if it's still waiting. Fails with 402 if it doesn't fit.
@@ -103,8 +108,7 @@ fn order_entry(
   search = if entry == seen {
     earlier
   } else {
-    text = waiting.current_sentences(state, entry)
-    ledger.search(state, Submission.of(entry.article, text, entry.current.wording, entry.language))
+    ledger.search(state, submission_of(entry, entry.sentences(state)))
   }
 
   placed = ledger.place(edit state, tx, search, entry.current.writer, catch_up: number)

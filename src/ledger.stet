@@ -34,7 +34,7 @@ pub fn Submission.new(article: Str, text: Str, languages: [Language]) -> Submiss
   }
 }
 
-// For a text that has already been split.
+// For a saved text, which has already been split. It has no wording if an earlier release took it.
 pub fn Submission.of(
   article: Str,
   text: [Sentence],

@@ -32,9 +32,8 @@ pub type Status = open | delivered | canceled
 pub data Writer { id: Text, name: Text }
 
 // `cost` is what was taken from the allowance of `month`, and `relies_on` lists the orders that
-// earned this one's discounts. An order from before there was a backlog has no `fingerprint`, and
-// one whose text an earlier release took has no `wording`. It's a submission unless a `catch_up`
-// placed it.
+// earned this one's discounts. It's a submission unless a `catch_up` placed it. `fingerprint` and
+// `wording` identify its text, and `texts.Stamp` says when they're missing.
 pub data Order {
   article: Text,
   writer_id: Text,
@@ -578,9 +577,9 @@ fn check_catch_ups(before: State, after: State, edit tx: Tx) {
   kept_adds_up = tx.keeps_rule("a catch-up has spent what its orders cost", adds_up)
   proved require kept_adds_up
 
-  are_due = after.orders.all_changes(before.orders, (_, old_order, new_order) => {
+  are_due = after.orders.all_changes(before.orders, (number, old_order, new_order) => {
     order = new_order else return true
-    old_order is not none or order.catch_up is none or waiting.is_due(before, order)
+    old_order is not none or order.catch_up is none or waiting.is_due(before, number, order)
   })
 
   tx.guard_rule("a catch-up orders only current text that's waiting", are_due)

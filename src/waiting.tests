@@ -30,5 +30,5 @@ test "a sentence that was billed with its step number waits without it, and just
     relies_on: [],
   })
 
-  expect current_sentences(state, entries(state)[0]) == sentences.distinct("Tap Go. Tap Go.")
+  expect entries(state)[0].sentences(state) == sentences.distinct("Tap Go. Tap Go.")
 }
