@@ -4,7 +4,8 @@ part proofs/audit
 
 import ./funding { Budget, Hold, Share }
 import ./language { Language }
-import ./memory { Memory, PaidSentence }
+import ./memory { Memory }
+import ./paid_sentence { PaidSentence }
 import ./pricing { SentenceId }
 import ./quote { Charge, Line }
 import ./sentences { core }

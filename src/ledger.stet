@@ -7,7 +7,8 @@ import server/saved_state { Tx }
 import ./audit
 import ./funding { Share }
 import ./language { Language }
-import ./memory { Memory, PaidSentence }
+import ./memory { Memory }
+import ./paid_sentence { PaidSentence }
 import ./pricing { Match, SentenceId }
 import ./promises { added_in, bill_lost, has_left, lost_charges, lost_language, memory_lost }
 import ./quote { Line, Quote }

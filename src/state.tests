@@ -1,7 +1,7 @@
 // These tests break each rule in `State.rules` on purpose. The routes never do, so nothing else
 // would notice if a rule were weakened or removed.
 
-import ./memory { PaidSentence }
+import ./paid_sentence { PaidSentence }
 import ./pricing { Match }
 import ./quote { Charge }
 import ./words

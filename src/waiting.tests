@@ -1,5 +1,5 @@
 import ./funding { Share }
-import ./memory { PaidSentence }
+import ./paid_sentence { PaidSentence }
 import ./pricing { Match }
 import ./quote { Charge, Line }
 import ./state { month_of }
