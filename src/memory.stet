@@ -1,12 +1,14 @@
-// The translation memory: the sentences that have been paid for, and the search for a match.
+// The translation memory: the sentences that have been paid for, and the matches that they earn.
+// It's proved that each match is true and that no exact one is missed. candidates.stet proposes the
+// near ones.
 import sha256
 import time { YearMonth }
 import server/store
+import ./candidates
 import ./distance
 import ./language { Language }
 import ./paid_sentence { PaidSentence }
 import ./pricing { Match, SentenceId }
-import ./ruler { Ruler }
 import ./sentences { core, Sentence }
 
 // A sentence's number of words, and their hash. Rows that share one are copies, which there are
@@ -34,7 +36,7 @@ pub Indexes is store.Indexes<SentenceId, Frozen<PaidSentence>> {
 }
 
 // The words on either side of a gap. The first and last gaps have a word on just one side.
-fn pair_at(words: [Text], gap: Size) -> Text {
+pub fn pair_at(words: [Text], gap: Size) -> Text {
   "{words.get(gap - 1) else ""} {words.get(gap) else ""}"
 }
 
@@ -157,7 +159,7 @@ fn search(
 
   // Each language may name its own copy of the same words.
   var distances = Map<List<Text>, Int>()
-  for id in closer_sentences(memory, sentence.words, languages, best, first_order) {
+  for id in candidates.closer_sentences(memory, sentence.words, languages, best, first_order) {
     invariant every earlier, edits in distances {
       edits == distance.fewest_edits(sentence.words, earlier, sentence.words.size, earlier.size)
     }
@@ -173,132 +175,6 @@ fn search(
   }
 
   best
-}
-
-// Returns the closest near match from `first_order` on, for each language where that beats `known`.
-fn closer_sentences(
-  memory: Memory,
-  words: [Text],
-  languages: [Language],
-  known: [Match],
-  first_order: Int,
-) -> List<SentenceId> {
-  proved require known.size == languages.size
-
-  // An edit breaks at most one of these pairs, as they don't overlap, so a sentence that lacks n of
-  // them is at least n edits away. The rarest lead to the fewest candidates.
-  pairs = List.filled_by(words.size / 2 + 1, at => pair_at(words, 2 * at))
-  counted = pairs.map(pair => (memory.count_by(it => it.pair, pair), pair[..])).sorted()
-  rarest = counted[..pricing.max_near_distance(words.size) + 1]
-  var closest = Closest { size: words.size, ruler: Ruler(words), languages, best: known }
-  var tried = Set<SentenceId>(), walked = 0
-  for lacking, (count, pair) in rarest {
-    closest.rule_out_below(lacking)
-    if closest.wanted.is_empty() { break }
-
-    // An edited sentence is found by its first few pairs. If the rest are common, as in Thai, they
-    // lead to the same rows over and over. It's then quicker to try each sentence once, though a
-    // row takes about twice as long to reach that way.
-    walked += count
-    if first_order == 1 and walked > few_rows {
-      rows = of_near_length(memory, words.size).count()
-      needed = rarest[lacking..closest.furthest()]
-      if walked > rows / 16 and needed.sum(it => it.0) >= 2 * rows {
-        closest.try_each_once(memory)
-        break
-      }
-    }
-
-    for row in memory.all_with_key(it => it.pair, pair).from(first_order).reversed() {
-      id = row.key()
-      if tried.has(id) { continue }
-      paid = row.value()
-      if not closest.wants(paid) { continue }
-      tried.add(id)
-      if closest.try_one(id, paid) and closest.wanted.is_empty() { break }
-    }
-  }
-
-  best = closest.best
-  changed =
-    List.filled_by(best.size, at => if best[at] == known[at] { Match.new } else { best[at] })
-  Set.of(changed.filter_map(found => found.earlier())).keys()
-}
-
-// So few are read in no time, whichever way.
-const few_rows = 100
-
-fn of_near_length(
-  memory: Memory,
-  size: Size,
-) -> store.Iter<SentenceId, Frozen<PaidSentence>, store.InMemory, store.ByIndex<WordsKey>> {
-  reach = pricing.max_near_distance(size)
-  memory.all_by(it => it.words).from(size - reach).through(size + reach)
-}
-
-// The closest match so far in each language, for a sentence of `size` words. Those that are left to
-// try are at least `least` edits away, so only the `wanted` languages could get a closer one.
-// `edits` has how far each text that's been measured is, so that its copies needn't be.
-type Closest {
-  size: Size,
-  ruler: Ruler<Text>,
-  languages: [Language],
-  best: List<Match>,
-  least: Int = 0,
-  wanted: List<Language> = [],
-  edits: Map<Text, Int> = Map(),
-}
-  claim @best.size == @languages.size
-
-fn Closest.rule_out_below(edit self, least: Int) {
-  @least = least
-  @wanted.clear()
-  for at, language in @languages {
-    if not @best[at].is_within(least) { @wanted.push(language) }
-  }
-}
-
-// The distance from which on no match would be closer in any language.
-fn Closest.furthest(self) -> Int {
-  distances = @best.map(found => match found {
-    :exact(_) => 0
-    :near(_, edits) => edits
-    :new => pricing.max_near_distance(@size) + 1
-  })
-
-  distances.max() else 0
-}
-
-fn Closest.wants(self, paid: PaidSentence) -> Bool {
-  @wanted.any(language => paid.languages.has(language))
-}
-
-// Returns false if neither it nor a copy of it can be closer in any language.
-fn Closest.try_one(edit self, id: SentenceId, paid: PaidSentence) -> Bool {
-  // The lengths alone rule out most candidates.
-  size = paid.words.size
-  if not pricing.is_near((@size - size).abs(), @size, size) { return false }
-  edits = @edits.get_or_insert_by(paid.text, () => @ruler.edits_to(paid.words))
-  if not pricing.is_near(edits, @size, size) or edits >= @furthest() { return false }
-  keep_if_closer(edit @best, @languages, paid, :near(id, edits))
-  @rule_out_below(@least)
-  true
-}
-
-// Tries every sentence of a near length, and passes over the copies of one that's no closer.
-fn Closest.try_each_once(edit self, memory: Memory) {
-  var rows = of_near_length(memory, @size), last: WordsKey? = none
-  while rows.next() is some(row) {
-    (key, paid) = (row.walk_key(), row.value())
-    is_copy = key == last
-    last = key
-    if not (is_copy or @wants(paid)) { continue }
-    if @try_one(row.key(), paid) {
-      if @wanted.is_empty() { return }
-    } else if is_copy {
-      rows = of_near_length(memory, @size).after(key)
-    }
-  }
 }
 
 fn add_exact(edit best: List<Match>, memory: Memory, sentence: Sentence, languages: [Language]) {
@@ -330,7 +206,13 @@ fn near_match(words: [Text], id: SentenceId, earlier: [Text]) -> Match? {
   if pricing.is_near(edits, words.size, earlier.size) { :near(id, edits) } else { none }
 }
 
-fn keep_if_closer(edit best: List<Match>, languages: [Language], paid: PaidSentence, found: Match) {
+// Takes `found` in each of the paid sentence's languages where it beats the best so far.
+pub fn keep_if_closer(
+  edit best: List<Match>,
+  languages: [Language],
+  paid: PaidSentence,
+  found: Match,
+) {
   proved require best.size == languages.size
   claim best.size == languages.size
   claim every at, was in old best {

@@ -2,6 +2,7 @@
 // `memory.matches`, but reads the memory just once, and leaves out what's paid in other languages.
 import ./language { Language }
 import ./memory { Memory }
+import ./pairs
 import ./pricing { Match, SentenceId }
 import ./ruler { Ruler }
 import ./sentences { core, Sentence }
@@ -74,9 +75,8 @@ fn pair_at(words: [Word], gap: Size) -> (Word, Word) {
   (words.get(gap - 1) else edge, words.get(gap) else edge)
 }
 
-// An edit breaks at most one of these, so a sentence that lacks n of them is at least n edits away.
 fn separate_pairs(words: [Word]) -> List<(Word, Word)> {
-  List.filled_by(words.size / 2 + 1, at => pair_at(words, 2 * at))
+  pairs.separate(words.size, gap => pair_at(words, gap))
 }
 
 fn bits_of(words: [Word]) -> u64 {
@@ -93,7 +93,7 @@ pub fn Shelf.closest(self, sentence: Sentence) -> Match {
   (bits, ruler) = (bits_of(words), Ruler(words))
   rarest = separate_pairs(words).sorted_by(pair => @places_of(pair).size)
   var tried = Set<Size>()
-  for lacking, pair in rarest[..pricing.max_near_distance(words.size) + 1] {
+  for lacking, pair in rarest[..pairs.needed(words.size)] {
     for _, at in reverse @places_of(pair) {
       if best.is_within(lacking) { return best }
       other = @shelved[at]
