@@ -87,7 +87,7 @@ The splitting is only tested. Where it goes wrong, a moved sentence can be charg
 figure can pass as an exact match. The known cases are under Limits. The proofs also trust
 the store to keep its rows, and say nothing of a request that panics or runs out of time.
 
-**Proved for every route, and also checked on every write** (src/state.stet):
+**Proved for every route, and also checked on every write** (src/state/rules.stet):
 - No order takes a month over its allowance, and a month's words used are the total cost of its
   uncanceled orders.
 - An order costs what its bill adds up to, and each charge is the price of its match: exact, near or
@@ -113,7 +113,7 @@ the store to keep its rows, and say nothing of a request that panics or runs out
   Each keeps the rules above. It's only tested that a catch-up takes its languages in the manager's
   order, and that a retry finds the same catch-up.
 
-**Checked on every write, and not proved** (src/state.stet):
+**Checked on every write, and not proved** (src/state/rules.stet):
 - A catch-up's order is for one language that the article is waiting in, with its current text and
   that text's writer. The check uses the same code as the backlog to say what's waiting.
 

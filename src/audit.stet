@@ -1,4 +1,4 @@
-// What the rules in state.stet ask of an order and its bill. These don't call the code that
+// What the rules in state/rules.stet ask of an order and its bill. These don't call the code that
 // prices, funds or cancels one, so that one slip can't change both.
 part proofs/audit
 

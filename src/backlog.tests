@@ -483,7 +483,7 @@ test "a catch-up that races a cancel or a dismissal orders an entry only before 
       if is_dismissed { dismiss(manager, `{"article":"a"}`) } else { cancel(ann, 2) }
     })
 
-    // An order that came too late would break a rule in state.stet, and get 500.
+    // An order that came too late would break a rule in state/rules.stet, and get 500.
     expect replies.all(reply => reply.status() == 200) and backlog(ann).is_empty()
     expect outcome(replies[0]).0.all(order => order == "a de 6")
   })

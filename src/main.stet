@@ -1,5 +1,5 @@
 // A service that charges help articles against a monthly allowance of translated words. NOTES.md
-// lists the rules that must always hold, and state.stet enforces them on every change.
+// lists the rules that must always hold, and state/rules.stet enforces them on every change.
 import cores
 import settings
 import system

@@ -35,7 +35,8 @@ test "writers can't use the manager's routes, and guests see nothing" {
   access_test.run(with_server, set_up_writer, [:shared("/*")])
 }
 
-// This fails if a generated request breaks a rule in state.stet, causes a panic or gets a 500.
+// This fails if a generated request breaks a rule in state/rules.stet, causes a panic or gets
+// a 500.
 test "no sequence of requests breaks a rule" (seed: request_search.Seed) {
   set_time_limit(5m)
   request_search.run(with_server, seed, set_up_writer)

@@ -1,11 +1,11 @@
 // These tests break each rule in `State.rules` on purpose. The routes never do, so nothing else
 // would notice if a rule were weakened or removed.
 
-import ./paid_sentence { PaidSentence }
-import ./pricing { Match }
-import ./quote { Charge }
-import ./words
-import ./ledger
+import ../paid_sentence { PaidSentence }
+import ../pricing { Match }
+import ../quote { Charge }
+import ../words
+import ../ledger
 
 // Returns the name of the rule that refuses this edit, or none if it's allowed.
 fn broken_rule(before: State, user_id: Str, make_edit: fn(edit State)) -> Text? {
