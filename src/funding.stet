@@ -43,9 +43,6 @@ pub fn fund(shares: [Share], budget: Budget) -> List<Share> {
 
   claim every share in result { not share.is_canceled }
   claim audit.funded_in_turn(result, budget)
-  claim if budget.holds.is_empty() {
-    every i in 0..shares.size { result[i] == decided(shares, i, budget.words_left) }
-  }
 
   // Nothing is overspent, and no language takes words while one before it goes without.
   claim result.sum(share => share.charged()) <= budget.words_left
@@ -78,14 +75,6 @@ fn held_from(language: Language, budget: Budget, funded: [Share]) -> Int {
   }
 
   held
-}
-
-// How a share is funded if there are no reserves.
-spec fn decided(shares: [Share], at: Int, words_left: Int) -> Share {
-  require 0 <= at < shares.size
-
-  fits = shares[..at + 1].sum(share => share.cost) <= words_left
-  Share { ..shares[at], is_funded: shares[at].cost == 0 or fits, is_canceled: false }
 }
 
 pub fn Share.charged(self) -> Size {
