@@ -19,7 +19,13 @@ pub fn distinct(article: Str) -> List<Sentence> {
   claim result.all_distinct(sentence => core(sentence.text))
 
   var tally = Tally {}
-  for text in splitter.split(article) { tally.add(text, 1, () => words.of(text)) }
+  for done, text in splitter.split(article) {
+    // The upgrades of paid sentences mustn't panic, so this shows that no count can overflow.
+    invariant every _, sentence in tally.by_core { sentence.occurrences <= done }
+
+    tally.add(text, 1, () => words.of(text))
+  }
+
   tally.by_core.values()
 }
 
