@@ -84,8 +84,8 @@ where it stopped.
 ## What's proved, and what's only tested
 The proofs start once an article has been split into sentences and words, and end at what's saved.
 The splitting is only tested. Where it goes wrong, a moved sentence can be charged again, or a changed
-figure can pass as an exact match. The known cases are under Limits. The proofs also trust
-the store to keep its rows, and say nothing of a request that panics or runs out of time.
+figure can pass as an exact match. The known cases are under Limits. The proofs also trust the store
+to keep its rows, and say nothing of a request that panics or runs out of time.
 
 **Proved for every route, and also checked on every write** (src/state/rules.stet):
 - No order takes a month over its allowance, and a month's words used are the total cost of its

@@ -3,15 +3,12 @@ import ./sentences { Fingerprint, Sentence, Wording }
 import ./splitter
 import ./state { Order, Refusal, State }
 
-// What was saved to tell a text from others without reading it. Texts with equal stamps are the
-// same.
+// What was saved to identify a text without reading it. Texts with equal stamps are the same.
 pub type Stamp =
   | whole(Fingerprint, Wording)
-  // An earlier release took the text, and saved no wording. A catch-up's order of it has none
-  // either.
+  // A text that an earlier release took has no wording, and nor has a catch-up's order of it.
   | sentences_only(Fingerprint)
-  // An order from before there was a backlog saved neither, so its number has to stand for its
-  // text.
+  // An order from before there was a backlog saved neither, so its number stands for its text.
   | order_only(order: Int)
 
 fn Stamp.of(fingerprint: Fingerprint, wording: Wording?) -> Stamp {
